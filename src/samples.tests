@@ -1,6 +1,8 @@
 // Sample values that the tests share.
 import time { Date }
 import ./calendar { Calendar, Span }
+import ./student { Change, Student }
+import ./studio { ChangeKind, Rate, Studio }
 
 pub fn date(text: Str) -> Date { Date.parse(text) else panic("a test's date is valid") }
 
@@ -15,5 +17,27 @@ pub fn school_year() -> Calendar {
       span("2026-12-21", "2027-01-03"),
       span("2027-03-29", "2027-04-02"),
     ],
+  }
+}
+
+pub fn sample_studio(policy: [ChangeKind] = []) -> Studio {
+  Studio {
+    calendar: school_year(),
+    rates: [
+      Rate { minutes: 30, price: 32 },
+      Rate { minutes: 45, price: 46.50 },
+      Rate { minutes: 60, price: 60 },
+    ],
+    older_rate_ends_on: copy policy,
+  }
+}
+
+// Has 45 minutes on Tuesdays, and older rates that don't go up to an hour.
+pub fn sample_student(changes: [Change] = []) -> Student {
+  Student {
+    weekday: :tuesday,
+    minutes: 45,
+    older_rates: [Rate { minutes: 30, price: 28 }, Rate { minutes: 45, price: 40.25 }],
+    changes: copy changes,
   }
 }

@@ -1,0 +1,6 @@
+// Amounts of money, exact to the cent.
+
+pub type Money = Decimal(2)
+
+// The limit of a billion is only there so that adding up prices and payments can't overflow.
+pub type Price = Money where 0 <= it <= 1_000_000_000

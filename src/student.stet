@@ -1,0 +1,23 @@
+// One student's year: how it began, and what has happened since.
+import time { Date }
+import ./calendar { Weekday }
+import ./studio { Minutes, Rates }
+
+// Sets one or more of the terms, for the lessons on or after `from`.
+pub data Change {
+  from: Date,
+  weekday: Weekday? = none,
+  minutes: Minutes? = none,
+  last_day: Date? = none,
+} where weekday is not none or minutes is not none or last_day is not none, "changes nothing"
+
+// The weekday, length and last day are those that the student enrolled with. Add to `changes` in
+// place of editing them, since an edit would rewrite the lessons that were already taught.
+pub data Student {
+  weekday: Weekday,
+  minutes: Minutes,
+  first_day: Date? = none,  // For a student who joined after the year began.
+  last_day: Date? = none,   // For a student who planned from the start to leave early.
+  older_rates: Rates? = none,
+  changes: List<Change> = [],  // In any order. Those with the same date apply in the order listed.
+}
