@@ -19,5 +19,6 @@ pub data Student {
   first_day: Date? = none,  // For a student who joined after the year began.
   last_day: Date? = none,   // For a student who planned from the start to leave early.
   older_rates: Rates? = none,
+  canceled: List<Date> = [],   // Days on which the teacher canceled just this student's lesson.
   changes: List<Change> = [],  // In any order. Those with the same date apply in the order listed.
 }

@@ -1,0 +1,66 @@
+// Lists a student's lessons for the whole year, each with its price.
+import time { Date }
+import ./calendar { weekday_of }
+import ./money { Price }
+import ./student { Student }
+import ./studio { Minutes, Studio, price_of }
+import ./terms { Terms, terms_on }
+
+pub data Lesson {
+  date: Date,
+  minutes: Minutes,
+  price: Price,  // A canceled lesson has one too, which is the amount of its credit.
+  is_at_older_rate: Bool,
+  is_canceled: Bool,
+}
+
+// The price list that applies to a lesson doesn't have its length.
+pub data NoPrice { date: Date, minutes: Minutes, is_at_older_rate: Bool }
+
+NoPrice is Shown {
+  fn text(self) -> LogLine {
+    if @is_at_older_rate {
+      "the family's older rates have no price for the {@minutes}-minute lesson on {@date}"
+    } else {
+      "the studio's rates have no price for the {@minutes}-minute lesson on {@date}"
+    }
+  }
+}
+
+fn has_lesson(studio: Studio, student: Student, terms: Terms, day: Date) -> Bool {
+  first_day = student.first_day else studio.calendar.year.first
+  weekday_of(day) == terms.weekday
+    and first_day <= day <= terms.last_day
+    and studio.calendar.is_open(day)
+}
+
+// If the older rates lack the length, this is none. Falling back on the studio's rates would take
+// the older rate away through a change that the policy doesn't name.
+fn lesson_price(studio: Studio, student: Student, terms: Terms) -> Price? {
+  if terms.older_rate is :kept {
+    price_of(try student.older_rates, terms.minutes)
+  } else {
+    price_of(studio.rates, terms.minutes)
+  }
+}
+
+fn lesson_on(studio: Studio, student: Student, date: Date) -> Lesson? {
+  terms = terms_on(studio, student, date)
+  if not has_lesson(studio, student, terms, date) { return none }
+
+  minutes = terms.minutes
+  is_at_older_rate = terms.older_rate is :kept
+  price = lesson_price(studio, student, terms) else fail NoPrice { date, minutes, is_at_older_rate }
+  is_canceled = studio.calendar.canceled.has(date) or student.canceled.has(date)
+  Lesson { date, minutes, price, is_at_older_rate, is_canceled }
+}
+
+// Returns the lessons in date order, including those that the teacher canceled.
+pub fn recount(studio: Studio, student: Student) -> List<Lesson> {
+  var lessons = List<Lesson>()
+  for day in studio.calendar.year.first.through(studio.calendar.year.last) {
+    if lesson_on(studio, student, day) is some(lesson) { lessons.push(lesson) }
+  }
+
+  lessons
+}
