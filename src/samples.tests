@@ -1,8 +1,8 @@
 // Sample values that the tests share.
 import time { Date }
 import ./calendar { Calendar, Span }
-import ./student { Change, Student }
-import ./studio { ChangeKind, Rate, Studio }
+import ./student { Change, Payment, Student }
+import ./studio { Billing, ChangeKind, Rate, Studio }
 
 pub fn date(text: Str) -> Date { Date.parse(text) else panic("a test's date is valid") }
 
@@ -23,6 +23,11 @@ pub fn school_year() -> Calendar {
 pub fn sample_studio(policy: [ChangeKind] = []) -> Studio {
   Studio {
     calendar: school_year(),
+    billing: Billing {
+      first_month: date("2026-09-01").year_month(),
+      last_month: date("2027-06-01").year_month(),
+      due_day: 1,
+    },
     rates: [
       Rate { minutes: 30, price: 32 },
       Rate { minutes: 45, price: 46.50 },
@@ -32,12 +37,16 @@ pub fn sample_studio(policy: [ChangeKind] = []) -> Studio {
   }
 }
 
-// Has 45 minutes on Tuesdays, and older rates that don't go up to an hour.
+// Has 45 minutes on Tuesdays, and older rates that don't go up to an hour. The year comes to
+// 1,449.00, of which the five installments from September to January are paid.
 pub fn sample_student(changes: [Change] = []) -> Student {
   Student {
     weekday: :tuesday,
     minutes: 45,
     older_rates: [Rate { minutes: 30, price: 28 }, Rate { minutes: 45, price: 40.25 }],
+    payments: sample_studio().billing
+      .due_dates()[..5]
+      .map(due => Payment { date: due, amount: 144.90 }),
     changes: copy changes,
   }
 }

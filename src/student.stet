@@ -1,6 +1,7 @@
 // One student's year: how it began, and what has happened since.
 import time { Date }
 import ./calendar { Weekday }
+import ./money { Transfer }
 import ./studio { Minutes, Rates }
 
 // Sets one or more of the terms, for the lessons on or after `from`.
@@ -11,6 +12,9 @@ pub data Change {
   last_day: Date? = none,
 } where weekday is not none or minutes is not none or last_day is not none, "changes nothing"
 
+// A refund that the studio has paid out is a negative payment.
+pub data Payment { date: Date, amount: Transfer }
+
 // The weekday, length and last day are those that the student enrolled with. Add to `changes` in
 // place of editing them, since an edit would rewrite the lessons that were already taught.
 pub data Student {
@@ -19,6 +23,7 @@ pub data Student {
   first_day: Date? = none,  // For a student who joined after the year began.
   last_day: Date? = none,   // For a student who planned from the start to leave early.
   older_rates: Rates? = none,
-  canceled: List<Date> = [],   // Days on which the teacher canceled just this student's lesson.
+  canceled: List<Date> = [],  // Days on which the teacher canceled just this student's lesson.
+  payments: List<Payment> = [],
   changes: List<Change> = [],  // In any order. Those with the same date apply in the order listed.
 }

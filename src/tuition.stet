@@ -1,0 +1,51 @@
+// The library's entry points, which settle a student's year as of the end of a given day.
+import time { Date }
+import ./installments { Plan, plan_for }
+import ./lessons { Lesson, recount }
+import ./money { Money }
+import ./student { Student }
+import ./studio { Studio }
+import ./terms { Terms, terms_on }
+
+pub data Tally { lessons: Int, amount: Money }
+
+pub data Settlement {
+  as_of: Date,
+  lessons: List<Lesson>,  // The whole year's, in date order.
+  taught: Tally,          // On or before `as_of`.
+  to_come: Tally,
+  credited: Tally,  // Canceled by the teacher, so they're in neither of the other two.
+  fees: Money,      // For the lessons taught and to come.
+  paid: Money,
+  terms: Terms,  // Once every change has started.
+  plan: Plan,
+}
+
+// How far the payments are ahead of the lessons taught. It's negative if the family is behind.
+pub fn Settlement.ahead_by(self) -> Money { @paid - @taught.amount }
+
+fn tally(lessons: [Lesson], is_counted: fn(Lesson) -> Bool) -> Tally {
+  counted = lessons.filter(is_counted)
+  Tally { lessons: counted.size, amount: counted.sum(lesson => Money(lesson.price)) }
+}
+
+// A family that stays all year keeps the studio's whole schedule, even if it runs on into the
+// summer. One that leaves early has to be paid up by its last day.
+fn remaining_due_dates(studio: Studio, last_day: Date, today: Date) -> List<Date> {
+  stays_all_year = last_day == studio.calendar.year.last
+  studio.billing.due_dates().filter(due => due > today and (stays_all_year or due <= last_day))
+}
+
+// Settles the year as it stands. Call it before the year begins to get the first installments.
+pub fn settle(studio: Studio, student: Student, today: Date) -> Settlement {
+  lessons = recount(studio, student)
+  taught = tally(lessons, lesson => not lesson.is_canceled and lesson.date <= today)
+  to_come = tally(lessons, lesson => not lesson.is_canceled and lesson.date > today)
+  credited = tally(lessons, lesson => lesson.is_canceled)
+
+  fees = taught.amount + to_come.amount
+  paid = student.payments.sum(payment => Money(payment.amount))
+  terms = terms_on(studio, student, studio.calendar.year.last)
+  plan = plan_for(fees - paid, remaining_due_dates(studio, terms.last_day, today))
+  Settlement { as_of: today, lessons, taught, to_come, credited, fees, paid, terms, plan }
+}
