@@ -3,7 +3,8 @@ import time { Date }
 import ./installments { Plan, plan_for }
 import ./lessons { Lesson, recount }
 import ./money { Money }
-import ./student { Student }
+import ./refusals
+import ./student { Change, Student }
 import ./studio { Studio }
 import ./terms { Terms, terms_on }
 
@@ -38,7 +39,10 @@ fn remaining_due_dates(studio: Studio, last_day: Date, today: Date) -> List<Date
 
 // Settles the year as it stands. Call it before the year begins to get the first installments.
 pub fn settle(studio: Studio, student: Student, today: Date) -> Settlement {
+  refusals.check_dates(studio.calendar, student, today)
   lessons = recount(studio, student)
+  refusals.check_leaving_dates(student.changes, lessons)
+
   taught = tally(lessons, lesson => not lesson.is_canceled and lesson.date <= today)
   to_come = tally(lessons, lesson => not lesson.is_canceled and lesson.date > today)
   credited = tally(lessons, lesson => lesson.is_canceled)
@@ -48,4 +52,11 @@ pub fn settle(studio: Studio, student: Student, today: Date) -> Settlement {
   terms = terms_on(studio, student, studio.calendar.year.last)
   plan = plan_for(fees - paid, remaining_due_dates(studio, terms.last_day, today))
   Settlement { as_of: today, lessons, taught, to_come, credited, fees, paid, terms, plan }
+}
+
+// Settles the year with one more change, which has to start after today. To keep the change, add it
+// to the end of the student's `changes`.
+pub fn resettle(studio: Studio, student: Student, change: Change, today: Date) -> Settlement {
+  if change.from <= today { fail refusals.Refusal.backdated_change(change.from) }
+  settle(studio, Student { ..student, changes: student.changes + [change] }, today)
 }

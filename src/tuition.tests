@@ -1,5 +1,6 @@
 import ./samples { date, sample_student, sample_studio }
 import ./student { Payment }
+import ./studio { ChangeKind }
 
 fn today() -> Date { date("2027-01-08") }
 
@@ -55,4 +56,70 @@ test "once a refund is paid out, the account is square" {
 
   student.payments.push(Payment { date: today(), amount: -80.50 })
   expect summary(settle(sample_studio(), student, today()).plan) == "closing: 0.00"
+}
+
+fn monday() -> Date { date("2027-01-11") }
+
+fn resettled(change: Change, policy: [ChangeKind] = []) -> Settlement {
+  resettle(sample_studio(policy), sample_student(), change, today())
+}
+
+test "a new weekday keeps or ends the older rate, as the policy says" {
+  change = Change { from: monday(), weekday: :thursday }
+  expect resettled(change, [:shorter_lesson]).fees == 1449
+
+  settlement = resettled(change, [:weekday])
+  expect settlement.taught == Tally { lessons: 16, amount: 644 }
+  expect settlement.to_come == Tally { lessons: 20, amount: 930 }
+  expect summary(settlement.plan) == "2: 169.90, 3: 169.90, 4: 169.90, 5: 169.90, 6: 169.90"
+}
+
+test "a shorter lesson lowers the installments" {
+  expect summary(resettled(Change { from: monday(), minutes: 30 }).plan)
+    == "2: 95.90, 3: 95.90, 4: 95.90, 5: 95.90, 6: 95.90"
+}
+
+fn leaving_on(last_day: Str) -> Text {
+  summary(resettled(Change { from: monday(), last_day: date(last_day) }).plan)
+}
+
+test "a family that leaves pays until its last day, or gets a closing balance" {
+  expect leaving_on("2027-03-01") == "2: 100.63, 3: 100.62"
+  expect leaving_on("2027-02-28") == "2: 201.25"
+  expect leaving_on("2027-01-31") == "closing: 40.25"
+  expect leaving_on("2027-01-19") == "closing: 0.00"
+  expect leaving_on("2027-01-05") == "closing: -80.50"
+}
+
+test "a family can't leave before a lesson that it had" {
+  expect leaving_on("2027-01-04") fails :lesson_after_leaving(_, _)
+}
+
+test "a new change can't start today or earlier" {
+  from = date(each("2027-01-08", "2026-10-01"))
+  expect resettled(Change { from, minutes: 30 }) fails :backdated_change(_)
+}
+
+test "a change has to start within the year" {
+  change = Change { from: date(each("2026-09-06", "2027-06-05")), minutes: 30 }
+  expect settle(sample_studio(), sample_student([change]), today()) fails :change_outside_year(_)
+}
+
+test "a payment can't be dated after today" {
+  expect settle(sample_studio(), sample_student(), date("2026-12-31")) fails :future_payment(_)
+}
+
+test "a student's own cancellation has to be on a weekday that the student has had" {
+  student = Student { ..sample_student(), canceled: [date(each("2027-02-10", "2026-02-10"))] }
+  expect settle(sample_studio(), student, today()) fails :stray_cancellation(_)
+}
+
+test "a new weekday trades one day's cancellations for another's" {
+  var studio = sample_studio()
+  studio.calendar.canceled = [date("2027-02-11"), date("2027-02-18")]
+  student = Student { ..sample_student(), canceled: [date("2027-02-09")] }
+  expect settle(studio, student, today()).credited.lessons == 1
+
+  change = Change { from: monday(), weekday: :thursday }
+  expect resettle(studio, student, change, today()).credited.lessons == 2
 }

@@ -1,0 +1,60 @@
+// Refuses records that would give a family a wrong bill if they were taken as they are.
+import time { Date }
+import ./calendar { Calendar, weekday_of }
+import ./lessons { Lesson }
+import ./student { Change, Student }
+
+pub type Refusal =
+  | backdated_change(from: Date)
+  | change_outside_year(from: Date)
+  | lesson_after_leaving(lesson: Date, last_day: Date)
+  | future_payment(date: Date)
+  | stray_cancellation(date: Date)
+
+Refusal is Shown {
+  fn text(self) -> LogLine {
+    match self {
+      :backdated_change(from) => "a new change has to start after today, and not on {from}"
+      :change_outside_year(from) => "the change from {from} doesn't start within the studio's year"
+      :lesson_after_leaving(lesson, last_day) =>
+        "the last day can't be {last_day}, since the lesson on {lesson} is before the change starts"
+      :future_payment(date) => "the payment on {date} is dated after today"
+      :stray_cancellation(date) => "the student had no lesson to cancel on {date}"
+    }
+  }
+}
+
+// An earlier weekday counts too, since a change can move a student off a day that was canceled.
+fn could_be_lesson_day(calendar: Calendar, student: Student, day: Date) -> Bool {
+  weekday = weekday_of(day)
+  calendar.year.has(day)
+    and (student.weekday == weekday or student.changes.any(change => change.weekday == weekday))
+}
+
+// These dates are most likely mistyped, and would silently reprice a year or lose a credit.
+pub fn check_dates(calendar: Calendar, student: Student, today: Date) {
+  for change in student.changes {
+    if not calendar.year.has(change.from) { fail Refusal.change_outside_year(change.from) }
+  }
+
+  for payment in student.payments {
+    if payment.date > today { fail Refusal.future_payment(payment.date) }
+  }
+
+  for day in student.canceled {
+    if not could_be_lesson_day(calendar, student, day) { fail Refusal.stray_cancellation(day) }
+  }
+}
+
+// A change can't take back the lessons before its start, so the family would be charged for one
+// after the day that it says it left.
+pub fn check_leaving_dates(changes: [Change], lessons: [Lesson]) {
+  for change in changes {
+    last_day = change.last_day else continue
+    for lesson in lessons {
+      if last_day < lesson.date < change.from and not lesson.is_canceled {
+        fail Refusal.lesson_after_leaving(lesson.date, last_day)
+      }
+    }
+  }
+}
