@@ -1,0 +1,108 @@
+// Writes a settlement as text that a teacher can hand to a family.
+import time { Date }
+import unicode
+import ./calendar { Weekday, weekday_of }
+import ./installments { Plan }
+import ./lessons { Lesson }
+import ./money { Money }
+import ./studio { ChangeKind }
+import ./terms { OlderRate }
+import ./tuition { Settlement, Tally }
+
+fn amount_text(amount: Money) -> Text { amount.text().with_commas() }
+
+fn weekday_text(weekday: Weekday) -> Text { weekday.name[..1].upper_ascii() + weekday.name[1..] }
+
+table describe_kind(kind: ChangeKind) -> Str {
+  :weekday         => "a new weekday"
+  :longer_lesson   => "a longer lesson"
+  :shorter_lesson  => "a shorter lesson"
+  :earlier_leaving => "an earlier leaving date"
+  :later_leaving   => "a later leaving date"
+}
+
+fn older_rate_line(older_rate: OlderRate) -> Text {
+  match older_rate {
+    :never_had => ""
+    :kept => "The family keeps its older rate.\n"
+    :ended(ending) =>
+      "From {ending.from}, {describe_kind(ending.kind)} ends the family's older rate.\n"
+  }
+}
+
+fn standing_line(ahead_by: Money) -> Text {
+  if ahead_by == 0 { return "Payments are level with the lessons taught.\n" }
+
+  direction = if ahead_by > 0 { "ahead of" } else { "behind" }
+  "Payments are {amount_text(ahead_by.abs())} {direction} the lessons taught.\n"
+}
+
+fn tally_row(label: Str, tally: Tally) -> List<Text> {
+  [label, "{tally.lessons}", amount_text(tally.amount)]
+}
+
+// The first line is the whole schedule, so that the column adds up with the credit taken off.
+fn totals_table(settlement: Settlement) -> Text {
+  Settlement { taught, to_come, credited, fees, paid, .. } = settlement
+  rows: List<List<Text>> = [
+    ["", "Lessons", "Amount"],
+    tally_row("Scheduled", Tally {
+      lessons: settlement.lessons.size,
+      amount: fees + credited.amount,
+    }),
+    tally_row("Canceled by the teacher", Tally { ..credited, amount: -credited.amount }),
+    tally_row("Fees for the year", Tally {
+      lessons: taught.lessons + to_come.lessons,
+      amount: fees,
+    }),
+    tally_row("  taught", taught),
+    tally_row("  still to come", to_come),
+    ["Paid", "", amount_text(paid)],
+    ["Balance", "", amount_text(fees - paid)],
+  ]
+  unicode.format_table(rows, [:left, :right, :right])
+}
+
+fn plan_text(plan: Plan) -> Text {
+  match plan {
+    :installments(installments) => {
+      rows: List<List<Text>> = installments.map(one => ["{one.due}", amount_text(one.amount)])
+      "Installments\n{unicode.format_table(rows, [:left, :right])}"
+    }
+    :closing_balance(owed) if owed > 0 => "Closing balance: the family owes {amount_text(owed)}.\n"
+    :closing_balance(owed) if owed < 0 =>
+      "Closing balance: the studio refunds {amount_text(-owed)}.\n"
+    :closing_balance(_) => "Closing balance: nothing is owed.\n"
+  }
+}
+
+pub fn summary(settlement: Settlement) -> Text {
+  terms = settlement.terms
+  "Settled as of {settlement.as_of}.\n"
+    + "{terms.minutes} minutes on {weekday_text(terms.weekday)}s, until {terms.last_day}.\n"
+    + older_rate_line(terms.older_rate)
+    + standing_line(settlement.ahead_by())
+    + "\n{totals_table(settlement)}\n{plan_text(settlement.plan)}"
+}
+
+fn lesson_row(lesson: Lesson, today: Date) -> List<Text> {
+  [
+    "{lesson.date}",
+    weekday_text(weekday_of(lesson.date)),
+    "{lesson.minutes} min",
+    amount_text(lesson.price),
+    if lesson.is_at_older_rate { "older rate" } else { "current rate" },
+    if lesson.is_canceled {
+      "credited"
+    } else if lesson.date <= today {
+      "taught"
+    } else {
+      "to come"
+    },
+  ]
+}
+
+pub fn lesson_list(settlement: Settlement) -> Text {
+  rows = settlement.lessons.map(lesson => lesson_row(lesson, settlement.as_of))
+  "Lessons\n{unicode.format_table(rows, [:left, :left, :right, :right])}"
+}
