@@ -1,4 +1,5 @@
 // One student's year: how it began, and what has happened since.
+import json { Json }
 import time { Date }
 import ./calendar { Weekday }
 import ./money { Transfer }
@@ -27,3 +28,5 @@ pub data Student {
   payments: List<Payment> = [],
   changes: List<Change> = [],  // In any order. Those with the same date apply in the order listed.
 }
+
+Student is Json

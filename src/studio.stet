@@ -1,4 +1,5 @@
 // What a studio sets for all of its families.
+import json { Json }
 import time { Date, YearMonth }
 import ./calendar { Calendar }
 import ./money { Price }
@@ -35,3 +36,5 @@ pub data Studio {
   rates: Rates,
   older_rate_ends_on: List<ChangeKind>,  // The policy. An older rate survives any other change.
 }
+
+Studio is Json
