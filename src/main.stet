@@ -5,21 +5,33 @@ import json { Json }
 import system
 import time { Date }
 import zone
+import ./calendar { Weekday }
 import ./statement
-import ./student { Student }
-import ./studio { Studio }
+import ./student { Change, Student }
+import ./studio { Minutes, Studio }
 import ./tuition
 
 // Resets a music student's monthly payments. It changes no file.
 data Options {
   studio: cli.File,   // the calendar, rates and policy, as JSON
   student: cli.File,  // the enrollment, payments and earlier changes, as JSON
+  weekday: Weekday?,  // move the lesson to this weekday
+  minutes: Minutes?,  // change the lesson's length
+  last_day: Date?,    // change the last day on which the student can have a lesson
+  from: Date?,        // start the change on this day, in place of tomorrow
   today: Date?,       // settle as of the end of this day, in place of today
   lessons: Bool,      // list every lesson too
 }
+  where from is none or weekday is not none or minutes is not none or last_day is not none,
+    "--from needs --weekday, --minutes or --last-day"
 
 Options is cli.Cli {
-  studio as "STUDIO", student as "STUDENT", today as "--today DATE"
+  studio as "STUDIO",
+  student as "STUDENT",
+  weekday as "--weekday",
+  last_day as "--last-day DATE",
+  from as "--from DATE",
+  today as "--today DATE"
 }
 
 type Failure = bad_input(Text) | refused(Text)
@@ -35,14 +47,38 @@ fn local_date() -> Date {
   local.to_local(Clock.now()).date
 }
 
+// Returns tomorrow, or the first day of the year if that's later.
+fn earliest_start(studio: Studio, today: Date) -> Date {
+  tomorrow = today.plus_days(1) else fail Failure.refused("no change can start after {today}")
+  max(tomorrow, studio.calendar.year.first)
+}
+
+fn requested_change(options: Options, studio: Studio, today: Date) -> Change? {
+  Options { weekday, minutes, last_day, .. } = options
+  if weekday is none and minutes is none and last_day is none { return none }
+
+  Change { from: options.from else earliest_start(studio, today), weekday, minutes, last_day }
+}
+
 fn run(options: Options) -> Text {
   studio = read_json<Studio>(options.studio)
   student = read_json<Student>(options.student)
   today = options.today else local_date()
-  settlement = tuition.settle(studio, student, today) catch e { fail Failure.refused("{e}") }
+  change = requested_change(options, studio, today)
+  settlement = match change {
+    some(requested) => tuition.resettle(studio, student, requested, today)
+    none => tuition.settle(studio, student, today)
+  } catch e {
+    fail Failure.refused("{e}")
+  }
 
   var output = statement.summary(settlement)
   if options.lessons { output += "\n{statement.lesson_list(settlement)}" }
+  if change is some(requested) {
+    output += "\nTo keep this change, add it to the end of the student's \"changes\":\n"
+    output += "{json.encode(requested)}\n"
+  }
+
   output
 }
 

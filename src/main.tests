@@ -48,3 +48,44 @@ test "records that the library refuses exit with 1" with scenarios {
       == failure(1, "the payment on 2027-01-04 is dated after today")
   })
 }
+
+test "a change that's kept in the student's file gives the same statement" with scenarios {
+  with_tool(() => {
+    output = run_with("--weekday thursday --minutes 30 --last-day 2027-03-31").stdout
+    (printed, _) = output.cut_text("\nTo keep this change")
+    expect printed.ends_with("Installments\n2027-02-01  115.63\n2027-03-01  115.62\n")
+
+    change = output.lines().last() else panic("there's output")
+    expect change
+      == `{"from":"2027-01-09","weekday":"thursday","minutes":30,"last_day":"2027-03-31"}`
+
+    write_file("student", student_json.replace("[]", "[{change}]"))
+    expect run_with("") == CommandResult { stdout: printed }
+  })
+}
+
+test "before the year begins, a change starts on its first day" with scenarios {
+  with_tool(() => {
+    write_file("student", `{"weekday": "monday", "minutes": 30}`)
+    expect run_command("studio student --today 2026-08-01 --minutes 60").stdout
+      .ends_with(`{"from":"2026-09-07","minutes":60}` + "\n")
+  })
+}
+
+test "a change that's refused says why" with scenarios {
+  with_tool(() => {
+    expect run_with("--minutes 30 --from 2027-01-08")
+      == failure(1, "a new change has to start after today, and not on 2027-01-08")
+    expect run_with("--minutes 30 --from 2028-01-08")
+      == failure(1, "the change from 2028-01-08 doesn't start within the studio's year")
+    expect run_with("--minutes 60")
+      == failure(1, "the family's older rates have no price for the 60-minute lesson on 2027-01-12")
+    expect run_with("--last-day 2026-12-31") == failure(
+      1,
+      "the last day can't be 2026-12-31, since the lesson on 2027-01-05 is before the change starts",
+    )
+    expect run_command("studio student --today 9999-12-31 --minutes 30")
+      == failure(1, "no change can start after 9999-12-31")
+    expect run_with(each("--from 2027-02-01", "--minutes 0", "--weekday someday")).exit_code == 2
+  })
+}

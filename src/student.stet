@@ -30,3 +30,4 @@ pub data Student {
 }
 
 Student is Json
+Change is Json
