@@ -1,0 +1,31 @@
+#!/bin/sh
+# Tests what only the built program shows: the real clock, and the largest calendar.
+set -eu
+
+expect_line() {
+  grep -qxF -- "$1" out || { echo "expected '$1', but got:"; head -20 out; exit 1; }
+}
+
+cat > studio.json <<'END'
+{
+  "calendar": {"year": {"first": "0000-01-01", "last": "9999-12-31"}},
+  "billing": {"first_month": "0000-01", "last_month": "9999-12", "due_day": 31},
+  "rates": [{"minutes": 30, "price": 1000000000}],
+  "older_rate_ends_on": []
+}
+END
+echo '{"weekday": "monday", "minutes": 30}' > student.json
+
+# Ten thousand years are 521,775 whole weeks, here at the highest price.
+"$PROGRAM" studio.json student.json --today 0000-01-01 --weekday friday --lessons > out
+expect_line 'Fees for the year         521775  521,775,000,000,000.00'
+expect_line '9999-12-31  4,348,125,000.00'
+expect_line '9999-12-31  Friday  30 min  1,000,000,000.00  current rate  to come'
+
+# Today is the local date. These two zones never share one, so UTC can't pass for both.
+for zone in EAST-14 WEST+12; do
+  before=$(TZ=$zone date +%F)
+  TZ=$zone "$PROGRAM" studio.json student.json > out
+  after=$(TZ=$zone date +%F)  # It differs only if midnight has just passed.
+  grep -qxF "Settled as of $before." out || expect_line "Settled as of $after."
+done
