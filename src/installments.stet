@@ -16,9 +16,26 @@ pub fn Plan.total(self) -> Money {
   }
 }
 
+// Each installment asks for something, and none for over a cent more than another.
+pub spec fn are_level(installments: [Installment]) -> Bool {
+  every one in installments {
+    one.amount > 0 and every other in installments { one.amount.units <= other.amount.units + 1 }
+  }
+}
+
 // The odd cents go on the earliest installments. That way, when a family pays the first one and is
 // settled again, the others come out as they were.
 pub fn plan_for(balance: Money, due_dates: [Date]) -> Plan {
+  claim (result is :installments(_)) == (balance > 0 and due_dates.size > 0)
+  claim match result {
+    :installments(installments) => installments.sum(one => one.amount) == balance
+    :closing_balance(amount) => amount == balance
+  }
+
+  claim if result is :installments(installments) {
+    are_level(installments) and every one in installments { due_dates.has(one.due) }
+  }
+
   if balance <= 0 or due_dates.is_empty() { return :closing_balance(balance) }
 
   count = min(due_dates.size, balance.units)  // No installment is for less than a cent.
@@ -27,6 +44,8 @@ pub fn plan_for(balance: Money, due_dates: [Date]) -> Plan {
 
   var installments = List<Installment>()
   for index in 0..count {
+    invariant installments.sum(one => one.amount).units == share * index + min(index, odd_cents)
+
     cents = if index < odd_cents { share + 1 } else { share }
     installments.push(Installment { due: due_dates[index], amount: Money.units(cents) })
   }

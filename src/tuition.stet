@@ -1,10 +1,10 @@
 // The library's entry points, which settle a student's year as of the end of a given day.
 import time { Date }
-import ./installments { Plan, plan_for }
+import ./installments { Plan, are_level, plan_for }
 import ./lessons { Lesson, recount }
 import ./money { Money }
 import ./refusals
-import ./student { Change, Student }
+import ./student { Change, Payment, Student }
 import ./studio { Studio }
 import ./terms { Terms, terms_on }
 
@@ -37,8 +37,32 @@ fn remaining_due_dates(studio: Studio, last_day: Date, today: Date) -> List<Date
   studio.billing.due_dates().filter(due => due > today and (stays_all_year or due <= last_day))
 }
 
+// The payments and the plan add up to the prices of the lessons that weren't canceled.
+spec fn adds_up(settlement: Settlement, payments: [Payment]) -> Bool {
+  fees = settlement.lessons.sum(lesson => if lesson.is_canceled { 0 } else { lesson.price.units })
+  paid = payments.sum(payment => payment.amount.units)
+  still_to_pay = match settlement.plan {
+    :installments(installments) => installments.sum(one => one.amount).units
+    :closing_balance(amount) => amount.units
+  }
+
+  paid + still_to_pay == fees and settlement.fees.units == fees and settlement.paid.units == paid
+}
+
+// The installments are level, and none is due in the past, or after a family has left early.
+spec fn is_payable(settlement: Settlement, year_end: Date, today: Date) -> Bool {
+  :installments(installments) = settlement.plan else return true
+  last_day = settlement.terms.last_day
+  are_level(installments) and every one in installments {
+    one.due > today and (one.due <= last_day or last_day == year_end)
+  }
+}
+
 // Settles the year as it stands. Call it before the year begins to get the first installments.
 pub fn settle(studio: Studio, student: Student, today: Date) -> Settlement {
+  claim if succeeds { adds_up(result, student.payments) }
+  claim if succeeds { is_payable(result, studio.calendar.year.last, today) }
+
   refusals.check_dates(studio.calendar, student, today)
   lessons = recount(studio, student)
   refusals.check_leaving_dates(student.changes, lessons)
@@ -57,6 +81,9 @@ pub fn settle(studio: Studio, student: Student, today: Date) -> Settlement {
 // Settles the year with one more change, which has to start after today. To keep the change, add it
 // to the end of the student's `changes`.
 pub fn resettle(studio: Studio, student: Student, change: Change, today: Date) -> Settlement {
+  claim if succeeds { adds_up(result, student.payments) }
+  claim if succeeds { is_payable(result, studio.calendar.year.last, today) }
+
   if change.from <= today { fail refusals.Refusal.backdated_change(change.from) }
   settle(studio, Student { ..student, changes: student.changes + [change] }, today)
 }
