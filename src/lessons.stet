@@ -2,9 +2,9 @@
 import time { Date }
 import ./calendar { weekday_of }
 import ./money { Price }
-import ./student { Student }
+import ./student { Change, Student }
 import ./studio { Minutes, Studio, price_of }
-import ./terms { Terms, terms_on }
+import ./terms { Terms, earlier_terms_are_kept, is_changed_by, terms_on }
 
 pub data Lesson {
   date: Date,
@@ -55,12 +55,64 @@ fn lesson_on(studio: Studio, student: Student, date: Date) -> Lesson? {
   Lesson { date, minutes, price, is_at_older_rate, is_canceled }
 }
 
+spec fn is_counted(studio: Studio, student: Student, day: Date, lessons: [Lesson]) -> Bool {
+  lesson_on(studio, student, day) returns found
+    and (found is not some(lesson) or lessons.has(lesson))
+}
+
 // Returns the lessons in date order, including those that the teacher canceled.
 pub fn recount(studio: Studio, student: Student) -> List<Lesson> {
+  claim if succeeds {
+    every lesson in result {
+      studio.calendar.year.has(lesson.date)
+        and lesson_on(studio, student, lesson.date) returns found
+        and found == lesson
+    }
+  }
+
+  claim if succeeds {
+    every day: Date {
+      if studio.calendar.year.has(day) { is_counted(studio, student, day, result) }
+    }
+  }
+
+  days = studio.calendar.year.first.through(studio.calendar.year.last)
   var lessons = List<Lesson>()
-  for day in studio.calendar.year.first.through(studio.calendar.year.last) {
+  for at, day in days {
+    invariant every lesson in lessons {
+      studio.calendar.year.has(lesson.date)
+        and lesson_on(studio, student, lesson.date) returns found
+        and found == lesson
+    }
+
+    invariant every done in days[..at] { is_counted(studio, student, done, lessons) }
+
     if lesson_on(studio, student, day) is some(lesson) { lessons.push(lesson) }
   }
 
   lessons
+}
+
+pub proof fn earlier_lessons_are_kept(
+  studio: Studio,
+  student: Student,
+  changed: Student,
+  change: Change,
+) {
+  require is_changed_by(student, changed, change)
+  claim if recount(studio, student) returns before {
+    if recount(studio, changed) returns after {
+      every lesson: Lesson {
+        if lesson.date < change.from { after.has(lesson) == before.has(lesson) }
+      }
+    }
+  }
+
+  prove every day: Date {
+    if day < change.from {
+      terms_on(studio, changed, day) == terms_on(studio, student, day)
+    }
+  } by {
+    earlier_terms_are_kept(studio, student, changed, change, day)
+  }
 }

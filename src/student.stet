@@ -29,5 +29,9 @@ pub data Student {
   changes: List<Change> = [],  // In any order. Those with the same date apply in the order listed.
 }
 
+pub fn Student.with_change(self, change: Change) -> Student {
+  Student { ..self, changes: @changes + [change] }
+}
+
 Student is Json
 Change is Json

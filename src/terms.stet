@@ -53,10 +53,44 @@ fn changed_terms(studio: Studio, before: Terms, change: Change) -> Terms {
   Terms { ..after, older_rate: :ended(Ending { from: change.from, kind }) }
 }
 
+fn terms_after(studio: Studio, opening: Terms, changes: [Change]) -> Terms {
+  var terms = opening
+  for change in changes.sorted_by(change => change.from) {
+    terms = changed_terms(studio, terms, change)
+  }
+
+  terms
+}
+
+fn changes_started_by(student: Student, day: Date) -> List<Change> {
+  student.changes.filter(change => change.from <= day)
+}
+
 // A change that starts after `day` is never looked at, which is why a past lesson keeps its price.
 pub fn terms_on(studio: Studio, student: Student, day: Date) -> Terms {
-  started = student.changes.filter(change => change.from <= day).sorted_by(change => change.from)
-  var terms = opening_terms(studio, student)
-  for change in started { terms = changed_terms(studio, terms, change) }
-  terms
+  terms_after(studio, opening_terms(studio, student), changes_started_by(student, day))
+}
+
+pub spec fn is_changed_by(student: Student, changed: Student, change: Change) -> Bool {
+  identical(changed, Student { ..student, changes: changed.changes })
+    and changed.changes == student.changes + [change]
+}
+
+pub proof fn earlier_terms_are_kept(
+  studio: Studio,
+  student: Student,
+  changed: Student,
+  change: Change,
+  day: Date,
+) {
+  require is_changed_by(student, changed, change)
+  require day < change.from
+  claim terms_on(studio, changed, day) == terms_on(studio, student, day)
+
+  prove identical(changes_started_by(changed, day), changes_started_by(student, day))
+  prove opening_terms(studio, changed) == opening_terms(studio, student)
+  prove terms_after(studio, opening_terms(studio, changed), changes_started_by(changed, day))
+    == terms_after(studio, opening_terms(studio, student), changes_started_by(student, day))
+  prove terms_on(studio, changed, day)
+    == terms_after(studio, opening_terms(studio, changed), changes_started_by(changed, day))
 }

@@ -1,7 +1,7 @@
 // The library's entry points, which settle a student's year as of the end of a given day.
 import time { Date }
 import ./installments { Plan, are_level, plan_for }
-import ./lessons { Lesson, recount }
+import ./lessons { Lesson, earlier_lessons_are_kept, recount }
 import ./money { Money }
 import ./refusals
 import ./student { Change, Payment, Student }
@@ -78,12 +78,34 @@ pub fn settle(studio: Studio, student: Student, today: Date) -> Settlement {
   Settlement { as_of: today, lessons, taught, to_come, credited, fees, paid, terms, plan }
 }
 
-// Settles the year with one more change, which has to start after today. To keep the change, add it
-// to the end of the student's `changes`.
+// Settles the year with one more change, which has to start after today. To keep the change, use
+// `student.with_change(change)` from then on.
 pub fn resettle(studio: Studio, student: Student, change: Change, today: Date) -> Settlement {
   claim if succeeds { adds_up(result, student.payments) }
   claim if succeeds { is_payable(result, studio.calendar.year.last, today) }
 
   if change.from <= today { fail refusals.Refusal.backdated_change(change.from) }
-  settle(studio, Student { ..student, changes: student.changes + [change] }, today)
+  settle(studio, student.with_change(change), today)
+}
+
+// A change neither reprices, adds nor removes a lesson up to today, or up to the day it starts.
+pub proof fn taught_lessons_are_kept(
+  studio: Studio,
+  student: Student,
+  change: Change,
+  today: Date,
+) {
+  claim if settle(studio, student, today) returns before {
+    if resettle(studio, student, change, today) returns after {
+      every lesson: Lesson {
+        if lesson.date <= today or lesson.date < change.from {
+          after.lessons.has(lesson) == before.lessons.has(lesson)
+        }
+      }
+    }
+  }
+
+  if student.with_change(change) returns changed {
+    earlier_lessons_are_kept(studio, student, changed, change)
+  }
 }
