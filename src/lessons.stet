@@ -2,9 +2,9 @@
 import time { Date }
 import ./calendar { weekday_of }
 import ./money { Price }
-import ./student { Change, Student }
-import ./studio { Minutes, Studio, price_of }
-import ./terms { Terms, earlier_terms_are_kept, is_changed_by, terms_on }
+import ./student { Change, Student, is_changed_by }
+import ./studio { Minutes, Rate, Studio, price_of }
+import ./terms { Terms, earlier_terms_are_kept, terms_on, touches_policy }
 
 pub data Lesson {
   date: Date,
@@ -44,7 +44,27 @@ fn lesson_price(studio: Studio, student: Student, terms: Terms) -> Price? {
   }
 }
 
+// The lesson costs what's listed for its length, and a family that has older rates is charged by
+// them unless a change that the policy mentions has started.
+pub spec fn is_fairly_priced(studio: Studio, student: Student, lesson: Lesson) -> Bool {
+  rate = Rate { minutes: lesson.minutes, price: lesson.price }
+  if lesson.is_at_older_rate {
+    return student.older_rates is some(older) and older.has(rate)
+  }
+
+  studio.rates.has(rate)
+    and (student.older_rates is none or any change in student.changes {
+      change.from <= lesson.date and touches_policy(studio, change)
+    })
+}
+
 fn lesson_on(studio: Studio, student: Student, date: Date) -> Lesson? {
+  claim if succeeds and result is some(lesson) {
+    lesson.date == date
+      and is_fairly_priced(studio, student, lesson)
+      and lesson.is_at_older_rate == (terms_on(studio, student, date).older_rate is :kept)
+  }
+
   terms = terms_on(studio, student, date)
   if not has_lesson(studio, student, terms, date) { return none }
 

@@ -29,7 +29,15 @@ pub data Student {
   changes: List<Change> = [],  // In any order. Those with the same date apply in the order listed.
 }
 
+// The two are the same student, apart from one more change.
+pub spec fn is_changed_by(student: Student, changed: Student, change: Change) -> Bool {
+  identical(changed, Student { ..student, changes: changed.changes })
+    and changed.changes == student.changes + [change]
+}
+
 pub fn Student.with_change(self, change: Change) -> Student {
+  claim is_changed_by(self, result, change)
+
   Student { ..self, changes: @changes + [change] }
 }
 

@@ -1,7 +1,7 @@
 // Works out which weekday, length, leaving date and rate apply to a student on a given day.
 import time { Date }
 import ./calendar { Weekday }
-import ./student { Change, Student }
+import ./student { Change, Student, is_changed_by }
 import ./studio { ChangeKind, Minutes, Studio }
 
 pub data Ending { from: Date, kind: ChangeKind }
@@ -38,7 +38,34 @@ fn is_change_of_kind(kind: ChangeKind, before: Terms, after: Terms) -> Bool {
   }
 }
 
+// This restates the policy for the claims, from what the change asks for.
+spec fn ends_older_rate(studio: Studio, before: Terms, change: Change) -> Bool {
+  policy = studio.older_rate_ends_on
+  minutes = change.minutes else before.minutes
+  last_day = min(change.last_day else before.last_day, studio.calendar.year.last)
+  (policy.has(:weekday) and (change.weekday else before.weekday) != before.weekday)
+    or (policy.has(:longer_lesson) and minutes > before.minutes)
+    or (policy.has(:shorter_lesson) and minutes < before.minutes)
+    or (policy.has(:earlier_leaving) and last_day < before.last_day)
+    or (policy.has(:later_leaving) and last_day > before.last_day)
+}
+
+// The change sets one of the terms that the policy mentions, in either direction.
+pub spec fn touches_policy(studio: Studio, change: Change) -> Bool {
+  policy = studio.older_rate_ends_on
+  (change.weekday is not none and policy.has(:weekday))
+    or (change.minutes is not none and (policy.has(:longer_lesson) or policy.has(:shorter_lesson)))
+    or (change.last_day is not none
+      and (policy.has(:earlier_leaving) or policy.has(:later_leaving)))
+}
+
 fn changed_terms(studio: Studio, before: Terms, change: Change) -> Terms {
+  claim if before.older_rate is :kept and ends_older_rate(studio, before, change) {
+    result.older_rate is :ended(ending) and ending.from == change.from
+  } else {
+    result.older_rate == before.older_rate
+  }
+
   after = Terms {
     weekday: change.weekday else before.weekday,
     minutes: change.minutes else before.minutes,
@@ -54,8 +81,16 @@ fn changed_terms(studio: Studio, before: Terms, change: Change) -> Terms {
 }
 
 fn terms_after(studio: Studio, opening: Terms, changes: [Change]) -> Terms {
+  require opening.last_day <= studio.calendar.year.last
+  claim result.older_rate == opening.older_rate
+    or any change in changes { touches_policy(studio, change) }
+
   var terms = opening
   for change in changes.sorted_by(change => change.from) {
+    invariant terms.last_day <= studio.calendar.year.last
+    invariant terms.older_rate == opening.older_rate
+      or any one in changes { touches_policy(studio, one) }
+
     terms = changed_terms(studio, terms, change)
   }
 
@@ -68,12 +103,11 @@ fn changes_started_by(student: Student, day: Date) -> List<Change> {
 
 // A change that starts after `day` is never looked at, which is why a past lesson keeps its price.
 pub fn terms_on(studio: Studio, student: Student, day: Date) -> Terms {
-  terms_after(studio, opening_terms(studio, student), changes_started_by(student, day))
-}
+  claim if student.older_rates is not none and result.older_rate is not :kept {
+    any change in student.changes { change.from <= day and touches_policy(studio, change) }
+  }
 
-pub spec fn is_changed_by(student: Student, changed: Student, change: Change) -> Bool {
-  identical(changed, Student { ..student, changes: changed.changes })
-    and changed.changes == student.changes + [change]
+  terms_after(studio, opening_terms(studio, student), changes_started_by(student, day))
 }
 
 pub proof fn earlier_terms_are_kept(

@@ -1,7 +1,7 @@
 // The library's entry points, which settle a student's year as of the end of a given day.
 import time { Date }
 import ./installments { Plan, are_level, plan_for }
-import ./lessons { Lesson, earlier_lessons_are_kept, recount }
+import ./lessons { Lesson, earlier_lessons_are_kept, is_fairly_priced, recount }
 import ./money { Money }
 import ./refusals
 import ./student { Change, Payment, Student }
@@ -62,6 +62,9 @@ spec fn is_payable(settlement: Settlement, year_end: Date, today: Date) -> Bool 
 pub fn settle(studio: Studio, student: Student, today: Date) -> Settlement {
   claim if succeeds { adds_up(result, student.payments) }
   claim if succeeds { is_payable(result, studio.calendar.year.last, today) }
+  claim if succeeds {
+    every lesson in result.lessons { is_fairly_priced(studio, student, lesson) }
+  }
 
   refusals.check_dates(studio.calendar, student, today)
   lessons = recount(studio, student)
@@ -83,6 +86,11 @@ pub fn settle(studio: Studio, student: Student, today: Date) -> Settlement {
 pub fn resettle(studio: Studio, student: Student, change: Change, today: Date) -> Settlement {
   claim if succeeds { adds_up(result, student.payments) }
   claim if succeeds { is_payable(result, studio.calendar.year.last, today) }
+  claim if succeeds {
+    every lesson in result.lessons {
+      is_fairly_priced(studio, student.with_change(change), lesson)
+    }
+  }
 
   if change.from <= today { fail refusals.Refusal.backdated_change(change.from) }
   settle(studio, student.with_change(change), today)
