@@ -80,8 +80,24 @@ spec fn is_counted(studio: Studio, student: Student, day: Date, lessons: [Lesson
     and (found is not some(lesson) or lessons.has(lesson))
 }
 
+// No day has two lessons, none is on a closed day, and just the canceled ones are marked for
+// credit.
+pub spec fn follow_calendar(studio: Studio, student: Student, lessons: [Lesson]) -> Bool {
+  calendar = studio.calendar
+  every at, lesson in lessons {
+    calendar.year.first <= lesson.date <= calendar.year.last
+      and lesson.is_canceled
+        == (calendar.canceled.has(lesson.date) or student.canceled.has(lesson.date))
+      and (every closure in calendar.closed {
+        lesson.date < closure.first or closure.last < lesson.date
+      })
+      and (every earlier in lessons[..at] { earlier.date < lesson.date })
+  }
+}
+
 // Returns the lessons in date order, including those that the teacher canceled.
 pub fn recount(studio: Studio, student: Student) -> List<Lesson> {
+  claim if succeeds { follow_calendar(studio, student, result) }
   claim if succeeds {
     every lesson in result {
       studio.calendar.year.has(lesson.date)
@@ -103,6 +119,14 @@ pub fn recount(studio: Studio, student: Student) -> List<Lesson> {
       studio.calendar.year.has(lesson.date)
         and lesson_on(studio, student, lesson.date) returns found
         and found == lesson
+    }
+
+    invariant every lesson in lessons {
+      lesson.date.day_number() < studio.calendar.year.first.day_number() + at
+    }
+
+    invariant every i, lesson in lessons {
+      every earlier in lessons[..i] { earlier.date < lesson.date }
     }
 
     invariant every done in days[..at] { is_counted(studio, student, done, lessons) }

@@ -1,7 +1,7 @@
 // The library's entry points, which settle a student's year as of the end of a given day.
 import time { Date }
 import ./installments { Plan, are_level, plan_for }
-import ./lessons { Lesson, earlier_lessons_are_kept, is_fairly_priced, recount }
+import ./lessons { Lesson, earlier_lessons_are_kept, follow_calendar, is_fairly_priced, recount }
 import ./money { Money }
 import ./refusals
 import ./student { Change, Payment, Student }
@@ -61,6 +61,7 @@ spec fn is_payable(settlement: Settlement, year_end: Date, today: Date) -> Bool 
 // Settles the year as it stands. Call it before the year begins to get the first installments.
 pub fn settle(studio: Studio, student: Student, today: Date) -> Settlement {
   claim if succeeds { adds_up(result, student.payments) }
+  claim if succeeds { follow_calendar(studio, student, result.lessons) }
   claim if succeeds { is_payable(result, studio.calendar.year.last, today) }
   claim if succeeds {
     every lesson in result.lessons { is_fairly_priced(studio, student, lesson) }
@@ -85,6 +86,7 @@ pub fn settle(studio: Studio, student: Student, today: Date) -> Settlement {
 // `student.with_change(change)` from then on.
 pub fn resettle(studio: Studio, student: Student, change: Change, today: Date) -> Settlement {
   claim if succeeds { adds_up(result, student.payments) }
+  claim if succeeds { follow_calendar(studio, student, result.lessons) }
   claim if succeeds { is_payable(result, studio.calendar.year.last, today) }
   claim if succeeds {
     every lesson in result.lessons {
