@@ -153,13 +153,18 @@ test "every settlement of a year matches the model" (year: Year, steps: List<Ste
           continue
         }
 
-        before = settle(studio, student, date_of(today))
-        after = resettle(studio, student, change, date_of(today))
-        expect after.taught == before.taught
+        if stays_for is not none
+            and history.any(one => one.last_day is not none and one.from > from) {
+          expect resettle(studio, student, change, date_of(today)) fails :leaving_date_replaced(_)
+        } else {
+          after = resettle(studio, student, change, date_of(today))
+          expect after.taught == settle(studio, student, date_of(today)).taught
+          expect after == settle(studio, student.with_change(change), date_of(today))
+        }
 
+        // A teacher can record it either way, since a replaced last day is a leave of absence.
         student.changes.push(change)
         history.push(agreed)
-        expect settle(studio, student, date_of(today)) == after
       }
     }
 

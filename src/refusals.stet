@@ -6,6 +6,7 @@ import ./student { Change, Student }
 
 pub type Refusal =
   | backdated_change(from: Date)
+  | leaving_date_replaced(by_change_from: Date)
   | change_outside_year(from: Date)
   | lesson_after_leaving(lesson: Date, last_day: Date)
   | future_payment(date: Date)
@@ -15,11 +16,25 @@ Refusal is Shown {
   fn text(self) -> LogLine {
     match self {
       :backdated_change(from) => "a new change has to start after today, and not on {from}"
+      :leaving_date_replaced(from) =>
+        "the change from {from} would replace this last day with its own"
       :change_outside_year(from) => "the change from {from} doesn't start within the studio's year"
       :lesson_after_leaving(lesson, last_day) =>
         "the last day can't be {last_day}, since the lesson on {lesson} is before the change starts"
       :future_payment(date) => "the payment on {date} is dated after today"
       :stray_cancellation(date) => "the student had no lesson to cancel on {date}"
+    }
+  }
+}
+
+pub fn check_new_change(student: Student, change: Change, today: Date) {
+  if change.from <= today { fail Refusal.backdated_change(change.from) }
+  if change.last_day is none { return }
+
+  // Otherwise a family that has just given notice would have its lessons start up again.
+  for recorded in student.changes {
+    if recorded.last_day is not none and recorded.from > change.from {
+      fail Refusal.leaving_date_replaced(recorded.from)
     }
   }
 }

@@ -94,7 +94,7 @@ pub fn resettle(studio: Studio, student: Student, change: Change, today: Date) -
     }
   }
 
-  if change.from <= today { fail refusals.Refusal.backdated_change(change.from) }
+  refusals.check_new_change(student, change, today)
   settle(studio, student.with_change(change), today)
 }
 

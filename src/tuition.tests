@@ -95,6 +95,15 @@ test "a family can't leave before a lesson that it had" {
   expect leaving_on("2027-01-04") fails :lesson_after_leaving(_, _)
 }
 
+test "a new leaving date is refused if a recorded change would replace it" {
+  student = sample_student([Change { from: date("2027-04-01"), last_day: date("2027-05-15") }])
+  leaves = Change { from: monday(), last_day: date("2027-01-31") }
+  expect resettle(sample_studio(), student, leaves, today()) fails :leaving_date_replaced(_)
+
+  shorter = Change { from: monday(), minutes: 30 }
+  expect resettle(sample_studio(), student, shorter, today()).terms.last_day == date("2027-05-15")
+}
+
 test "a new change can't start today or earlier" {
   from = date(each("2027-01-08", "2026-10-01"))
   expect resettled(Change { from, minutes: 30 }) fails :backdated_change(_)
