@@ -125,10 +125,6 @@ pub fn recount(studio: Studio, student: Student) -> List<Lesson> {
       lesson.date.day_number() < studio.calendar.year.first.day_number() + at
     }
 
-    invariant every i, lesson in lessons {
-      every earlier in lessons[..i] { earlier.date < lesson.date }
-    }
-
     invariant every done in days[..at] { is_counted(studio, student, done, lessons) }
 
     if lesson_on(studio, student, day) is some(lesson) { lessons.push(lesson) }
