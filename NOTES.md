@@ -20,3 +20,25 @@ SPEC.md leaves these open. Each says what the program does for now.
 4. We never pay for a lesson that the teacher canceled, or for a day when the studio was closed,
    and we never pay for a lesson twice.
 5. Our monthly payments are equal to within a cent, and none is due in the past or after we leave.
+
+## Other rules
+- A change that only restates a term isn't a change, and never ends an older rate.
+- A length or a leaving date is compared with the one in force just before the change.
+- An older rate that has ended doesn't come back, even if the family changes back.
+- An older rate that's kept applies even where it's above the studio's current one.
+- A leaving date after the end of the year means staying to its end.
+- A student who has left comes back on the day that a change with a later leaving date starts.
+- A canceled lesson is credited once, at the price it would have had. A cancellation on a day with
+  no lesson credits nothing. A lesson that the student missed is still charged.
+- The odd cents go on the earliest installments, and no installment is for less than a cent.
+- A family that stays all year pays on every remaining due date, even one after the last lesson. So
+  does one that joins late, even before its first lesson.
+- A due day that a month doesn't have falls on that month's last day.
+- These are refused:
+  - a new change that starts today or earlier, and any change that starts outside the year
+  - a leaving date that's followed by a charged lesson before its change starts
+  - a new leaving date that a recorded change with a later start would replace
+  - a payment dated after today
+  - a student's own cancellation outside the year, or on a weekday that the student never had
+  - a lesson whose length isn't on the price list that applies to it
+  - a price or a payment over a billion, or with a fraction of a cent
