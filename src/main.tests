@@ -46,6 +46,18 @@ test "records that the library refuses exit with 1" with scenarios {
   with_tool(() => {
     expect run_command("studio student --today 2027-01-03")
       == failure(1, "the payment on 2027-01-04 is dated after today")
+
+    write_file("student", `{"weekday": "monday", "minutes": 30, "canceled": ["2027-01-05"]}`)
+    expect run_with("") == failure(1, "the student had no lesson to cancel on 2027-01-05")
+
+    write_file("student", `{"weekday": "monday", "minutes": 20}`)
+    expect run_with("")
+      == failure(1, "the studio's rates have no price for the 20-minute lesson on 2026-09-07")
+
+    recorded = `[{"from": "2027-04-01", "last_day": "2027-05-15"}]`
+    write_file("student", student_json.replace("[]", recorded))
+    expect run_with("--last-day 2027-01-31")
+      == failure(1, "the change from 2027-04-01 would replace this last day with its own")
   })
 }
 
@@ -87,5 +99,25 @@ test "a change that's refused says why" with scenarios {
     expect run_command("studio student --today 9999-12-31 --minutes 30")
       == failure(1, "no change can start after 9999-12-31")
     expect run_with(each("--from 2027-02-01", "--minutes 0", "--weekday someday")).exit_code == 2
+  })
+}
+
+test "a record that has no sensible meaning isn't read" with scenarios {
+  (file, original, edited) = each(
+    ("student", "[]", `[{"from": "2027-02-01"}]`),
+    ("student", "144.90", "1000000000.01"),
+    ("student", "144.90", "-1000000000.01"),
+    ("student", "28.00", "-0.01"),
+    ("studio", "32.00", "1000000000.01"),
+    ("studio", "2026-11-27", "2026-11-25"),
+    ("studio", `"2027-06"`, `"2026-08"`),
+  )
+
+  with_tool(() => {
+    contents = if file == "studio" { studio_json } else { student_json }
+    write_file(file, contents.replace(original, edited))
+    outcome = run_with("")
+    expect outcome.exit_code == 2 and outcome.stdout == ""
+    expect outcome.stderr.starts_with("tuition: {file}: ")
   })
 }

@@ -1,5 +1,6 @@
 import ./samples { date, sample_student, sample_studio }
 import ./student { Change, Student }
+import ./terms { Ending }
 
 fn settled(student: Student) -> Settlement {
   tuition.settle(sample_studio([:weekday]), student, date("2027-01-08"))
@@ -53,3 +54,23 @@ expect plan_text(:closing_balance(0)) == "Closing balance: nothing is owed.\n"
 
 expect standing_line(-5) == "Payments are 5.00 behind the lessons taught.\n"
 expect standing_line(0) == "Payments are level with the lessons taught.\n"
+
+fn ending_line(kind: ChangeKind) -> Text {
+  older_rate_line(:ended(Ending { from: date("2027-01-11"), kind }))
+}
+
+test ending_line {
+  :longer_lesson   => "From 2027-01-11, a longer lesson ends the family's older rate.\n"
+  :shorter_lesson  => "From 2027-01-11, a shorter lesson ends the family's older rate.\n"
+  :earlier_leaving => "From 2027-01-11, an earlier leaving date ends the family's older rate.\n"
+  :later_leaving   => "From 2027-01-11, a later leaving date ends the family's older rate.\n"
+}
+
+expect older_rate_line(:kept) == "The family keeps its older rate.\n"
+expect older_rate_line(:never_had) == ""
+
+test "today's lesson is listed as taught" {
+  settlement = tuition.settle(sample_studio(), sample_student(), date("2027-01-12"))
+  expect lesson_list(settlement)
+    .contains("2027-01-12  Tuesday  45 min  40.25  older rate  taught\n")
+}

@@ -132,3 +132,35 @@ test "a new weekday trades one day's cancellations for another's" {
   change = Change { from: monday(), weekday: :thursday }
   expect resettle(studio, student, change, today()).credited.lessons == 2
 }
+
+test "a lesson that's canceled on the student's new weekday is credited" {
+  moved = sample_student([Change { from: monday(), weekday: :thursday }])
+  student = Student { ..moved, canceled: [date("2027-02-11")] }
+  settlement = settle(sample_studio(), student, today())
+  expect settlement.credited == Tally { lessons: 1, amount: 40.25 }
+  expect settlement.fees == 1408.75
+}
+
+test "a credit is at the lesson's own price, whether that's the older rate or the current one" {
+  student = Student { ..sample_student(), canceled: [date("2026-10-13"), date("2027-02-09")] }
+  expect settle(sample_studio(), Student { ..student, older_rates: none }, today()).credited
+    == Tally { lessons: 2, amount: 93 }
+
+  shorter = Change { from: monday(), minutes: 30 }
+  expect resettle(sample_studio([:shorter_lesson]), student, shorter, today()).credited
+    == Tally { lessons: 2, amount: 72.25 }
+}
+
+test "a student who enrolled until the end of the year, or later, stays all year" {
+  last_day = date(each("2027-06-04", "2027-06-05", "9999-12-31"))
+  expect settle(sample_studio(), Student { ..sample_student(), last_day }, today())
+    == settle(sample_studio(), sample_student(), today())
+}
+
+test "a family can give a last day that only a canceled lesson follows" {
+  student = Student { ..sample_student(), canceled: [date("2027-01-05")] }
+  leaves = Change { from: monday(), last_day: date("2026-12-31") }
+  settlement = resettle(sample_studio(), student, leaves, today())
+  expect settlement.credited == Tally { lessons: 1, amount: 40.25 }
+  expect summary(settlement.plan) == "closing: -120.75"
+}

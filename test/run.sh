@@ -1,5 +1,5 @@
 #!/bin/sh
-# Tests what only the built program shows: the real clock, and the largest calendar.
+# Tests what only the built program shows: the largest calendar, the real clock and lost output.
 set -eu
 
 expect_line() {
@@ -29,3 +29,10 @@ for zone in EAST-14 WEST+12; do
   after=$(TZ=$zone date +%F)  # It differs only if midnight has just passed.
   grep -qxF "Settled as of $before." out || expect_line "Settled as of $after."
 done
+
+# A statement that couldn't be written isn't a success.
+if [ -c /dev/full ]; then
+  status=0
+  "$PROGRAM" studio.json student.json --today 0000-01-01 > /dev/full 2> out || status=$?
+  [ "$status" = 3 ] || { echo "expected exit code 3, but got $status:"; cat out; exit 1; }
+fi
