@@ -2,18 +2,24 @@
 // through the days as a teacher would, and calls none of the library's code.
 import time { Date }
 import ./calendar { Calendar, Span, Weekday }
-import ./installments { Plan }
+import ./installments { Installment, Plan }
+import ./lessons { Lesson }
 import ./money { Money }
 import ./samples { date }
 import ./student { Change, Payment, Student }
 import ./studio { Billing, ChangeKind, Rate, Studio }
-import ./tuition { resettle, settle }
+import ./terms { Ending, OlderRate, Terms }
+import ./tuition { Settlement, Tally, resettle, settle }
 
 // Days are numbered from Monday, 2027-01-04. The year is short, so that events often collide.
 const final_day = 83
-const due_days = [6, 37, 65, 96]  // The 10th of January to April. The last is after the year.
+
+// The first day and the length of January to April, which are billed. April is after the year.
+const months = [(-3, 31), (28, 28), (56, 31), (87, 30)]
 
 type Day = Int where 0 <= it <= final_day
+type NearDay = Int where -7 <= it <= final_day + 7  // This can fall outside the year.
+type Week = Int where 0 <= it <= final_day / 7
 type Wait = Int where 0 <= it <= 20
 type Quarters = Int where 2 <= it <= 4  // A lesson's length, in quarters of an hour.
 type Cents = Int where -5000 <= it <= 30_000
@@ -21,28 +27,59 @@ type Cents = Int where -5000 <= it <= 30_000
 data Year {
   weekday: Weekday,
   quarters: Quarters,
-  first_day: Day?,
+  first_day: NearDay?,
+  last_day: NearDay?,
   has_older_rate: Bool,
   policy: List<ChangeKind>,
   closed_week: Day,
   canceled: List<Day>,
+  due_day: time.Day,
 }
 
 data Request { notice: Wait, weekday: Weekday?, quarters: Quarters?, stays_for: Day? }
-type Step = wait(Wait) | pay(Cents) | request(Request)
+
+type Step =
+  | wait(Wait)
+  | pay(Cents)
+  | request(Request)
+  | cancel_week(Week)  // Cancels the student's own lesson, on the weekday last agreed.
 
 // A request, once its days are counted from the start of the year.
 data Agreed { from: Int, weekday: Weekday?, quarters: Quarters?, last_day: Int? }
 
+// All that the teacher has written down about the student.
+data Diary {
+  year: Year,
+  history: List<Agreed> = [],
+  canceled: List<Int> = [],
+  payments: List<(Int, Cents)> = [],
+}
+
+data Slot { day: Int, quarters: Int, is_older: Bool, is_canceled: Bool }
+
+// The year's lessons, and how things stand at its end.
+data Schedule {
+  slots: List<Slot>,
+  weekday: Weekday,
+  quarters: Int,
+  last_day: Int,
+  older_rate: OlderRate,
+}
+
 fn current_cents(quarters: Int) -> Int { 1500 * quarters + 107 }
 fn older_cents(quarters: Int) -> Int { 1300 * quarters + 1 }
 
-// Returns the cents charged on each day that has a charge, and the student's last day.
-fn model_charges(year: Year, history: [Agreed]) -> (List<(Int, Int)>, Int) {
-  var weekday = year.weekday, quarters: Int = year.quarters, last_day: Int = final_day
-  var is_older = year.has_older_rate, charges = List<(Int, Int)>()
+fn cents_of(slot: Slot) -> Int {
+  if slot.is_older { older_cents(slot.quarters) } else { current_cents(slot.quarters) }
+}
+
+fn model_schedule(diary: Diary) -> Schedule {
+  year = diary.year
+  var weekday = year.weekday, quarters: Int = year.quarters, slots = List<Slot>()
+  var last_day: Int = min(year.last_day else final_day, final_day)
+  var older_rate: OlderRate = if year.has_older_rate { :kept } else { :never_had }
   for day in 0..=final_day {
-    for agreed in history.filter(agreed => agreed.from == day) {
+    for agreed in diary.history.filter(agreed => agreed.from == day) {
       var kinds = List<ChangeKind>()
       if agreed.weekday is some(new) and new != weekday {
         kinds.push(:weekday)
@@ -59,33 +96,67 @@ fn model_charges(year: Year, history: [Agreed]) -> (List<(Int, Int)>, Int) {
         last_day = min(new, final_day)
       }
 
-      if kinds.any(kind => year.policy.has(kind)) { is_older = false }
+      if older_rate is :kept and year.policy.first_where(named => kinds.has(named)) is some(kind) {
+        older_rate = :ended(Ending { from: date_of(day), kind })
+      }
     }
 
     if day % 7 != Int(weekday) or day < (year.first_day else 0) or day > last_day { continue }
     if year.closed_week <= day < year.closed_week + 7 { continue }
-    if year.canceled.any(canceled => canceled == day) { continue }
-    charges.push((day, if is_older { older_cents(quarters) } else { current_cents(quarters) }))
+    is_canceled = year.canceled.any(canceled => canceled == day) or diary.canceled.has(day)
+    slots.push(Slot { day, quarters, is_older: older_rate is :kept, is_canceled })
   }
 
-  (charges, last_day)
+  Schedule { slots, weekday, quarters, last_day, older_rate }
 }
 
-// Deals the balance out a cent at a time. A closing balance has no day.
-fn model_plan(balance: Int, today: Int, last_day: Int) -> List<(Int?, Int)> {
-  days = due_days.filter(day => day > today and (day <= last_day or last_day == final_day))
-  if balance <= 0 or days.is_empty() { return [(none, balance)] }
+// Deals the balance out a cent at a time.
+fn model_plan(balance: Int, due_day: Int, today: Int, last_day: Int) -> Plan {
+  days = months
+    .map(((first, length)) => first + min(due_day, length) - 1)
+    .filter(day => day > today and (day <= last_day or last_day == final_day))
+  if balance <= 0 or days.is_empty() { return :closing_balance(Money.units(balance)) }
 
-  var plan: List<(Int?, Int)> = days.map(day => (some(day), 0))
-  for cent in 0..balance { plan[cent % days.size].1 += 1 }
-  plan.filter(((_, cents)) => cents > 0)
+  var plan = days.map(day => Installment { due: date_of(day), amount: 0 })
+  for cent in 0..balance { plan[cent % days.size].amount += 0.01 }
+  :installments(plan.filter(one => one.amount > 0))
+}
+
+fn tally_of(slots: [Slot]) -> Tally {
+  Tally { lessons: slots.size, amount: Money.units(slots.sum(cents_of)) }
+}
+
+fn model_settlement(diary: Diary, today: Int) -> Settlement {
+  Schedule { slots, weekday, quarters, last_day, older_rate } = model_schedule(diary)
+  charged = slots.filter(slot => not slot.is_canceled)
+  fees = charged.sum(cents_of)
+  paid = diary.payments.sum(((_, cents)) => Int(cents))
+  Settlement {
+    as_of: date_of(today),
+    lessons: slots.map(lesson_of),
+    taught: tally_of(charged.filter(slot => slot.day <= today)),
+    to_come: tally_of(charged.filter(slot => slot.day > today)),
+    credited: tally_of(slots.filter(slot => slot.is_canceled)),
+    fees: Money.units(fees),
+    paid: Money.units(paid),
+    terms: Terms { weekday, minutes: quarters * 15, last_day: date_of(last_day), older_rate },
+    plan: model_plan(fees - paid, diary.year.due_day, today, last_day),
+  }
 }
 
 fn date_of(day: Int) -> Date {
   date("2027-01-04").plus_days(day) else panic("it's in range")
 }
 
-fn day_of(when: Date) -> Int { time.days_between(date("2027-01-04"), when) }
+fn lesson_of(slot: Slot) -> Lesson {
+  Lesson {
+    date: date_of(slot.day),
+    minutes: slot.quarters * 15,
+    price: Money.units(cents_of(slot)),
+    is_at_older_rate: slot.is_older,
+    is_canceled: slot.is_canceled,
+  }
+}
 
 fn rates_of(cents: fn(Int) -> Int) -> List<Rate> {
   [2, 3, 4].map(quarters => Rate { minutes: quarters * 15, price: Money.units(cents(quarters)) })
@@ -101,19 +172,27 @@ fn studio_of(year: Year) -> Studio {
     billing: Billing {
       first_month: date("2027-01-01").year_month(),
       last_month: date("2027-04-01").year_month(),
-      due_day: 10,
+      due_day: year.due_day,
     },
     rates: rates_of(current_cents),
     older_rate_ends_on: year.policy,
   }
 }
 
-fn student_of(year: Year) -> Student {
+fn student_of(diary: Diary) -> Student {
+  year = diary.year
   Student {
     weekday: year.weekday,
     minutes: year.quarters * 15,
     first_day: year.first_day.map(day => date_of(day)),
+    last_day: year.last_day.map(day => date_of(day)),
     older_rates: if year.has_older_rate { rates_of(older_cents) } else { none },
+    canceled: diary.canceled.map(date_of),
+    payments: diary.payments.map(((day, cents)) => Payment {
+      date: date_of(day),
+      amount: Money.units(cents),
+    }),
+    changes: diary.history.map(change_of),
   }
 }
 
@@ -126,35 +205,30 @@ fn change_of(agreed: Agreed) -> Change {
   }
 }
 
-fn plan_in_days(plan: Plan) -> List<(Int?, Int)> {
-  match plan {
-    :installments(all) => all.map(one => (some(day_of(one.due)), one.amount.units))
-    :closing_balance(amount) => [(none, amount.units)]
-  }
-}
-
 test "every settlement of a year matches the model" (year: Year, steps: List<Step>) {
   studio = studio_of(year)
-  var student = student_of(year), history = List<Agreed>(), today = -1, paid = 0
+  var diary = Diary { year }, today = -1
   for step in steps {
     match step {
       :wait(days) => today += days
-      :pay(cents) => {
-        student.payments.push(Payment { date: date_of(today), amount: Money.units(cents) })
-        paid += cents
+      :pay(cents) => diary.payments.push((today, cents))
+      :cancel_week(week) => {
+        weekday = diary.history.filter_map(agreed => agreed.weekday).last() else year.weekday
+        diary.canceled.push(week * 7 + Int(weekday))
       }
       :request(Request { notice, weekday, quarters, stays_for }) => {
         if weekday is none and quarters is none and stays_for is none { continue }
         from = today + 1 + notice
         agreed = Agreed { from, weekday, quarters, last_day: stays_for.map(n => from - 1 + n) }
         change = change_of(agreed)
+        student = student_of(diary)
         if from > final_day {
           expect resettle(studio, student, change, date_of(today)) fails :change_outside_year(_)
           continue
         }
 
         if stays_for is not none
-            and history.any(one => one.last_day is not none and one.from > from) {
+            and diary.history.any(one => one.last_day is not none and one.from > from) {
           expect resettle(studio, student, change, date_of(today)) fails :leaving_date_replaced(_)
         } else {
           after = resettle(studio, student, change, date_of(today))
@@ -163,18 +237,10 @@ test "every settlement of a year matches the model" (year: Year, steps: List<Ste
         }
 
         // A teacher can record it either way, since a replaced last day is a leave of absence.
-        student.changes.push(change)
-        history.push(agreed)
+        diary.history.push(agreed)
       }
     }
 
-    settlement = settle(studio, student, date_of(today))
-    (charges, last_day) = model_charges(year, history)
-    charged = settlement.lessons.filter(lesson => not lesson.is_canceled)
-    expect charged.map(lesson => (day_of(lesson.date), Int(lesson.price.units))) == charges
-    expect settlement.taught.amount.units
-      == charges.filter(((day, _)) => day <= today).sum(((_, cents)) => cents)
-    expect plan_in_days(settlement.plan)
-      == model_plan(charges.sum(((_, cents)) => cents) - paid, today, last_day)
+    expect settle(studio, student_of(diary), date_of(today)) == model_settlement(diary, today)
   }
 }
