@@ -3,8 +3,9 @@
 import time { Date }
 import ./calendar { Calendar, Span, Weekday }
 import ./installments { Installment, Plan }
-import ./lessons { Lesson }
+import ./lessons { Lesson, NoPrice }
 import ./money { Money }
+import ./refusals { Refusal }
 import ./samples { date }
 import ./student { Change, Payment, Student }
 import ./studio { Billing, ChangeKind, Rate, Studio }
@@ -21,12 +22,15 @@ type Day = Int where 0 <= it <= final_day
 type NearDay = Int where -7 <= it <= final_day + 7  // This can fall outside the year.
 type Week = Int where 0 <= it <= final_day / 7
 type Wait = Int where 0 <= it <= 20
-type Quarters = Int where 2 <= it <= 4  // A lesson's length, in quarters of an hour.
+type Notice = Int where -2 <= it <= 20
+type Stay = Int where -10 <= it <= final_day
+type Quarters = Int where 1 <= it <= 5            // A lesson's length, in quarters of an hour.
+type UsualQuarters = Quarters where 2 <= it <= 4  // These are on both price lists.
 type Cents = Int where -5000 <= it <= 30_000
 
 data Year {
   weekday: Weekday,
-  quarters: Quarters,
+  quarters: UsualQuarters,
   first_day: NearDay?,
   last_day: NearDay?,
   has_older_rate: Bool,
@@ -36,12 +40,15 @@ data Year {
   due_day: time.Day,
 }
 
-data Request { notice: Wait, weekday: Weekday?, quarters: Quarters?, stays_for: Day? }
+data Request { notice: Notice, weekday: Weekday?, quarters: Quarters?, stays_for: Stay? }
 
 type Step =
   | wait(Wait)
   | pay(Cents)
+  | pay_on(NearDay, Cents)
   | request(Request)
+  | record(NearDay, Request)  // Writes down a change that was requested on some other day.
+  | cancel(NearDay)
   | cancel_week(Week)  // Cancels the student's own lesson, on the weekday last agreed.
 
 // A request, once its days are counted from the start of the year.
@@ -65,6 +72,12 @@ data Schedule {
   last_day: Int,
   older_rate: OlderRate,
 }
+
+type Problem = refusal(Refusal) | no_price(NoPrice)
+type Outcome = settled(Settlement) | refused(Problem)
+
+const current_lengths = [1, 2, 3, 4]
+const older_lengths = [2, 3, 4, 5]
 
 fn current_cents(quarters: Int) -> Int { 1500 * quarters + 107 }
 fn older_cents(quarters: Int) -> Int { 1300 * quarters + 1 }
@@ -144,6 +157,55 @@ fn model_settlement(diary: Diary, today: Int) -> Settlement {
   }
 }
 
+// Lists every reason to refuse these records.
+fn model_problems(diary: Diary, today: Int) -> List<Problem> {
+  var problems = List<Problem>()
+  for (day, _) in diary.payments {
+    if day > today { problems.push(:refusal(:future_payment(date_of(day)))) }
+  }
+
+  weekdays = diary.history.filter_map(agreed => agreed.weekday) + [diary.year.weekday]
+  for day in diary.canceled {
+    if day < 0 or day > final_day or not weekdays.has(Weekday.all[day % 7]) {
+      problems.push(:refusal(:stray_cancellation(date_of(day))))
+    }
+  }
+
+  slots = model_schedule(diary).slots
+  for Agreed { from, last_day, .. } in diary.history {
+    if from < 0 or from > final_day { problems.push(:refusal(:change_outside_year(date_of(from)))) }
+    left = last_day else continue
+    for slot in slots.filter(slot => left < slot.day < from and not slot.is_canceled) {
+      problems.push(:refusal(:lesson_after_leaving(date_of(slot.day), date_of(left))))
+    }
+  }
+
+  for Slot { day, quarters, is_older, .. } in slots {
+    lengths = if is_older { older_lengths } else { current_lengths }
+    if lengths.has(quarters) { continue }
+    missing = NoPrice { date: date_of(day), minutes: quarters * 15, is_at_older_rate: is_older }
+    problems.push(:no_price(missing))
+  }
+
+  problems
+}
+
+// Lists the further reasons to refuse a change that's requested today.
+fn model_objections(history: [Agreed], agreed: Agreed, today: Int) -> List<Problem> {
+  var problems = List<Problem>()
+  if agreed.from <= today {
+    problems.push(:refusal(:backdated_change(date_of(agreed.from))))
+  }
+
+  for later in history.filter(one => one.from > agreed.from) {
+    if agreed.last_day is not none and later.last_day is not none {
+      problems.push(:refusal(:leaving_date_replaced(date_of(later.from))))
+    }
+  }
+
+  problems
+}
+
 fn date_of(day: Int) -> Date {
   date("2027-01-04").plus_days(day) else panic("it's in range")
 }
@@ -158,8 +220,8 @@ fn lesson_of(slot: Slot) -> Lesson {
   }
 }
 
-fn rates_of(cents: fn(Int) -> Int) -> List<Rate> {
-  [2, 3, 4].map(quarters => Rate { minutes: quarters * 15, price: Money.units(cents(quarters)) })
+fn rates_of(lengths: [Int], cents: fn(Int) -> Int) -> List<Rate> {
+  lengths.map(quarters => Rate { minutes: quarters * 15, price: Money.units(cents(quarters)) })
 }
 
 fn studio_of(year: Year) -> Studio {
@@ -174,7 +236,7 @@ fn studio_of(year: Year) -> Studio {
       last_month: date("2027-04-01").year_month(),
       due_day: year.due_day,
     },
-    rates: rates_of(current_cents),
+    rates: rates_of(current_lengths, current_cents),
     older_rate_ends_on: year.policy,
   }
 }
@@ -186,7 +248,7 @@ fn student_of(diary: Diary) -> Student {
     minutes: year.quarters * 15,
     first_day: year.first_day.map(day => date_of(day)),
     last_day: year.last_day.map(day => date_of(day)),
-    older_rates: if year.has_older_rate { rates_of(older_cents) } else { none },
+    older_rates: if year.has_older_rate { rates_of(older_lengths, older_cents) } else { none },
     canceled: diary.canceled.map(date_of),
     payments: diary.payments.map(((day, cents)) => Payment {
       date: date_of(day),
@@ -205,42 +267,72 @@ fn change_of(agreed: Agreed) -> Change {
   }
 }
 
-test "every settlement of a year matches the model" (year: Year, steps: List<Step>) {
-  studio = studio_of(year)
+fn agreed_on(day: Int, request: Request) -> Agreed? {
+  Request { notice, weekday, quarters, stays_for } = request
+  if weekday is none and quarters is none and stays_for is none { return none }
+
+  from = day + 1 + notice
+  Agreed { from, weekday, quarters, last_day: stays_for.map(days => from - 1 + days) }
+}
+
+fn outcome_of(diary: Diary, change: Change?, today: Int) -> Outcome {
+  studio = studio_of(diary.year)
+  student = student_of(diary)
+  settlement = match change {
+    some(requested) => resettle(studio, student, requested, date_of(today))
+    none => settle(studio, student, date_of(today))
+  } catch e {
+    return match e {
+      Refusal(refusal) => :refused(:refusal(refusal))
+      NoPrice(missing) => :refused(:no_price(missing))
+    }
+  }
+
+  :settled(settlement)
+}
+
+// If there are several reasons to refuse, nothing says which of them the library has to give.
+fn expect_as_modeled(outcome: Outcome, diary: Diary, today: Int, problems: [Problem]) {
+  match outcome {
+    :refused(problem) => expect problems.has(problem)
+    :settled(settlement) => {
+      expect problems.is_empty()
+      expect settlement == model_settlement(diary, today)
+    }
+  }
+}
+
+test "every settlement or refusal in a year matches the model" (year: Year, steps: List<Step>) {
   var diary = Diary { year }, today = -1
   for step in steps {
+    var next = diary
     match step {
       :wait(days) => today += days
-      :pay(cents) => diary.payments.push((today, cents))
+      :pay(cents) => next.payments.push((today, cents))
+      :pay_on(day, cents) => next.payments.push((day, cents))
+      :cancel(day) => next.canceled.push(day)
       :cancel_week(week) => {
         weekday = diary.history.filter_map(agreed => agreed.weekday).last() else year.weekday
-        diary.canceled.push(week * 7 + Int(weekday))
+        next.canceled.push(week * 7 + Int(weekday))
       }
-      :request(Request { notice, weekday, quarters, stays_for }) => {
-        if weekday is none and quarters is none and stays_for is none { continue }
-        from = today + 1 + notice
-        agreed = Agreed { from, weekday, quarters, last_day: stays_for.map(n => from - 1 + n) }
-        change = change_of(agreed)
-        student = student_of(diary)
-        if from > final_day {
-          expect resettle(studio, student, change, date_of(today)) fails :change_outside_year(_)
-          continue
-        }
+      :record(day, request) => next.history.push(agreed_on(day, request) else continue)
+      :request(request) => {
+        agreed = agreed_on(today, request) else continue
 
-        if stays_for is not none
-            and diary.history.any(one => one.last_day is not none and one.from > from) {
-          expect resettle(studio, student, change, date_of(today)) fails :leaving_date_replaced(_)
-        } else {
-          after = resettle(studio, student, change, date_of(today))
-          expect after.taught == settle(studio, student, date_of(today)).taught
-          expect after == settle(studio, student.with_change(change), date_of(today))
-        }
+        // A teacher can record it even over an objection, as for a leave of absence.
+        next.history.push(agreed)
 
-        // A teacher can record it either way, since a replaced last day is a leave of absence.
-        diary.history.push(agreed)
+        outcome = outcome_of(diary, change_of(agreed), today)
+        objections = model_objections(diary.history, agreed, today)
+        expect_as_modeled(outcome, next, today, objections + model_problems(next, today))
+        if outcome is :settled(after) {
+          expect after.taught == model_settlement(diary, today).taught
+        }
       }
     }
 
-    expect settle(studio, student_of(diary), date_of(today)) == model_settlement(diary, today)
+    problems = model_problems(next, today)
+    expect_as_modeled(outcome_of(next, none, today), next, today, problems)
+    if problems.is_empty() { diary = next }  // The teacher strikes out what was refused.
   }
 }
