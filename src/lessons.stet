@@ -1,5 +1,6 @@
 // Lists a student's lessons for the whole year, each with its price.
 import time { Date }
+import ./agreement { history_by, keeps_older_rate, minutes_after }
 import ./calendar { weekday_of }
 import ./money { Price }
 import ./student { Change, Student, is_changed_by }
@@ -58,10 +59,19 @@ pub spec fn is_fairly_priced(studio: Studio, student: Student, lesson: Lesson) -
     })
 }
 
+// The lesson has the length that's agreed for its day. It's at the older rate exactly when the
+// family had one, and no change of a kind that the policy names has started.
+pub spec fn is_on_agreed_terms(studio: Studio, student: Student, lesson: Lesson) -> Bool {
+  history = history_by(student, lesson.date)
+  lesson.minutes == minutes_after(student, history)
+    and lesson.is_at_older_rate == keeps_older_rate(studio, student, history)
+}
+
 fn lesson_on(studio: Studio, student: Student, date: Date) -> Lesson? {
   claim if succeeds and result is some(lesson) {
     lesson.date == date
       and is_fairly_priced(studio, student, lesson)
+      and is_on_agreed_terms(studio, student, lesson)
       and lesson.is_at_older_rate == (terms_on(studio, student, date).older_rate is :kept)
   }
 

@@ -1,5 +1,8 @@
 // Works out which weekday, length, leaving date and rate apply to a student on a given day.
 import time { Date }
+import ./agreement {
+  history_by, is_of_kind, keeps_older_rate, last_day_after, minutes_after, weekday_after,
+}
 import ./calendar { Weekday }
 import ./student { Change, Student, is_changed_by }
 import ./studio { ChangeKind, Minutes, Studio }
@@ -80,14 +83,42 @@ fn changed_terms(studio: Studio, before: Terms, change: Change) -> Terms {
   Terms { ..after, older_rate: :ended(Ending { from: change.from, kind }) }
 }
 
-fn terms_after(studio: Studio, opening: Terms, changes: [Change]) -> Terms {
-  require opening.last_day <= studio.calendar.year.last
-  claim result.older_rate == opening.older_rate
-    or any change in changes { touches_policy(studio, change) }
+// The ending gives the date and the kind of the first change that the policy names.
+spec fn is_first_named(
+  studio: Studio,
+  student: Student,
+  history: [Change],
+  ending: Ending,
+) -> Bool {
+  studio.older_rate_ends_on.has(ending.kind) and any at, change in history {
+    change.from == ending.from
+      and is_of_kind(studio, student, history[..at], change, ending.kind)
+      and keeps_older_rate(studio, student, history[..at])
+  }
+}
 
-  var terms = opening
-  for change in changes.sorted_by(change => change.from) {
+// These are the terms that the enrollment and this history of changes leave in force.
+pub spec fn are_agreed(studio: Studio, student: Student, history: [Change], terms: Terms) -> Bool {
+  terms.weekday == weekday_after(student, history)
+    and terms.minutes == minutes_after(student, history)
+    and terms.last_day == last_day_after(studio, student, history)
+    and match terms.older_rate {
+      :never_had => student.older_rates is none
+      :kept => keeps_older_rate(studio, student, history)
+      :ended(ending) => is_first_named(studio, student, history, ending)
+    }
+}
+
+fn terms_after(studio: Studio, student: Student, history: [Change]) -> Terms {
+  claim are_agreed(studio, student, history, result)
+  claim student.older_rates is none
+    or result.older_rate is :kept
+    or any change in history { touches_policy(studio, change) }
+
+  var terms = opening_terms(studio, student)
+  for at, change in history {
     invariant terms.last_day <= studio.calendar.year.last
+    invariant are_agreed(studio, student, history[..at], terms)
 
     terms = changed_terms(studio, terms, change)
   }
@@ -96,16 +127,19 @@ fn terms_after(studio: Studio, opening: Terms, changes: [Change]) -> Terms {
 }
 
 fn changes_started_by(student: Student, day: Date) -> List<Change> {
-  student.changes.filter(change => change.from <= day)
+  claim result == history_by(student, day)
+
+  student.changes.filter(change => change.from <= day).sorted_by(change => change.from)
 }
 
 // A change that starts after `day` is never looked at, which is why a past lesson keeps its price.
 pub fn terms_on(studio: Studio, student: Student, day: Date) -> Terms {
+  claim are_agreed(studio, student, history_by(student, day), result)
   claim if student.older_rates is not none and result.older_rate is not :kept {
     any change in student.changes { change.from <= day and touches_policy(studio, change) }
   }
 
-  terms_after(studio, opening_terms(studio, student), changes_started_by(student, day))
+  terms_after(studio, student, changes_started_by(student, day))
 }
 
 pub proof fn earlier_terms_are_kept(

@@ -1,12 +1,15 @@
 // The library's entry points, which settle a student's year as of the end of a given day.
 import time { Date }
+import ./agreement { history_by }
 import ./installments { Plan, are_level, plan_for }
-import ./lessons { Lesson, earlier_lessons_are_kept, follow_calendar, is_fairly_priced, recount }
+import ./lessons {
+  Lesson, earlier_lessons_are_kept, follow_calendar, is_fairly_priced, is_on_agreed_terms, recount,
+}
 import ./money { Money }
 import ./refusals
 import ./student { Change, Payment, Student }
 import ./studio { Studio }
-import ./terms { Terms, terms_on }
+import ./terms { Terms, are_agreed, terms_on }
 
 pub data Tally { lessons: Int, amount: Money }
 
@@ -58,6 +61,12 @@ spec fn is_payable(settlement: Settlement, year_end: Date, today: Date) -> Bool 
   }
 }
 
+// Each lesson, and the terms that the statement gives, follow from the records and the policy.
+spec fn follows_agreement(studio: Studio, student: Student, settlement: Settlement) -> Bool {
+  are_agreed(studio, student, history_by(student, studio.calendar.year.last), settlement.terms)
+    and every lesson in settlement.lessons { is_on_agreed_terms(studio, student, lesson) }
+}
+
 // Settles the year as it stands. Call it before the year begins to get the first installments.
 pub fn settle(studio: Studio, student: Student, today: Date) -> Settlement {
   claim if succeeds { adds_up(result, student.payments) }
@@ -66,6 +75,8 @@ pub fn settle(studio: Studio, student: Student, today: Date) -> Settlement {
   claim if succeeds {
     every lesson in result.lessons { is_fairly_priced(studio, student, lesson) }
   }
+
+  claim if succeeds { follows_agreement(studio, student, result) }
 
   refusals.check_dates(studio.calendar, student, today)
   lessons = recount(studio, student)
@@ -92,6 +103,10 @@ pub fn resettle(studio: Studio, student: Student, change: Change, today: Date) -
     every lesson in result.lessons {
       is_fairly_priced(studio, student.with_change(change), lesson)
     }
+  }
+
+  claim if succeeds {
+    follows_agreement(studio, student.with_change(change), result)
   }
 
   refusals.check_new_change(student, change, today)

@@ -1,0 +1,58 @@
+// What a student's records and the studio's policy add up to, for the claims to judge the code by.
+// It calls none of the code that it judges. Keep it that way, or one slip would change both.
+import time { Date }
+import ./calendar { Weekday }
+import ./student { Change, Student }
+import ./studio { ChangeKind, Minutes, Studio }
+
+// The changes that have started by this day, oldest first. Those with one date stay as listed.
+pub spec fn history_by(student: Student, day: Date) -> [Change] {
+  student.changes.filter(change => change.from <= day).sorted_by(change => change.from)
+}
+
+// Each term is what the latest change to it says, or else what the student enrolled with.
+pub spec fn weekday_after(student: Student, history: [Change]) -> Weekday {
+  latest = history.last() else return student.weekday
+  latest.weekday else weekday_after(student, history[..history.size - 1])
+}
+
+pub spec fn minutes_after(student: Student, history: [Change]) -> Minutes {
+  latest = history.last() else return student.minutes
+  latest.minutes else minutes_after(student, history[..history.size - 1])
+}
+
+pub spec fn last_day_after(studio: Studio, student: Student, history: [Change]) -> Date {
+  year_end = studio.calendar.year.last
+  latest = history.last() else return min(student.last_day else year_end, year_end)
+  asked = latest.last_day else return last_day_after(studio, student, history[..history.size - 1])
+  min(asked, year_end)
+}
+
+// Compares what the change asks for with what the earlier ones had left in force.
+pub spec fn is_of_kind(
+  studio: Studio,
+  student: Student,
+  earlier: [Change],
+  change: Change,
+  kind: ChangeKind,
+) -> Bool {
+  minutes = minutes_after(student, earlier)
+  last_day = last_day_after(studio, student, earlier)
+  match kind {
+    :weekday => change.weekday is some(asked) and asked != weekday_after(student, earlier)
+    :longer_lesson => change.minutes is some(asked) and asked > minutes
+    :shorter_lesson => change.minutes is some(asked) and asked < minutes
+    :earlier_leaving => change.last_day is some(asked) and asked < last_day
+    :later_leaving =>
+      change.last_day is some(asked) and asked > last_day and last_day < studio.calendar.year.last
+  }
+}
+
+// The family had an older rate, and none of these changes is of a kind that the policy names.
+pub spec fn keeps_older_rate(studio: Studio, student: Student, history: [Change]) -> Bool {
+  student.older_rates is not none and every at, change in history {
+    every kind in studio.older_rate_ends_on {
+      not is_of_kind(studio, student, history[..at], change, kind)
+    }
+  }
+}
