@@ -7,6 +7,7 @@ import ./studio { ChangeKind, Minutes, Studio }
 
 // The changes that have started by this day, oldest first. Those with one date stay as listed.
 pub spec fn history_by(student: Student, day: Date) -> [Change] {
+  opaque  // Few proofs need to look into the sort, and it slows the others down.
   student.changes.filter(change => change.from <= day).sorted_by(change => change.from)
 }
 
@@ -22,6 +23,8 @@ pub spec fn minutes_after(student: Student, history: [Change]) -> Minutes {
 }
 
 pub spec fn last_day_after(studio: Studio, student: Student, history: [Change]) -> Date {
+  claim result <= studio.calendar.year.last
+
   year_end = studio.calendar.year.last
   latest = history.last() else return min(student.last_day else year_end, year_end)
   asked = latest.last_day else return last_day_after(studio, student, history[..history.size - 1])
@@ -55,4 +58,27 @@ pub spec fn keeps_older_rate(studio: Studio, student: Student, history: [Change]
       not is_of_kind(studio, student, history[..at], change, kind)
     }
   }
+}
+
+// The number that `Date.weekday` gives.
+spec fn number_of(weekday: Weekday) -> Int {
+  match weekday {
+    :monday => 1
+    :tuesday => 2
+    :wednesday => 3
+    :thursday => 4
+    :friday => 5
+    :saturday => 6
+    :sunday => 7
+  }
+}
+
+// The studio is open, and it's the student's weekday, from the first day to the last one agreed.
+// A lesson that the teacher canceled still has its day.
+pub spec fn is_lesson_day(studio: Studio, student: Student, day: Date) -> Bool {
+  history = history_by(student, day)
+  studio.calendar.year.first <= day <= last_day_after(studio, student, history)
+    and (student.first_day is not some(first_day) or first_day <= day)
+    and day.weekday() == number_of(weekday_after(student, history))
+    and every closure in studio.calendar.closed { day < closure.first or closure.last < day }
 }

@@ -1,11 +1,11 @@
 // Lists a student's lessons for the whole year, each with its price.
 import time { Date }
-import ./agreement { history_by, keeps_older_rate, minutes_after }
+import ./agreement { history_by, is_lesson_day, keeps_older_rate, minutes_after }
 import ./calendar { weekday_of }
 import ./money { Price }
 import ./student { Change, Student, is_changed_by }
 import ./studio { Minutes, Rate, Studio, price_of }
-import ./terms { Terms, earlier_terms_are_kept, terms_on, touches_policy }
+import ./terms { Terms, are_agreed, earlier_terms_are_kept, terms_on, touches_policy }
 
 pub data Lesson {
   date: Date,
@@ -29,6 +29,10 @@ NoPrice is Shown {
 }
 
 fn has_lesson(studio: Studio, student: Student, terms: Terms, day: Date) -> Bool {
+  claim if are_agreed(studio, student, history_by(student, day), terms) {
+    result == is_lesson_day(studio, student, day)
+  }
+
   first_day = student.first_day else studio.calendar.year.first
   weekday_of(day) == terms.weekday
     and first_day <= day <= terms.last_day
@@ -68,6 +72,7 @@ pub spec fn is_on_agreed_terms(studio: Studio, student: Student, lesson: Lesson)
 }
 
 fn lesson_on(studio: Studio, student: Student, date: Date) -> Lesson? {
+  claim if succeeds { (result is not none) == is_lesson_day(studio, student, date) }
   claim if succeeds and result is some(lesson) {
     lesson.date == date
       and is_fairly_priced(studio, student, lesson)
@@ -105,9 +110,17 @@ pub spec fn follow_calendar(studio: Studio, student: Student, lessons: [Lesson])
   }
 }
 
+// Each of the student's lesson days has a lesson, and no other day does.
+pub spec fn cover_lesson_days(studio: Studio, student: Student, lessons: [Lesson]) -> Bool {
+  every day: Date {
+    is_lesson_day(studio, student, day) == any lesson in lessons { lesson.date == day }
+  }
+}
+
 // Returns the lessons in date order, including those that the teacher canceled.
 pub fn recount(studio: Studio, student: Student) -> List<Lesson> {
   claim if succeeds { follow_calendar(studio, student, result) }
+  claim if succeeds { cover_lesson_days(studio, student, result) }
   claim if succeeds {
     every lesson in result {
       studio.calendar.year.has(lesson.date)
@@ -138,6 +151,18 @@ pub fn recount(studio: Studio, student: Student) -> List<Lesson> {
     invariant every done in days[..at] { is_counted(studio, student, done, lessons) }
 
     if lesson_on(studio, student, day) is some(lesson) { lessons.push(lesson) }
+  }
+
+  prove every day: Date {
+    if is_lesson_day(studio, student, day) {
+      any lesson in lessons { lesson.date == day }
+    }
+  } by {
+    prove studio.calendar.year.has(day)
+    prove is_counted(studio, student, day, lessons)
+    if lesson_on(studio, student, day) returns found {
+      prove found is some(lesson) and lesson.date == day and lessons.has(lesson)
+    }
   }
 
   lessons

@@ -3,7 +3,8 @@ import time { Date }
 import ./agreement { history_by }
 import ./installments { Plan, are_level, plan_for }
 import ./lessons {
-  Lesson, earlier_lessons_are_kept, follow_calendar, is_fairly_priced, is_on_agreed_terms, recount,
+  Lesson, cover_lesson_days, earlier_lessons_are_kept, follow_calendar, is_fairly_priced,
+  is_on_agreed_terms, recount,
 }
 import ./money { Money }
 import ./refusals
@@ -61,9 +62,11 @@ spec fn is_payable(settlement: Settlement, year_end: Date, today: Date) -> Bool 
   }
 }
 
-// Each lesson, and the terms that the statement gives, follow from the records and the policy.
+// The days with lessons, each one's terms and the terms for the statement follow from the records
+// and the policy.
 spec fn follows_agreement(studio: Studio, student: Student, settlement: Settlement) -> Bool {
   are_agreed(studio, student, history_by(student, studio.calendar.year.last), settlement.terms)
+    and cover_lesson_days(studio, student, settlement.lessons)
     and every lesson in settlement.lessons { is_on_agreed_terms(studio, student, lesson) }
 }
 
