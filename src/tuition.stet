@@ -53,6 +53,20 @@ spec fn adds_up(settlement: Settlement, payments: [Payment]) -> Bool {
   paid + still_to_pay == fees and settlement.fees.units == fees and settlement.paid.units == paid
 }
 
+spec fn is_tally_of(tally: Tally, lessons: [Lesson], is_counted: fn(Lesson) -> Bool) -> Bool {
+  tally.lessons == lessons.count(is_counted)
+    and tally.amount.units == lessons.sum(one => if is_counted(one) { one.price.units } else { 0 })
+}
+
+// Each lesson is in the one subtotal that it belongs to, at its own price.
+spec fn is_itemized(settlement: Settlement, today: Date) -> Bool {
+  lessons = settlement.lessons
+  settlement.as_of == today
+    and is_tally_of(settlement.credited, lessons, one => one.is_canceled)
+    and is_tally_of(settlement.taught, lessons, one => not one.is_canceled and one.date <= today)
+    and is_tally_of(settlement.to_come, lessons, one => not one.is_canceled and today < one.date)
+}
+
 // The installments are level, and none is due in the past, or after a family has left early.
 spec fn is_payable(settlement: Settlement, year_end: Date, today: Date) -> Bool {
   :installments(installments) = settlement.plan else return true
@@ -73,6 +87,7 @@ spec fn follows_agreement(studio: Studio, student: Student, settlement: Settleme
 // Settles the year as it stands. Call it before the year begins to get the first installments.
 pub fn settle(studio: Studio, student: Student, today: Date) -> Settlement {
   claim if succeeds { adds_up(result, student.payments) }
+  claim if succeeds { is_itemized(result, today) }
   claim if succeeds { follow_calendar(studio, student, result.lessons) }
   claim if succeeds { is_payable(result, studio.calendar.year.last, today) }
   claim if succeeds {
@@ -100,6 +115,7 @@ pub fn settle(studio: Studio, student: Student, today: Date) -> Settlement {
 // `student.with_change(change)` from then on.
 pub fn resettle(studio: Studio, student: Student, change: Change, today: Date) -> Settlement {
   claim if succeeds { adds_up(result, student.payments) }
+  claim if succeeds { is_itemized(result, today) }
   claim if succeeds { follow_calendar(studio, student, result.lessons) }
   claim if succeeds { is_payable(result, studio.calendar.year.last, today) }
   claim if succeeds {
