@@ -3,7 +3,7 @@
 import time { Date }
 import ./calendar { Weekday }
 import ./student { Change, Student }
-import ./studio { ChangeKind, Minutes, Studio }
+import ./studio { Billing, ChangeKind, Minutes, Studio }
 
 // The changes that have started by this day, oldest first. Those with one date stay as listed.
 pub spec fn history_by(student: Student, day: Date) -> [Change] {
@@ -81,4 +81,17 @@ pub spec fn is_lesson_day(studio: Studio, student: Student, day: Date) -> Bool {
     and (student.first_day is not some(first_day) or first_day <= day)
     and day.weekday() == number_of(weekday_after(student, history))
     and every closure in studio.calendar.closed { day < closure.first or closure.last < day }
+}
+
+// It's the due day of a month that's billed, or the last day of one that's too short to have it.
+pub spec fn is_due_date(billing: Billing, day: Date) -> Bool {
+  billing.first_month <= day.year_month() <= billing.last_month
+    and day.day == min(billing.due_day, time.days_in_month(day.year, day.month))
+}
+
+// The due date is still to come, and isn't after the last day of a family that leaves early.
+pub spec fn is_still_due(studio: Studio, last_day: Date, today: Date, day: Date) -> Bool {
+  is_due_date(studio.billing, day)
+    and today < day
+    and (day <= last_day or last_day == studio.calendar.year.last)
 }

@@ -36,6 +36,13 @@ pub fn plan_for(balance: Money, due_dates: [Date]) -> Plan {
     are_level(installments) and every one in installments { due_dates.has(one.due) }
   }
 
+  claim if result is :installments(installments) {
+    installments.size == min(due_dates.size, balance.units) and every at, one in installments {
+      one.due == due_dates[at]
+        and every earlier in installments[..at] { earlier.amount >= one.amount }
+    }
+  }
+
   if balance <= 0 or due_dates.is_empty() { return :closing_balance(balance) }
 
   count = min(due_dates.size, balance.units)  // No installment is for less than a cent.
@@ -45,6 +52,10 @@ pub fn plan_for(balance: Money, due_dates: [Date]) -> Plan {
   var installments = List<Installment>()
   for index in 0..count {
     invariant installments.sum(one => one.amount).units == share * index + min(index, odd_cents)
+    invariant installments.size == index and every at, one in installments {
+      one.due == due_dates[at]
+        and one.amount.units == if at < odd_cents { share + 1 } else { share }
+    }
 
     cents = if index < odd_cents { share + 1 } else { share }
     installments.push(Installment { due: due_dates[index], amount: Money.units(cents) })

@@ -1,6 +1,7 @@
 // What a studio sets for all of its families.
 import json { Json }
 import time { Date, YearMonth }
+import ./agreement { is_due_date }
 import ./calendar { Calendar }
 import ./money { Price }
 
@@ -23,8 +24,31 @@ pub fn price_of(rates: [Rate], minutes: Minutes) -> Price? {
 pub data Billing { first_month: YearMonth, last_month: YearMonth, due_day: time.Day }
   where first_month <= last_month, "the last month is before the first"
 
+spec fn month_number(month: YearMonth) -> Int { month.year * 12 + month.month }
+
 pub fn Billing.due_dates(self) -> List<Date> {
-  @first_month.through(@last_month).map(month => month.first_day().with_day(@due_day))
+  claim every day: Date { result.has(day) == is_due_date(self, day) }
+  claim every at, day in result {
+    every earlier in result[..at] { earlier < day }
+  }
+
+  months = @first_month.through(@last_month)
+  prove months.size == month_number(@last_month) - month_number(@first_month) + 1
+  prove every at, month in months { month_number(month) == month_number(@first_month) + at }
+  dates = months.map(month => month.first_day().with_day(@due_day))
+  prove every at, day in dates {
+    month_number(day.year_month()) == month_number(@first_month) + at and is_due_date(self, day)
+  }
+
+  prove every day: Date {
+    if is_due_date(self, day) { dates.has(day) }
+  } by {
+    spec at = month_number(day.year_month()) - month_number(@first_month)
+    prove 0 <= at < dates.size
+    prove dates[at] == day
+  }
+
+  dates
 }
 
 // The kinds of change that a policy can name.

@@ -1,6 +1,6 @@
 // The library's entry points, which settle a student's year as of the end of a given day.
 import time { Date }
-import ./agreement { history_by }
+import ./agreement { history_by, is_still_due }
 import ./installments { Plan, are_level, plan_for }
 import ./lessons {
   Lesson, cover_lesson_days, earlier_lessons_are_kept, follow_calendar, is_fairly_priced,
@@ -30,6 +30,8 @@ pub data Settlement {
 pub fn Settlement.ahead_by(self) -> Money { @paid - @taught.amount }
 
 fn tally(lessons: [Lesson], is_counted: fn(Lesson) -> Bool) -> Tally {
+  claim is_tally_of(result, lessons, is_counted)
+
   counted = lessons.filter(is_counted)
   Tally { lessons: counted.size, amount: counted.sum(lesson => Money(lesson.price)) }
 }
@@ -37,8 +39,42 @@ fn tally(lessons: [Lesson], is_counted: fn(Lesson) -> Bool) -> Tally {
 // A family that stays all year keeps the studio's whole schedule, even if it runs on into the
 // summer. One that leaves early has to be paid up by its last day.
 fn remaining_due_dates(studio: Studio, last_day: Date, today: Date) -> List<Date> {
+  claim every day: Date {
+    result.has(day) == is_still_due(studio, last_day, today, day)
+  }
+
+  claim every at, day in result {
+    every earlier in result[..at] { earlier < day }
+  }
+
   stays_all_year = last_day == studio.calendar.year.last
   studio.billing.due_dates().filter(due => due > today and (stays_all_year or due <= last_day))
+}
+
+// A family that owes money is asked for it once on each due date that remains, with the odd cents
+// first. Only the last dates can be left out, and only when there isn't a cent for each of them.
+spec fn is_spread(studio: Studio, plan: Plan, last_day: Date, today: Date) -> Bool {
+  match plan {
+    :closing_balance(owed) => owed <= 0
+      or every day: Date { not is_still_due(studio, last_day, today, day) }
+    :installments(all) => all.size > 0
+      and (every at, one in all {
+        is_still_due(studio, last_day, today, one.due)
+          and every earlier in all[..at] { earlier.due < one.due and earlier.amount >= one.amount }
+      })
+      and every day: Date {
+        if is_still_due(studio, last_day, today, day) {
+          (any one in all { one.due == day })
+            or every one in all { one.due < day and one.amount == 0.01 }
+        }
+      }
+  }
+}
+
+fn remaining_plan(studio: Studio, balance: Money, last_day: Date, today: Date) -> Plan {
+  claim is_spread(studio, result, last_day, today)
+
+  plan_for(balance, remaining_due_dates(studio, last_day, today))
 }
 
 // The payments and the plan add up to the prices of the lessons that weren't canceled.
@@ -90,6 +126,7 @@ pub fn settle(studio: Studio, student: Student, today: Date) -> Settlement {
   claim if succeeds { is_itemized(result, today) }
   claim if succeeds { follow_calendar(studio, student, result.lessons) }
   claim if succeeds { is_payable(result, studio.calendar.year.last, today) }
+  claim if succeeds { is_spread(studio, result.plan, result.terms.last_day, today) }
   claim if succeeds {
     every lesson in result.lessons { is_fairly_priced(studio, student, lesson) }
   }
@@ -107,7 +144,7 @@ pub fn settle(studio: Studio, student: Student, today: Date) -> Settlement {
   fees = taught.amount + to_come.amount
   paid = student.payments.sum(payment => Money(payment.amount))
   terms = terms_on(studio, student, studio.calendar.year.last)
-  plan = plan_for(fees - paid, remaining_due_dates(studio, terms.last_day, today))
+  plan = remaining_plan(studio, fees - paid, terms.last_day, today)
   Settlement { as_of: today, lessons, taught, to_come, credited, fees, paid, terms, plan }
 }
 
@@ -118,6 +155,7 @@ pub fn resettle(studio: Studio, student: Student, change: Change, today: Date) -
   claim if succeeds { is_itemized(result, today) }
   claim if succeeds { follow_calendar(studio, student, result.lessons) }
   claim if succeeds { is_payable(result, studio.calendar.year.last, today) }
+  claim if succeeds { is_spread(studio, result.plan, result.terms.last_day, today) }
   claim if succeeds {
     every lesson in result.lessons {
       is_fairly_priced(studio, student.with_change(change), lesson)
