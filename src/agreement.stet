@@ -1,7 +1,7 @@
 // What a student's records and the studio's policy add up to, for the claims to judge the code by.
 // It calls none of the code that it judges. Keep it that way, or one slip would change both.
 import time { Date }
-import ./calendar { Weekday }
+import ./calendar { Calendar, Weekday }
 import ./student { Change, Student }
 import ./studio { Billing, ChangeKind, Minutes, Studio }
 
@@ -94,4 +94,55 @@ pub spec fn is_still_due(studio: Studio, last_day: Date, today: Date, day: Date)
   is_due_date(studio.billing, day)
     and today < day
     and (day <= last_day or last_day == studio.calendar.year.last)
+}
+
+// The price list that applies on this day has the length that's agreed for it.
+pub spec fn has_price(studio: Studio, student: Student, day: Date) -> Bool {
+  history = history_by(student, day)
+  minutes = minutes_after(student, history)
+  if keeps_older_rate(studio, student, history) {
+    student.older_rates is some(older) and any rate in older { rate.minutes == minutes }
+  } else {
+    any rate in studio.rates { rate.minutes == minutes }
+  }
+}
+
+// No payment is in the future. Changes and the student's own cancellations are within the year,
+// and each of those cancellations is on a weekday that the student enrolled with or changed to.
+pub spec fn has_sound_dates(calendar: Calendar, student: Student, today: Date) -> Bool {
+  year = calendar.year
+  (every payment in student.payments { payment.date <= today })
+    and (every change in student.changes { year.first <= change.from <= year.last })
+    and every day in student.canceled {
+      year.first <= day <= year.last
+        and (day.weekday() == number_of(student.weekday) or any change in student.changes {
+          change.weekday is some(weekday) and day.weekday() == number_of(weekday)
+        })
+    }
+}
+
+// The day is after a last day that a change gives, but before that change starts.
+pub spec fn is_after_leaving(changes: [Change], day: Date) -> Bool {
+  any change in changes {
+    change.last_day is some(last_day) and last_day < day < change.from
+  }
+}
+
+// None of the reasons for which NOTES.md refuses records applies.
+pub spec fn can_settle(studio: Studio, student: Student, today: Date) -> Bool {
+  has_sound_dates(studio.calendar, student, today) and every day: Date {
+    if is_lesson_day(studio, student, day) {
+      is_canceled = studio.calendar.canceled.has(day) or student.canceled.has(day)
+      has_price(studio, student, day)
+        and (is_canceled or not is_after_leaving(student.changes, day))
+    }
+  }
+}
+
+// The change starts after today, and no later one on record would replace its last day.
+pub spec fn can_add(student: Student, change: Change, today: Date) -> Bool {
+  today < change.from
+    and (change.last_day is none or every recorded in student.changes {
+      recorded.last_day is none or recorded.from <= change.from
+    })
 }

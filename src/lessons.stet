@@ -1,6 +1,6 @@
 // Lists a student's lessons for the whole year, each with its price.
 import time { Date }
-import ./agreement { history_by, is_lesson_day, keeps_older_rate, minutes_after }
+import ./agreement { has_price, history_by, is_lesson_day, keeps_older_rate, minutes_after }
 import ./calendar { weekday_of }
 import ./money { Price }
 import ./student { Change, Student, is_changed_by }
@@ -72,6 +72,7 @@ pub spec fn is_on_agreed_terms(studio: Studio, student: Student, lesson: Lesson)
 }
 
 fn lesson_on(studio: Studio, student: Student, date: Date) -> Lesson? {
+  claim fails == (is_lesson_day(studio, student, date) and not has_price(studio, student, date))
   claim if succeeds { (result is not none) == is_lesson_day(studio, student, date) }
   claim if succeeds and result is some(lesson) {
     lesson.date == date
@@ -119,6 +120,10 @@ pub spec fn cover_lesson_days(studio: Studio, student: Student, lessons: [Lesson
 
 // Returns the lessons in date order, including those that the teacher canceled.
 pub fn recount(studio: Studio, student: Student) -> List<Lesson> {
+  claim succeeds == every day: Date {
+    if is_lesson_day(studio, student, day) { has_price(studio, student, day) }
+  }
+
   claim if succeeds { follow_calendar(studio, student, result) }
   claim if succeeds { cover_lesson_days(studio, student, result) }
   claim if succeeds {

@@ -1,5 +1,6 @@
 // Refuses records that would give a family a wrong bill if they were taken as they are.
 import time { Date }
+import ./agreement { can_add, has_sound_dates, is_after_leaving }
 import ./calendar { Calendar, weekday_of }
 import ./lessons { Lesson }
 import ./student { Change, Student }
@@ -28,6 +29,8 @@ Refusal is Shown {
 }
 
 pub fn check_new_change(student: Student, change: Change, today: Date) {
+  claim succeeds == can_add(student, change, today)
+
   if change.from <= today { fail Refusal.backdated_change(change.from) }
   if change.last_day is none { return }
 
@@ -48,6 +51,8 @@ fn could_be_lesson_day(calendar: Calendar, student: Student, day: Date) -> Bool 
 
 // These dates are most likely mistyped, and would silently reprice a year or lose a credit.
 pub fn check_dates(calendar: Calendar, student: Student, today: Date) {
+  claim succeeds == has_sound_dates(calendar, student, today)
+
   for change in student.changes {
     if not calendar.year.has(change.from) { fail Refusal.change_outside_year(change.from) }
   }
@@ -64,6 +69,10 @@ pub fn check_dates(calendar: Calendar, student: Student, today: Date) {
 // A change can't take back the lessons before its start, so the family would be charged for one
 // after the day that it says it left.
 pub fn check_leaving_dates(changes: [Change], lessons: [Lesson]) {
+  claim fails == any lesson in lessons {
+    not lesson.is_canceled and is_after_leaving(changes, lesson.date)
+  }
+
   for change in changes {
     last_day = change.last_day else continue
     for lesson in lessons {

@@ -1,6 +1,6 @@
 // The library's entry points, which settle a student's year as of the end of a given day.
 import time { Date }
-import ./agreement { history_by, is_still_due }
+import ./agreement { can_add, can_settle, history_by, is_still_due }
 import ./installments { Plan, are_level, plan_for }
 import ./lessons {
   Lesson, cover_lesson_days, earlier_lessons_are_kept, follow_calendar, is_fairly_priced,
@@ -122,6 +122,7 @@ spec fn follows_agreement(studio: Studio, student: Student, settlement: Settleme
 
 // Settles the year as it stands. Call it before the year begins to get the first installments.
 pub fn settle(studio: Studio, student: Student, today: Date) -> Settlement {
+  claim succeeds == can_settle(studio, student, today)
   claim if succeeds { adds_up(result, student.payments) }
   claim if succeeds { is_itemized(result, today) }
   claim if succeeds { follow_calendar(studio, student, result.lessons) }
@@ -151,6 +152,8 @@ pub fn settle(studio: Studio, student: Student, today: Date) -> Settlement {
 // Settles the year with one more change, which has to start after today. To keep the change, use
 // `student.with_change(change)` from then on.
 pub fn resettle(studio: Studio, student: Student, change: Change, today: Date) -> Settlement {
+  claim succeeds
+    == (can_add(student, change, today) and can_settle(studio, student.with_change(change), today))
   claim if succeeds { adds_up(result, student.payments) }
   claim if succeeds { is_itemized(result, today) }
   claim if succeeds { follow_calendar(studio, student, result.lessons) }
