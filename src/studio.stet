@@ -13,6 +13,10 @@ pub data Rate { minutes: Minutes, price: Price }
 pub type Rates = List<Rate> where has_distinct_lengths(it), "a lesson length is listed twice"
 
 fn has_distinct_lengths(rates: [Rate]) -> Bool {
+  claim result == every at, rate in rates {
+    every earlier in rates[..at] { earlier.minutes != rate.minutes }
+  }
+
   Set.of(rates.map(rate => rate.minutes)).size == rates.size
 }
 

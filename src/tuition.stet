@@ -1,6 +1,12 @@
 // The library's entry points, which settle a student's year as of the end of a given day.
+part proofs/tuition
+
 import time { Date }
-import ./agreement { can_add, can_settle, history_by, is_still_due }
+import ./agreement {
+  can_add, can_settle, history_by, is_lesson_day, is_still_due, keeps_older_rate, last_day_after,
+  minutes_after, weekday_after,
+}
+import ./calendar { Calendar }
 import ./installments { Plan, are_level, plan_for }
 import ./lessons {
   Lesson, cover_lesson_days, earlier_lessons_are_kept, follow_calendar, is_fairly_priced,
@@ -192,5 +198,57 @@ pub proof fn taught_lessons_are_kept(
 
   if student.with_change(change) returns changed {
     earlier_lessons_are_kept(studio, student, changed, change)
+  }
+}
+
+// The records have moved on since `today`, by any payments, any cancellations, and any changes that
+// start after it. The rates, the policy, the closures and the enrollment are as they were.
+spec fn has_moved_on(
+  studio: Studio,
+  student: Student,
+  later_studio: Studio,
+  later_student: Student,
+  today: Date,
+) -> Bool {
+  calendar = Calendar { ..studio.calendar, canceled: later_studio.calendar.canceled }
+  Student { canceled, payments, changes, .. } = later_student
+  identical(later_studio, Studio { ..studio, calendar })
+    and identical(later_student, Student { ..student, canceled, payments, changes })
+    and changes.filter(change => change.from <= today)
+      == student.changes.filter(change => change.from <= today)
+}
+
+spec fn is_listed_alike(lesson: Lesson, lessons: [Lesson]) -> Bool {
+  any one in lessons {
+    one.date == lesson.date and one.minutes == lesson.minutes and one.price == lesson.price
+  }
+}
+
+// A lesson that one statement shows as taught has the same length and price on every later one.
+pub proof fn taught_lessons_keep_their_price(
+  studio: Studio,
+  student: Student,
+  today: Date,
+  later_studio: Studio,
+  later_student: Student,
+  later_day: Date,
+) {
+  require has_moved_on(studio, student, later_studio, later_student, today)
+  claim if settle(studio, student, today) returns before {
+    if settle(later_studio, later_student, later_day) returns after {
+      every taught in before.lessons {
+        if taught.date <= today { is_listed_alike(taught, after.lessons) }
+      }
+    }
+  }
+
+  if settle(studio, student, today) returns before {
+    if settle(later_studio, later_student, later_day) returns after {
+      prove every taught in before.lessons {
+        if taught.date <= today { is_listed_alike(taught, after.lessons) }
+      } by {
+        lesson_is_kept(studio, student, today, later_studio, later_student, taught, after.lessons)
+      }
+    }
   }
 }
