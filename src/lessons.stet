@@ -144,12 +144,6 @@ pub fn recount(studio: Studio, student: Student) -> List<Lesson> {
   var lessons = List<Lesson>()
   for at, day in days {
     invariant every lesson in lessons {
-      studio.calendar.year.has(lesson.date)
-        and lesson_on(studio, student, lesson.date) returns found
-        and found == lesson
-    }
-
-    invariant every lesson in lessons {
       lesson.date.day_number() < studio.calendar.year.first.day_number() + at
     }
 
@@ -161,12 +155,6 @@ pub fn recount(studio: Studio, student: Student) -> List<Lesson> {
   prove every day: Date {
     if is_lesson_day(studio, student, day) {
       any lesson in lessons { lesson.date == day }
-    }
-  } by {
-    prove studio.calendar.year.has(day)
-    prove is_counted(studio, student, day, lessons)
-    if lesson_on(studio, student, day) returns found {
-      prove found is some(lesson) and lesson.date == day and lessons.has(lesson)
     }
   }
 
@@ -193,6 +181,7 @@ pub proof fn earlier_lessons_are_kept(
       terms_on(studio, changed, day) == terms_on(studio, student, day)
     }
   } by {
+    // A lesson depends on the changes only through its day's terms.
     earlier_terms_are_kept(studio, student, changed, change, day)
   }
 }

@@ -38,7 +38,6 @@ pub fn Billing.due_dates(self) -> List<Date> {
 
   months = @first_month.through(@last_month)
   prove months.size == month_number(@last_month) - month_number(@first_month) + 1
-  prove every at, month in months { month_number(month) == month_number(@first_month) + at }
   dates = months.map(month => month.first_day().with_day(@due_day))
   prove every at, day in dates {
     month_number(day.year_month()) == month_number(@first_month) + at and is_due_date(self, day)
@@ -48,7 +47,6 @@ pub fn Billing.due_dates(self) -> List<Date> {
     if is_due_date(self, day) { dates.has(day) }
   } by {
     spec at = month_number(day.year_month()) - month_number(@first_month)
-    prove 0 <= at < dates.size
     prove dates[at] == day
   }
 

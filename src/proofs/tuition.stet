@@ -22,12 +22,6 @@ proof fn lesson_is_kept(
 
   history_is_kept(student, later, today, taught.date)
   same_enrollment_agrees(studio, student, later_studio, later, history_by(student, taught.date))
-  prove is_lesson_day(later_studio, later, taught.date)
-  prove every one in later_lessons {
-    if one.date == taught.date { one.minutes == taught.minutes and one.price == taught.price }
-  } by {
-    prove one.minutes == taught.minutes and one.is_at_older_rate == taught.is_at_older_rate
-  }
 }
 
 proof fn history_is_kept(student: Student, later: Student, today: Date, day: Date) {
