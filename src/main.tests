@@ -121,3 +121,18 @@ test "a record that has no sensible meaning isn't read" with scenarios {
     expect outcome.stderr.starts_with("tuition: {file}: ")
   })
 }
+
+test "each option by itself changes the lessons from the date given" with scenarios {
+  (option, next_line) = each(
+    ("--weekday friday", "2027-02-05 Friday 45 min 40.25 older rate to come"),
+    ("--minutes 30", "2027-02-02 Tuesday 30 min 32.00 current rate to come"),
+    ("--last-day 2027-02-01", ""),
+  )
+
+  with_tool(() => {
+    output = run_with("{option} --from 2027-02-01 --lessons").stdout
+    lines = output.lines().map(line => line.words().list().join(" "))
+    at = lines.find("2027-01-26 Tuesday 45 min 40.25 older rate to come") else panic("it's kept")
+    expect lines[at + 1] == next_line
+  })
+}

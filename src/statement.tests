@@ -1,5 +1,5 @@
 import ./samples { date, sample_student, sample_studio }
-import ./student { Change, Student }
+import ./student { Change, Payment, Student }
 import ./terms { Ending }
 
 fn settled(student: Student) -> Settlement {
@@ -73,4 +73,60 @@ test "today's lesson is listed as taught" {
   settlement = tuition.settle(sample_studio(), sample_student(), date("2027-01-12"))
   expect lesson_list(settlement)
     .contains("2027-01-12  Tuesday  45 min  40.25  older rate  taught\n")
+}
+
+// The claims stop at the Settlement. This reads its figures back from the page, as a family would.
+type DayOfYear = Int where 0 <= it <= 300
+type Paid = Int where -50_000 <= it <= 250_000
+
+fn day_of_year(day: DayOfYear) -> Date {
+  date("2026-08-20").plus_days(day) else panic("it's in range")
+}
+
+fn cents_in(word: Str) -> Int {
+  word.replace(",", "").replace(".", "").to_int() else panic("it's an amount")
+}
+
+fn last_figure(line: Str) -> Int { cents_in(line.words().last() else panic("it isn't blank")) }
+
+fn figure_after(label: Str, lines: [Str]) -> Int {
+  last_figure(lines.first_where(line => line.starts_with(label)) else panic("the row is there"))
+}
+
+// Returns what the lines at the foot of a summary ask the family to pay.
+fn asked_for(lines: [Str]) -> Int {
+  if lines.find("Installments") is some(at) { return lines[at + 1..].sum(last_figure) }
+
+  closing = lines.last() else panic("there's a closing line")
+  if closing == "Closing balance: nothing is owed." { return 0 }
+  if closing.contains("the studio refunds") { -last_figure(closing) } else { last_figure(closing) }
+}
+
+test "the printed payments and installments add up to the printed lessons" (
+  today: DayOfYear,
+  last_day: DayOfYear?,
+  canceled: List<DayOfYear>,
+  cents: Paid,
+) {
+  var studio = sample_studio()
+  studio.calendar.canceled = canceled.map(day => day_of_year(day))
+  student = Student {
+    ..sample_student(),
+    last_day: last_day.map(day => day_of_year(day)),
+    payments: [Payment { date: day_of_year(0), amount: Money.units(cents) }],
+  }
+
+  settlement = tuition.settle(studio, student, day_of_year(today))
+  page = summary(settlement)
+  lines = page.lines()
+  fees = figure_after("Fees for the year", lines)
+  expect figure_after("Paid", lines) == cents
+  expect figure_after("Balance", lines) == fees - cents
+  expect asked_for(lines) == fees - cents
+  expect figure_after("Scheduled", lines) + figure_after("Canceled", lines) == fees
+  expect figure_after("  taught", lines) + figure_after("  still to come", lines) == fees
+
+  listing = lesson_list(settlement)
+  charged = listing.lines().filter(line => line.ends_with("taught") or line.ends_with("to come"))
+  expect charged.sum(line => cents_in(line.words().get(4) else panic("it has a price"))) == fees
 }
