@@ -12,6 +12,10 @@ SPEC.md leaves these open. Each says what the program does for now.
 - **Can a change of weekday put two lessons in one week, or none?** Yes. Moving from Tuesday to
   Thursday on a Wednesday gives both lessons. Start the change on a Monday to keep one a week.
 - **Is a missed payment due at once?** No. It's spread over the installments that remain.
+- **May a change that's written down late reprice taught lessons?** Yes. `resettle` refuses a past
+  date, but `settle` can't tell a late entry from an old one, and applies it from its own date.
+- **Should an enrollment with no lessons be refused?** It isn't. A first day after the last day, as
+  from a mistyped year, gives no fees and a refund of all that was paid.
 
 ## Rules that must always hold
 1. What we've paid plus what we're still asked to pay equals the year's fees, to the cent.
@@ -28,6 +32,7 @@ SPEC.md leaves these open. Each says what the program does for now.
 - An older rate that's kept applies even where it's above the studio's current one.
 - A leaving date after the end of the year means staying to its end.
 - A student who has left comes back on the day that a change with a later leaving date starts.
+  Once that change is on record, installments also fall due during the time away.
 - A canceled lesson is credited once, at the price it would have had. A cancellation on a day with
   no lesson credits nothing. A lesson that the student missed is still charged.
 - The odd cents go on the earliest installments, and no installment is for less than a cent.

@@ -69,19 +69,43 @@ Both fail with a `refusals.Refusal` or a `lessons.NoPrice`. To keep a change, us
 `student.with_change(change)` from then on. NOTES.md has the rules that the spec left open.
 
 ## What's proved
-For every settlement that `settle` or `resettle` returns:
-- The payments plus the installments or closing balance equal the prices of the lessons that weren't
-  canceled, to the cent.
-- `resettle` doesn't reprice, add or remove any lesson up to today, or before the change starts.
-- Each lesson costs what's listed for its length. A family with older rates is charged by them
-  unless a change has started that sets a weekday, length or leaving date that the policy mentions.
-  Applying one change is also proved to end the rate exactly when the policy names its kind, such as
-  shorter but not longer. Applying several in the right order is only tested.
-- No day has two lessons, none is on a closed day, and just the canceled ones are credited.
-- The installments are within a cent of each other. None is due today or earlier, or after the last
-  day that the settlement gives for a family that leaves early.
+The claims are on `settle` and `resettle`, and src/agreement.stet defines their terms. For every
+settlement that either returns:
+- **The total.** The payments plus the installments or closing balance equal the prices of the
+  lessons that weren't canceled, to the cent. Each lesson is counted in the right one of taught, to
+  come and credited.
+- **The lessons.** There's one on each day of the year when the studio is open, that's the student's
+  weekday at the time, and that's between the first day and the last day agreed at the time. There
+  are no others. Each has the length agreed for its day, and just the canceled ones are credited.
+- **The older rate.** A lesson costs what's listed for its length. That's on the family's older list
+  exactly when it has one and no change of a kind that the policy names has started. This holds for
+  any number of changes, so a longer or restated length never ends the rate under a policy that
+  names only `shorter_lesson`. If the rate ends, the settlement gives the date and the kind of the
+  first change that ended it.
+- **The installments.** A family that owes money has one on each of the studio's due dates after
+  today, up to its last day if it leaves early. They're within a cent of each other, with the odd
+  cents first. The last dates are left out only if there isn't a cent for each. There's a closing
+  balance only if nothing is owed or no due date remains.
+
+Also:
+- **A taught lesson keeps its price.** `resettle` doesn't reprice, add or remove any lesson up to
+  today, or before the change starts. And a lesson up to today has the same length and price in any
+  later settlement, whatever payments, cancellations and changes that start after today are added.
+- **Refusals.** `settle` and `resettle` refuse when one of the reasons in NOTES.md applies, and
+  never otherwise. The limits on amounts are checked earlier, as a value is read or made.
+
+Where the proofs stop:
+- They're about the records that a call is given. Editing the rates, the policy, the year, its
+  closures or the enrollment can reprice taught lessons. So can adding, editing or removing a change
+  with a past date. The library saves nothing, so it can't notice.
+- They end at the `Settlement`, and say nothing of the command or the printed statement.
+- They're about calls that don't panic. Overflow is checked at run time.
+- They rely on Stet's own dates, decimals and stable sort.
 
 ## What's only tested
-Generated years are compared with a separate, plain model for which days have lessons, their prices,
-the total taught and the due dates. Examples test the refusals, the other subtotals,
-reading the files and the printed statement. Overflow is checked at run time.
+- Which reason a refusal gives, and the dates in it. Generated years are compared with a separate,
+  plain model for that, and for every field of each settlement.
+- The printed statement, by examples, and by reading generated ones back to see that they add up.
+  How far a family is ahead or behind is tested by examples.
+- Reading the files and the options, the limits on amounts, the exit codes and finding today's date,
+  by examples. test/run.sh also runs the built command on the largest calendar.
