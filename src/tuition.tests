@@ -164,3 +164,20 @@ test "a family can give a last day that only a canceled lesson follows" {
   expect settlement.credited == Tally { lessons: 1, amount: 40.25 }
   expect summary(settlement.plan) == "closing: -120.75"
 }
+
+test "a change that's called off before it starts doesn't end the older rate" {
+  from = date("2027-02-01")
+  student = sample_student([Change { from, minutes: 30 }])
+  studio = sample_studio([each(:shorter_lesson, :longer_lesson)])
+  settlement = resettle(studio, student, Change { from, minutes: 45 }, today())
+  expect settlement.terms.older_rate == :kept
+  expect settlement == settle(studio, sample_student(), today())
+}
+
+test "a leaving date that's corrected before it applies is judged as if it had been given first" {
+  student = sample_student([Change { from: monday(), last_day: date("2027-03-31") }])
+  corrected = Change { from: monday(), last_day: date("2027-04-30") }
+  policy = [each(ChangeKind.all)]
+  expect resettle(sample_studio(policy), student, corrected, today())
+    == resettled(corrected, policy)
+}
