@@ -31,33 +31,37 @@ pub spec fn last_day_after(studio: Studio, student: Student, history: [Change]) 
   min(asked, year_end)
 }
 
-// Compares what the change asks for with what the earlier ones had left in force.
+// Compares the terms in force on this day with those of the day before. Terms that were replaced on
+// the day that they were to start were never in force, so they don't come into it.
 pub spec fn is_of_kind(
   studio: Studio,
   student: Student,
-  earlier: [Change],
-  change: Change,
+  history: [Change],
+  day: Date,
   kind: ChangeKind,
 ) -> Bool {
-  minutes = minutes_after(student, earlier)
-  last_day = last_day_after(studio, student, earlier)
+  before = history.filter(change => change.from < day)
+  after = history.filter(change => change.from <= day)
   match kind {
-    :weekday => change.weekday is some(asked) and asked != weekday_after(student, earlier)
-    :longer_lesson => change.minutes is some(asked) and asked > minutes
-    :shorter_lesson => change.minutes is some(asked) and asked < minutes
-    :earlier_leaving => change.last_day is some(asked) and asked < last_day
+    :weekday => weekday_after(student, after) != weekday_after(student, before)
+    :longer_lesson => minutes_after(student, after) > minutes_after(student, before)
+    :shorter_lesson => minutes_after(student, after) < minutes_after(student, before)
+    :earlier_leaving =>
+      last_day_after(studio, student, after) < last_day_after(studio, student, before)
     :later_leaving =>
-      change.last_day is some(asked) and asked > last_day and last_day < studio.calendar.year.last
+      last_day_after(studio, student, after) > last_day_after(studio, student, before)
   }
 }
 
-// The family had an older rate, and none of these changes is of a kind that the policy names.
+// On this day, the terms changed in a way that the policy names.
+pub spec fn is_named(studio: Studio, student: Student, history: [Change], day: Date) -> Bool {
+  any kind in studio.older_rate_ends_on { is_of_kind(studio, student, history, day, kind) }
+}
+
+// The family had an older rate, and its terms have never changed in a way that the policy names.
 pub spec fn keeps_older_rate(studio: Studio, student: Student, history: [Change]) -> Bool {
-  student.older_rates is not none and every at, change in history {
-    every kind in studio.older_rate_ends_on {
-      not is_of_kind(studio, student, history[..at], change, kind)
-    }
-  }
+  student.older_rates is not none
+    and every change in history { not is_named(studio, student, history, change.from) }
 }
 
 // The number that `Date.weekday` gives.

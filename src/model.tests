@@ -92,26 +92,22 @@ fn model_schedule(diary: Diary) -> Schedule {
   var last_day: Int = min(year.last_day else final_day, final_day)
   var older_rate: OlderRate = if year.has_older_rate { :kept } else { :never_had }
   for day in 0..=final_day {
+    (old_weekday, old_quarters, old_last_day) = (weekday, quarters, last_day)
     for agreed in diary.history.filter(agreed => agreed.from == day) {
-      var kinds = List<ChangeKind>()
-      if agreed.weekday is some(new) and new != weekday {
-        kinds.push(:weekday)
-        weekday = new
-      }
+      weekday = agreed.weekday else weekday
+      quarters = agreed.quarters else quarters
+      last_day = min(agreed.last_day else last_day, final_day)
+    }
 
-      if agreed.quarters is some(new) and new != quarters {
-        kinds.push(if new > quarters { :longer_lesson } else { :shorter_lesson })
-        quarters = new
-      }
-
-      if agreed.last_day is some(new) and min(new, final_day) != last_day {
-        kinds.push(if new > last_day { :later_leaving } else { :earlier_leaving })
-        last_day = min(new, final_day)
-      }
-
-      if older_rate is :kept and year.policy.first_where(named => kinds.has(named)) is some(kind) {
-        older_rate = :ended(Ending { from: date_of(day), kind })
-      }
+    // The policy is about what the family sees change from one day to the next.
+    var kinds = List<ChangeKind>()
+    if weekday != old_weekday { kinds.push(:weekday) }
+    if quarters > old_quarters { kinds.push(:longer_lesson) }
+    if quarters < old_quarters { kinds.push(:shorter_lesson) }
+    if last_day > old_last_day { kinds.push(:later_leaving) }
+    if last_day < old_last_day { kinds.push(:earlier_leaving) }
+    if older_rate is :kept and year.policy.first_where(named => kinds.has(named)) is some(kind) {
+      older_rate = :ended(Ending { from: date_of(day), kind })
     }
 
     if day % 7 != Int(weekday) or day < (year.first_day else 0) or day > last_day { continue }

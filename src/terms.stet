@@ -1,7 +1,7 @@
 // Works out which weekday, length, leaving date and rate apply to a student on a given day.
 import time { Date }
 import ./agreement {
-  history_by, is_of_kind, keeps_older_rate, last_day_after, minutes_after, weekday_after,
+  history_by, is_named, is_of_kind, keeps_older_rate, last_day_after, minutes_after, weekday_after,
 }
 import ./calendar { Weekday }
 import ./student { Change, Student, is_changed_by }
@@ -90,11 +90,13 @@ spec fn is_first_named(
   history: [Change],
   ending: Ending,
 ) -> Bool {
-  studio.older_rate_ends_on.has(ending.kind) and any at, change in history {
-    change.from == ending.from
-      and is_of_kind(studio, student, history[..at], change, ending.kind)
-      and keeps_older_rate(studio, student, history[..at])
-  }
+  student.older_rates is not none
+    and studio.older_rate_ends_on.has(ending.kind)
+    and is_of_kind(studio, student, history, ending.from, ending.kind)
+    and (any change in history { change.from == ending.from })
+    and every change in history {
+      ending.from <= change.from or not is_named(studio, student, history, change.from)
+    }
 }
 
 // These are the terms that the enrollment and this history of changes leave in force.
