@@ -27,7 +27,9 @@ SPEC.md leaves these open. Each says what the program does for now.
 
 ## Other rules
 - A change that only restates a term isn't a change, and never ends an older rate.
-- A length or a leaving date is compared with the one in force just before the change.
+- Changes with the same start date count as one, and where they disagree, the last one listed wins.
+  The policy compares the result with the terms of the day before. So a change is called off, with
+  the older rate intact, by another that restores the terms from the same date.
 - An older rate that has ended doesn't come back, even if the family changes back.
 - An older rate that's kept applies even where it's above the studio's current one.
 - A leaving date after the end of the year means staying to its end.

@@ -26,7 +26,7 @@ pub data Student {
   older_rates: Rates? = none,
   canceled: List<Date> = [],  // Days on which the teacher canceled just this student's lesson.
   payments: List<Payment> = [],
-  changes: List<Change> = [],  // In any order. Those with the same date apply in the order listed.
+  changes: List<Change> = [],  // In any order. If two with one date set a term, the later one wins.
 }
 
 // The two are the same student, apart from one more change.

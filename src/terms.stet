@@ -1,4 +1,6 @@
 // Works out which weekday, length, leaving date and rate apply to a student on a given day.
+part proofs/terms
+
 import time { Date }
 import ./agreement {
   history_by, is_named, is_of_kind, keeps_older_rate, last_day_after, minutes_after, weekday_after,
@@ -41,18 +43,6 @@ fn is_change_of_kind(kind: ChangeKind, before: Terms, after: Terms) -> Bool {
   }
 }
 
-// This restates the policy for the claims, from what the change asks for.
-spec fn ends_older_rate(studio: Studio, before: Terms, change: Change) -> Bool {
-  policy = studio.older_rate_ends_on
-  minutes = change.minutes else before.minutes
-  last_day = min(change.last_day else before.last_day, studio.calendar.year.last)
-  (policy.has(:weekday) and (change.weekday else before.weekday) != before.weekday)
-    or (policy.has(:longer_lesson) and minutes > before.minutes)
-    or (policy.has(:shorter_lesson) and minutes < before.minutes)
-    or (policy.has(:earlier_leaving) and last_day < before.last_day)
-    or (policy.has(:later_leaving) and last_day > before.last_day)
-}
-
 // The change sets one of the terms that the policy mentions, in either direction.
 pub spec fn touches_policy(studio: Studio, change: Change) -> Bool {
   policy = studio.older_rate_ends_on
@@ -63,24 +53,21 @@ pub spec fn touches_policy(studio: Studio, change: Change) -> Bool {
 }
 
 fn changed_terms(studio: Studio, before: Terms, change: Change) -> Terms {
-  claim if before.older_rate is :kept and ends_older_rate(studio, before, change) {
-    result.older_rate is :ended(ending) and ending.from == change.from
-  } else {
-    result.older_rate == before.older_rate
-  }
-
-  after = Terms {
+  Terms {
     weekday: change.weekday else before.weekday,
     minutes: change.minutes else before.minutes,
     last_day: within_year(studio, change.last_day else before.last_day),
     older_rate: before.older_rate,
   }
+}
 
-  if before.older_rate is not :kept { return after }
+// Applies the policy to terms that come into force on the day `from`.
+fn older_rate_under(studio: Studio, before: Terms, after: Terms, from: Date) -> OlderRate {
+  if before.older_rate is not :kept { return before.older_rate }
 
   kind = studio.older_rate_ends_on.first_where(named => is_change_of_kind(named, before, after))
-    else return after
-  Terms { ..after, older_rate: :ended(Ending { from: change.from, kind }) }
+    else return :kept
+  :ended(Ending { from, kind })
 }
 
 // The ending gives the date and the kind of the first change that the policy names.
@@ -99,37 +86,57 @@ spec fn is_first_named(
     }
 }
 
-// These are the terms that the enrollment and this history of changes leave in force.
-pub spec fn are_agreed(studio: Studio, student: Student, history: [Change], terms: Terms) -> Bool {
+// The weekday, length and last day are those that the enrollment and these changes leave in force.
+spec fn are_set_by(studio: Studio, student: Student, history: [Change], terms: Terms) -> Bool {
   terms.weekday == weekday_after(student, history)
     and terms.minutes == minutes_after(student, history)
     and terms.last_day == last_day_after(studio, student, history)
-    and match terms.older_rate {
-      :never_had => student.older_rates is none
-      :kept => keeps_older_rate(studio, student, history)
-      :ended(ending) => is_first_named(studio, student, history, ending)
-    }
+}
+
+// So is the older rate.
+pub spec fn are_agreed(studio: Studio, student: Student, history: [Change], terms: Terms) -> Bool {
+  are_set_by(studio, student, history, terms) and match terms.older_rate {
+    :never_had => student.older_rates is none
+    :kept => keeps_older_rate(studio, student, history)
+    :ended(ending) => is_first_named(studio, student, history, ending)
+  }
 }
 
 fn terms_after(studio: Studio, student: Student, history: [Change]) -> Terms {
+  proved require is_in_date_order(history)
   claim are_agreed(studio, student, history, result)
   claim student.older_rates is none
     or result.older_rate is :kept
     or any change in history { touches_policy(studio, change) }
 
-  var terms = opening_terms(studio, student)
+  var in_force = opening_terms(studio, student), agreed = in_force
+  spec var applied = 0  // How many of the changes `in_force` has taken in.
   for at, change in history {
-    invariant terms.last_day <= studio.calendar.year.last
-    invariant are_agreed(studio, student, history[..at], terms)
+    invariant 0 <= applied <= at and is_between_dates(history, applied)
+    invariant applied == at or (at < history.size and history[applied].from == history[at].from)
+    invariant are_set_by(studio, student, history[..applied], in_force)
+    invariant are_set_by(studio, student, history[..at], agreed)
+    invariant is_judged(studio, student, history, applied, in_force.older_rate)
+    invariant student.older_rates is none
+      or in_force.older_rate is :kept
+      or any done in history { touches_policy(studio, done) }
 
-    terms = changed_terms(studio, terms, change)
+    agreed = changed_terms(studio, agreed, change)
+
+    // Changes with one date take effect together, so the policy only sees what they add up to.
+    if history.get(at + 1)?.from == change.from { continue }
+    proof date_is_judged(studio, student, history, applied, at + 1, in_force, agreed)
+    agreed.older_rate = older_rate_under(studio, in_force, agreed, change.from)
+    in_force = agreed
+    spec applied = at + 1
   }
 
-  terms
+  in_force
 }
 
 fn changes_started_by(student: Student, day: Date) -> List<Change> {
   claim result == history_by(student, day)
+  claim is_in_date_order(result)
 
   student.changes.filter(change => change.from <= day).sorted_by(change => change.from)
 }
