@@ -181,3 +181,13 @@ test "a leaving date that's corrected before it applies is judged as if it had b
   expect resettle(sample_studio(policy), student, corrected, today())
     == resettled(corrected, policy)
 }
+
+test "an enrollment that has no day in the year is refused, and not refunded" {
+  student = each(
+    Student { ..sample_student(), first_day: date("2027-10-01") },
+    Student { ..sample_student(), last_day: date("2026-03-31") },
+    Student { ..sample_student(), first_day: date("2026-11-01"), last_day: date("2026-10-31") },
+  )
+
+  expect settle(sample_studio(), student, today()) fails
+}
