@@ -111,6 +111,15 @@ pub spec fn has_price(studio: Studio, student: Student, day: Date) -> Bool {
   }
 }
 
+// The student enrolled for at least one day of the year.
+pub spec fn is_enrolled(calendar: Calendar, student: Student) -> Bool {
+  any day: Date {
+    calendar.year.first <= day <= calendar.year.last
+      and (student.first_day is not some(first_day) or first_day <= day)
+      and (student.last_day is not some(last_day) or day <= last_day)
+  }
+}
+
 // No payment is in the future. Changes and the student's own cancellations are within the year,
 // and each of those cancellations is on a weekday that the student enrolled with or changed to.
 pub spec fn has_sound_dates(calendar: Calendar, student: Student, today: Date) -> Bool {
@@ -134,9 +143,10 @@ pub spec fn is_after_leaving(changes: [Change], day: Date) -> Bool {
 
 // None of the reasons for which NOTES.md refuses records applies.
 pub spec fn can_settle(studio: Studio, student: Student, today: Date) -> Bool {
-  has_sound_dates(studio.calendar, student, today) and every day: Date {
+  calendar = studio.calendar
+  is_enrolled(calendar, student) and has_sound_dates(calendar, student, today) and every day: Date {
     if is_lesson_day(studio, student, day) {
-      is_canceled = studio.calendar.canceled.has(day) or student.canceled.has(day)
+      is_canceled = calendar.canceled.has(day) or student.canceled.has(day)
       has_price(studio, student, day)
         and (is_canceled or not is_after_leaving(student.changes, day))
     }

@@ -156,6 +156,12 @@ fn model_settlement(diary: Diary, today: Int) -> Settlement {
 // Lists every reason to refuse these records.
 fn model_problems(diary: Diary, today: Int) -> List<Problem> {
   var problems = List<Problem>()
+  first = diary.year.first_day else 0
+  last = diary.year.last_day else final_day
+  if first > last or first > final_day or last < 0 {
+    problems.push(:refusal(:empty_enrollment(date_of(first), date_of(last))))
+  }
+
   for (day, _) in diary.payments {
     if day > today { problems.push(:refusal(:future_payment(date_of(day)))) }
   }

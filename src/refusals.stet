@@ -10,6 +10,7 @@ pub type Refusal =
   | leaving_date_replaced(by_change_from: Date)
   | change_outside_year(from: Date)
   | lesson_after_leaving(lesson: Date, last_day: Date)
+  | empty_enrollment(first_day: Date, last_day: Date)
   | future_payment(date: Date)
   | stray_cancellation(date: Date)
 
@@ -22,6 +23,8 @@ Refusal is Shown {
       :change_outside_year(from) => "the change from {from} doesn't start within the studio's year"
       :lesson_after_leaving(lesson, last_day) =>
         "the last day can't be {last_day}, since the lesson on {lesson} is before the change starts"
+      :empty_enrollment(first_day, last_day) =>
+        "the enrollment from {first_day} to {last_day} has no day in the studio's year"
       :future_payment(date) => "the payment on {date} is dated after today"
       :stray_cancellation(date) => "the student had no lesson to cancel on {date}"
     }
