@@ -14,8 +14,6 @@ SPEC.md leaves these open. Each says what the program does for now.
 - **Is a missed payment due at once?** No. It's spread over the installments that remain.
 - **May a change that's written down late reprice taught lessons?** Yes. `resettle` refuses a past
   date, but `settle` can't tell a late entry from an old one, and applies it from its own date.
-- **Should an enrollment with no lessons be refused?** It isn't. A first day after the last day, as
-  from a mistyped year, gives no fees and a refund of all that was paid.
 
 ## Rules that must always hold
 1. What we've paid plus what we're still asked to pay equals the year's fees, to the cent.
@@ -45,6 +43,8 @@ SPEC.md leaves these open. Each says what the program does for now.
   - a new change that starts today or earlier, and any change that starts outside the year
   - a leaving date that's followed by a charged lesson before its change starts
   - a new leaving date that a recorded change with a later start would replace
+  - an enrollment whose first and last days leave it no day in the year. A family that withdraws
+    before its first lesson does so by a change.
   - a payment dated after today
   - a student's own cancellation outside the year, or on a weekday that the student never had
   - a lesson whose length isn't on the price list that applies to it

@@ -50,6 +50,10 @@ test "records that the library refuses exit with 1" with scenarios {
     write_file("student", `{"weekday": "monday", "minutes": 30, "canceled": ["2027-01-05"]}`)
     expect run_with("") == failure(1, "the student had no lesson to cancel on 2027-01-05")
 
+    write_file("student", `{"weekday": "monday", "minutes": 30, "last_day": "2026-03-31"}`)
+    expect run_with("")
+      == failure(1, "the enrollment from 2026-09-07 to 2026-03-31 has no day in the studio's year")
+
     write_file("student", `{"weekday": "monday", "minutes": 20}`)
     expect run_with("")
       == failure(1, "the studio's rates have no price for the 20-minute lesson on 2026-09-07")

@@ -1,6 +1,6 @@
 // Refuses records that would give a family a wrong bill if they were taken as they are.
 import time { Date }
-import ./agreement { can_add, has_sound_dates, is_after_leaving }
+import ./agreement { can_add, has_sound_dates, is_after_leaving, is_enrolled }
 import ./calendar { Calendar, weekday_of }
 import ./lessons { Lesson }
 import ./student { Change, Student }
@@ -42,6 +42,17 @@ pub fn check_new_change(student: Student, change: Change, today: Date) {
     if recorded.last_day is not none and recorded.from > change.from {
       fail Refusal.leaving_date_replaced(recorded.from)
     }
+  }
+}
+
+// One of the dates is most likely mistyped, and the family would be refunded all that it has paid.
+pub fn check_enrollment(calendar: Calendar, student: Student) {
+  claim succeeds == is_enrolled(calendar, student)
+
+  first_day = student.first_day else calendar.year.first
+  last_day = student.last_day else calendar.year.last
+  if max(first_day, calendar.year.first) > min(last_day, calendar.year.last) {
+    fail Refusal.empty_enrollment(first_day, last_day)
   }
 }
 

@@ -110,9 +110,9 @@ test "the printed payments and installments add up to the printed lessons" (
 ) {
   var studio = sample_studio()
   studio.calendar.canceled = canceled.map(day => day_of_year(day))
+  leaves = Change { from: studio.calendar.year.first, last_day: day_of_year(last_day else 300) }
   student = Student {
-    ..sample_student(),
-    last_day: last_day.map(day => day_of_year(day)),
+    ..sample_student([leaves]),
     payments: [Payment { date: day_of_year(0), amount: Money.units(cents) }],
   }
 

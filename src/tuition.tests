@@ -189,5 +189,11 @@ test "an enrollment that has no day in the year is refused, and not refunded" {
     Student { ..sample_student(), first_day: date("2026-11-01"), last_day: date("2026-10-31") },
   )
 
-  expect settle(sample_studio(), student, today()) fails
+  expect settle(sample_studio(), student, today()) fails :empty_enrollment(_, _)
+}
+
+test "a family can still withdraw before its first lesson, and get its money back" {
+  student = Student { ..sample_student(), first_day: date("2027-02-01") }
+  withdraws = Change { from: monday(), last_day: today() }
+  expect summary(resettle(sample_studio(), student, withdraws, today()).plan) == "closing: -724.50"
 }
