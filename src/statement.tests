@@ -31,6 +31,13 @@ test "a summary shows how the installments come about" {
     """
 }
 
+test "a summary doesn't give the terms of a change that starts after the student has left" {
+  moves = Change { from: date("2027-03-01"), weekday: :thursday, minutes: 30 }
+  leaves = Change { from: date("2027-01-09"), last_day: date("2027-01-31") }
+  expect summary(settled(sample_student([moves, leaves]))).lines()[1]
+    == "45 minutes on Tuesdays, until 2027-01-31."
+}
+
 test "the list of lessons shows each one's price and what became of it" {
   student = Student {
     ..sample_student([Change { from: date("2027-01-11"), weekday: :thursday }]),
