@@ -137,3 +137,29 @@ test "the printed payments and installments add up to the printed lessons" (
   charged = listing.lines().filter(line => line.ends_with("taught") or line.ends_with("to come"))
   expect charged.sum(line => cents_in(line.words().get(4) else panic("it has a price"))) == fees
 }
+
+type DayInYear = DayOfYear where 18 <= it <= 288
+
+data Move { from: DayInYear, weekday: Weekday, is_short: Bool }
+
+test "the heading gives the weekday and length of the last lesson that's listed" (
+  moves: List<Move>,
+  last_day: DayOfYear,
+) {
+  studio = sample_studio()
+  leaves = Change { from: studio.calendar.year.first, last_day: day_of_year(last_day) }
+  changes = moves.map(move => Change {
+    from: day_of_year(move.from),
+    weekday: move.weekday,
+    minutes: if move.is_short { 30 } else { 45 },
+  })
+
+  settlement = settled(sample_student(changes + [leaves]))
+  until = min(day_of_year(last_day), studio.calendar.year.last)
+  listing = lesson_list(settlement)
+  last_row = listing.lines().last() else panic("it has a title at least")
+  expect summary(settlement).lines()[1] == match last_row.words().list() {
+    [_, weekday, minutes, ..] => "{minutes} minutes on {weekday}s, until {until}."
+    else => "No lessons this year."
+  }
+}
