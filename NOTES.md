@@ -39,6 +39,7 @@ SPEC.md leaves these open. Each says what the program does for now.
 - A family that stays all year pays on every remaining due date, even one after the last lesson. So
   does one that joins late, even before its first lesson.
 - A due day that a month doesn't have falls on that month's last day.
+- A statement's heading gives the weekday and length of the student's last lesson of the year.
 - These are refused:
   - a new change that starts today or earlier, and any change that starts outside the year
   - a leaving date that's followed by a charged lesson before its change starts

@@ -21,6 +21,12 @@ table describe_kind(kind: ChangeKind) -> Str {
   :later_leaving   => "a later leaving date"
 }
 
+// This goes by the last lesson, since the final terms can be from a change that starts after it.
+fn schedule_line(lessons: [Lesson], last_day: Date) -> Text {
+  last = lessons.last() else return "No lessons this year.\n"
+  "{last.minutes} minutes on {weekday_text(weekday_of(last.date))}s, until {last_day}.\n"
+}
+
 fn older_rate_line(older_rate: OlderRate) -> Text {
   match older_rate {
     :never_had => ""
@@ -79,7 +85,7 @@ fn plan_text(plan: Plan) -> Text {
 pub fn summary(settlement: Settlement) -> Text {
   terms = settlement.terms
   "Settled as of {settlement.as_of}.\n"
-    + "{terms.minutes} minutes on {weekday_text(terms.weekday)}s, until {terms.last_day}.\n"
+    + schedule_line(settlement.lessons, terms.last_day)
     + older_rate_line(terms.older_rate)
     + standing_line(settlement.ahead_by())
     + "\n{totals_table(settlement)}\n{plan_text(settlement.plan)}"

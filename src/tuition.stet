@@ -28,7 +28,7 @@ pub data Settlement {
   credited: Tally,  // Canceled by the teacher, so they're in neither of the other two.
   fees: Money,      // For the lessons taught and to come.
   paid: Money,
-  terms: Terms,  // Once every change has started.
+  terms: Terms,  // Once every change has started, even one that starts after the last lesson.
   plan: Plan,
 }
 
