@@ -93,7 +93,7 @@ spec fn are_set_by(studio: Studio, student: Student, history: [Change], terms: T
     and terms.last_day == last_day_after(studio, student, history)
 }
 
-// So is the older rate.
+// Those terms are right, and the older rate is kept or ended as the policy says.
 pub spec fn are_agreed(studio: Studio, student: Student, history: [Change], terms: Terms) -> Bool {
   are_set_by(studio, student, history, terms) and match terms.older_rate {
     :never_had => student.older_rates is none
@@ -114,12 +114,11 @@ fn terms_after(studio: Studio, student: Student, history: [Change]) -> Terms {
   for at, change in history {
     invariant 0 <= applied <= at and is_between_dates(history, applied)
     invariant applied == at or (at < history.size and history[applied].from == history[at].from)
+
+    // `in_force` stays as it was the day before, while `agreed` takes in the date's changes.
     invariant are_set_by(studio, student, history[..applied], in_force)
     invariant are_set_by(studio, student, history[..at], agreed)
     invariant is_judged(studio, student, history, applied, in_force.older_rate)
-    invariant student.older_rates is none
-      or in_force.older_rate is :kept
-      or any done in history { touches_policy(studio, done) }
 
     agreed = changed_terms(studio, agreed, change)
 

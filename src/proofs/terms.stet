@@ -69,7 +69,6 @@ proof fn filter_is_prefix(history: [Change], count: Int, is_kept: fn(Change) -> 
 
   filter_join(history[..count], history[count..], is_kept)
   filter_all(history[..count], is_kept)
-  filter_none(history[count..], is_kept)
 }
 
 // A term that no change sets is still the one that the student enrolled with.
