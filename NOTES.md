@@ -9,11 +9,24 @@ SPEC.md leaves these open. Each says what the program does for now.
   it keeps that list and the length isn't on it, the change is refused. Nothing is prorated.
 - **What if the policy ends an older rate when a family leaves early?** The lessons between the
   start of the change and the leaving date cost the current rate. Earlier ones aren't repriced.
+  Any last day before the end of the year counts, even the day of the student's last lesson, which
+  drops no lesson. That could count as staying all year.
+- **Should a change that no lesson falls under end an older rate?** It does, if it was in force for
+  a day: when it's undone a few days later, or starts after the student has left. The alternative is
+  to end the rate only at the first lesson on the new terms.
 - **Can a change of weekday put two lessons in one week, or none?** Yes. Moving from Tuesday to
   Thursday on a Wednesday gives both lessons. Start the change on a Monday to keep one a week.
 - **Is a missed payment due at once?** No. It's spread over the installments that remain.
 - **May a change that's written down late reprice taught lessons?** Yes. `resettle` refuses a past
   date, but `settle` can't tell a late entry from an old one, and applies it from its own date.
+  That breaks rule 2 below. To refuse it, each change would need the date on which it was recorded.
+- **Can the studio's rates change during the year?** No. A price list has no start date, so editing
+  one reprices taught lessons too. A rise in the middle of a year would need dated lists.
+- **Should a closure or a studio-wide cancellation outside the year be refused?** It's ignored, so
+  a list can be kept from year to year. But if its year is mistyped, every family is charged for
+  those lessons with no warning. A student's own cancellation outside the year is refused.
+- **Does a family pay while the student is away?** Yes, once a return is on record. The alternative
+  is to pause the installments, and make the others larger.
 
 ## Rules that must always hold
 1. What we've paid plus what we're still asked to pay equals the year's fees, to the cent.
@@ -28,11 +41,11 @@ SPEC.md leaves these open. Each says what the program does for now.
 - Changes with the same start date count as one, and where they disagree, the last one listed wins.
   The policy compares the result with the terms of the day before. So a change is called off, with
   the older rate intact, by another that restores the terms from the same date.
+- A new weekday or length lasts only until a recorded change with a later start sets its own.
 - An older rate that has ended doesn't come back, even if the family changes back.
 - An older rate that's kept applies even where it's above the studio's current one.
 - A leaving date after the end of the year means staying to its end.
 - A student who has left comes back on the day that a change with a later leaving date starts.
-  Once that change is on record, installments also fall due during the time away.
 - A canceled lesson is credited once, at the price it would have had. A cancellation on a day with
   no lesson credits nothing. A lesson that the student missed is still charged.
 - The odd cents go on the earliest installments, and no installment is for less than a cent.

@@ -78,10 +78,10 @@ settlement that either returns:
   weekday at the time, and that's between the first day and the last day agreed at the time. There
   are no others. Each has the length agreed for its day, and just the canceled ones are credited.
 - **The older rate.** A lesson costs what's listed for its length. That's on the family's older list
-  exactly when it has one and no change of a kind that the policy names has started. This holds for
-  any number of changes, so a longer or restated length never ends the rate under a policy that
-  names only `shorter_lesson`. If the rate ends, the settlement gives the date and the kind of the
-  first change that ended it.
+  exactly when it has one, and its terms haven't yet changed from one day to the next in a way that
+  the policy names. So a term that's only restated, or that's replaced from the day it was to start,
+  never ends the rate. If the rate ends, the settlement gives the first such day, and a kind of
+  change that the policy names and that happened on it.
 - **The installments.** A family that owes money has one on each of the studio's due dates after
   today, up to its last day if it leaves early. They're within a cent of each other, with the odd
   cents first. The last dates are left out only if there isn't a cent for each. There's a closing
@@ -105,7 +105,8 @@ Where the proofs stop:
 ## What's only tested
 - Which reason a refusal gives, and the dates in it. Generated years are compared with a separate,
   plain model for that, and for every field of each settlement.
-- The printed statement, by examples, and by reading generated ones back to see that they add up.
-  How far a family is ahead or behind is tested by examples.
+- The printed statement, by examples, and by reading generated ones back to see that they add up and
+  that the heading matches the last lesson. How far a family is ahead or behind is tested by
+  examples.
 - Reading the files and the options, the limits on amounts, the exit codes and finding today's date,
   by examples. test/run.sh also runs the built command on the largest calendar.
