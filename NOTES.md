@@ -3,10 +3,6 @@
 ## Open questions for the owner
 SPEC.md leaves these open. Each says what the program does for now.
 
-- **Is today's lesson already taught?** Yes. An account is settled as of the end of the day, so a
-  new change starts tomorrow at the earliest, and so do the new installments.
-- **What does an older rate charge for a new length?** The family has a whole older price list. If
-  it keeps that list and the length isn't on it, the change is refused. Nothing is prorated.
 - **What if the policy ends an older rate when a family leaves early?** The lessons between the
   start of the change and the leaving date cost the current rate. Earlier ones aren't repriced.
   Any last day before the end of the year counts, even the day of the student's last lesson, which
@@ -14,40 +10,41 @@ SPEC.md leaves these open. Each says what the program does for now.
 - **Should a change that no lesson falls under end an older rate?** It does, if it was in force for
   a day: when it's undone a few days later, or starts after the student has left. The alternative is
   to end the rate only at the first lesson on the new terms.
-- **Can a change of weekday put two lessons in one week, or none?** Yes. Moving from Tuesday to
-  Thursday on a Wednesday gives both lessons. Start the change on a Monday to keep one a week.
-- **Is a missed payment due at once?** No. It's spread over the installments that remain.
-- **May a change that's written down late reprice taught lessons?** Yes. `resettle` refuses a past
-  date, but `settle` can't tell a late entry from an old one, and applies it from its own date.
-  That breaks rule 2 below. To refuse it, each change would need the date on which it was recorded.
-- **Can the studio's rates change during the year?** No. A price list has no start date, so editing
-  one reprices taught lessons too. A rise in the middle of a year would need dated lists.
 - **Should a closure or a studio-wide cancellation outside the year be refused?** It's ignored, so
   a list can be kept from year to year. But if its year is mistyped, every family is charged for
   those lessons with no warning. A student's own cancellation outside the year is refused.
-- **Does a family pay while the student is away?** Yes, once a return is on record. The alternative
-  is to pause the installments, and make the others larger.
 
 ## Rules that must always hold
 1. What we've paid plus what we're still asked to pay equals the year's fees, to the cent.
-2. A lesson that's already been taught keeps its price.
+2. A lesson that's already been taught keeps its price, whatever is canceled or changed afterwards.
 3. We lose our older rate only through a kind of change that the studio's policy names.
 4. We never pay for a lesson that the teacher canceled, or for a day when the studio was closed,
    and we never pay for a lesson twice.
 5. Our monthly payments are equal to within a cent, and none is due in the past or after we leave.
+6. A length that our older list lacks never costs us more than the studio's own price.
 
 ## Other rules
+- Today's lesson is taught. An account is settled as of the end of the day, so a new change starts
+  tomorrow at the earliest, and so do the new installments.
+- A new weekday may put two lessons in one week, or none. Moving from Tuesday to Thursday on a
+  Wednesday gives both lessons. Start the change on a Monday to keep one a week.
 - A change that only restates a term isn't a change, and never ends an older rate.
 - Changes with the same start date count as one, and where they disagree, the last one listed wins.
   The policy compares the result with the terms of the day before. So a change is called off, with
   the older rate intact, by another that restores the terms from the same date.
 - A new weekday or length lasts only until a recorded change with a later start sets its own.
 - An older rate that has ended doesn't come back, even if the family changes back.
-- An older rate that's kept applies even where it's above the studio's current one.
+- A price on a kept older list applies even where it's above the studio's current one.
+- If a kept older list lacks a length that the studio's list has, the lesson is priced from the
+  nearest length on the older list, or the longer on a tie. It costs that price in proportion to the
+  minutes, to the nearest cent with a half going up, or the studio's price if that's less. Either
+  way it's listed as the older rate.
 - A leaving date after the end of the year means staying to its end.
 - A student who has left comes back on the day that a change with a later leaving date starts.
 - A canceled lesson is credited once, at the price it would have had. A cancellation on a day with
   no lesson credits nothing. A lesson that the student missed is still charged.
+- A missed payment isn't due at once. It's spread over the installments that remain.
+- A family pays while the student is away, once a return is on record.
 - The odd cents go on the earliest installments, and no installment is for less than a cent.
 - A family that stays all year pays on every remaining due date, even one after the last lesson. So
   does one that joins late, even before its first lesson.
@@ -61,5 +58,6 @@ SPEC.md leaves these open. Each says what the program does for now.
     before its first lesson does so by a change.
   - a payment dated after today
   - a student's own cancellation outside the year, or on a weekday that the student never had
-  - a lesson whose length isn't on the price list that applies to it
+  - a lesson at the current rate whose length isn't on the studio's list
+  - a lesson at the older rate whose length is on neither list, or whose older list is empty
   - a price or a payment over a billion, or with a fraction of a cent

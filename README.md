@@ -43,10 +43,13 @@ The two files in example/ show the format. Also:
 - A student needs only `weekday` and `minutes`. It can have a `first_day`, a `last_day`, and its own
   list of `canceled` dates. A refund that has been paid out is a negative payment.
 
+## Limits
 Nothing is saved: each year is worked out again from these records. So add to `changes`, and leave
-the rates, the policy and the enrollment as they were, since editing those reprices the whole year.
-A change that was agreed earlier but not written down can go in `changes` with its real date, and
-then applies to the lessons from that date on.
+the policy and the enrollment as they were, since editing those reprices the whole year.
+- **A past-dated change in the file corrects the record of what was taught.** It applies from its own
+  date, so it can reprice taught lessons. The options and `resettle` refuse a past date.
+- **A price list holds for the whole year.** It has no start date, so editing the studio's list or a
+  family's older one reprices taught lessons too.
 
 ## The library
 src/tuition.stet has `settle` and `resettle`. They take plain values, and use no file or clock.
