@@ -1,5 +1,6 @@
 import ./samples { date, sample_student, sample_studio }
 import ./student { Change, Payment, Student }
+import ./studio { Rate }
 import ./terms { Ending }
 
 fn settled(student: Student) -> Settlement {
@@ -36,6 +37,21 @@ test "a summary doesn't give the terms of a change that starts after the student
   leaves = Change { from: date("2027-01-09"), last_day: date("2027-01-31") }
   expect summary(settled(sample_student([moves, leaves]))).lines()[1]
     == "45 minutes on Tuesdays, until 2027-01-31."
+}
+
+test "a summary goes by a last lesson that's canceled, and counts one cent as ahead" {
+  student = Student {
+    ..sample_student([Change { from: date("2027-05-31"), minutes: 60 }]),
+    older_rates: [Rate { minutes: 45, price: 40.25 }, Rate { minutes: 60, price: 52 }],
+    payments: [Payment { date: date("2027-01-04"), amount: 603.76 }],
+    canceled: [date("2026-10-13"), date("2027-06-01")],
+  }
+
+  expect summary(settled(student)).lines()[1..4] == [
+    "60 minutes on Tuesdays, until 2027-06-04.",
+    "The family keeps its older rate.",
+    "Payments are 0.01 ahead of the lessons taught.",
+  ]
 }
 
 test "the list of lessons shows each one's price and what became of it" {
@@ -138,6 +154,28 @@ test "the printed payments and installments add up to the printed lessons" (
   expect charged.sum(line => cents_in(line.words().get(4) else panic("it has a price"))) == fees
 }
 
+type Lead = Int where -200 <= it <= 200
+
+test "the heading says how far the printed payments are from the printed lessons taught" (
+  today: DayOfYear,
+  drawn: Lead,
+) {
+  unpaid = Student { ..sample_student(), payments: [] }
+  taught = tuition.settle(sample_studio(), unpaid, day_of_year(today)).taught.amount
+  payment = Payment { date: day_of_year(0), amount: taught + Money.units(each(-1, 0, 1, drawn)) }
+  student = Student { ..unpaid, payments: [payment] }
+
+  page = summary(tuition.settle(sample_studio(), student, day_of_year(today)))
+  lines = page.lines()
+  expect figure_after("Paid", lines) - figure_after("  taught", lines)
+    == match lines[3].words().list() {
+      ["Payments", "are", "level", ..] => 0
+      ["Payments", "are", amount, "ahead", ..] => cents_in(amount)
+      ["Payments", "are", amount, "behind", ..] => -cents_in(amount)
+      else => panic("the line says one of those")
+    }
+}
+
 type DayInYear = DayOfYear where 18 <= it <= 288
 
 data Move { from: DayInYear, weekday: Weekday, is_short: Bool }
@@ -145,8 +183,13 @@ data Move { from: DayInYear, weekday: Weekday, is_short: Bool }
 test "the heading gives the weekday and length of the last lesson that's listed" (
   moves: List<Move>,
   last_day: DayOfYear,
+  canceled_from: DayInYear?,
 ) {
-  studio = sample_studio()
+  var studio = sample_studio([:weekday])
+  if canceled_from is some(day) {
+    studio.calendar.canceled = day_of_year(day).through(studio.calendar.year.last)
+  }
+
   leaves = Change { from: studio.calendar.year.first, last_day: day_of_year(last_day) }
   changes = moves.map(move => Change {
     from: day_of_year(move.from),
@@ -154,7 +197,7 @@ test "the heading gives the weekday and length of the last lesson that's listed"
     minutes: if move.is_short { 30 } else { 45 },
   })
 
-  settlement = settled(sample_student(changes + [leaves]))
+  settlement = tuition.settle(studio, sample_student(changes + [leaves]), date("2027-01-08"))
   until = min(day_of_year(last_day), studio.calendar.year.last)
   listing = lesson_list(settlement)
   last_row = listing.lines().last() else panic("it has a title at least")
