@@ -65,6 +65,20 @@ test "records that the library refuses exit with 1" with scenarios {
   })
 }
 
+test "a closure or a studio's cancellation in the wrong year is refused" with scenarios {
+  with_tool(() => {
+    write_file(
+      "studio",
+      studio_json.replace("2027-03-29", "2026-03-29").replace("2027-04", "2026-04"),
+    )
+    expect run_with("") == failure(1, "the closure from 2026-03-29 has no day in the studio's year")
+
+    write_file("studio", studio_json.replace("2026-10-13", "2027-10-13"))
+    expect run_with("--minutes 30")
+      == failure(1, "the studio's cancellation on 2027-10-13 isn't within its year")
+  })
+}
+
 test "a change that's kept in the student's file gives the same statement" with scenarios {
   with_tool(() => {
     output = run_with("--weekday thursday --minutes 30 --last-day 2027-03-31").stdout
