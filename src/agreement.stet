@@ -111,6 +111,17 @@ pub spec fn has_price(studio: Studio, student: Student, day: Date) -> Bool {
   }
 }
 
+// Each closure has a day in the year, and each of the studio's cancellations is on one.
+pub spec fn is_sound_calendar(calendar: Calendar) -> Bool {
+  year = calendar.year
+  (every day in calendar.canceled { year.first <= day <= year.last })
+    and every closure in calendar.closed {
+      any day: Date {
+        closure.first <= day <= closure.last and year.first <= day <= year.last
+      }
+    }
+}
+
 // The student enrolled for at least one day of the year.
 pub spec fn is_enrolled(calendar: Calendar, student: Student) -> Bool {
   any day: Date {
@@ -144,13 +155,16 @@ pub spec fn is_after_leaving(changes: [Change], day: Date) -> Bool {
 // None of the reasons for which NOTES.md refuses records applies.
 pub spec fn can_settle(studio: Studio, student: Student, today: Date) -> Bool {
   calendar = studio.calendar
-  is_enrolled(calendar, student) and has_sound_dates(calendar, student, today) and every day: Date {
-    if is_lesson_day(studio, student, day) {
-      is_canceled = calendar.canceled.has(day) or student.canceled.has(day)
-      has_price(studio, student, day)
-        and (is_canceled or not is_after_leaving(student.changes, day))
+  is_sound_calendar(calendar)
+    and is_enrolled(calendar, student)
+    and has_sound_dates(calendar, student, today)
+    and every day: Date {
+      if is_lesson_day(studio, student, day) {
+        is_canceled = calendar.canceled.has(day) or student.canceled.has(day)
+        has_price(studio, student, day)
+          and (is_canceled or not is_after_leaving(student.changes, day))
+      }
     }
-  }
 }
 
 // The change starts after today, and no later one on record would replace its last day.

@@ -35,7 +35,7 @@ data Year {
   last_day: NearDay?,
   has_older_rate: Bool,
   policy: List<ChangeKind>,
-  closed_week: Day,
+  closed_week: NearDay,
   canceled: List<Day>,
   due_day: time.Day,
 }
@@ -49,7 +49,8 @@ type Step =
   | request(Request)
   | record(NearDay, Request)  // Writes down a change that was requested on some other day.
   | cancel(NearDay)
-  | cancel_week(Week)  // Cancels the student's own lesson, on the weekday last agreed.
+  | cancel_all(NearDay)  // Cancels every student's lesson.
+  | cancel_week(Week)    // Cancels the student's own lesson, on the weekday last agreed.
 
 // A request, once its days are counted from the start of the year.
 data Agreed { from: Int, weekday: Weekday?, quarters: Quarters?, last_day: Int? }
@@ -59,6 +60,7 @@ data Diary {
   year: Year,
   history: List<Agreed> = [],
   canceled: List<Int> = [],
+  canceled_for_all: List<Int>,
   payments: List<(Int, Cents)> = [],
 }
 
@@ -112,7 +114,7 @@ fn model_schedule(diary: Diary) -> Schedule {
 
     if day % 7 != Int(weekday) or day < (year.first_day else 0) or day > last_day { continue }
     if year.closed_week <= day < year.closed_week + 7 { continue }
-    is_canceled = year.canceled.any(canceled => canceled == day) or diary.canceled.has(day)
+    is_canceled = diary.canceled_for_all.has(day) or diary.canceled.has(day)
     slots.push(Slot { day, quarters, is_older: older_rate is :kept, is_canceled })
   }
 
@@ -156,6 +158,15 @@ fn model_settlement(diary: Diary, today: Int) -> Settlement {
 // Lists every reason to refuse these records.
 fn model_problems(diary: Diary, today: Int) -> List<Problem> {
   var problems = List<Problem>()
+  closed = diary.year.closed_week
+  if closed + 6 < 0 or closed > final_day {
+    problems.push(:refusal(:closure_outside_year(date_of(closed))))
+  }
+
+  for day in diary.canceled_for_all.filter(day => day < 0 or day > final_day) {
+    problems.push(:refusal(:cancellation_outside_year(date_of(day))))
+  }
+
   first = diary.year.first_day else 0
   last = diary.year.last_day else final_day
   if first > last or first > final_day or last < 0 {
@@ -226,12 +237,13 @@ fn rates_of(lengths: [Int], cents: fn(Int) -> Int) -> List<Rate> {
   lengths.map(quarters => Rate { minutes: quarters * 15, price: Money.units(cents(quarters)) })
 }
 
-fn studio_of(year: Year) -> Studio {
+fn studio_of(diary: Diary) -> Studio {
+  year = diary.year
   Studio {
     calendar: Calendar {
       year: Span { first: date_of(0), last: date_of(final_day) },
       closed: [Span { first: date_of(year.closed_week), last: date_of(year.closed_week + 6) }],
-      canceled: year.canceled.map(day => date_of(day)),
+      canceled: diary.canceled_for_all.map(date_of),
     },
     billing: Billing {
       first_month: date("2027-01-01").year_month(),
@@ -278,7 +290,7 @@ fn agreed_on(day: Int, request: Request) -> Agreed? {
 }
 
 fn outcome_of(diary: Diary, change: Change?, today: Int) -> Outcome {
-  studio = studio_of(diary.year)
+  studio = studio_of(diary)
   student = student_of(diary)
   settlement = match change {
     some(requested) => resettle(studio, student, requested, date_of(today))
@@ -305,7 +317,7 @@ fn expect_as_modeled(outcome: Outcome, diary: Diary, today: Int, problems: [Prob
 }
 
 test "every settlement or refusal in a year matches the model" (year: Year, steps: List<Step>) {
-  var diary = Diary { year }, today = -1
+  var diary = Diary { year, canceled_for_all: year.canceled.map(day => Int(day)) }, today = -1
   for step in steps {
     var next = diary
     match step {
@@ -313,6 +325,7 @@ test "every settlement or refusal in a year matches the model" (year: Year, step
       :pay(cents) => next.payments.push((today, cents))
       :pay_on(day, cents) => next.payments.push((day, cents))
       :cancel(day) => next.canceled.push(day)
+      :cancel_all(day) => next.canceled_for_all.push(day)
       :cancel_week(week) => {
         weekday = diary.history.filter_map(agreed => agreed.weekday).last() else year.weekday
         next.canceled.push(week * 7 + Int(weekday))

@@ -13,6 +13,8 @@ pub type Refusal =
   | empty_enrollment(first_day: Date, last_day: Date)
   | future_payment(date: Date)
   | stray_cancellation(date: Date)
+  | closure_outside_year(first_day: Date)
+  | cancellation_outside_year(date: Date)
 
 Refusal is Shown {
   fn text(self) -> LogLine {
@@ -27,6 +29,10 @@ Refusal is Shown {
         "the enrollment from {first_day} to {last_day} has no day in the studio's year"
       :future_payment(date) => "the payment on {date} is dated after today"
       :stray_cancellation(date) => "the student had no lesson to cancel on {date}"
+      :closure_outside_year(first_day) =>
+        "the closure from {first_day} has no day in the studio's year"
+      :cancellation_outside_year(date) =>
+        "the studio's cancellation on {date} isn't within its year"
     }
   }
 }
