@@ -10,9 +10,6 @@ SPEC.md leaves these open. Each says what the program does for now.
 - **Should a change that no lesson falls under end an older rate?** It does, if it was in force for
   a day: when it's undone a few days later, or starts after the student has left. The alternative is
   to end the rate only at the first lesson on the new terms.
-- **Should a closure or a studio-wide cancellation outside the year be refused?** It's ignored, so
-  a list can be kept from year to year. But if its year is mistyped, every family is charged for
-  those lessons with no warning. A student's own cancellation outside the year is refused.
 
 ## Rules that must always hold
 1. What we've paid plus what we're still asked to pay equals the year's fees, to the cent.
@@ -56,6 +53,8 @@ SPEC.md leaves these open. Each says what the program does for now.
   - a new leaving date that a recorded change with a later start would replace
   - an enrollment whose first and last days leave it no day in the year. A family that withdraws
     before its first lesson does so by a change.
+  - a closure that has no day in the year, and a studio-wide cancellation outside the year. The
+    message gives the closure's first day, or the canceled date.
   - a payment dated after today
   - a student's own cancellation outside the year, or on a weekday that the student never had
   - a lesson at the current rate whose length isn't on the studio's list

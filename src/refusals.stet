@@ -1,6 +1,6 @@
 // Refuses records that would give a family a wrong bill if they were taken as they are.
 import time { Date }
-import ./agreement { can_add, has_sound_dates, is_after_leaving, is_enrolled }
+import ./agreement { can_add, has_sound_dates, is_after_leaving, is_enrolled, is_sound_calendar }
 import ./calendar { Calendar, weekday_of }
 import ./lessons { Lesson }
 import ./student { Change, Student }
@@ -48,6 +48,21 @@ pub fn check_new_change(student: Student, change: Change, today: Date) {
     if recorded.last_day is not none and recorded.from > change.from {
       fail Refusal.leaving_date_replaced(recorded.from)
     }
+  }
+}
+
+// A date's year is most likely mistyped, and every family would pay for lessons that it never had.
+pub fn check_calendar(calendar: Calendar) {
+  claim succeeds == is_sound_calendar(calendar)
+
+  for closure in calendar.closed {
+    if max(closure.first, calendar.year.first) > min(closure.last, calendar.year.last) {
+      fail Refusal.closure_outside_year(closure.first)
+    }
+  }
+
+  for day in calendar.canceled {
+    if not calendar.year.has(day) { fail Refusal.cancellation_outside_year(day) }
   }
 }
 

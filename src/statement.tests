@@ -100,6 +100,7 @@ test "today's lesson is listed as taught" {
 
 // The claims stop at the Settlement. This reads its figures back from the page, as a family would.
 type DayOfYear = Int where 0 <= it <= 300
+type DayInYear = DayOfYear where 18 <= it <= 288
 type Paid = Int where -50_000 <= it <= 250_000
 
 fn day_of_year(day: DayOfYear) -> Date {
@@ -128,7 +129,7 @@ fn asked_for(lines: [Str]) -> Int {
 test "the printed payments and installments add up to the printed lessons" (
   today: DayOfYear,
   last_day: DayOfYear?,
-  canceled: List<DayOfYear>,
+  canceled: List<DayInYear>,
   cents: Paid,
 ) {
   var studio = sample_studio()
@@ -175,8 +176,6 @@ test "the heading says how far the printed payments are from the printed lessons
       else => panic("the line says one of those")
     }
 }
-
-type DayInYear = DayOfYear where 18 <= it <= 288
 
 data Move { from: DayInYear, weekday: Weekday, is_short: Bool }
 

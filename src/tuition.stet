@@ -140,6 +140,7 @@ pub fn settle(studio: Studio, student: Student, today: Date) -> Settlement {
 
   claim if succeeds { follows_agreement(studio, student, result) }
 
+  refusals.check_calendar(studio.calendar)
   refusals.check_enrollment(studio.calendar, student)
   refusals.check_dates(studio.calendar, student, today)
   lessons = recount(studio, student)

@@ -1,4 +1,4 @@
-import ./samples { date, sample_student, sample_studio }
+import ./samples { date, sample_student, sample_studio, span }
 import ./student { Payment }
 import ./studio { ChangeKind }
 
@@ -112,6 +112,20 @@ test "a new change can't start today or earlier" {
 test "a change has to start within the year" {
   change = Change { from: date(each("2026-09-06", "2027-06-05")), minutes: 30 }
   expect settle(sample_studio(), sample_student([change]), today()) fails :change_outside_year(_)
+}
+
+test "a closure needs only one day in the year" {
+  var studio = sample_studio()
+  studio.calendar.closed += [span("2026-08-01", "2026-09-07"), span("2027-06-04", "2027-08-31")]
+  expect settle(studio, sample_student(), today()).fees == 1449
+
+  studio.calendar.closed.push(span("2026-01-01", "2027-12-31"))
+  expect settle(studio, sample_student(), today()).fees == 0
+
+  studio.calendar.closed.push(
+    each(span("2026-08-01", "2026-09-06"), span("2027-06-05", "2027-08-31"))
+  )
+  expect settle(studio, sample_student(), today()) fails :closure_outside_year(_)
 }
 
 test "a payment can't be dated after today" {
