@@ -94,6 +94,33 @@ test "a change that's kept in the student's file gives the same statement" with 
   })
 }
 
+// Returns the lines of a statement, with one space between their words.
+fn lines_with(options: Str) -> List<Text> {
+  run_command("studio student {options}").stdout.lines().map(line => line.words().list().join(" "))
+}
+
+const shorter_from_saturday = `[{"from": "2027-01-09", "minutes": 30}]`
+
+test "a length that's put back before any lesson has it doesn't end the older rate" with scenarios {
+  with_tool(() => {
+    write_file("student", student_json.replace("[]", shorter_from_saturday))
+    lines = lines_with("--today 2027-01-10 --from 2027-01-11 --minutes 45")
+    expect lines[2] == "The family keeps its older rate."
+    expect lines.has("Fees for the year 35 1,408.75")
+  })
+}
+
+test "the older rate ends on the date of a shorter lesson, even a canceled one" with scenarios {
+  with_tool(() => {
+    write_file("studio", studio_json.replace(`"2026-10-13"`, `"2026-10-13", "2027-01-12"`))
+    write_file("student", student_json.replace("[]", shorter_from_saturday))
+    lines = lines_with("--today 2027-01-12 --from 2027-01-13 --minutes 45")
+    expect lines[2] == "From 2027-01-12, a shorter lesson ends the family's older rate."
+    expect lines.has("Canceled by the teacher 2 -72.25")
+      and lines.has("Fees for the year 34 1,487.25")
+  })
+}
+
 test "before the year begins, a change starts on its first day" with scenarios {
   with_tool(() => {
     write_file("student", `{"weekday": "monday", "minutes": 30}`)
@@ -148,8 +175,7 @@ test "each option by itself changes the lessons from the date given" with scenar
   )
 
   with_tool(() => {
-    output = run_with("{option} --from 2027-02-01 --lessons").stdout
-    lines = output.lines().map(line => line.words().list().join(" "))
+    lines = lines_with("--today 2027-01-08 {option} --from 2027-02-01 --lessons")
     at = lines.find("2027-01-26 Tuesday 45 min 40.25 older rate to come") else panic("it's kept")
     expect lines[at + 1] == next_line
   })
