@@ -65,7 +65,7 @@ pub spec fn keeps_older_rate(studio: Studio, student: Student, history: [Change]
 }
 
 // The number that `Date.weekday` gives.
-spec fn number_of(weekday: Weekday) -> Int {
+pub spec fn number_of(weekday: Weekday) -> Int {
   match weekday {
     :monday => 1
     :tuesday => 2

@@ -88,32 +88,44 @@ fn cents_of(slot: Slot) -> Int {
   if slot.is_older { older_cents(slot.quarters) } else { current_cents(slot.quarters) }
 }
 
+// A student who comes on this weekday has a lesson on this day, unless they've left.
+fn is_teaching_day(year: Year, weekday: Weekday, day: Int) -> Bool {
+  day % 7 == Int(weekday)
+    and day >= (year.first_day else 0)
+    and not (year.closed_week <= day < year.closed_week + 7)
+}
+
 fn model_schedule(diary: Diary) -> Schedule {
   year = diary.year
   var weekday = year.weekday, quarters: Int = year.quarters, slots = List<Slot>()
   var last_day: Int = min(year.last_day else final_day, final_day)
   var older_rate: OlderRate = if year.has_older_rate { :kept } else { :never_had }
   for day in 0..=final_day {
-    (old_weekday, old_quarters, old_last_day) = (weekday, quarters, last_day)
+    old_last_day = last_day
     for agreed in diary.history.filter(agreed => agreed.from == day) {
       weekday = agreed.weekday else weekday
       quarters = agreed.quarters else quarters
       last_day = min(agreed.last_day else last_day, final_day)
     }
 
-    // The policy is about what the family sees change from one day to the next.
+    has_lesson = day <= last_day and is_teaching_day(year, weekday, day)
+
+    // The policy compares each lesson with the one before it, and the first with the enrollment.
     var kinds = List<ChangeKind>()
-    if weekday != old_weekday { kinds.push(:weekday) }
-    if quarters > old_quarters { kinds.push(:longer_lesson) }
-    if quarters < old_quarters { kinds.push(:shorter_lesson) }
+    if has_lesson {
+      old_quarters = slots.last()?.quarters else year.quarters
+      if day % 7 != (slots.last()?.day else Int(year.weekday)) % 7 { kinds.push(:weekday) }
+      if quarters > old_quarters { kinds.push(:longer_lesson) }
+      if quarters < old_quarters { kinds.push(:shorter_lesson) }
+    }
+
     if last_day > old_last_day { kinds.push(:later_leaving) }
     if last_day < old_last_day { kinds.push(:earlier_leaving) }
     if older_rate is :kept and year.policy.first_where(named => kinds.has(named)) is some(kind) {
       older_rate = :ended(Ending { from: date_of(day), kind })
     }
 
-    if day % 7 != Int(weekday) or day < (year.first_day else 0) or day > last_day { continue }
-    if year.closed_week <= day < year.closed_week + 7 { continue }
+    if not has_lesson { continue }
     is_canceled = diary.canceled_for_all.has(day) or diary.canceled.has(day)
     slots.push(Slot { day, quarters, is_older: older_rate is :kept, is_canceled })
   }

@@ -4,7 +4,7 @@ part proofs/tuition
 import time { Date }
 import ./agreement {
   can_add, can_settle, history_by, is_lesson_day, is_still_due, keeps_older_rate, last_day_after,
-  minutes_after, weekday_after,
+  minutes_after, number_of, weekday_after,
 }
 import ./calendar { Calendar }
 import ./installments { Plan, are_level, plan_for }
@@ -15,7 +15,7 @@ import ./lessons {
 import ./money { Money }
 import ./refusals
 import ./student { Change, Payment, Student }
-import ./studio { Studio }
+import ./studio { ChangeKind, Studio }
 import ./terms { Terms, are_agreed, terms_on }
 
 pub data Tally { lessons: Int, amount: Money }
@@ -126,6 +126,28 @@ spec fn follows_agreement(studio: Studio, student: Student, settlement: Settleme
     and every lesson in settlement.lessons { is_on_agreed_terms(studio, student, lesson) }
 }
 
+// A weekday or a length only costs a family its older rate on the day of a listed lesson that
+// differs in that way from an earlier one, or from the enrollment.
+spec fn has_lesson_to_blame(student: Student, settlement: Settlement) -> Bool {
+  :ended(ending) = settlement.terms.older_rate else return true
+  if ending.kind is :earlier_leaving | :later_leaving { return true }
+
+  any lesson in settlement.lessons {
+    lesson.date == ending.from
+      and (differs_from(lesson, ending.kind, number_of(student.weekday), student.minutes)
+        or any earlier in settlement.lessons {
+          earlier.date < lesson.date
+            and differs_from(lesson, ending.kind, earlier.date.weekday(), earlier.minutes)
+        })
+  }
+}
+
+spec fn differs_from(lesson: Lesson, kind: ChangeKind, weekday: Int, minutes: Int) -> Bool {
+  (kind is :weekday and lesson.date.weekday() != weekday)
+    or (kind is :longer_lesson and lesson.minutes > minutes)
+    or (kind is :shorter_lesson and lesson.minutes < minutes)
+}
+
 // Settles the year as it stands. Call it before the year begins to get the first installments.
 pub fn settle(studio: Studio, student: Student, today: Date) -> Settlement {
   claim succeeds == can_settle(studio, student, today)
@@ -139,6 +161,7 @@ pub fn settle(studio: Studio, student: Student, today: Date) -> Settlement {
   }
 
   claim if succeeds { follows_agreement(studio, student, result) }
+  claim if succeeds { has_lesson_to_blame(student, result) }
 
   refusals.check_calendar(studio.calendar)
   refusals.check_enrollment(studio.calendar, student)
@@ -176,6 +199,8 @@ pub fn resettle(studio: Studio, student: Student, change: Change, today: Date) -
   claim if succeeds {
     follows_agreement(studio, student.with_change(change), result)
   }
+
+  claim if succeeds { has_lesson_to_blame(student, result) }
 
   refusals.check_new_change(student, change, today)
   settle(studio, student.with_change(change), today)
