@@ -7,14 +7,12 @@ SPEC.md leaves these open. Each says what the program does for now.
   start of the change and the leaving date cost the current rate. Earlier ones aren't repriced.
   Any last day before the end of the year counts, even the day of the student's last lesson, which
   drops no lesson. That could count as staying all year.
-- **Should a change that no lesson falls under end an older rate?** It does, if it was in force for
-  a day: when it's undone a few days later, or starts after the student has left. The alternative is
-  to end the rate only at the first lesson on the new terms.
 
 ## Rules that must always hold
 1. What we've paid plus what we're still asked to pay equals the year's fees, to the cent.
 2. A lesson that's already been taught keeps its price, whatever is canceled or changed afterwards.
-3. We lose our older rate only through a kind of change that the studio's policy names.
+3. We lose our older rate only through a kind of change that the studio's policy names, never
+   through a weekday or length that no lesson has.
 4. We never pay for a lesson that the teacher canceled, or for a day when the studio was closed,
    and we never pay for a lesson twice.
 5. Our monthly payments are equal to within a cent, and none is due in the past or after we leave.
@@ -27,8 +25,12 @@ SPEC.md leaves these open. Each says what the program does for now.
   Wednesday gives both lessons. Start the change on a Monday to keep one a week.
 - A change that only restates a term isn't a change, and never ends an older rate.
 - Changes with the same start date count as one, and where they disagree, the last one listed wins.
-  The policy compares the result with the terms of the day before. So a change is called off, with
-  the older rate intact, by another that restores the terms from the same date.
+  So a change is called off, with the older rate intact, by another that restores the terms from the
+  same date.
+- For weekday and length, the policy compares each lesson with the one before it, and the first with
+  the enrollment. Canceled lessons count. The older rate ends at the first lesson that differs in a
+  named way, and the statement gives that lesson's date.
+- The statement gives the earliest ending, and on a tie the kind that the policy lists first.
 - A new weekday or length lasts only until a recorded change with a later start sets its own.
 - An older rate that has ended doesn't come back, even if the family changes back.
 - A price on a kept older list applies even where it's above the studio's current one.

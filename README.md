@@ -11,7 +11,7 @@ Build it with `stet build`, which writes tmp/main. Mina moves to Thursdays and a
     $ tmp/main example/studio.json example/mina.json --today 2027-01-08 --weekday thursday --minutes 30
     Settled as of 2027-01-08.
     30 minutes on Thursdays, until 2027-06-04.
-    From 2027-01-09, a shorter lesson ends the family's older rate.
+    From 2027-01-14, a shorter lesson ends the family's older rate.
     Payments are 120.75 ahead of the lessons taught.
 
                              Lessons    Amount

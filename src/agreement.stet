@@ -31,37 +31,55 @@ pub spec fn last_day_after(studio: Studio, student: Student, history: [Change]) 
   min(asked, year_end)
 }
 
-// Compares the terms in force on this day with those of the day before. Terms that were replaced on
-// the day that they were to start were never in force, so they don't come into it.
-pub spec fn is_of_kind(
-  studio: Studio,
-  student: Student,
-  history: [Change],
-  day: Date,
-  kind: ChangeKind,
-) -> Bool {
-  before = history.filter(change => change.from < day)
-  after = history.filter(change => change.from <= day)
+// The day before this one, unless the year starts on this one.
+pub spec fn eve_of(studio: Studio, day: Date) -> Date? {
+  if studio.calendar.year.first < day { day.plus_days(-1) } else { none }
+}
+
+// The changes that had started by the day before. With none, the terms are the enrollment's.
+pub spec fn history_on_eve(studio: Studio, student: Student, day: Date) -> [Change] {
+  eve = eve_of(studio, day) else return []
+  history_by(student, eve)
+}
+
+// The changes that had started by the last lesson before this day, or none if there wasn't one.
+pub spec fn history_at_last_lesson(studio: Studio, student: Student, day: Date) -> [Change] {
+  decreases time.days_between(studio.calendar.year.first, day)
+
+  eve = eve_of(studio, day) else return []
+  if is_lesson_day(studio, student, eve) { return history_by(student, eve) }
+  history_at_last_lesson(studio, student, eve)
+}
+
+// A lesson's weekday and length are compared with those of the lesson before it, and the last day
+// with that of the day before.
+pub spec fn is_of_kind(studio: Studio, student: Student, day: Date, kind: ChangeKind) -> Bool {
+  now = history_by(student, day)
+  last_lesson = history_at_last_lesson(studio, student, day)
+  has_lesson = is_lesson_day(studio, student, day)
+  old_last_day = last_day_after(studio, student, history_on_eve(studio, student, day))
+  new_last_day = last_day_after(studio, student, now)
   match kind {
-    :weekday => weekday_after(student, after) != weekday_after(student, before)
-    :longer_lesson => minutes_after(student, after) > minutes_after(student, before)
-    :shorter_lesson => minutes_after(student, after) < minutes_after(student, before)
-    :earlier_leaving =>
-      last_day_after(studio, student, after) < last_day_after(studio, student, before)
-    :later_leaving =>
-      last_day_after(studio, student, after) > last_day_after(studio, student, before)
+    :weekday => has_lesson and weekday_after(student, now) != weekday_after(student, last_lesson)
+    :longer_lesson =>
+      has_lesson and minutes_after(student, now) > minutes_after(student, last_lesson)
+    :shorter_lesson =>
+      has_lesson and minutes_after(student, now) < minutes_after(student, last_lesson)
+    :earlier_leaving => new_last_day < old_last_day
+    :later_leaving => new_last_day > old_last_day
   }
 }
 
-// On this day, the terms changed in a way that the policy names.
-pub spec fn is_named(studio: Studio, student: Student, history: [Change], day: Date) -> Bool {
-  any kind in studio.older_rate_ends_on { is_of_kind(studio, student, history, day, kind) }
+// This day of the year brings a change of a kind that the policy names.
+pub spec fn is_named(studio: Studio, student: Student, day: Date) -> Bool {
+  studio.calendar.year.first <= day
+    and any kind in studio.older_rate_ends_on { is_of_kind(studio, student, day, kind) }
 }
 
-// The family had an older rate, and its terms have never changed in a way that the policy names.
-pub spec fn keeps_older_rate(studio: Studio, student: Student, history: [Change]) -> Bool {
+// The family had an older rate, and no day up to this one has brought such a change.
+pub spec fn keeps_older_rate(studio: Studio, student: Student, day: Date) -> Bool {
   student.older_rates is not none
-    and every change in history { not is_named(studio, student, history, change.from) }
+    and every earlier: Date { day < earlier or not is_named(studio, student, earlier) }
 }
 
 // The number that `Date.weekday` gives.
@@ -102,9 +120,8 @@ pub spec fn is_still_due(studio: Studio, last_day: Date, today: Date, day: Date)
 
 // The price list that applies on this day has the length that's agreed for it.
 pub spec fn has_price(studio: Studio, student: Student, day: Date) -> Bool {
-  history = history_by(student, day)
-  minutes = minutes_after(student, history)
-  if keeps_older_rate(studio, student, history) {
+  minutes = minutes_after(student, history_by(student, day))
+  if keeps_older_rate(studio, student, day) {
     student.older_rates is some(older) and any rate in older { rate.minutes == minutes }
   } else {
     any rate in studio.rates { rate.minutes == minutes }

@@ -1,11 +1,13 @@
 // Lists a student's lessons for the whole year, each with its price.
 import time { Date }
 import ./agreement { has_price, history_by, is_lesson_day, keeps_older_rate, minutes_after }
-import ./calendar { weekday_of }
 import ./money { Price }
-import ./student { Change, Student, is_changed_by }
+import ./student { Student }
 import ./studio { Minutes, Rate, Studio, price_of }
-import ./terms { Terms, are_agreed, earlier_terms_are_kept, terms_on, touches_policy }
+import ./terms {
+  Past, Terms, are_agreed, ending_touches_policy, has_lesson, leads_up_to, opening_terms, terms_on,
+  touches_policy,
+}
 
 pub data Lesson {
   date: Date,
@@ -26,17 +28,6 @@ NoPrice is Shown {
       "the studio's rates have no price for the {@minutes}-minute lesson on {@date}"
     }
   }
-}
-
-fn has_lesson(studio: Studio, student: Student, terms: Terms, day: Date) -> Bool {
-  claim if are_agreed(studio, student, history_by(student, day), terms) {
-    result == is_lesson_day(studio, student, day)
-  }
-
-  first_day = student.first_day else studio.calendar.year.first
-  weekday_of(day) == terms.weekday
-    and first_day <= day <= terms.last_day
-    and studio.calendar.is_open(day)
 }
 
 // If the older rates lack the length, this is none. Falling back on the studio's rates would take
@@ -64,36 +55,27 @@ pub spec fn is_fairly_priced(studio: Studio, student: Student, lesson: Lesson) -
 }
 
 // The lesson has the length that's agreed for its day. It's at the older rate exactly when the
-// family had one, and no change of a kind that the policy names has started.
+// family had one, and there has been no change of a kind that the policy names.
 pub spec fn is_on_agreed_terms(studio: Studio, student: Student, lesson: Lesson) -> Bool {
-  history = history_by(student, lesson.date)
-  lesson.minutes == minutes_after(student, history)
-    and lesson.is_at_older_rate == keeps_older_rate(studio, student, history)
+  lesson.minutes == minutes_after(student, history_by(student, lesson.date))
+    and lesson.is_at_older_rate == keeps_older_rate(studio, student, lesson.date)
 }
 
-fn lesson_on(studio: Studio, student: Student, date: Date) -> Lesson? {
-  claim fails == (is_lesson_day(studio, student, date) and not has_price(studio, student, date))
-  claim if succeeds { (result is not none) == is_lesson_day(studio, student, date) }
-  claim if succeeds and result is some(lesson) {
-    lesson.date == date
-      and is_fairly_priced(studio, student, lesson)
-      and is_on_agreed_terms(studio, student, lesson)
-      and lesson.is_at_older_rate == (terms_on(studio, student, date).older_rate is :kept)
+fn lesson_on(studio: Studio, student: Student, terms: Terms, date: Date) -> Lesson {
+  proved require are_agreed(studio, student, date, terms)
+  claim succeeds == has_price(studio, student, date)
+  claim if succeeds {
+    result.date == date
+      and is_fairly_priced(studio, student, result)
+      and is_on_agreed_terms(studio, student, result)
   }
 
-  terms = terms_on(studio, student, date)
-  if not has_lesson(studio, student, terms, date) { return none }
-
+  proof if terms.older_rate is :ended(ending) { ending_touches_policy(studio, student, ending) }
   minutes = terms.minutes
   is_at_older_rate = terms.older_rate is :kept
   price = lesson_price(studio, student, terms) else fail NoPrice { date, minutes, is_at_older_rate }
   is_canceled = studio.calendar.canceled.has(date) or student.canceled.has(date)
   Lesson { date, minutes, price, is_at_older_rate, is_canceled }
-}
-
-spec fn is_counted(studio: Studio, student: Student, day: Date, lessons: [Lesson]) -> Bool {
-  lesson_on(studio, student, day) returns found
-    and (found is not some(lesson) or lessons.has(lesson))
 }
 
 // No day has two lessons, none is on a closed day, and just the canceled ones are marked for
@@ -118,70 +100,45 @@ pub spec fn cover_lesson_days(studio: Studio, student: Student, lessons: [Lesson
   }
 }
 
-// Returns the lessons in date order, including those that the teacher canceled.
-pub fn recount(studio: Studio, student: Student) -> List<Lesson> {
+pub data Recount {
+  lessons: List<Lesson>,  // In date order, including those that the teacher canceled.
+  terms: Terms,           // On the last day of the year.
+}
+
+pub fn recount(studio: Studio, student: Student) -> Recount {
   claim succeeds == every day: Date {
     if is_lesson_day(studio, student, day) { has_price(studio, student, day) }
   }
 
-  claim if succeeds { follow_calendar(studio, student, result) }
-  claim if succeeds { cover_lesson_days(studio, student, result) }
+  claim if succeeds { follow_calendar(studio, student, result.lessons) }
+  claim if succeeds { cover_lesson_days(studio, student, result.lessons) }
   claim if succeeds {
-    every lesson in result {
-      studio.calendar.year.has(lesson.date)
-        and lesson_on(studio, student, lesson.date) returns found
-        and found == lesson
-    }
+    are_agreed(studio, student, studio.calendar.year.last, result.terms)
   }
 
   claim if succeeds {
-    every day: Date {
-      if studio.calendar.year.has(day) { is_counted(studio, student, day, result) }
+    every lesson in result.lessons {
+      is_fairly_priced(studio, student, lesson) and is_on_agreed_terms(studio, student, lesson)
     }
   }
 
   days = studio.calendar.year.first.through(studio.calendar.year.last)
-  var lessons = List<Lesson>()
+  enrolled = opening_terms(studio, student)
+  var past = Past { day_before: enrolled, last_lesson: enrolled }, lessons = List<Lesson>()
   for at, day in days {
+    invariant at == days.size or leads_up_to(studio, student, past, days[at])
+    invariant at == 0 or are_agreed(studio, student, days[at - 1], past.day_before)
     invariant every lesson in lessons {
       lesson.date.day_number() < studio.calendar.year.first.day_number() + at
     }
 
-    invariant every done in days[..at] { is_counted(studio, student, done, lessons) }
-
-    if lesson_on(studio, student, day) is some(lesson) { lessons.push(lesson) }
-  }
-
-  prove every day: Date {
-    if is_lesson_day(studio, student, day) {
-      any lesson in lessons { lesson.date == day }
+    terms = terms_on(studio, student, past, day)
+    past.day_before = terms
+    if has_lesson(studio, student, terms, day) {
+      lessons.push(lesson_on(studio, student, terms, day))
+      past.last_lesson = terms
     }
   }
 
-  lessons
-}
-
-pub proof fn earlier_lessons_are_kept(
-  studio: Studio,
-  student: Student,
-  changed: Student,
-  change: Change,
-) {
-  require is_changed_by(student, changed, change)
-  claim if recount(studio, student) returns before {
-    if recount(studio, changed) returns after {
-      every lesson: Lesson {
-        if lesson.date < change.from { after.has(lesson) == before.has(lesson) }
-      }
-    }
-  }
-
-  prove every day: Date {
-    if day < change.from {
-      terms_on(studio, changed, day) == terms_on(studio, student, day)
-    }
-  } by {
-    // A lesson depends on the changes only through its day's terms.
-    earlier_terms_are_kept(studio, student, changed, change, day)
-  }
+  Recount { lessons, terms: past.day_before }
 }

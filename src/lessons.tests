@@ -2,7 +2,7 @@ import ./samples { date, sample_student, sample_studio }
 import ./student { Change }
 
 fn in_january(studio: Studio, student: Student) -> List<Lesson> {
-  recount(studio, student).filter(lesson => lesson.date.month == 1)
+  recount(studio, student).lessons.filter(lesson => lesson.date.month == 1)
 }
 
 fn january_days(changes: [Change]) -> List<Int> {
@@ -13,7 +13,7 @@ fn january_prices(studio: Studio, changes: [Change]) -> Text {
   in_january(studio, sample_student(changes)).map(lesson => "{lesson.price}").join(" ")
 }
 
-expect recount(sample_studio(), sample_student()).size == 36
+expect recount(sample_studio(), sample_student()).lessons.size == 36
 expect january_days([]) == [5, 12, 19, 26]
 
 test "a new weekday starts on the change's date, even in the middle of a week" {
@@ -30,7 +30,7 @@ test "the first and last days can both have lessons" {
     last_day: date("2027-01-19"),
   }
 
-  expect recount(sample_studio(), student).map(lesson => lesson.date)
+  expect recount(sample_studio(), student).lessons.map(lesson => lesson.date)
     == [date("2027-01-12"), date("2027-01-19")]
 }
 

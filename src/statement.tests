@@ -13,7 +13,7 @@ test "a summary shows how the installments come about" {
   expect summary(settled(student)) == """
     Settled as of 2027-01-08.
     45 minutes on Thursdays, until 2027-03-31.
-    From 2027-01-11, a new weekday ends the family's older rate.
+    From 2027-01-14, a new weekday ends the family's older rate.
     Payments are 120.75 ahead of the lessons taught.
 
                              Lessons    Amount

@@ -3,10 +3,11 @@ part proofs/terms
 
 import time { Date }
 import ./agreement {
-  history_by, is_named, is_of_kind, keeps_older_rate, last_day_after, minutes_after, weekday_after,
+  eve_of, history_at_last_lesson, history_by, history_on_eve, is_lesson_day, is_named, is_of_kind,
+  keeps_older_rate, last_day_after, minutes_after, weekday_after,
 }
-import ./calendar { Weekday }
-import ./student { Change, Student, is_changed_by }
+import ./calendar { Weekday, weekday_of }
+import ./student { Change, Student }
 import ./studio { ChangeKind, Minutes, Studio }
 
 pub data Ending { from: Date, kind: ChangeKind }
@@ -23,7 +24,7 @@ pub data Terms {
 // Nobody has lessons after the year ends, so any later leaving date means staying to its end.
 fn within_year(studio: Studio, last_day: Date) -> Date { min(last_day, studio.calendar.year.last) }
 
-fn opening_terms(studio: Studio, student: Student) -> Terms {
+pub fn opening_terms(studio: Studio, student: Student) -> Terms {
   Terms {
     weekday: student.weekday,
     minutes: student.minutes,
@@ -32,15 +33,15 @@ fn opening_terms(studio: Studio, student: Student) -> Terms {
   }
 }
 
-// This compares terms, so that a change which only restates one of them is of no kind.
-fn is_change_of_kind(kind: ChangeKind, before: Terms, after: Terms) -> Bool {
-  match kind {
-    :weekday => after.weekday != before.weekday
-    :longer_lesson => after.minutes > before.minutes
-    :shorter_lesson => after.minutes < before.minutes
-    :earlier_leaving => after.last_day < before.last_day
-    :later_leaving => after.last_day > before.last_day
+pub fn has_lesson(studio: Studio, student: Student, terms: Terms, day: Date) -> Bool {
+  claim if are_set_by(studio, student, history_by(student, day), terms) {
+    result == is_lesson_day(studio, student, day)
   }
+
+  first_day = student.first_day else studio.calendar.year.first
+  weekday_of(day) == terms.weekday
+    and first_day <= day <= terms.last_day
+    and studio.calendar.is_open(day)
 }
 
 // The change sets one of the terms that the policy mentions, in either direction.
@@ -61,29 +62,60 @@ fn changed_terms(studio: Studio, before: Terms, change: Change) -> Terms {
   }
 }
 
-// Applies the policy to terms that come into force on the day `from`.
-fn older_rate_under(studio: Studio, before: Terms, after: Terms, from: Date) -> OlderRate {
-  if before.older_rate is not :kept { return before.older_rate }
+// What the policy compares a day's terms with. Both start as the terms of the enrollment.
+pub data Past { day_before: Terms, last_lesson: Terms }
 
-  kind = studio.older_rate_ends_on.first_where(named => is_change_of_kind(named, before, after))
-    else return :kept
-  :ended(Ending { from, kind })
-}
-
-// The ending gives the date and the kind of the first change that the policy names.
-spec fn is_first_named(
+// A weekday or a length only counts once a lesson has it, even if that lesson is canceled.
+fn is_change_of_kind(
   studio: Studio,
   student: Student,
-  history: [Change],
-  ending: Ending,
+  past: Past,
+  terms: Terms,
+  day: Date,
+  kind: ChangeKind,
 ) -> Bool {
+  claim if leads_up_to(studio, student, past, day)
+      and are_set_by(studio, student, history_by(student, day), terms) {
+    result == is_of_kind(studio, student, day, kind)
+  }
+
+  Past { day_before, last_lesson } = past
+  match kind {
+    :weekday => terms.weekday != last_lesson.weekday and has_lesson(studio, student, terms, day)
+    :longer_lesson =>
+      terms.minutes > last_lesson.minutes and has_lesson(studio, student, terms, day)
+    :shorter_lesson =>
+      terms.minutes < last_lesson.minutes and has_lesson(studio, student, terms, day)
+    :earlier_leaving => terms.last_day < day_before.last_day
+    :later_leaving => terms.last_day > day_before.last_day
+  }
+}
+
+// Applies the policy to the terms that are in force on this day.
+fn older_rate_under(
+  studio: Studio,
+  student: Student,
+  past: Past,
+  terms: Terms,
+  day: Date,
+) -> OlderRate {
+  if past.day_before.older_rate is not :kept { return past.day_before.older_rate }
+
+  kind = studio.older_rate_ends_on.first_where(
+    named => is_change_of_kind(studio, student, past, terms, day, named)
+  ) else return :kept
+  :ended(Ending { from: day, kind })
+}
+
+// The ending gives the first day with a change that the policy names, and of that day's kinds, the
+// one that the policy lists first.
+spec fn is_first_named(studio: Studio, student: Student, ending: Ending) -> Bool {
   student.older_rates is not none
-    and studio.older_rate_ends_on.has(ending.kind)
-    and is_of_kind(studio, student, history, ending.from, ending.kind)
-    and (any change in history { change.from == ending.from })
-    and every change in history {
-      ending.from <= change.from or not is_named(studio, student, history, change.from)
-    }
+    and is_named(studio, student, ending.from)
+    and (every day: Date { ending.from <= day or not is_named(studio, student, day) })
+    and studio.older_rate_ends_on.first_where(
+      kind => is_of_kind(studio, student, ending.from, kind)
+    ) == ending.kind
 }
 
 // The weekday, length and last day are those that the enrollment and these changes leave in force.
@@ -93,71 +125,43 @@ spec fn are_set_by(studio: Studio, student: Student, history: [Change], terms: T
     and terms.last_day == last_day_after(studio, student, history)
 }
 
-// Those terms are right, and the older rate is kept or ended as the policy says.
-pub spec fn are_agreed(studio: Studio, student: Student, history: [Change], terms: Terms) -> Bool {
-  are_set_by(studio, student, history, terms) and match terms.older_rate {
+// Those terms are right for this day, and the older rate is kept or ended as the policy says.
+pub spec fn are_agreed(studio: Studio, student: Student, day: Date, terms: Terms) -> Bool {
+  are_set_by(studio, student, history_by(student, day), terms) and match terms.older_rate {
     :never_had => student.older_rates is none
-    :kept => keeps_older_rate(studio, student, history)
-    :ended(ending) => is_first_named(studio, student, history, ending)
+    :kept => keeps_older_rate(studio, student, day)
+    :ended(ending) => ending.from <= day and is_first_named(studio, student, ending)
   }
 }
 
-fn terms_after(studio: Studio, student: Student, history: [Change]) -> Terms {
-  proved require is_in_date_order(history)
-  claim are_agreed(studio, student, history, result)
-  claim student.older_rates is none
-    or result.older_rate is :kept
-    or any change in history { touches_policy(studio, change) }
-
-  var in_force = opening_terms(studio, student), agreed = in_force
-  spec var applied = 0  // How many of the changes `in_force` has taken in.
-  for at, change in history {
-    invariant 0 <= applied <= at and is_between_dates(history, applied)
-    invariant applied == at or (at < history.size and history[applied].from == history[at].from)
-
-    // `in_force` stays as it was the day before, while `agreed` takes in the date's changes.
-    invariant are_set_by(studio, student, history[..applied], in_force)
-    invariant are_set_by(studio, student, history[..at], agreed)
-    invariant is_judged(studio, student, history, applied, in_force.older_rate)
-
-    agreed = changed_terms(studio, agreed, change)
-
-    // Changes with one date take effect together, so the policy only sees what they add up to.
-    if history.get(at + 1)?.from == change.from { continue }
-    proof date_is_judged(studio, student, history, applied, at + 1, in_force, agreed)
-    agreed.older_rate = older_rate_under(studio, in_force, agreed, change.from)
-    in_force = agreed
-    spec applied = at + 1
-  }
-
-  in_force
+// This is how the days before `day` leave things.
+pub spec fn leads_up_to(studio: Studio, student: Student, past: Past, day: Date) -> Bool {
+  are_set_by(studio, student, history_at_last_lesson(studio, student, day), past.last_lesson)
+    and match eve_of(studio, day) {
+      some(eve) => are_agreed(studio, student, eve, past.day_before)
+      none =>
+        day == studio.calendar.year.first and past.day_before == opening_terms(studio, student)
+    }
 }
 
 fn changes_started_by(student: Student, day: Date) -> List<Change> {
   claim result == history_by(student, day)
-  claim is_in_date_order(result)
 
   student.changes.filter(change => change.from <= day).sorted_by(change => change.from)
 }
 
 // A change that starts after `day` is never looked at, which is why a past lesson keeps its price.
-pub fn terms_on(studio: Studio, student: Student, day: Date) -> Terms {
-  claim are_agreed(studio, student, history_by(student, day), result)
-  claim if student.older_rates is not none and result.older_rate is not :kept {
-    any change in student.changes { change.from <= day and touches_policy(studio, change) }
+pub fn terms_on(studio: Studio, student: Student, past: Past, day: Date) -> Terms {
+  proved require leads_up_to(studio, student, past, day)
+  claim are_agreed(studio, student, day, result)
+
+  history = changes_started_by(student, day)
+  var terms = opening_terms(studio, student)
+  for at, change in history {
+    invariant are_set_by(studio, student, history[..at], terms)
+
+    terms = changed_terms(studio, terms, change)
   }
 
-  terms_after(studio, student, changes_started_by(student, day))
-}
-
-pub proof fn earlier_terms_are_kept(
-  studio: Studio,
-  student: Student,
-  changed: Student,
-  change: Change,
-  day: Date,
-) {
-  require is_changed_by(student, changed, change)
-  require day < change.from
-  claim terms_on(studio, changed, day) == terms_on(studio, student, day)
+  Terms { ..terms, older_rate: older_rate_under(studio, student, past, terms, day) }
 }

@@ -3,20 +3,20 @@ part proofs/tuition
 
 import time { Date }
 import ./agreement {
-  can_add, can_settle, history_by, is_lesson_day, is_still_due, keeps_older_rate, last_day_after,
-  minutes_after, number_of, weekday_after,
+  can_add, can_settle, history_by, is_lesson_day, is_still_due, last_day_after, minutes_after,
+  number_of, weekday_after,
 }
 import ./calendar { Calendar }
 import ./installments { Plan, are_level, plan_for }
 import ./lessons {
-  Lesson, cover_lesson_days, earlier_lessons_are_kept, follow_calendar, is_fairly_priced,
-  is_on_agreed_terms, recount,
+  Lesson, Recount, cover_lesson_days, follow_calendar, is_fairly_priced, is_on_agreed_terms,
+  recount,
 }
 import ./money { Money }
 import ./refusals
 import ./student { Change, Payment, Student }
 import ./studio { ChangeKind, Studio }
-import ./terms { Terms, are_agreed, terms_on }
+import ./terms { Terms, are_agreed }
 
 pub data Tally { lessons: Int, amount: Money }
 
@@ -121,7 +121,7 @@ spec fn is_payable(settlement: Settlement, year_end: Date, today: Date) -> Bool 
 // The days with lessons, each one's terms and the terms for the statement follow from the records
 // and the policy.
 spec fn follows_agreement(studio: Studio, student: Student, settlement: Settlement) -> Bool {
-  are_agreed(studio, student, history_by(student, studio.calendar.year.last), settlement.terms)
+  are_agreed(studio, student, studio.calendar.year.last, settlement.terms)
     and cover_lesson_days(studio, student, settlement.lessons)
     and every lesson in settlement.lessons { is_on_agreed_terms(studio, student, lesson) }
 }
@@ -166,7 +166,7 @@ pub fn settle(studio: Studio, student: Student, today: Date) -> Settlement {
   refusals.check_calendar(studio.calendar)
   refusals.check_enrollment(studio.calendar, student)
   refusals.check_dates(studio.calendar, student, today)
-  lessons = recount(studio, student)
+  Recount { lessons, terms } = recount(studio, student)
   refusals.check_leaving_dates(student.changes, lessons)
 
   taught = tally(lessons, lesson => not lesson.is_canceled and lesson.date <= today)
@@ -175,7 +175,6 @@ pub fn settle(studio: Studio, student: Student, today: Date) -> Settlement {
 
   fees = taught.amount + to_come.amount
   paid = student.payments.sum(payment => Money(payment.amount))
-  terms = terms_on(studio, student, studio.calendar.year.last)
   plan = remaining_plan(studio, fees - paid, terms.last_day, today)
   Settlement { as_of: today, lessons, taught, to_come, credited, fees, paid, terms, plan }
 }
@@ -221,10 +220,6 @@ pub proof fn taught_lessons_are_kept(
         }
       }
     }
-  }
-
-  if student.with_change(change) returns changed {
-    earlier_lessons_are_kept(studio, student, changed, change)
   }
 }
 

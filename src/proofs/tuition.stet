@@ -56,7 +56,6 @@ proof fn same_enrollment_agrees(
   claim weekday_after(later, history) == weekday_after(student, history)
   claim minutes_after(later, history) == minutes_after(student, history)
   claim last_day_after(later_studio, later, history) == last_day_after(studio, student, history)
-  claim keeps_older_rate(later_studio, later, history) == keeps_older_rate(studio, student, history)
 
   if history.size > 0 {
     same_enrollment_agrees(studio, student, later_studio, later, history[..history.size - 1])
