@@ -121,6 +121,19 @@ test "the older rate ends on the date of a shorter lesson, even a canceled one" 
   })
 }
 
+test "a last day ends the older rate only if it drops a lesson" with scenarios {
+  with_tool(() => {
+    write_file("studio", studio_json.replace("shorter_lesson", "earlier_leaving"))
+    kept = lines_with("--today 2027-01-08 --last-day 2027-06-01")
+    expect kept[2] == "The family keeps its older rate."
+    expect kept.has("Fees for the year 35 1,408.75") and kept.has("2027-06-01 136.85")
+
+    ended = lines_with("--today 2027-01-08 --last-day 2027-05-31")
+    expect ended[2] == "From 2027-01-09, an earlier leaving date ends the family's older rate."
+    expect ended.has("Fees for the year 34 1,487.25") and ended.has("2027-05-01 190.68")
+  })
+}
+
 test "before the year begins, a change starts on its first day" with scenarios {
   with_tool(() => {
     write_file("student", `{"weekday": "monday", "minutes": 30}`)
