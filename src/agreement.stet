@@ -51,8 +51,23 @@ pub spec fn history_at_last_lesson(studio: Studio, student: Student, day: Date) 
   history_at_last_lesson(studio, student, eve)
 }
 
+// Going by the weekday in force on `day`, staying until `late` gives a lesson on or after that day
+// which leaving on `early` doesn't.
+pub spec fn has_lesson_between(
+  studio: Studio,
+  student: Student,
+  day: Date,
+  early: Date,
+  late: Date,
+) -> Bool {
+  weekday = weekday_after(student, history_by(student, day))
+  any other: Date {
+    day <= other and early < other <= late and is_teaching_day(studio, student, weekday, other)
+  }
+}
+
 // A lesson's weekday and length are compared with those of the lesson before it, and the last day
-// with that of the day before.
+// with that of the day before. A last day only counts if it drops or adds a lesson.
 pub spec fn is_of_kind(studio: Studio, student: Student, day: Date, kind: ChangeKind) -> Bool {
   now = history_by(student, day)
   last_lesson = history_at_last_lesson(studio, student, day)
@@ -65,8 +80,8 @@ pub spec fn is_of_kind(studio: Studio, student: Student, day: Date, kind: Change
       has_lesson and minutes_after(student, now) > minutes_after(student, last_lesson)
     :shorter_lesson =>
       has_lesson and minutes_after(student, now) < minutes_after(student, last_lesson)
-    :earlier_leaving => new_last_day < old_last_day
-    :later_leaving => new_last_day > old_last_day
+    :earlier_leaving => has_lesson_between(studio, student, day, new_last_day, old_last_day)
+    :later_leaving => has_lesson_between(studio, student, day, old_last_day, new_last_day)
   }
 }
 
@@ -95,14 +110,20 @@ pub spec fn number_of(weekday: Weekday) -> Int {
   }
 }
 
-// The studio is open, and it's the student's weekday, from the first day to the last one agreed.
+// The day is on this weekday, the studio is open, and the student has joined.
+pub spec fn is_teaching_day(studio: Studio, student: Student, weekday: Weekday, day: Date) -> Bool {
+  studio.calendar.year.first <= day <= studio.calendar.year.last
+    and (student.first_day is not some(first_day) or first_day <= day)
+    and day.weekday() == number_of(weekday)
+    and every closure in studio.calendar.closed { day < closure.first or closure.last < day }
+}
+
+// It's such a day for the student's weekday at the time, up to the last day agreed at the time.
 // A lesson that the teacher canceled still has its day.
 pub spec fn is_lesson_day(studio: Studio, student: Student, day: Date) -> Bool {
   history = history_by(student, day)
-  studio.calendar.year.first <= day <= last_day_after(studio, student, history)
-    and (student.first_day is not some(first_day) or first_day <= day)
-    and day.weekday() == number_of(weekday_after(student, history))
-    and every closure in studio.calendar.closed { day < closure.first or closure.last < day }
+  day <= last_day_after(studio, student, history)
+    and is_teaching_day(studio, student, weekday_after(student, history), day)
 }
 
 // It's the due day of a month that's billed, or the last day of one that's too short to have it.

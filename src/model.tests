@@ -119,8 +119,13 @@ fn model_schedule(diary: Diary) -> Schedule {
       if quarters < old_quarters { kinds.push(:shorter_lesson) }
     }
 
-    if last_day > old_last_day { kinds.push(:later_leaving) }
-    if last_day < old_last_day { kinds.push(:earlier_leaving) }
+    // A new last day is judged by the lessons that it leaves, if the weekday stays as it is today.
+    for later in day..=final_day {
+      if not is_teaching_day(year, weekday, later) { continue }
+      if old_last_day < later <= last_day { kinds.push(:later_leaving) }
+      if last_day < later <= old_last_day { kinds.push(:earlier_leaving) }
+    }
+
     if older_rate is :kept and year.policy.first_where(named => kinds.has(named)) is some(kind) {
       older_rate = :ended(Ending { from: date_of(day), kind })
     }
@@ -361,5 +366,30 @@ test "every settlement or refusal in a year matches the model" (year: Year, step
     problems = model_problems(next, today)
     expect_as_modeled(outcome_of(next, none, today), next, today, problems)
     if problems.is_empty() { diary = next }  // The teacher strikes out what was refused.
+  }
+}
+
+type Nudge = Int where -8 <= it <= 8
+
+// A change that comes soon after the one before it, and moves the last day only a little.
+data Amendment { wait: Wait, weekday: Weekday?, quarters: UsualQuarters?, moves_last_day: Nudge }
+
+// Few of the years above put a policy to a close call, since their changes are far apart.
+test "close calls under a policy match the model" (year: Year, amendments: List<Amendment>) {
+  var history = List<Agreed>(), from = 0, last_day: Int = year.last_day else final_day
+  for Amendment { wait, weekday, quarters, moves_last_day } in amendments {
+    from = min(from + wait, final_day)
+    last_day = max(last_day + moves_last_day, from - 1)
+    history.push(Agreed { from, weekday, quarters, last_day })
+  }
+
+  for policy in ChangeKind.all.map(kind => List.filled(1, kind)) + [year.policy] {
+    diary = Diary {
+      year: Year { ..year, has_older_rate: true, policy },
+      history,
+      canceled_for_all: year.canceled.map(day => Int(day)),
+    }
+
+    expect_as_modeled(outcome_of(diary, none, 0), diary, 0, model_problems(diary, 0))
   }
 }

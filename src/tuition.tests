@@ -1,6 +1,8 @@
+import ./calendar { Weekday }
 import ./samples { date, sample_student, sample_studio, span }
 import ./student { Payment }
 import ./studio { ChangeKind }
+import ./terms { Ending }
 
 fn today() -> Date { date("2027-01-08") }
 
@@ -194,6 +196,33 @@ test "a leaving date that's corrected before it applies is judged as if it had b
   policy = [each(ChangeKind.all)]
   expect resettle(sample_studio(policy), student, corrected, today())
     == resettled(corrected, policy)
+}
+
+type DaysOn = Int where 0 <= it <= 160
+
+fn after_today(days: DaysOn) -> Date { today().plus_days(days) else panic("it's in range") }
+
+test "a new last day costs the older rate only if the family gets fewer or more lessons" (
+  weekday: Weekday,
+  old_last_day: DaysOn,
+  new_last_day: DaysOn,
+) {
+  studio = sample_studio([:earlier_leaving, :later_leaving])
+  student = Student { ..sample_student(), weekday, last_day: after_today(old_last_day) }
+  before = settle(studio, student, today())
+  change = Change { from: after_today(1), last_day: after_today(new_last_day) }
+  after = resettle(studio, student, change, today())
+  if after.lessons.size == before.lessons.size {
+    expect after.terms.older_rate == :kept and after.lessons == before.lessons
+  } else {
+    kind: ChangeKind = if after.lessons.size < before.lessons.size {
+      :earlier_leaving
+    } else {
+      :later_leaving
+    }
+
+    expect after.terms.older_rate == :ended(Ending { from: change.from, kind })
+  }
 }
 
 test "an enrollment that has no day in the year is refused, and not refunded" {
