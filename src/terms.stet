@@ -3,8 +3,8 @@ part proofs/terms
 
 import time { Date }
 import ./agreement {
-  eve_of, history_at_last_lesson, history_by, history_on_eve, is_lesson_day, is_named, is_of_kind,
-  keeps_older_rate, last_day_after, minutes_after, weekday_after,
+  eve_of, has_lesson_between, history_at_last_lesson, history_by, history_on_eve, is_named,
+  is_of_kind, is_teaching_day, keeps_older_rate, last_day_after, minutes_after, weekday_after,
 }
 import ./calendar { Weekday, weekday_of }
 import ./student { Change, Student }
@@ -34,9 +34,7 @@ pub fn opening_terms(studio: Studio, student: Student) -> Terms {
 }
 
 pub fn has_lesson(studio: Studio, student: Student, terms: Terms, day: Date) -> Bool {
-  claim if are_set_by(studio, student, history_by(student, day), terms) {
-    result == is_lesson_day(studio, student, day)
-  }
+  claim result == (day <= terms.last_day and is_teaching_day(studio, student, terms.weekday, day))
 
   first_day = student.first_day else studio.calendar.year.first
   weekday_of(day) == terms.weekday
@@ -62,10 +60,29 @@ fn changed_terms(studio: Studio, before: Terms, change: Change) -> Terms {
   }
 }
 
+// These terms give a lesson on or after `from` that a student who left on `last_day` would miss.
+fn drops_lesson(
+  studio: Studio,
+  student: Student,
+  terms: Terms,
+  last_day: Date,
+  from: Date,
+) -> Bool {
+  claim if terms.weekday == weekday_after(student, history_by(student, from)) {
+    result == has_lesson_between(studio, student, from, last_day, terms.last_day)
+  }
+
+  last_day < terms.last_day
+    and max(from, last_day)
+      .through(terms.last_day)
+      .any(day => day > last_day and has_lesson(studio, student, terms, day))
+}
+
 // What the policy compares a day's terms with. Both start as the terms of the enrollment.
 pub data Past { day_before: Terms, last_lesson: Terms }
 
-// A weekday or a length only counts once a lesson has it, even if that lesson is canceled.
+// A weekday or a length only counts once a lesson has it, and a last day if it drops or adds one.
+// Canceled lessons count, or canceling one could reprice others that were already taught.
 fn is_change_of_kind(
   studio: Studio,
   student: Student,
@@ -86,8 +103,14 @@ fn is_change_of_kind(
       terms.minutes > last_lesson.minutes and has_lesson(studio, student, terms, day)
     :shorter_lesson =>
       terms.minutes < last_lesson.minutes and has_lesson(studio, student, terms, day)
-    :earlier_leaving => terms.last_day < day_before.last_day
-    :later_leaving => terms.last_day > day_before.last_day
+    :earlier_leaving => drops_lesson(
+      studio,
+      student,
+      Terms { ..terms, last_day: day_before.last_day },
+      terms.last_day,
+      day,
+    )
+    :later_leaving => drops_lesson(studio, student, terms, day_before.last_day, day)
   }
 }
 

@@ -105,6 +105,48 @@ test "the first lesson is compared with the enrollment" {
   expect older_rate_after([:shorter_lesson], [shorter]) == ended("2026-09-08", :shorter_lesson)
 }
 
+// Says whether this last day ends the rate, for a student who enrolled until `enrolled`.
+fn counts_as_new(enrolled: Str, from: Str, last_day: Str) -> Bool {
+  var studio = sample_studio([:earlier_leaving, :later_leaving])
+  studio.calendar.canceled = [date("2027-05-25")]
+  change = Change { from: date(from), last_day: date(last_day) }
+  student = Student {
+    ..sample_student([change]),
+    first_day: date("2026-10-01"),
+    last_day: date(enrolled),
+  }
+
+  recount(studio, student).terms.older_rate is not :kept
+}
+
+test "a last day counts only if it drops or adds a lesson from the day that its change starts" {
+  expect not counts_as_new("2027-06-01", "2027-01-11", "2027-06-04")
+  expect counts_as_new("2027-05-31", "2027-01-11", "2027-06-01")
+  expect counts_as_new("2027-05-25", "2027-01-11", "2027-05-24")      // That lesson is canceled.
+  expect not counts_as_new("2027-04-05", "2027-01-11", "2027-03-23")  // That's spring break.
+  expect not counts_as_new("2026-10-05", "2026-09-07", "2026-09-07")  // The student hadn't joined.
+  expect not counts_as_new("2027-01-31", "2027-03-03", "2027-03-08")  // February has gone by.
+  expect counts_as_new("2027-01-31", "2027-03-02", "2027-03-02")
+}
+
+test "a last day is judged by the weekday in force on the day that its change starts" {
+  leaves = Change { from: date("2027-01-11"), last_day: date("2027-06-01") }
+  moves = Change { from: date("2027-01-11"), weekday: :thursday }
+  expect older_rate_after([:earlier_leaving], [leaves, moves])
+    == ended("2027-01-11", :earlier_leaving)
+  expect older_rate_after(
+    [:earlier_leaving],
+    [leaves, Change { ..moves, from: date("2027-01-12") }],
+  ) == :kept
+}
+
+test "a last day that's withdrawn later has still ended the older rate" {
+  leaves = Change { from: date("2027-01-09"), last_day: date("2027-03-31") }
+  stays = Change { from: date("2027-01-11"), last_day: date("2027-06-04") }
+  expect older_rate_after([:earlier_leaving], [leaves, stays])
+    == ended("2027-01-09", :earlier_leaving)
+}
+
 test "the earliest ending is given, and on a tie the kind that the policy lists first" {
   policy: List<ChangeKind> =
     each([:shorter_lesson, :earlier_leaving], [:earlier_leaving, :shorter_lesson])
