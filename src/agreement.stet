@@ -2,8 +2,9 @@
 // It calls none of the code that it judges. Keep it that way, or one slip would change both.
 import time { Date }
 import ./calendar { Calendar, Weekday }
+import ./money { Price }
 import ./student { Change, Student }
-import ./studio { Billing, ChangeKind, Minutes, Studio }
+import ./studio { Billing, ChangeKind, Minutes, Rate, Studio }
 
 // The changes that have started by this day, oldest first. Those with one date stay as listed.
 pub spec fn history_by(student: Student, day: Date) -> [Change] {
@@ -139,11 +140,44 @@ pub spec fn is_still_due(studio: Studio, last_day: Date, today: Date, day: Date)
     and (day <= last_day or last_day == studio.calendar.year.last)
 }
 
-// The price list that applies on this day has the length that's agreed for it.
+// No length on the list is closer to `minutes` than this rate's, or as close and longer.
+spec fn is_nearest(rates: [Rate], minutes: Int, nearest: Rate) -> Bool {
+  gap = (nearest.minutes - minutes).abs()
+  every other in rates {
+    other_gap = (other.minutes - minutes).abs()
+    gap < other_gap or (gap == other_gap and other.minutes <= nearest.minutes)
+  }
+}
+
+// The rate's price in proportion to the minutes, to the nearest cent, with a half going up.
+spec fn prorated_cents(rate: Rate, minutes: Int) -> Int {
+  (2 * rate.price.units * minutes + rate.minutes) / (2 * rate.minutes)
+}
+
+// It's the older list's price for this length. If that has none, it's the nearest length's in
+// proportion, or the studio's if that's less.
+pub spec fn is_older_price(studio: Studio, older: [Rate], minutes: Minutes, price: Price) -> Bool {
+  if any rate in older { rate.minutes == minutes } { return older.has(Rate { minutes, price }) }
+
+  any current in studio.rates {
+    current.minutes == minutes and any nearest in older {
+      is_nearest(older, minutes, nearest)
+        and price.units == min(prorated_cents(nearest, minutes), current.price.units)
+    }
+  }
+}
+
+// The older list has this length, or else it has some other, and the studio's list has this one.
+pub spec fn has_older_price(studio: Studio, older: [Rate], minutes: Minutes) -> Bool {
+  (any rate in older { rate.minutes == minutes })
+    or (older.size > 0 and any rate in studio.rates { rate.minutes == minutes })
+}
+
+// The price list that applies on this day gives a price for the length that's agreed for it.
 pub spec fn has_price(studio: Studio, student: Student, day: Date) -> Bool {
   minutes = minutes_after(student, history_by(student, day))
   if keeps_older_rate(studio, student, day) {
-    student.older_rates is some(older) and any rate in older { rate.minutes == minutes }
+    student.older_rates is some(older) and has_older_price(studio, older, minutes)
   } else {
     any rate in studio.rates { rate.minutes == minutes }
   }

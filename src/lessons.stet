@@ -1,7 +1,10 @@
 // Lists a student's lessons for the whole year, each with its price.
 import time { Date }
-import ./agreement { has_price, history_by, is_lesson_day, keeps_older_rate, minutes_after }
-import ./money { Price }
+import ./agreement {
+  has_older_price, has_price, history_by, is_lesson_day, is_older_price, keeps_older_rate,
+  minutes_after,
+}
+import ./money { Money, Price }
 import ./student { Student }
 import ./studio { Minutes, Rate, Studio, price_of }
 import ./terms {
@@ -17,7 +20,7 @@ pub data Lesson {
   is_canceled: Bool,
 }
 
-// The price list that applies to a lesson doesn't have its length.
+// The price list that applies to a lesson lacks its length, and it can't be prorated.
 pub data NoPrice { date: Date, minutes: Minutes, is_at_older_rate: Bool }
 
 NoPrice is Shown {
@@ -30,25 +33,38 @@ NoPrice is Shown {
   }
 }
 
-// If the older rates lack the length, this is none. Falling back on the studio's rates would take
-// the older rate away through a change that the policy doesn't name.
+// A length that the older list lacks is priced from its nearest. Just falling back on the studio's
+// price would take the older rate away through a change that the policy doesn't name.
+fn older_price(studio: Studio, older: [Rate], minutes: Minutes) -> Price? {
+  claim (result is not none) == has_older_price(studio, older, minutes)
+  claim if result is some(price) { is_older_price(studio, older, minutes, price) }
+
+  if price_of(older, minutes) is some(listed) { return listed }
+
+  current = try price_of(studio.rates, minutes)
+  nearest = try older.min_by(rate => ((rate.minutes - minutes).abs(), -rate.minutes))
+  prorated = Money(nearest.price).mul_div(minutes, nearest.minutes, :half_up)
+    else return current  // It's too large for an amount, so it's above any price.
+  Price(min(prorated, current))
+}
+
 fn lesson_price(studio: Studio, student: Student, terms: Terms) -> Price? {
   if terms.older_rate is :kept {
-    price_of(try student.older_rates, terms.minutes)
+    older_price(studio, try student.older_rates, terms.minutes)
   } else {
     price_of(studio.rates, terms.minutes)
   }
 }
 
-// The lesson costs what's listed for its length, and a family that has older rates is charged by
-// them unless a change that the policy mentions has started.
+// The lesson costs what its list gives for its length, and a family that has older rates is charged
+// by them unless a change that the policy mentions has started.
 pub spec fn is_fairly_priced(studio: Studio, student: Student, lesson: Lesson) -> Bool {
-  rate = Rate { minutes: lesson.minutes, price: lesson.price }
   if lesson.is_at_older_rate {
-    return student.older_rates is some(older) and older.has(rate)
+    return student.older_rates is some(older)
+      and is_older_price(studio, older, lesson.minutes, lesson.price)
   }
 
-  studio.rates.has(rate)
+  studio.rates.has(Rate { minutes: lesson.minutes, price: lesson.price })
     and (student.older_rates is none or any change in student.changes {
       change.from <= lesson.date and touches_policy(studio, change)
     })

@@ -48,8 +48,8 @@ test "a new length is priced by the rates that the policy leaves the family" {
 
 test "a length with no price is refused" {
   from = date("2027-01-19")
-  expect recount(sample_studio(), sample_student([Change { from, minutes: 60 }])) fails NoPrice {
-    minutes: 60,
+  expect recount(sample_studio(), sample_student([Change { from, minutes: 90 }])) fails NoPrice {
+    minutes: 90,
     is_at_older_rate: true,
     ..,
   }
@@ -58,6 +58,62 @@ test "a length with no price is refused" {
     sample_studio([:longer_lesson]),
     sample_student([Change { from, minutes: 90 }]),
   ) fails NoPrice { minutes: 90, is_at_older_rate: false, .. }
+}
+
+test "an empty older list prices nothing" {
+  student = Student { ..sample_student(), older_rates: some([]) }
+  expect recount(sample_studio(), student) fails NoPrice { minutes: 45, is_at_older_rate: true, .. }
+}
+
+test "a length that the older list lacks costs its nearest in proportion, up to the studio's price" {
+  var studio = sample_studio()
+  studio.rates.push(Rate { minutes: 90, price: 75 })
+  changes = [
+    Change { from: date("2027-01-11"), minutes: 45 },
+    Change { from: date("2027-01-18"), minutes: 90 },
+  ]
+  student = Student {
+    ..sample_student(changes),
+    minutes: 30,
+    older_rates: [Rate { minutes: 30, price: 28 }, Rate { minutes: 60, price: 52.30 }],
+  }
+
+  lessons = in_january(studio, student)
+  expect lessons.map(lesson => "{lesson.price}").join(" ") == "28.00 39.23 75.00 75.00"
+  expect lessons.all(lesson => lesson.is_at_older_rate)
+}
+
+test "a proportion that's too large for an amount costs the studio's price" {
+  minutes = Int.max_value()
+  studio = Studio { ..sample_studio(), rates: [Rate { minutes, price: 75 }] }
+  expect older_price(studio, [Rate { minutes: 1, price: 1_000_000_000 }], minutes) == 75
+}
+
+type Length = Int where 1 <= it <= 12
+type Cents = Int where 0 <= it <= 500
+
+// Looks outward from the length for the nearest, and counts the cents up to its share.
+fn model_older_cents(older: Map<Int, Int>, minutes: Int, current: Int) -> Int? {
+  if older.get(minutes) is some(listed) { return listed }
+
+  nearest = try List
+    .filled_by(12, gap => gap)
+    .flat_map(gap => List.filled(1, minutes + gap) + [minutes - gap])
+    .first_where(length => older.has(length))
+  var cents = 0
+  while cents < current and (2 * cents + 1) * nearest <= 2 * older[nearest] * minutes { cents += 1 }
+  cents
+}
+
+test "the older price of any length matches a plain model" (
+  listed: List<(Length, Cents)>,
+  minutes: Length,
+  current: Cents,
+) {
+  older = Map.of(listed, ((length, cents)) => (Int(length), Int(cents)))
+  rates = older.map((length, cents) => Rate { minutes: length, price: Money.units(cents) })
+  studio = Studio { ..sample_studio(), rates: [Rate { minutes, price: Money.units(current) }] }
+  expect older_price(studio, rates, minutes)?.units == model_older_cents(older, minutes, current)
 }
 
 test "a cancellation marks a lesson once, and only if the student had one that day" {

@@ -134,6 +134,15 @@ test "a last day ends the older rate only if it drops a lesson" with scenarios {
   })
 }
 
+test "a family can keep its older rate for a length that only the studio lists" with scenarios {
+  with_tool(() => {
+    lines = lines_with("--today 2027-01-08 --minutes 60 --lessons")
+    expect lines[2] == "The family keeps its older rate."
+    expect lines.has("2027-01-12 Tuesday 60 min 53.67 older rate to come")
+    expect lines.has("Fees for the year 35 1,677.15") and lines.has("2027-06-01 190.53")
+  })
+}
+
 test "before the year begins, a change starts on its first day" with scenarios {
   with_tool(() => {
     write_file("student", `{"weekday": "monday", "minutes": 30}`)
@@ -148,8 +157,8 @@ test "a change that's refused says why" with scenarios {
       == failure(1, "a new change has to start after today, and not on 2027-01-08")
     expect run_with("--minutes 30 --from 2028-01-08")
       == failure(1, "the change from 2028-01-08 doesn't start within the studio's year")
-    expect run_with("--minutes 60")
-      == failure(1, "the family's older rates have no price for the 60-minute lesson on 2027-01-12")
+    expect run_with("--minutes 90")
+      == failure(1, "the family's older rates have no price for the 90-minute lesson on 2027-01-12")
     expect run_with("--last-day 2026-12-31") == failure(
       1,
       "the last day can't be 2026-12-31, since the lesson on 2027-01-05 is before the change starts",

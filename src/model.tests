@@ -24,7 +24,7 @@ type Week = Int where 0 <= it <= final_day / 7
 type Wait = Int where 0 <= it <= 20
 type Notice = Int where -2 <= it <= 20
 type Stay = Int where -10 <= it <= final_day
-type Quarters = Int where 1 <= it <= 5            // A lesson's length, in quarters of an hour.
+type Quarters = Int where 1 <= it <= 6            // A lesson's length, in quarters of an hour.
 type UsualQuarters = Quarters where 2 <= it <= 4  // These are on both price lists.
 type Cents = Int where -5000 <= it <= 30_000
 
@@ -85,7 +85,10 @@ fn current_cents(quarters: Int) -> Int { 1500 * quarters + 107 }
 fn older_cents(quarters: Int) -> Int { 1300 * quarters + 1 }
 
 fn cents_of(slot: Slot) -> Int {
-  if slot.is_older { older_cents(slot.quarters) } else { current_cents(slot.quarters) }
+  if not slot.is_older { return current_cents(slot.quarters) }
+
+  // Only the shortest of the studio's lengths isn't on the older list. It's half of the nearest.
+  if slot.quarters == 1 { (older_cents(2) + 1) / 2 } else { older_cents(slot.quarters) }
 }
 
 // A student who comes on this weekday has a lesson on this day, unless they've left.
@@ -211,8 +214,7 @@ fn model_problems(diary: Diary, today: Int) -> List<Problem> {
   }
 
   for Slot { day, quarters, is_older, .. } in slots {
-    lengths = if is_older { older_lengths } else { current_lengths }
-    if lengths.has(quarters) { continue }
+    if current_lengths.has(quarters) or (is_older and older_lengths.has(quarters)) { continue }
     missing = NoPrice { date: date_of(day), minutes: quarters * 15, is_at_older_rate: is_older }
     problems.push(:no_price(missing))
   }

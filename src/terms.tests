@@ -44,11 +44,7 @@ test "each kind of change ends the older rate only if the policy names it" {
   named = each(ChangeKind.all)
   made = each(ChangeKind.all)
   change = change_of_kind(made, date("2027-01-11"))
-  student = Student {
-    ..sample_student([change]),
-    last_day: date("2027-04-30"),
-    older_rates: sample_studio().rates,
-  }
+  student = Student { ..sample_student([change]), last_day: date("2027-04-30") }
 
   from = match made {
     :weekday => "2027-01-14"

@@ -148,6 +148,16 @@ spec fn differs_from(lesson: Lesson, kind: ChangeKind, weekday: Int, minutes: In
     or (kind is :shorter_lesson and lesson.minutes < minutes)
 }
 
+// A length that the family's older list lacks never costs it more than the studio's own price.
+spec fn is_never_dearer(studio: Studio, student: Student, lessons: [Lesson]) -> Bool {
+  every lesson in lessons {
+    (student.older_rates is some(older) and any rate in older { rate.minutes == lesson.minutes })
+      or any rate in studio.rates {
+        rate.minutes == lesson.minutes and lesson.price <= rate.price
+      }
+  }
+}
+
 // Settles the year as it stands. Call it before the year begins to get the first installments.
 pub fn settle(studio: Studio, student: Student, today: Date) -> Settlement {
   claim succeeds == can_settle(studio, student, today)
@@ -162,6 +172,7 @@ pub fn settle(studio: Studio, student: Student, today: Date) -> Settlement {
 
   claim if succeeds { follows_agreement(studio, student, result) }
   claim if succeeds { has_lesson_to_blame(student, result) }
+  claim if succeeds { is_never_dearer(studio, student, result.lessons) }
 
   refusals.check_calendar(studio.calendar)
   refusals.check_enrollment(studio.calendar, student)
@@ -200,6 +211,7 @@ pub fn resettle(studio: Studio, student: Student, change: Change, today: Date) -
   }
 
   claim if succeeds { has_lesson_to_blame(student, result) }
+  claim if succeeds { is_never_dearer(studio, student, result.lessons) }
 
   refusals.check_new_change(student, change, today)
   settle(studio, student.with_change(change), today)
