@@ -72,10 +72,12 @@ fn drops_lesson(
     result == has_lesson_between(studio, student, from, last_day, terms.last_day)
   }
 
-  last_day < terms.last_day
-    and max(from, last_day)
-      .through(terms.last_day)
-      .any(day => day > last_day and has_lesson(studio, student, terms, day))
+  first = max(from.day_number(), last_day.day_number() + 1)
+  for number in first..=terms.last_day.day_number() {
+    if has_lesson(studio, student, terms, Date.from_day_number(number)) { return true }
+  }
+
+  false
 }
 
 // What the policy compares a day's terms with. Both start as the terms of the enrollment.
