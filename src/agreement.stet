@@ -9,6 +9,9 @@ import ./studio { Billing, ChangeKind, Minutes, Rate, Studio }
 // The changes that have started by this day, oldest first. Those with one date stay as listed.
 pub spec fn history_by(student: Student, day: Date) -> [Change] {
   opaque  // Few proofs need to look into the sort, and it slows the others down.
+
+  claim every change in result { student.changes.has(change) and change.from <= day }
+
   student.changes.filter(change => change.from <= day).sorted_by(change => change.from)
 }
 
@@ -37,19 +40,18 @@ pub spec fn eve_of(studio: Studio, day: Date) -> Date? {
   if studio.calendar.year.first < day { day.plus_days(-1) } else { none }
 }
 
-// The changes that had started by the day before. With none, the terms are the enrollment's.
-pub spec fn history_on_eve(studio: Studio, student: Student, day: Date) -> [Change] {
-  eve = eve_of(studio, day) else return []
-  history_by(student, eve)
+// The day of the student's last lesson before this day, if there was one.
+pub spec fn last_lesson_before(studio: Studio, student: Student, day: Date) -> Date? {
+  decreases time.days_between(studio.calendar.year.first, day)
+  claim if result is some(earlier) { earlier < day and is_lesson_day(studio, student, earlier) }
+
+  eve = try eve_of(studio, day)
+  if is_lesson_day(studio, student, eve) { eve } else { last_lesson_before(studio, student, eve) }
 }
 
-// The changes that had started by the last lesson before this day, or none if there wasn't one.
-pub spec fn history_at_last_lesson(studio: Studio, student: Student, day: Date) -> [Change] {
-  decreases time.days_between(studio.calendar.year.first, day)
-
-  eve = eve_of(studio, day) else return []
-  if is_lesson_day(studio, student, eve) { return history_by(student, eve) }
-  history_at_last_lesson(studio, student, eve)
+// The changes that had started by that day. With no such day there are none, as at enrollment.
+pub spec fn history_then(student: Student, day: Date?) -> [Change] {
+  if day is some(then) { history_by(student, then) } else { [] }
 }
 
 // Going by the weekday in force on `day`, staying until `late` gives a lesson on or after that day
@@ -71,9 +73,9 @@ pub spec fn has_lesson_between(
 // with that of the day before. A last day only counts if it drops or adds a lesson.
 pub spec fn is_of_kind(studio: Studio, student: Student, day: Date, kind: ChangeKind) -> Bool {
   now = history_by(student, day)
-  last_lesson = history_at_last_lesson(studio, student, day)
+  last_lesson = history_then(student, last_lesson_before(studio, student, day))
   has_lesson = is_lesson_day(studio, student, day)
-  old_last_day = last_day_after(studio, student, history_on_eve(studio, student, day))
+  old_last_day = last_day_after(studio, student, history_then(student, eve_of(studio, day)))
   new_last_day = last_day_after(studio, student, now)
   match kind {
     :weekday => has_lesson and weekday_after(student, now) != weekday_after(student, last_lesson)

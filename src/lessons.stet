@@ -82,6 +82,7 @@ fn lesson_on(studio: Studio, student: Student, terms: Terms, date: Date) -> Less
   claim succeeds == has_price(studio, student, date)
   claim if succeeds {
     result.date == date
+      and result.is_canceled == (studio.calendar.canceled.has(date) or student.canceled.has(date))
       and is_fairly_priced(studio, student, result)
       and is_on_agreed_terms(studio, student, result)
   }
@@ -146,6 +147,18 @@ pub fn recount(studio: Studio, student: Student) -> Recount {
     invariant at == 0 or are_agreed(studio, student, days[at - 1], past.day_before)
     invariant every lesson in lessons {
       lesson.date.day_number() < studio.calendar.year.first.day_number() + at
+    }
+
+    invariant follow_calendar(studio, student, lessons)
+    invariant every lesson in lessons {
+      is_lesson_day(studio, student, lesson.date) and has_price(studio, student, lesson.date)
+    }
+
+    invariant every done: Date {
+      if is_lesson_day(studio, student, done)
+          and done.day_number() < studio.calendar.year.first.day_number() + at {
+        any lesson in lessons { lesson.date == done }
+      }
     }
 
     terms = terms_on(studio, student, past, day)

@@ -3,8 +3,8 @@ part proofs/terms
 
 import time { Date }
 import ./agreement {
-  eve_of, has_lesson_between, history_at_last_lesson, history_by, history_on_eve, is_named,
-  is_of_kind, is_teaching_day, keeps_older_rate, last_day_after, minutes_after, weekday_after,
+  eve_of, has_lesson_between, history_by, history_then, is_named, is_of_kind, is_teaching_day,
+  keeps_older_rate, last_day_after, last_lesson_before, minutes_after, weekday_after,
 }
 import ./calendar { Weekday, weekday_of }
 import ./student { Change, Student }
@@ -73,7 +73,13 @@ fn drops_lesson(
   }
 
   first = max(from.day_number(), last_day.day_number() + 1)
-  for number in first..=terms.last_day.day_number() {
+  for number in first..terms.last_day.day_number() + 1 {
+    invariant every day: Date {
+      if first <= day.day_number() < number {
+        not is_teaching_day(studio, student, terms.weekday, day)
+      }
+    }
+
     if has_lesson(studio, student, terms, Date.from_day_number(number)) { return true }
   }
 
@@ -161,7 +167,12 @@ pub spec fn are_agreed(studio: Studio, student: Student, day: Date, terms: Terms
 
 // This is how the days before `day` leave things.
 pub spec fn leads_up_to(studio: Studio, student: Student, past: Past, day: Date) -> Bool {
-  are_set_by(studio, student, history_at_last_lesson(studio, student, day), past.last_lesson)
+  are_set_by(
+    studio,
+    student,
+    history_then(student, last_lesson_before(studio, student, day)),
+    past.last_lesson,
+  )
     and match eve_of(studio, day) {
       some(eve) => are_agreed(studio, student, eve, past.day_before)
       none =>

@@ -3,8 +3,9 @@ part proofs/tuition
 
 import time { Date }
 import ./agreement {
-  can_add, can_settle, history_by, is_lesson_day, is_still_due, last_day_after, minutes_after,
-  number_of, weekday_after,
+  can_add, can_settle, eve_of, has_lesson_between, history_by, is_lesson_day, is_named, is_of_kind,
+  is_still_due, keeps_older_rate, last_day_after, last_lesson_before, minutes_after, number_of,
+  weekday_after,
 }
 import ./calendar { Calendar }
 import ./installments { Plan, are_level, plan_for }
@@ -171,7 +172,10 @@ pub fn settle(studio: Studio, student: Student, today: Date) -> Settlement {
   }
 
   claim if succeeds { follows_agreement(studio, student, result) }
-  claim if succeeds { has_lesson_to_blame(student, result) }
+  claim if succeeds { has_lesson_to_blame(student, result) } by {
+    ending_has_its_lesson(studio, student, result)
+  }
+
   claim if succeeds { is_never_dearer(studio, student, result.lessons) }
 
   refusals.check_calendar(studio.calendar)
@@ -229,6 +233,26 @@ pub proof fn taught_lessons_are_kept(
       every lesson: Lesson {
         if lesson.date <= today or lesson.date < change.from {
           after.lessons.has(lesson) == before.lessons.has(lesson)
+        }
+      }
+    }
+  }
+
+  if settle(studio, student, today) returns before {
+    if resettle(studio, student, change, today) returns after {
+      if student.with_change(change) returns changed {
+        prove every lesson: Lesson {
+          if lesson.date < change.from { after.lessons.has(lesson) == before.lessons.has(lesson) }
+        } by {
+          prove has_moved_on(studio, student, studio, changed, lesson.date)
+          prove has_moved_on(studio, changed, studio, student, lesson.date)
+          if before.lessons.has(lesson) {
+            lesson_is_kept(studio, student, lesson.date, studio, changed, lesson, after.lessons)
+          }
+
+          if after.lessons.has(lesson) {
+            lesson_is_kept(studio, changed, lesson.date, studio, student, lesson, before.lessons)
+          }
         }
       }
     }

@@ -8,21 +8,29 @@ pub proof fn ending_touches_policy(studio: Studio, student: Student, ending: End
     change.from <= ending.from and touches_policy(studio, change)
   }
 
-  unset_terms_are_kept(studio, student, history_by(student, ending.from))
-  unset_terms_are_kept(studio, student, history_on_eve(studio, student, ending.from))
-  unset_terms_are_kept(studio, student, history_at_last_lesson(studio, student, ending.from))
+  spec day = ending.from
+  prove studio.older_rate_ends_on.has(ending.kind) and is_of_kind(studio, student, day, ending.kind)
+  unset_terms_are_kept(studio, student, history_by(student, day), day)
+  unset_terms_are_kept(studio, student, history_then(student, eve_of(studio, day)), day)
+  unset_terms_are_kept(
+    studio,
+    student,
+    history_then(student, last_lesson_before(studio, student, day)),
+    day,
+  )
 }
 
-// A term that no change sets is still the one that the student enrolled with.
-proof fn unset_terms_are_kept(studio: Studio, student: Student, history: [Change]) {
+// A term that no change has set by `day` is still the one that the student enrolled with.
+proof fn unset_terms_are_kept(studio: Studio, student: Student, history: [Change], day: Date) {
+  require every change in history { student.changes.has(change) and change.from <= day }
   claim weekday_after(student, history) == student.weekday
-    or any change in history { change.weekday is not none }
+    or any change in student.changes { change.from <= day and change.weekday is not none }
   claim minutes_after(student, history) == student.minutes
-    or any change in history { change.minutes is not none }
+    or any change in student.changes { change.from <= day and change.minutes is not none }
   claim last_day_after(studio, student, history) == opening_terms(studio, student).last_day
-    or any change in history { change.last_day is not none }
+    or any change in student.changes { change.from <= day and change.last_day is not none }
 
   if history.size > 0 {
-    unset_terms_are_kept(studio, student, history[..history.size - 1])
+    unset_terms_are_kept(studio, student, history[..history.size - 1], day)
   }
 }
