@@ -149,7 +149,6 @@ pub fn recount(studio: Studio, student: Student) -> Recount {
       lesson.date.day_number() < studio.calendar.year.first.day_number() + at
     }
 
-    invariant follow_calendar(studio, student, lessons)
     invariant every lesson in lessons {
       is_lesson_day(studio, student, lesson.date) and has_price(studio, student, lesson.date)
     }

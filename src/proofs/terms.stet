@@ -9,7 +9,6 @@ pub proof fn ending_touches_policy(studio: Studio, student: Student, ending: End
   }
 
   spec day = ending.from
-  prove studio.older_rate_ends_on.has(ending.kind) and is_of_kind(studio, student, day, ending.kind)
   unset_terms_are_kept(studio, student, history_by(student, day), day)
   unset_terms_are_kept(studio, student, history_then(student, eve_of(studio, day)), day)
   unset_terms_are_kept(

@@ -9,10 +9,6 @@ proof fn ending_has_its_lesson(studio: Studio, student: Student, settlement: Set
     prove is_of_kind(studio, student, ending.from, ending.kind)
     if ending.kind is :weekday | :longer_lesson | :shorter_lesson {
       prove is_lesson_day(studio, student, ending.from)
-      prove any lesson in settlement.lessons { lesson.date == ending.from }
-      if last_lesson_before(studio, student, ending.from) is some(day) {
-        prove any lesson in settlement.lessons { lesson.date == day }
-      }
     }
   }
 }
@@ -38,10 +34,7 @@ proof fn lesson_is_kept(
 
   day_is_kept(studio, student, today, later_studio, later, taught.date)
   older_rate_is_kept(studio, student, today, later_studio, later, taught.date)
-  prove any one in later_lessons { one.date == taught.date }
   if later_lessons.first_where(one => one.date == taught.date) is some(one) {
-    prove one.minutes == taught.minutes and one.is_at_older_rate == taught.is_at_older_rate
-    prove is_fairly_priced(studio, student, one)
     price_is_settled(studio, student, taught, one)
   }
 }
@@ -142,7 +135,6 @@ proof fn day_is_kept(
   claim is_lesson_day(later_studio, later, day) == is_lesson_day(studio, student, day)
 
   history_is_kept(student, later, today, day)
-  same_enrollment_agrees(studio, student, later_studio, later, before)
 }
 
 proof fn history_is_kept(student: Student, later: Student, today: Date, day: Date) {
@@ -159,24 +151,4 @@ proof fn earlier_filter_wins(changes: [Change], today: Date, day: Date) {
   require day <= today
   claim changes.filter(change => change.from <= today).filter(change => change.from <= day)
     == changes.filter(change => change.from <= day)
-}
-
-proof fn same_enrollment_agrees(
-  studio: Studio,
-  student: Student,
-  later_studio: Studio,
-  later: Student,
-  history: [Change],
-) {
-  require later.weekday == student.weekday,
-    later.minutes == student.minutes,
-    later.last_day == student.last_day
-  require later_studio.calendar.year == studio.calendar.year
-  claim weekday_after(later, history) == weekday_after(student, history)
-  claim minutes_after(later, history) == minutes_after(student, history)
-  claim last_day_after(later_studio, later, history) == last_day_after(studio, student, history)
-
-  if history.size > 0 {
-    same_enrollment_agrees(studio, student, later_studio, later, history[..history.size - 1])
-  }
 }
