@@ -111,13 +111,10 @@ fn is_change_of_kind(
       terms.minutes > last_lesson.minutes and has_lesson(studio, student, terms, day)
     :shorter_lesson =>
       terms.minutes < last_lesson.minutes and has_lesson(studio, student, terms, day)
-    :earlier_leaving => drops_lesson(
-      studio,
-      student,
-      Terms { ..terms, last_day: day_before.last_day },
-      terms.last_day,
-      day,
-    )
+    :earlier_leaving => {
+      staying = Terms { ..terms, last_day: day_before.last_day }
+      drops_lesson(studio, student, staying, terms.last_day, day)
+    }
     :later_leaving => drops_lesson(studio, student, terms, day_before.last_day, day)
   }
 }
@@ -167,17 +164,11 @@ pub spec fn are_agreed(studio: Studio, student: Student, day: Date, terms: Terms
 
 // This is how the days before `day` leave things.
 pub spec fn leads_up_to(studio: Studio, student: Student, past: Past, day: Date) -> Bool {
-  are_set_by(
-    studio,
-    student,
-    history_then(student, last_lesson_before(studio, student, day)),
-    past.last_lesson,
-  )
-    and match eve_of(studio, day) {
-      some(eve) => are_agreed(studio, student, eve, past.day_before)
-      none =>
-        day == studio.calendar.year.first and past.day_before == opening_terms(studio, student)
-    }
+  at_last_lesson = history_then(student, last_lesson_before(studio, student, day))
+  are_set_by(studio, student, at_last_lesson, past.last_lesson) and match eve_of(studio, day) {
+    some(eve) => are_agreed(studio, student, eve, past.day_before)
+    none => day == studio.calendar.year.first and past.day_before == opening_terms(studio, student)
+  }
 }
 
 fn changes_started_by(student: Student, day: Date) -> List<Change> {

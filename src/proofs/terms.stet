@@ -9,14 +9,10 @@ pub proof fn ending_touches_policy(studio: Studio, student: Student, ending: End
   }
 
   spec day = ending.from
+  spec last_lesson = last_lesson_before(studio, student, day)
   unset_terms_are_kept(studio, student, history_by(student, day), day)
   unset_terms_are_kept(studio, student, history_then(student, eve_of(studio, day)), day)
-  unset_terms_are_kept(
-    studio,
-    student,
-    history_then(student, last_lesson_before(studio, student, day)),
-    day,
-  )
+  unset_terms_are_kept(studio, student, history_then(student, last_lesson), day)
 }
 
 // A term that no change has set by `day` is still the one that the student enrolled with.
