@@ -22,6 +22,16 @@ expect_line 'Fees for the year         521775  521,775,000,000,000.00'
 expect_line '9999-12-31  4,348,125,000.00'
 expect_line '9999-12-31  Friday  30 min  1,000,000,000.00  current rate  to come'
 
+# A policy is applied on each of those days, and a price is prorated for each lesson.
+# The final Monday is 9999-12-27.
+sed 's/\[\]/["earlier_leaving", "longer_lesson"]/' studio.json > policy.json
+echo '{"weekday": "monday", "minutes": 30, "older_rates": [{"minutes": 45, "price": 40.25}]}' > older.json
+"$PROGRAM" policy.json older.json --today 0000-01-01 --last-day 9999-12-27 > out
+expect_line 'The family keeps its older rate.'
+expect_line 'Fees for the year         521775  13,999,223.25'
+"$PROGRAM" policy.json older.json --today 0000-01-01 --last-day 9999-12-26 > out
+expect_line "From 0000-01-02, an earlier leaving date ends the family's older rate."
+
 # Today is the local date. These two zones never share one, so UTC can't pass for both.
 for zone in EAST-14 WEST+12; do
   before=$(TZ=$zone date +%F)
