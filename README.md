@@ -40,6 +40,7 @@ exits with 1 if the library refuses the records, 2 for a bad option or file, and
 The two files in example/ show the format. Also:
 - `older_rate_ends_on` is the studio's policy. It can name `weekday`, `longer_lesson`,
   `shorter_lesson`, `earlier_leaving` and `later_leaving`.
+- `older_rates` needn't have every length. Mina's stop at 45 minutes, so 60 would cost her 53.67.
 - A student needs only `weekday` and `minutes`. It can have a `first_day`, a `last_day`, and its own
   list of `canceled` dates. A refund that has been paid out is a negative payment.
 
@@ -69,7 +70,7 @@ src/tuition.stet has `settle` and `resettle`. They take plain values, and use no
     }
 
 Both fail with a `refusals.Refusal` or a `lessons.NoPrice`. To keep a change, use
-`student.with_change(change)` from then on. NOTES.md has the rules that the spec left open.
+`student.with_change(change)` from then on. NOTES.md has the rules in detail.
 
 ## What's proved
 The claims are on `settle` and `resettle`, and src/agreement.stet defines their terms. For every
@@ -80,11 +81,15 @@ settlement that either returns:
 - **The lessons.** There's one on each day of the year when the studio is open, that's the student's
   weekday at the time, and that's between the first day and the last day agreed at the time. There
   are no others. Each has the length agreed for its day, and just the canceled ones are credited.
-- **The older rate.** A lesson costs what's listed for its length. That's on the family's older list
-  exactly when it has one, and its terms haven't yet changed from one day to the next in a way that
-  the policy names. So a term that's only restated, or that's replaced from the day it was to start,
-  never ends the rate. If the rate ends, the settlement gives the first such day, and a kind of
-  change that the policy names and that happened on it.
+- **The older rate.** A lesson is at the older rate exactly when the family has one, and nothing
+  that the policy names has happened by its date. A weekday or length counts only at a lesson that
+  differs from the one before it, or from the enrollment if it's the first. A last day counts on the
+  day that its change starts, and only if it drops or adds a lesson from then on, going by that
+  day's weekday. If the rate ends, the settlement gives the first such day, and of that day's kinds
+  the one that the policy lists first.
+- **The prices.** A lesson costs what the list that applies to it gives for its length. A length
+  that a kept older list lacks is prorated as NOTES.md says, and never costs more than the studio's
+  own price.
 - **The installments.** A family that owes money has one on each of the studio's due dates after
   today, up to its last day if it leaves early. They're within a cent of each other, with the odd
   cents first. The last dates are left out only if there isn't a cent for each. There's a closing
@@ -100,7 +105,8 @@ Also:
 Where the proofs stop:
 - They're about the records that a call is given. Editing the rates, the policy, the year, its
   closures or the enrollment can reprice taught lessons. So can adding, editing or removing a change
-  with a past date. The library saves nothing, so it can't notice.
+  with a past date. Even a closure that's still to come can, if it takes away the only lesson that a
+  new last day dropped or added. The library saves nothing, so it can't notice.
 - They end at the `Settlement`, and say nothing of the command or the printed statement.
 - They're about calls that don't panic. Overflow is checked at run time.
 - They rely on Stet's own dates, decimals and stable sort.
@@ -109,7 +115,7 @@ Where the proofs stop:
 - Which reason a refusal gives, and the dates in it. Generated years are compared with a separate,
   plain model for that, and for every field of each settlement.
 - The printed statement, by examples, and by reading generated ones back to see that they add up and
-  that the heading matches the last lesson. How far a family is ahead or behind is tested by
-  examples.
+  that the heading matches the last lesson, even a canceled one, and says rightly how far the
+  payments are ahead or behind.
 - Reading the files and the options, the limits on amounts, the exit codes and finding today's date,
   by examples. test/run.sh also runs the built command on the largest calendar.
