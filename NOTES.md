@@ -1,19 +1,5 @@
 # Notes
 
-## Open questions for the owner
-Each says what the program does for now.
-
-- **Should a closure that's added later be able to reprice taught lessons?** It can. A last day only
-  ends an older rate if it drops or adds a lesson, and a closed day has none. So if the only lesson
-  that a family dropped falls in a closure that's added afterwards, its older rate comes back from
-  the date of the change. That strains rule 2, but closures carry no date on which they were added.
-  Canceling the day in place of closing it reprices nothing.
-- **Should a last day be judged by a weekday that no lesson has?** It is, if that weekday is in force
-  on the day that the change starts. Mina asks on a Saturday for Thursdays until 2027-06-01, and is
-  back on Tuesdays from the Monday. She has every lesson, yet `earlier_leaving` ends her older rate,
-  because of Thursday 2027-06-03. That strains rule 3. Withdrawing the weekday from its own date
-  keeps the rate.
-
 ## Rules that must always hold
 1. What we've paid plus what we're still asked to pay equals the year's fees, to the cent.
 2. A lesson that's already been taught keeps its price, whatever is canceled or changed afterwards.
@@ -40,6 +26,9 @@ Each says what the program does for now.
   earlier or later only if it drops or adds a lesson, canceled or not, from that day on, going by the
   weekday in force that day. If it ends the older rate, the lessons from that day on cost the current
   one. The due dates follow the last day, whether or not it drops a lesson.
+- That weekday is used even if no lesson ever has it, since it's the leaving date that ends the rate.
+- Closures are the calendar as it was published before the year. A day that's lost later is entered
+  as a cancellation, which reprices nothing.
 - The statement gives the earliest ending, and on a tie the kind that the policy lists first.
 - A new weekday or length lasts only until a recorded change with a later start sets its own.
 - An older rate that has ended doesn't come back, even if the family changes back.

@@ -51,6 +51,8 @@ the policy and the enrollment as they were, since editing those reprices the who
   date, so it can reprice taught lessons. The options and `resettle` refuse a past date.
 - **A price list holds for the whole year.** It has no start date, so editing the studio's list or a
   family's older one reprices taught lessons too.
+- **Closures are the calendar as it was published before the year.** Enter a day that's lost later
+  as a cancellation, which reprices nothing. Closing it can reprice taught lessons.
 
 ## The library
 src/tuition.stet has `settle` and `resettle`. They take plain values, and use no file or clock.
