@@ -1,14 +1,28 @@
 # Notes
 
+## Open questions for the owner
+Each says what the program does for now.
+
+- **Should it be possible to cancel just one of the lessons on a day?** It isn't. A cancellation is a
+  date, so canceling a make-up that shares its day credits that day's other lessons too. To drop
+  only the make-up, take its entry out of `make_ups`.
+- **Should a lapsed make-up stay lapsed?** It doesn't. If a family gives notice and then stays after
+  all, a make-up that's still to come is charged again. If its lesson was rebooked in between, the
+  change is refused until one of the two is canceled or taken out.
+
 ## Rules that must always hold
 1. What we've paid plus what we're still asked to pay equals the year's fees, to the cent.
-2. A lesson that's already been taught keeps its price, whatever is canceled or changed afterwards.
+2. A lesson that's already been taught, even a make-up, keeps its price, whatever is canceled, booked
+   or changed afterwards.
 3. We lose our older rate only through a kind of change that the studio's policy names, never
    through a weekday or length that no lesson has.
-4. We never pay for a lesson that the teacher canceled, or for a day when the studio was closed,
-   and we never pay for a lesson twice.
+4. We never pay for a lesson that the teacher canceled, except through its make-up, or for a day when
+   the studio was closed, and we never pay for a lesson twice.
 5. Our monthly payments are equal to within a cent, and none is due in the past or after we leave.
 6. A length that our older list lacks never costs us more than the studio's own price.
+7. A canceled lesson and all its make-ups together cost us either nothing or exactly that lesson's
+   price.
+8. A make-up never costs us our older rate, or changes another lesson's price.
 
 ## Other rules
 - Today's lesson is taught. An account is settled as of the end of the day, so a new change starts
@@ -41,23 +55,43 @@
 - A student who has left comes back on the day that a change with a later leaving date starts.
 - A canceled lesson is credited once, at the price it would have had. A cancellation on a day with
   no lesson credits nothing. A lesson that the student missed is still charged.
+- A lesson that's made up is still credited. Its make-up is charged with that lesson's length, price
+  and rate, whatever has changed between them, and is taught or to come by its own date.
+- A make-up may fall on any weekday, and share its day with other lessons.
+- A make-up is canceled by canceling its date, in either list, whatever its weekday. It's then
+  credited like any lesson, and the regular lesson can be made up again.
+- A make-up lapses if it's after the last day in force on its date, or if the student has no regular
+  lesson on the date that it replaces. It's then neither listed, counted nor charged, even if
+  canceled.
+- Make-ups play no part in the older-rate policy or the due dates.
+- Each entry in `make_ups` counts, so a canceled or lapsed one that's entered twice shows twice.
 - A missed payment isn't due at once. It's spread over the installments that remain.
 - A family pays while the student is away, once a return is on record.
 - The odd cents go on the earliest installments, and no installment is for less than a cent.
 - A family that stays all year pays on every remaining due date, even one after the last lesson. So
   does one that joins late, even before its first lesson.
 - A due day that a month doesn't have falls on that month's last day.
-- A statement's heading gives the weekday and length of the student's last lesson of the year.
+- A statement's heading gives the weekday and length of the student's last regular lesson of the
+  year. Its last lines name the lapsed make-ups, by their date and then by the date replaced.
+- "Scheduled" is the regular lessons alone. "Make-up lessons" follows it if there are any, and
+  includes canceled ones.
+- In the list of lessons, a day's regular lesson comes first, then its make-ups by the date replaced.
 - These are refused:
   - a new change that starts today or earlier, and any change that starts outside the year
-  - a leaving date that's followed by a charged lesson before its change starts
+  - a leaving date that's followed by a charged lesson, even a make-up, before its change starts
   - a new leaving date that a recorded change with a later start would replace
   - an enrollment whose first and last days leave it no day in the year. A family that withdraws
     before its first lesson does so by a change.
   - a closure that has no day in the year, and a studio-wide cancellation outside the year. The
     message gives the closure's first day, or the canceled date.
   - a payment dated after today
-  - a student's own cancellation outside the year, or on a weekday that the student never had
+  - a student's own cancellation outside the year, or on a weekday that the student never had,
+    unless a make-up has that date, even a lapsed one
   - a lesson at the current rate whose length isn't on the studio's list
   - a lesson at the older rate whose length is on neither list, or whose older list is empty
   - a price or a payment over a billion, or with a fraction of a cent
+- These are refused too, and the message gives the date replaced:
+  - a make-up, even a canceled or lapsed one, that replaces a date in neither list of cancellations,
+    isn't later than that date, or is outside the year or on a closed day
+  - two make-ups for one lesson that would both be charged
+  - a new booking that's for today or earlier, or that would be canceled or lapsed
