@@ -1,4 +1,4 @@
-// Lists a student's lessons for the whole year, each with its price.
+// Lists a student's regular lessons for the whole year, each with its price.
 import time { Date }
 import ./agreement {
   has_older_price, has_price, history_by, is_lesson_day, is_older_price, keeps_older_rate,
@@ -18,7 +18,13 @@ pub data Lesson {
   price: Price,  // A canceled lesson has one too, which is the amount of its credit.
   is_at_older_rate: Bool,
   is_canceled: Bool,
+  replaces: Date? = none,  // For a make-up, the date of the regular lesson that was canceled.
 }
+
+pub fn Lesson.is_make_up(self) -> Bool { @replaces is not none }
+
+// The day whose terms the lesson has.
+pub fn Lesson.regular_date(self) -> Date { @replaces else @date }
 
 // The price list that applies to a lesson lacks its length, and it can't be prorated.
 pub data NoPrice { date: Date, minutes: Minutes, is_at_older_rate: Bool }
@@ -77,6 +83,10 @@ pub spec fn is_on_agreed_terms(studio: Studio, student: Student, lesson: Lesson)
     and lesson.is_at_older_rate == keeps_older_rate(studio, student, lesson.date)
 }
 
+pub fn is_canceled_on(studio: Studio, student: Student, day: Date) -> Bool {
+  studio.calendar.canceled.has(day) or student.canceled.has(day)
+}
+
 fn lesson_on(studio: Studio, student: Student, terms: Terms, date: Date) -> Lesson {
   proved require are_agreed(studio, student, date, terms)
   claim succeeds == has_price(studio, student, date)
@@ -91,7 +101,7 @@ fn lesson_on(studio: Studio, student: Student, terms: Terms, date: Date) -> Less
   minutes = terms.minutes
   is_at_older_rate = terms.older_rate is :kept
   price = lesson_price(studio, student, terms) else fail NoPrice { date, minutes, is_at_older_rate }
-  is_canceled = studio.calendar.canceled.has(date) or student.canceled.has(date)
+  is_canceled = is_canceled_on(studio, student, date)
   Lesson { date, minutes, price, is_at_older_rate, is_canceled }
 }
 

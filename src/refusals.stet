@@ -78,10 +78,13 @@ pub fn check_enrollment(calendar: Calendar, student: Student) {
 }
 
 // An earlier weekday counts too, since a change can move a student off a day that was canceled.
+// So does a lapsed make-up, for the same reason.
 fn could_be_lesson_day(calendar: Calendar, student: Student, day: Date) -> Bool {
   weekday = weekday_of(day)
   calendar.year.has(day)
-    and (student.weekday == weekday or student.changes.any(change => change.weekday == weekday))
+    and (student.weekday == weekday
+      or student.changes.any(change => change.weekday == weekday)
+      or student.make_ups.any(make_up => make_up.date == day))
 }
 
 // These dates are most likely mistyped, and would silently reprice a year or lose a credit.

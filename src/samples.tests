@@ -1,12 +1,16 @@
 // Sample values that the tests share.
 import time { Date }
 import ./calendar { Calendar, Span }
-import ./student { Change, Payment, Student }
+import ./student { Change, MakeUp, Payment, Student }
 import ./studio { Billing, ChangeKind, Rate, Studio }
 
 pub fn date(text: Str) -> Date { Date.parse(text) else panic("a test's date is valid") }
 
 pub fn span(first: Str, last: Str) -> Span { Span { first: date(first), last: date(last) } }
+
+pub fn make_up(day: Str, replaces: Str) -> MakeUp {
+  MakeUp { date: date(day), replaces: date(replaces) }
+}
 
 // Runs from a Monday to a Friday. It has 36 Tuesdays and 35 Thursdays.
 pub fn school_year() -> Calendar {
@@ -48,5 +52,14 @@ pub fn sample_student(changes: [Change] = []) -> Student {
       .due_dates()[..5]
       .map(due => Payment { date: due, amount: 144.90 }),
     changes: copy changes,
+  }
+}
+
+// The sample student, with these make-ups, and with the lessons that they replace canceled.
+pub fn making_up(make_ups: [MakeUp], changes: [Change] = []) -> Student {
+  Student {
+    ..sample_student(changes),
+    canceled: make_ups.map(one => one.replaces),
+    make_ups: copy make_ups,
   }
 }

@@ -16,6 +16,9 @@ pub data Change {
 // A refund that the studio has paid out is a negative payment.
 pub data Payment { date: Date, amount: Transfer }
 
+// A lesson that's taught on `date`, in place of the regular one that was canceled on `replaces`.
+pub data MakeUp { date: Date, replaces: Date }
+
 // The weekday, length and last day are those that the student enrolled with. Add to `changes` in
 // place of editing them, since an edit would rewrite the lessons that were already taught.
 pub data Student {
@@ -27,6 +30,7 @@ pub data Student {
   canceled: List<Date> = [],  // Days on which the teacher canceled just this student's lesson.
   payments: List<Payment> = [],
   changes: List<Change> = [],  // In any order. If two with one date set a term, the later one wins.
+  make_ups: List<MakeUp> = [],  // In any order.
 }
 
 // The two are the same student, apart from one more change.

@@ -178,9 +178,9 @@ fn changes_started_by(student: Student, day: Date) -> List<Change> {
 }
 
 // A change that starts after `day` is never looked at, which is why a past lesson keeps its price.
-pub fn terms_on(studio: Studio, student: Student, past: Past, day: Date) -> Terms {
-  proved require leads_up_to(studio, student, past, day)
-  claim are_agreed(studio, student, day, result)
+// The older rate is still the enrollment's.
+fn terms_before_policy(studio: Studio, student: Student, day: Date) -> Terms {
+  claim are_set_by(studio, student, history_by(student, day), result)
 
   history = changes_started_by(student, day)
   var terms = opening_terms(studio, student)
@@ -190,5 +190,17 @@ pub fn terms_on(studio: Studio, student: Student, past: Past, day: Date) -> Term
     terms = changed_terms(studio, terms, change)
   }
 
+  terms
+}
+
+pub fn last_day_on(studio: Studio, student: Student, day: Date) -> Date {
+  terms_before_policy(studio, student, day).last_day
+}
+
+pub fn terms_on(studio: Studio, student: Student, past: Past, day: Date) -> Terms {
+  proved require leads_up_to(studio, student, past, day)
+  claim are_agreed(studio, student, day, result)
+
+  terms = terms_before_policy(studio, student, day)
   Terms { ..terms, older_rate: older_rate_under(studio, student, past, terms, day) }
 }

@@ -13,9 +13,10 @@ import ./lessons {
   Lesson, Recount, cover_lesson_days, follow_calendar, is_fairly_priced, is_on_agreed_terms,
   recount,
 }
+import ./make_ups { Schedule, with_make_ups }
 import ./money { Money }
 import ./refusals
-import ./student { Change, Payment, Student }
+import ./student { Change, MakeUp, Payment, Student }
 import ./studio { ChangeKind, Studio }
 import ./terms { Terms, are_agreed }
 
@@ -23,8 +24,9 @@ pub data Tally { lessons: Int, amount: Money }
 
 pub data Settlement {
   as_of: Date,
-  lessons: List<Lesson>,  // The whole year's, in date order.
-  taught: Tally,          // On or before `as_of`.
+  lessons: List<Lesson>,      // The whole year's, with the make-ups, in date order.
+  lapsed: List<MakeUp> = [],  // These make-ups are neither listed, counted nor charged.
+  taught: Tally,              // On or before `as_of`.
   to_come: Tally,
   credited: Tally,  // Canceled by the teacher, so they're in neither of the other two.
   fees: Money,      // For the lessons taught and to come.
@@ -181,7 +183,8 @@ pub fn settle(studio: Studio, student: Student, today: Date) -> Settlement {
   refusals.check_calendar(studio.calendar)
   refusals.check_enrollment(studio.calendar, student)
   refusals.check_dates(studio.calendar, student, today)
-  Recount { lessons, terms } = recount(studio, student)
+  Recount { lessons: regular, terms } = recount(studio, student)
+  Schedule { lessons, lapsed } = with_make_ups(studio, student, regular)
   refusals.check_leaving_dates(student.changes, lessons)
 
   taught = tally(lessons, lesson => not lesson.is_canceled and lesson.date <= today)
@@ -191,7 +194,7 @@ pub fn settle(studio: Studio, student: Student, today: Date) -> Settlement {
   fees = taught.amount + to_come.amount
   paid = student.payments.sum(payment => Money(payment.amount))
   plan = remaining_plan(studio, fees - paid, terms.last_day, today)
-  Settlement { as_of: today, lessons, taught, to_come, credited, fees, paid, terms, plan }
+  Settlement { as_of: today, lessons, lapsed, taught, to_come, credited, fees, paid, terms, plan }
 }
 
 // Settles the year with one more change, which has to start after today. To keep the change, use

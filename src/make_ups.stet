@@ -1,0 +1,33 @@
+// Adds a student's make-ups to the regular lessons, once those have been priced.
+import ./lessons { Lesson, is_canceled_on }
+import ./student { MakeUp, Student }
+import ./studio { Studio }
+import ./terms { last_day_on }
+
+pub data Schedule {
+  lessons: List<Lesson>,  // By date. A day's regular lesson is first, then its make-ups in order.
+  lapsed: List<MakeUp>,   // By date, and then by the date replaced.
+}
+
+// A make-up has the length, price and rate of the lesson that it replaces. It's none if it lapsed.
+fn lesson_for(studio: Studio, student: Student, regular: [Lesson], make_up: MakeUp) -> Lesson? {
+  MakeUp { date, replaces } = make_up
+  if date > last_day_on(studio, student, date) { return none }
+
+  replaced = try regular.first_where(lesson => lesson.date == replaces)
+  Lesson { ..replaced, date, is_canceled: is_canceled_on(studio, student, date), replaces }
+}
+
+pub fn with_make_ups(studio: Studio, student: Student, regular: [Lesson]) -> Schedule {
+  var lessons = copy regular, lapsed = List<MakeUp>()
+  for make_up in student.make_ups {
+    match lesson_for(studio, student, regular, make_up) {
+      some(lesson) => lessons.push(lesson)
+      none => lapsed.push(make_up)
+    }
+  }
+
+  lessons.sort_by(lesson => (lesson.date, lesson.is_make_up(), lesson.regular_date()))
+  lapsed.sort_by(make_up => (make_up.date, make_up.replaces))
+  Schedule { lessons, lapsed }
+}

@@ -1,0 +1,93 @@
+import ./samples { date, make_up, making_up, sample_studio }
+import ./student { Change }
+import ./studio { ChangeKind }
+import ./tuition { Settlement, Tally, settle }
+
+fn settled(student: Student, policy: [ChangeKind] = []) -> Settlement {
+  settle(sample_studio(policy), student, date("2027-01-08"))
+}
+
+fn made_up(settlement: Settlement) -> List<Lesson> {
+  settlement.lessons.filter(lesson => lesson.is_make_up())
+}
+
+test "a make-up is taught or to come by its own date, and its lesson is still credited" {
+  (day, taught) = each(("2026-10-14", 16), ("2027-01-08", 16), ("2027-01-09", 15))
+  settlement = settled(making_up([make_up(day, "2026-10-13")]))
+  expect (settlement.taught.lessons, settlement.to_come.lessons) == (taught, 36 - taught)
+  expect settlement.credited == Tally { lessons: 1, amount: 40.25 } and settlement.fees == 1449
+}
+
+test "a make-up has its lesson's length, price and rate, whatever has changed since" {
+  shorter = Change { from: date("2027-01-09"), minutes: 30 }
+  student = making_up([make_up("2027-01-16", "2026-10-13")], [shorter])
+  expect made_up(settled(student, [:shorter_lesson])) == [
+    Lesson {
+      date: date("2027-01-16"),
+      minutes: 45,
+      price: 40.25,
+      is_at_older_rate: true,
+      is_canceled: false,
+      replaces: date("2026-10-13"),
+    },
+  ]
+}
+
+test "a day's regular lesson comes first, and then its make-ups by the date replaced" {
+  student = making_up([make_up("2027-01-26", "2027-01-19"), make_up("2027-01-26", "2026-10-13")])
+  on_the_day = settled(student).lessons.filter(lesson => lesson.date == date("2027-01-26"))
+  expect on_the_day.map(lesson => lesson.replaces) == [none, date("2026-10-13"), date("2027-01-19")]
+}
+
+test "a make-up is canceled by its date in either list, and the lesson can be made up again" {
+  var studio = sample_studio()
+  var student =
+    making_up([make_up("2027-06-03", "2026-10-13"), make_up("2026-10-17", "2026-10-13")])
+  edit canceled = if each(true, false) { studio.calendar.canceled } else { student.canceled }
+  canceled.push(date("2026-10-17"))
+
+  settlement = settle(studio, student, date("2027-01-08"))
+  expect made_up(settlement).map(lesson => lesson.is_canceled) == [true, false]
+  expect settlement.credited == Tally { lessons: 2, amount: 80.50 } and settlement.fees == 1449
+}
+
+test "a make-up lapses if it's after the last day in force on its date" {
+  leaves = Change { from: date("2027-01-09"), last_day: date("2027-01-30") }
+  returns = Change { from: date("2027-03-06"), last_day: date("2027-06-04") }
+  (day, has_lapsed) =
+    each(("2027-01-30", false), ("2027-01-31", true), ("2027-03-05", true), ("2027-03-06", false))
+  settlement = settled(making_up([make_up(day, "2026-10-13")], [leaves, returns]))
+  expect (made_up(settlement).size, settlement.lapsed.size)
+    == if has_lapsed { (0, 1) } else { (1, 0) }
+}
+
+test "a make-up lapses if no regular lesson is on the date that it replaces, even if canceled" {
+  moves = Change { from: date("2027-02-01"), weekday: :thursday }
+  var student = making_up([make_up("2027-02-13", "2027-02-09")], [moves])
+  if each(true, false) { student.canceled.push(date("2027-02-13")) }
+
+  settlement = settled(student)
+  expect settlement.lapsed == student.make_ups
+  expect made_up(settlement).is_empty() and settlement.credited.lessons == 0
+}
+
+test "a make-up for a canceled make-up lapses" {
+  again = make_up("2026-10-24", "2026-10-17")
+  expect settled(making_up([make_up("2026-10-17", "2026-10-13"), again])).lapsed == [again]
+}
+
+test "neither a make-up nor a last day that drops one ends the older rate" {
+  leaves = Change { from: date("2027-01-09"), last_day: date("2027-06-01") }
+  make_ups = [make_up("2027-01-16", "2026-10-13"), make_up("2027-06-03", "2026-10-20")]
+  settlement = settled(making_up(make_ups, [leaves]), ChangeKind.all)
+  expect settlement.terms.older_rate == :kept and settlement.lapsed == [make_ups[1]]
+}
+
+test "a family can't leave before a make-up that it's charged for" {
+  leaves = Change { from: date("2027-01-09"), last_day: date("2027-01-05") }
+  var student = making_up([make_up("2027-01-07", "2026-10-13")], [leaves])
+  expect settled(student) fails :lesson_after_leaving(_, _)
+
+  student.canceled.push(date("2027-01-07"))
+  expect settled(student).fees == 603.75
+}
