@@ -202,3 +202,22 @@ test "each option by itself changes the lessons from the date given" with scenar
     expect lines[at + 1] == next_line
   })
 }
+
+// Adds these fields to Mina's record.
+fn write_student_with(fields: Str) {
+  write_file("student", student_json.replace(`"changes": []`, `"changes": [], ` + fields))
+}
+
+test "a recorded make-up that's refused says why" with scenarios {
+  with_tool(() => {
+    write_student_with(`"make_ups": [{"date": "2026-10-24", "replaces": "2026-10-20"}]`)
+    expect run_with("")
+      == failure(1, "the make-up on 2026-10-24 for 2026-10-20 replaces a date that isn't canceled")
+
+    write_student_with(`"make_ups": [{"date": "2027-01-07", "replaces": "2026-10-13"}]`)
+    expect run_with("--from 2027-01-09 --last-day 2027-01-05") == failure(
+      1,
+      "the last day can't be 2027-01-05, since the lesson on 2027-01-07 is before the change starts",
+    )
+  })
+}

@@ -1,3 +1,4 @@
+import ./refusals { MakeUpFault }
 import ./samples { date, make_up, making_up, sample_studio }
 import ./student { Change }
 import ./studio { ChangeKind }
@@ -90,4 +91,39 @@ test "a family can't leave before a make-up that it's charged for" {
 
   student.canceled.push(date("2027-01-07"))
   expect settled(student).fees == 603.75
+}
+
+test "a make-up with a wrong date is refused, even if it's canceled or has lapsed" {
+  (day, fault) = each(
+    ("2026-10-12", MakeUpFault.too_early),
+    ("2026-10-13", MakeUpFault.too_early),
+    ("2027-06-05", MakeUpFault.outside_year),
+    ("2026-12-21", MakeUpFault.on_closed_day),
+    ("2027-01-03", MakeUpFault.on_closed_day),
+  )
+
+  var student = making_up([make_up(day, "2026-10-13")])
+  if each(true, false) { student.canceled.push(date(day)) }
+  if each(true, false) { student.last_day = date("2026-09-30") }
+  expect settled(student) fails :bad_make_up(_, found) and found == fault
+}
+
+test "a make-up has to replace a date that's canceled, even if the student had no lesson then" {
+  student = making_up([make_up("2026-10-24", each("2026-10-20", "2026-10-21"))])
+  expect settled(Student { ..student, canceled: [] }) fails :bad_make_up(_, :nothing_canceled)
+}
+
+test "a lesson can't have two make-ups that are both charged" {
+  second = make_up(each("2026-10-17", "2027-03-20"), "2026-10-13")
+  student = making_up([make_up("2026-10-17", "2026-10-13"), second])
+  expect settled(student) fails :bad_make_up(_, :charged_twice)
+}
+
+test "a lesson can be made up again while its first make-up has lapsed" {
+  make_ups = [make_up("2027-03-20", "2026-10-13"), make_up("2027-02-13", "2026-10-13")]
+  leaves = Change { from: date("2027-01-09"), last_day: date("2027-03-18") }
+  expect settled(making_up(make_ups, [leaves])).lapsed == [make_ups[0]]
+
+  stays = Change { from: date("2027-02-01"), last_day: date("2027-06-04") }
+  expect settled(making_up(make_ups, [leaves, stays])) fails :bad_make_up(_, :charged_twice)
 }

@@ -2,8 +2,9 @@
 import time { Date }
 import ./agreement { can_add, has_sound_dates, is_after_leaving, is_enrolled, is_sound_calendar }
 import ./calendar { Calendar, weekday_of }
-import ./lessons { Lesson }
-import ./student { Change, Student }
+import ./lessons { Lesson, is_canceled_on }
+import ./student { Change, MakeUp, Student }
+import ./studio { Studio }
 
 pub type Refusal =
   | backdated_change(from: Date)
@@ -15,6 +16,15 @@ pub type Refusal =
   | stray_cancellation(date: Date)
   | closure_outside_year(first_day: Date)
   | cancellation_outside_year(date: Date)
+  | bad_make_up(MakeUp, MakeUpFault)
+
+pub table MakeUpFault | reason: Literal {
+  nothing_canceled    | "replaces a date that isn't canceled"
+  too_early           | "isn't later than the date that it replaces"
+  outside_year        | "isn't within the studio's year"
+  on_closed_day       | "is on a day when the studio is closed"
+  charged_twice       | "would be the second that's charged for that lesson"
+}
 
 Refusal is Shown {
   fn text(self) -> LogLine {
@@ -33,6 +43,8 @@ Refusal is Shown {
         "the closure from {first_day} has no day in the studio's year"
       :cancellation_outside_year(date) =>
         "the studio's cancellation on {date} isn't within its year"
+      :bad_make_up(make_up, fault) =>
+        "the make-up on {make_up.date} for {make_up.replaces} {fault.reason}"
     }
   }
 }
@@ -74,6 +86,39 @@ pub fn check_enrollment(calendar: Calendar, student: Student) {
   last_day = student.last_day else calendar.year.last
   if max(first_day, calendar.year.first) > min(last_day, calendar.year.last) {
     fail Refusal.empty_enrollment(first_day, last_day)
+  }
+}
+
+fn fault_of(studio: Studio, student: Student, make_up: MakeUp) -> MakeUpFault? {
+  MakeUp { date, replaces } = make_up
+  if not is_canceled_on(studio, student, replaces) { return :nothing_canceled }
+  if date <= replaces { return :too_early }
+  if not studio.calendar.year.has(date) { return :outside_year }
+  if not studio.calendar.is_open(date) { return :on_closed_day }
+
+  none
+}
+
+// This goes for canceled and lapsed make-ups too.
+pub fn check_make_ups(studio: Studio, student: Student) {
+  for make_up in student.make_ups {
+    if fault_of(studio, student, make_up) is some(fault) {
+      fail Refusal.bad_make_up(make_up, fault)
+    }
+  }
+}
+
+// A lesson is only credited once, so a second make-up would have the family pay for it twice.
+pub fn check_made_up_once(lessons: [Lesson]) {
+  var made_up = Set<Date>()
+  for lesson in lessons {
+    replaces = lesson.replaces else continue
+    if lesson.is_canceled { continue }
+    if made_up.has(replaces) {
+      fail Refusal.bad_make_up(MakeUp { date: lesson.date, replaces }, :charged_twice)
+    }
+
+    made_up.add(replaces)
   }
 }
 

@@ -182,9 +182,11 @@ pub fn settle(studio: Studio, student: Student, today: Date) -> Settlement {
 
   refusals.check_calendar(studio.calendar)
   refusals.check_enrollment(studio.calendar, student)
+  refusals.check_make_ups(studio, student)
   refusals.check_dates(studio.calendar, student, today)
   Recount { lessons: regular, terms } = recount(studio, student)
   Schedule { lessons, lapsed } = with_make_ups(studio, student, regular)
+  refusals.check_made_up_once(lessons)
   refusals.check_leaving_dates(student.changes, lessons)
 
   taught = tally(lessons, lesson => not lesson.is_canceled and lesson.date <= today)
