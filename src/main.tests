@@ -221,3 +221,102 @@ test "a recorded make-up that's refused says why" with scenarios {
     )
   })
 }
+
+test "make-ups have a row in the totals, and a last column in the list of lessons" with scenarios {
+  with_tool(() => {
+    write_student_with("""
+      "canceled": ["2026-11-10", "2027-01-19"],
+      "make_ups": [
+        \{"date": "2027-01-26", "replaces": "2027-01-19"},
+        \{"date": "2027-01-26", "replaces": "2026-10-13"},
+        \{"date": "2027-01-08", "replaces": "2026-11-10"}
+      ]
+      """)
+    expect run_with("--minutes 30 --last-day 2027-02-09 --from 2027-01-09 --lessons").stdout == """
+      Settled as of 2027-01-08.
+      30 minutes on Tuesdays, until 2027-02-09.
+      From 2027-01-12, a shorter lesson ends the family's older rate.
+      Payments are 120.75 ahead of the lessons taught.
+
+                               Lessons   Amount
+      Scheduled                     21   804.00
+      Make-up lessons                3   112.50
+      Canceled by the teacher        3  -112.50
+      Fees for the year             21   804.00
+        taught                      15   603.75
+        still to come                6   200.25
+      Paid                               724.50
+      Balance                             79.50
+
+      Installments
+      2027-02-01  79.50
+
+      Lessons
+      2026-09-08  Tuesday  45 min  40.25  older rate    taught
+      2026-09-15  Tuesday  45 min  40.25  older rate    taught
+      2026-09-22  Tuesday  45 min  40.25  older rate    taught
+      2026-09-29  Tuesday  45 min  40.25  older rate    taught
+      2026-10-06  Tuesday  45 min  40.25  older rate    taught
+      2026-10-13  Tuesday  45 min  40.25  older rate    credited
+      2026-10-20  Tuesday  45 min  40.25  older rate    taught
+      2026-10-27  Tuesday  45 min  40.25  older rate    taught
+      2026-11-03  Tuesday  45 min  40.25  older rate    taught
+      2026-11-10  Tuesday  45 min  40.25  older rate    credited
+      2026-11-17  Tuesday  45 min  40.25  older rate    taught
+      2026-11-24  Tuesday  45 min  40.25  older rate    taught
+      2026-12-01  Tuesday  45 min  40.25  older rate    taught
+      2026-12-08  Tuesday  45 min  40.25  older rate    taught
+      2026-12-15  Tuesday  45 min  40.25  older rate    taught
+      2027-01-05  Tuesday  45 min  40.25  older rate    taught
+      2027-01-08  Friday   45 min  40.25  older rate    taught    make-up for 2026-11-10
+      2027-01-12  Tuesday  30 min  32.00  current rate  to come
+      2027-01-19  Tuesday  30 min  32.00  current rate  credited
+      2027-01-26  Tuesday  30 min  32.00  current rate  to come
+      2027-01-26  Tuesday  45 min  40.25  older rate    to come   make-up for 2026-10-13
+      2027-01-26  Tuesday  30 min  32.00  current rate  to come   make-up for 2027-01-19
+      2027-02-02  Tuesday  30 min  32.00  current rate  to come
+      2027-02-09  Tuesday  30 min  32.00  current rate  to come
+
+      To keep this change, add it to the end of the student's "changes":
+      \{"from":"2027-01-09","minutes":30,"last_day":"2027-02-09"}
+
+      """
+  })
+}
+
+test "the heading names each make-up that has lapsed, and the totals leave it out" with scenarios {
+  with_tool(() => {
+    write_student_with("""
+      "canceled": ["2027-02-09"],
+      "make_ups": [
+        \{"date": "2027-03-20", "replaces": "2026-10-13"},
+        \{"date": "2027-02-13", "replaces": "2027-02-09"}
+      ]
+      """)
+    expect run_with("--from 2027-02-01 --weekday thursday --last-day 2027-03-18").stdout == """
+      Settled as of 2027-01-08.
+      45 minutes on Thursdays, until 2027-03-18.
+      The family keeps its older rate.
+      Payments are 120.75 ahead of the lessons taught.
+      The make-up on 2027-02-13 for 2027-02-09 has lapsed.
+      The make-up on 2027-03-20 for 2026-10-13 has lapsed.
+
+                               Lessons    Amount
+      Scheduled                     26  1,046.50
+      Canceled by the teacher        1    -40.25
+      Fees for the year             25  1,006.25
+        taught                      15    603.75
+        still to come               10    402.50
+      Paid                                724.50
+      Balance                             281.75
+
+      Installments
+      2027-02-01  140.88
+      2027-03-01  140.87
+
+      To keep this change, add it to the end of the student's "changes":
+      \{"from":"2027-02-01","weekday":"thursday","last_day":"2027-03-18"}
+
+      """
+  })
+}

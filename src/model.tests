@@ -165,9 +165,11 @@ fn model_settlement(diary: Diary, today: Int) -> Settlement {
   Settlement {
     as_of: date_of(today),
     lessons: slots.map(lesson_of),
+    lapsed: [],
     taught: tally_of(charged.filter(slot => slot.day <= today)),
     to_come: tally_of(charged.filter(slot => slot.day > today)),
     credited: tally_of(slots.filter(slot => slot.is_canceled)),
+    make_ups: tally_of([]),
     fees: Money.units(fees),
     paid: Money.units(paid),
     terms: Terms { weekday, minutes: quarters * 15, last_day: date_of(last_day), older_rate },

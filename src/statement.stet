@@ -5,6 +5,7 @@ import ./calendar { Weekday, weekday_of }
 import ./installments { Plan }
 import ./lessons { Lesson }
 import ./money { Money }
+import ./student { MakeUp }
 import ./studio { ChangeKind }
 import ./terms { OlderRate }
 import ./tuition { Settlement, Tally }
@@ -21,9 +22,10 @@ table describe_kind(kind: ChangeKind) -> Str {
   :later_leaving   => "a later leaving date"
 }
 
-// This goes by the last lesson, since the final terms can be from a change that starts after it.
+// This goes by the last regular lesson, since the final terms can be from a change that starts
+// after it.
 fn schedule_line(lessons: [Lesson], last_day: Date) -> Text {
-  last = lessons.last() else return "No lessons this year.\n"
+  last = lessons.last_where(lesson => not lesson.is_make_up()) else return "No lessons this year.\n"
   "{last.minutes} minutes on {weekday_text(weekday_of(last.date))}s, until {last_day}.\n"
 }
 
@@ -43,19 +45,26 @@ fn standing_line(ahead_by: Money) -> Text {
   "Payments are {amount_text(ahead_by.abs())} {direction} the lessons taught.\n"
 }
 
+fn lapsed_line(make_up: MakeUp) -> Text {
+  "The make-up on {make_up.date} for {make_up.replaces} has lapsed.\n"
+}
+
 fn tally_row(label: Str, tally: Tally) -> List<Text> {
   [label, "{tally.lessons}", amount_text(tally.amount)]
 }
 
-// The first line is the whole schedule, so that the column adds up with the credit taken off.
+// The lines above the credit include the canceled lessons, so that the column adds up.
 fn totals_table(settlement: Settlement) -> Text {
-  Settlement { taught, to_come, credited, fees, paid, .. } = settlement
-  rows: List<List<Text>> = [
+  Settlement { taught, to_come, credited, make_ups, fees, paid, .. } = settlement
+  var rows: List<List<Text>> = [
     ["", "Lessons", "Amount"],
     tally_row("Scheduled", Tally {
-      lessons: settlement.lessons.size,
-      amount: fees + credited.amount,
+      lessons: settlement.lessons.size - make_ups.lessons,
+      amount: fees + credited.amount - make_ups.amount,
     }),
+  ]
+  if make_ups.lessons > 0 { rows.push(tally_row("Make-up lessons", make_ups)) }
+  rows += [
     tally_row("Canceled by the teacher", Tally { ..credited, amount: -credited.amount }),
     tally_row("Fees for the year", Tally {
       lessons: taught.lessons + to_come.lessons,
@@ -88,6 +97,7 @@ pub fn summary(settlement: Settlement) -> Text {
     + schedule_line(settlement.lessons, terms.last_day)
     + older_rate_line(terms.older_rate)
     + standing_line(settlement.ahead_by())
+    + settlement.lapsed.map(lapsed_line).join("")
     + "\n{totals_table(settlement)}\n{plan_text(settlement.plan)}"
 }
 
@@ -105,6 +115,7 @@ fn lesson_row(lesson: Lesson, today: Date) -> List<Text> {
     } else {
       "to come"
     },
+    if lesson.replaces is some(replaced) { "make-up for {replaced}" } else { "" },
   ]
 }
 

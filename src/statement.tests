@@ -1,4 +1,4 @@
-import ./samples { date, sample_student, sample_studio }
+import ./samples { date, make_up, making_up, sample_student, sample_studio }
 import ./student { Change, Payment, Student }
 import ./studio { Rate }
 import ./terms { Ending }
@@ -51,6 +51,21 @@ test "a summary goes by a last lesson that's canceled, and counts one cent as ah
     "60 minutes on Tuesdays, until 2027-06-04.",
     "The family keeps its older rate.",
     "Payments are 0.01 ahead of the lessons taught.",
+  ]
+}
+
+test "a summary doesn't give the weekday or length of a make-up that comes last" {
+  shorter = Change { from: date("2027-01-09"), minutes: 30 }
+  student = making_up([make_up("2027-06-03", "2026-10-13")], [shorter])
+  expect summary(settled(student)).lines()[1] == "30 minutes on Tuesdays, until 2027-06-04."
+}
+
+test "lapsed make-ups on one day are in the order of the dates that they replace" {
+  student = making_up([make_up("2027-02-13", "2026-10-20"), make_up("2027-02-13", "2026-10-13")])
+  expect summary(settled(Student { ..student, last_day: date("2027-01-31") })).lines()[4..7] == [
+    "The make-up on 2027-02-13 for 2026-10-13 has lapsed.",
+    "The make-up on 2027-02-13 for 2026-10-20 has lapsed.",
+    "",
   ]
 }
 

@@ -24,11 +24,12 @@ pub data Tally { lessons: Int, amount: Money }
 
 pub data Settlement {
   as_of: Date,
-  lessons: List<Lesson>,      // The whole year's, with the make-ups, in date order.
-  lapsed: List<MakeUp> = [],  // These make-ups are neither listed, counted nor charged.
-  taught: Tally,              // On or before `as_of`.
+  lessons: List<Lesson>,  // The whole year's, with the make-ups, in date order.
+  lapsed: List<MakeUp>,   // These make-ups are neither listed, counted nor charged.
+  taught: Tally,          // On or before `as_of`.
   to_come: Tally,
   credited: Tally,  // Canceled by the teacher, so they're in neither of the other two.
+  make_ups: Tally,  // Each is also in one of the three above.
   fees: Money,      // For the lessons taught and to come.
   paid: Money,
   terms: Terms,  // Once every change has started, even one that starts after the last lesson.
@@ -192,11 +193,24 @@ pub fn settle(studio: Studio, student: Student, today: Date) -> Settlement {
   taught = tally(lessons, lesson => not lesson.is_canceled and lesson.date <= today)
   to_come = tally(lessons, lesson => not lesson.is_canceled and lesson.date > today)
   credited = tally(lessons, lesson => lesson.is_canceled)
+  make_ups = tally(lessons, lesson => lesson.is_make_up())
 
   fees = taught.amount + to_come.amount
   paid = student.payments.sum(payment => Money(payment.amount))
   plan = remaining_plan(studio, fees - paid, terms.last_day, today)
-  Settlement { as_of: today, lessons, lapsed, taught, to_come, credited, fees, paid, terms, plan }
+  Settlement {
+    as_of: today,
+    lessons,
+    lapsed,
+    taught,
+    to_come,
+    credited,
+    make_ups,
+    fees,
+    paid,
+    terms,
+    plan,
+  }
 }
 
 // Settles the year with one more change, which has to start after today. To keep the change, use
