@@ -7,23 +7,28 @@ import time { Date }
 import zone
 import ./calendar { Weekday }
 import ./statement
-import ./student { Change, Student }
+import ./student { Change, MakeUp, Student }
 import ./studio { Minutes, Studio }
 import ./tuition
 
 // Resets a music student's monthly payments. It changes no file.
 data Options {
   studio: cli.File,   // the calendar, rates and policy, as JSON
-  student: cli.File,  // the enrollment, payments and earlier changes, as JSON
+  student: cli.File,  // the enrollment, payments, earlier changes and make-ups, as JSON
   weekday: Weekday?,  // move the lesson to this weekday
   minutes: Minutes?,  // change the lesson's length
   last_day: Date?,    // change the last day on which the student can have a lesson
   from: Date?,        // start the change on this day, in place of tomorrow
+  make_up: Date?,     // book a make-up lesson on this day
+  replaces: Date?,    // the date of the canceled lesson that it makes up
   today: Date?,       // settle as of the end of this day, in place of today
   lessons: Bool,      // list every lesson too
 }
   where from is none or weekday is not none or minutes is not none or last_day is not none,
-    "--from needs --weekday, --minutes or --last-day"
+    "--from needs --weekday, --minutes or --last-day",
+    (make_up is none) == (replaces is none), "--make-up and --replaces need each other",
+    make_up is none or (weekday is none and minutes is none and last_day is none),
+    "--make-up can't be combined with a change"
 
 Options is cli.Cli {
   studio as "STUDIO",
@@ -31,6 +36,8 @@ Options is cli.Cli {
   weekday as "--weekday",
   last_day as "--last-day DATE",
   from as "--from DATE",
+  make_up as "--make-up DATE",
+  replaces as "--replaces DATE",
   today as "--today DATE"
 }
 
@@ -60,14 +67,20 @@ fn requested_change(options: Options, studio: Studio, today: Date) -> Change? {
   Change { from: options.from else earliest_start(studio, today), weekday, minutes, last_day }
 }
 
+fn requested_make_up(options: Options) -> MakeUp? {
+  MakeUp { date: try options.make_up, replaces: try options.replaces }
+}
+
 fn run(options: Options) -> Text {
   studio = read_json<Studio>(options.studio)
   student = read_json<Student>(options.student)
   today = options.today else local_date()
   change = requested_change(options, studio, today)
-  settlement = match change {
-    some(requested) => tuition.resettle(studio, student, requested, today)
-    none => tuition.settle(studio, student, today)
+  make_up = requested_make_up(options)
+  settlement = match (change, make_up) {
+    (some(requested), _) => tuition.resettle(studio, student, requested, today)
+    (none, some(booked)) => tuition.book_make_up(studio, student, booked, today)
+    (none, none) => tuition.settle(studio, student, today)
   } catch e {
     fail Failure.refused("{e}")
   }
@@ -77,6 +90,11 @@ fn run(options: Options) -> Text {
   if change is some(requested) {
     output += "\nTo keep this change, add it to the end of the student's \"changes\":\n"
     output += "{json.encode(requested)}\n"
+  }
+
+  if make_up is some(booked) {
+    output += "\nTo keep this make-up, add it to the student's \"make_ups\":\n"
+    output += "{json.encode(booked)}\n"
   }
 
   output

@@ -320,3 +320,122 @@ test "the heading names each make-up that has lapsed, and the totals leave it ou
       """
   })
 }
+
+test "a booking that's kept in the student's file gives the same statement" with scenarios {
+  with_tool(() => {
+    output = run_with("--make-up 2027-01-16 --replaces 2026-10-13").stdout
+    expect output == """
+      Settled as of 2027-01-08.
+      45 minutes on Tuesdays, until 2027-06-04.
+      The family keeps its older rate.
+      Payments are 120.75 ahead of the lessons taught.
+
+                               Lessons    Amount
+      Scheduled                     36  1,449.00
+      Make-up lessons                1     40.25
+      Canceled by the teacher        1    -40.25
+      Fees for the year             36  1,449.00
+        taught                      15    603.75
+        still to come               21    845.25
+      Paid                                724.50
+      Balance                             724.50
+
+      Installments
+      2027-02-01  144.90
+      2027-03-01  144.90
+      2027-04-01  144.90
+      2027-05-01  144.90
+      2027-06-01  144.90
+
+      To keep this make-up, add it to the student's "make_ups":
+      \{"date":"2027-01-16","replaces":"2026-10-13"}
+
+      """
+
+    (printed, _) = output.cut_text("\nTo keep this make-up")
+    entry = output.lines().last() else panic("there's output")
+    write_student_with(`"make_ups": ` + "[{entry}]")
+    expect run_with("") == CommandResult { stdout: printed }
+  })
+}
+
+test "a lesson whose make-up was canceled can be booked again" with scenarios {
+  with_tool(() => {
+    write_file("studio", studio_json.replace("shorter_lesson", "weekday"))
+    write_student_with(
+      `"canceled": ["2026-10-17"], "make_ups": [{"date": "2026-10-17", "replaces": "2026-10-13"}]`
+    )
+    expect run_with("--make-up 2027-06-03 --replaces 2026-10-13").stdout == """
+      Settled as of 2027-01-08.
+      45 minutes on Tuesdays, until 2027-06-04.
+      The family keeps its older rate.
+      Payments are 120.75 ahead of the lessons taught.
+
+                               Lessons    Amount
+      Scheduled                     36  1,449.00
+      Make-up lessons                2     80.50
+      Canceled by the teacher        2    -80.50
+      Fees for the year             36  1,449.00
+        taught                      15    603.75
+        still to come               21    845.25
+      Paid                                724.50
+      Balance                             724.50
+
+      Installments
+      2027-02-01  144.90
+      2027-03-01  144.90
+      2027-04-01  144.90
+      2027-05-01  144.90
+      2027-06-01  144.90
+
+      To keep this make-up, add it to the student's "make_ups":
+      \{"date":"2027-06-03","replaces":"2026-10-13"}
+
+      """
+  })
+}
+
+test "a booking that's refused says why, and gives the date replaced" with scenarios {
+  lapses = "would lapse, since it's after the last day or replaces no regular lesson"
+  (day, replaces, reason) = each(
+    ("2027-01-16", "2026-10-13", "would be the second that's charged for that lesson"),
+    ("2027-03-31", "2026-10-13", "is on a day when the studio is closed"),
+    ("2027-06-05", "2027-01-19", "isn't within the studio's year"),
+    ("2027-01-16", "2027-01-19", "isn't later than the date that it replaces"),
+    ("2027-01-08", "2026-11-10", "has to be booked for a day after today"),
+    ("2027-01-19", "2026-11-10", "can't be booked, since that day is canceled"),
+    ("2027-05-01", "2026-11-10", lapses),
+    ("2027-01-16", "2026-11-14", lapses),
+  )
+
+  with_tool(() => {
+    write_student_with("""
+      "last_day": "2027-04-30",
+      "canceled": ["2026-11-10", "2026-11-14", "2027-01-19"],
+      "make_ups": [
+        \{"date": "2026-10-17", "replaces": "2026-10-13"},
+        \{"date": "2026-11-14", "replaces": "2026-11-10"}
+      ]
+      """)
+    expect run_with("--make-up {day} --replaces {replaces}")
+      == failure(1, "the make-up on {day} for {replaces} {reason}")
+  })
+}
+
+test "a booking needs both of its options, and none of a change's" with scenarios {
+  booking = "--make-up 2027-01-16 --replaces 2026-10-13"
+  options = each(
+    "--make-up 2027-01-16",
+    "--replaces 2026-10-13",
+    "--replaces 2026-10-13 --minutes 30",
+    "{booking} --weekday thursday",
+    "{booking} --minutes 30",
+    "{booking} --last-day 2027-03-31",
+    "{booking} --from 2027-02-01",
+  )
+
+  with_tool(() => {
+    outcome = run_with(options)
+    expect outcome.exit_code == 2 and outcome.stdout == ""
+  })
+}

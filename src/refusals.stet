@@ -24,6 +24,9 @@ pub table MakeUpFault | reason: Literal {
   outside_year        | "isn't within the studio's year"
   on_closed_day       | "is on a day when the studio is closed"
   charged_twice       | "would be the second that's charged for that lesson"
+  backdated           | "has to be booked for a day after today"
+  on_canceled_day     | "can't be booked, since that day is canceled"
+  would_lapse         | "would lapse, since it's after the last day or replaces no regular lesson"
 }
 
 Refusal is Shown {
@@ -60,6 +63,13 @@ pub fn check_new_change(student: Student, change: Change, today: Date) {
     if recorded.last_day is not none and recorded.from > change.from {
       fail Refusal.leaving_date_replaced(recorded.from)
     }
+  }
+}
+
+pub fn check_new_make_up(studio: Studio, student: Student, make_up: MakeUp, today: Date) {
+  if make_up.date <= today { fail Refusal.bad_make_up(make_up, :backdated) }
+  if is_canceled_on(studio, student, make_up.date) {
+    fail Refusal.bad_make_up(make_up, :on_canceled_day)
   }
 }
 

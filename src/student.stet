@@ -45,5 +45,10 @@ pub fn Student.with_change(self, change: Change) -> Student {
   Student { ..self, changes: @changes + [change] }
 }
 
+pub fn Student.with_make_up(self, make_up: MakeUp) -> Student {
+  Student { ..self, make_ups: @make_ups + [make_up] }
+}
+
 Student is Json
 Change is Json
+MakeUp is Json

@@ -15,7 +15,7 @@ import ./lessons {
 }
 import ./make_ups { Schedule, with_make_ups }
 import ./money { Money }
-import ./refusals
+import ./refusals { Refusal }
 import ./student { Change, MakeUp, Payment, Student }
 import ./studio { ChangeKind, Studio }
 import ./terms { Terms, are_agreed }
@@ -238,6 +238,16 @@ pub fn resettle(studio: Studio, student: Student, change: Change, today: Date) -
 
   refusals.check_new_change(student, change, today)
   settle(studio, student.with_change(change), today)
+}
+
+// Settles the year with one more make-up, which has to be after today, and neither canceled nor
+// lapsed. To keep the make-up, use `student.with_make_up(make_up)` from then on.
+pub fn book_make_up(studio: Studio, student: Student, make_up: MakeUp, today: Date) -> Settlement {
+  refusals.check_new_make_up(studio, student, make_up, today)
+  settlement = settle(studio, student.with_make_up(make_up), today)
+  if settlement.lapsed.has(make_up) { fail Refusal.bad_make_up(make_up, :would_lapse) }
+
+  settlement
 }
 
 // A change neither reprices, adds nor removes a lesson up to today, or up to the day it starts.
