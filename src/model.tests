@@ -5,12 +5,12 @@ import ./calendar { Calendar, Span, Weekday }
 import ./installments { Installment, Plan }
 import ./lessons { Lesson, NoPrice }
 import ./money { Money }
-import ./refusals { Refusal }
+import ./refusals { MakeUpFault, Refusal }
 import ./samples { date }
-import ./student { Change, Payment, Student }
+import ./student { Change, MakeUp, Payment, Student }
 import ./studio { Billing, ChangeKind, Rate, Studio }
 import ./terms { Ending, OlderRate, Terms }
-import ./tuition { Settlement, Tally, resettle, settle }
+import ./tuition { Settlement, Tally, book_make_up, resettle, settle }
 
 // Days are numbered from Monday, 2027-01-04. The year is short, so that events often collide.
 const final_day = 83
@@ -23,6 +23,7 @@ type NearDay = Int where -7 <= it <= final_day + 7  // This can fall outside the
 type Week = Int where 0 <= it <= final_day / 7
 type Wait = Int where 0 <= it <= 20
 type Notice = Int where -2 <= it <= 20
+type Pick = Int where 0 <= it <= 5  // Counts back through a list, and wraps around.
 type Stay = Int where -10 <= it <= final_day
 type Quarters = Int where 1 <= it <= 6            // A lesson's length, in quarters of an hour.
 type UsualQuarters = Quarters where 2 <= it <= 4  // These are on both price lists.
@@ -49,11 +50,17 @@ type Step =
   | request(Request)
   | record(NearDay, Request)  // Writes down a change that was requested on some other day.
   | cancel(NearDay)
-  | cancel_all(NearDay)  // Cancels every student's lesson.
-  | cancel_week(Week)    // Cancels the student's own lesson, on the weekday last agreed.
+  | cancel_all(NearDay)    // Cancels every student's lesson.
+  | cancel_week(Week)      // Cancels the student's own lesson, on the weekday last agreed.
+  | make_up(Pick, Notice)  // Writes down a make-up for some days after a cancellation.
+  | book(Pick, Notice)     // Books one for some days after today, or after that cancellation.
+  | make_up_any(NearDay, NearDay)
+  | cancel_make_up(Pick, for_all: Bool)
 
 // A request, once its days are counted from the start of the year.
 data Agreed { from: Int, weekday: Weekday?, quarters: Quarters?, last_day: Int? }
+
+data Extra { day: Int, replaces: Int }  // A make-up.
 
 // All that the teacher has written down about the student.
 data Diary {
@@ -62,13 +69,17 @@ data Diary {
   canceled: List<Int> = [],
   canceled_for_all: List<Int>,
   payments: List<(Int, Cents)> = [],
+  extras: List<Extra> = [],
 }
 
-data Slot { day: Int, quarters: Int, is_older: Bool, is_canceled: Bool }
+fn Diary.cancellations(self) -> List<Int> { @canceled_for_all + @canceled }
+
+data Slot { day: Int, quarters: Int, is_older: Bool, is_canceled: Bool, replaces: Int? = none }
 
 // The year's lessons, and how things stand at its end.
 data Schedule {
   slots: List<Slot>,
+  lapsed: List<Extra>,
   weekday: Weekday,
   quarters: Int,
   last_day: Int,
@@ -103,6 +114,7 @@ fn model_schedule(diary: Diary) -> Schedule {
   var weekday = year.weekday, quarters: Int = year.quarters, slots = List<Slot>()
   var last_day: Int = min(year.last_day else final_day, final_day)
   var older_rate: OlderRate = if year.has_older_rate { :kept } else { :never_had }
+  var regular = List<Slot>(), lapsed = List<Extra>()
   for day in 0..=final_day {
     old_last_day = last_day
     for agreed in diary.history.filter(agreed => agreed.from == day) {
@@ -116,8 +128,8 @@ fn model_schedule(diary: Diary) -> Schedule {
     // The policy compares each lesson with the one before it, and the first with the enrollment.
     var kinds = List<ChangeKind>()
     if has_lesson {
-      old_quarters = slots.last()?.quarters else year.quarters
-      if day % 7 != (slots.last()?.day else Int(year.weekday)) % 7 { kinds.push(:weekday) }
+      old_quarters = regular.last()?.quarters else year.quarters
+      if day % 7 != (regular.last()?.day else Int(year.weekday)) % 7 { kinds.push(:weekday) }
       if quarters > old_quarters { kinds.push(:longer_lesson) }
       if quarters < old_quarters { kinds.push(:shorter_lesson) }
     }
@@ -133,12 +145,23 @@ fn model_schedule(diary: Diary) -> Schedule {
       older_rate = :ended(Ending { from: date_of(day), kind })
     }
 
-    if not has_lesson { continue }
-    is_canceled = diary.canceled_for_all.has(day) or diary.canceled.has(day)
-    slots.push(Slot { day, quarters, is_older: older_rate is :kept, is_canceled })
+    is_canceled = diary.cancellations().has(day)
+    if has_lesson {
+      slot = Slot { day, quarters, is_older: older_rate is :kept, is_canceled }
+      regular.push(slot)
+      slots.push(slot)
+    }
+
+    for extra in diary.extras.filter(one => one.day == day).sorted_by(one => one.replaces) {
+      if day <= last_day and regular.first_where(slot => slot.day == extra.replaces) is some(lost) {
+        slots.push(Slot { ..lost, day, is_canceled, replaces: extra.replaces })
+      } else {
+        lapsed.push(extra)
+      }
+    }
   }
 
-  Schedule { slots, weekday, quarters, last_day, older_rate }
+  Schedule { slots, lapsed, weekday, quarters, last_day, older_rate }
 }
 
 // Deals the balance out a cent at a time.
@@ -158,18 +181,18 @@ fn tally_of(slots: [Slot]) -> Tally {
 }
 
 fn model_settlement(diary: Diary, today: Int) -> Settlement {
-  Schedule { slots, weekday, quarters, last_day, older_rate } = model_schedule(diary)
+  Schedule { slots, lapsed, weekday, quarters, last_day, older_rate } = model_schedule(diary)
   charged = slots.filter(slot => not slot.is_canceled)
   fees = charged.sum(cents_of)
   paid = diary.payments.sum(((_, cents)) => Int(cents))
   Settlement {
     as_of: date_of(today),
     lessons: slots.map(lesson_of),
-    lapsed: [],
+    lapsed: lapsed.map(make_up_of),
     taught: tally_of(charged.filter(slot => slot.day <= today)),
     to_come: tally_of(charged.filter(slot => slot.day > today)),
     credited: tally_of(slots.filter(slot => slot.is_canceled)),
-    make_ups: tally_of([]),
+    make_ups: tally_of(slots.filter(slot => slot.replaces is not none)),
     fees: Money.units(fees),
     paid: Money.units(paid),
     terms: Terms { weekday, minutes: quarters * 15, last_day: date_of(last_day), older_rate },
@@ -201,7 +224,8 @@ fn model_problems(diary: Diary, today: Int) -> List<Problem> {
 
   weekdays = diary.history.filter_map(agreed => agreed.weekday) + [diary.year.weekday]
   for day in diary.canceled {
-    if day < 0 or day > final_day or not weekdays.has(Weekday.all[day % 7]) {
+    has_extra = diary.extras.any(extra => extra.day == day)
+    if day < 0 or day > final_day or not (has_extra or weekdays.has(Weekday.all[day % 7])) {
       problems.push(:refusal(:stray_cancellation(date_of(day))))
     }
   }
@@ -221,7 +245,38 @@ fn model_problems(diary: Diary, today: Int) -> List<Problem> {
     problems.push(:no_price(missing))
   }
 
+  problems + model_make_up_problems(diary, slots)
+}
+
+fn problem_with(extra: Extra, fault: MakeUpFault) -> Problem {
+  :refusal(:bad_make_up(make_up_of(extra), fault))
+}
+
+fn model_make_up_problems(diary: Diary, slots: [Slot]) -> List<Problem> {
+  var problems = List<Problem>()
+  closed = diary.year.closed_week
+  for extra in diary.extras {
+    Extra { day, replaces } = extra
+    charged = slots.filter(slot => slot.replaces == replaces and not slot.is_canceled)
+    var faults = List<MakeUpFault>()
+    if not diary.cancellations().has(replaces) { faults.push(:nothing_canceled) }
+    if day <= replaces { faults.push(:too_early) }
+    if day < 0 or day > final_day { faults.push(:outside_year) }
+    if closed <= day < closed + 7 { faults.push(:on_closed_day) }
+    if charged.size > 1 and charged.any(slot => slot.day == day) { faults.push(:charged_twice) }
+    problems += faults.map(fault => problem_with(extra, fault))
+  }
+
   problems
+}
+
+// Lists the further reasons to refuse a make-up that's booked today. The diary already has it.
+fn model_booking_objections(diary: Diary, extra: Extra, today: Int) -> List<Problem> {
+  var faults = List<MakeUpFault>()
+  if extra.day <= today { faults.push(:backdated) }
+  if diary.cancellations().has(extra.day) { faults.push(:on_canceled_day) }
+  if model_schedule(diary).lapsed.has(extra) { faults.push(:would_lapse) }
+  faults.map(fault => problem_with(extra, fault))
 }
 
 // Lists the further reasons to refuse a change that's requested today.
@@ -251,7 +306,12 @@ fn lesson_of(slot: Slot) -> Lesson {
     price: Money.units(cents_of(slot)),
     is_at_older_rate: slot.is_older,
     is_canceled: slot.is_canceled,
+    replaces: slot.replaces.map(date_of),
   }
+}
+
+fn make_up_of(extra: Extra) -> MakeUp {
+  MakeUp { date: date_of(extra.day), replaces: date_of(extra.replaces) }
 }
 
 fn rates_of(lengths: [Int], cents: fn(Int) -> Int) -> List<Rate> {
@@ -290,6 +350,7 @@ fn student_of(diary: Diary) -> Student {
       amount: Money.units(cents),
     }),
     changes: diary.history.map(change_of),
+    make_ups: diary.extras.map(make_up_of),
   }
 }
 
@@ -310,12 +371,15 @@ fn agreed_on(day: Int, request: Request) -> Agreed? {
   Agreed { from, weekday, quarters, last_day: stays_for.map(days => from - 1 + days) }
 }
 
-fn outcome_of(diary: Diary, change: Change?, today: Int) -> Outcome {
+type Call = settle | resettle(Agreed) | book(Extra)
+
+fn outcome_of(diary: Diary, call: Call, today: Int) -> Outcome {
   studio = studio_of(diary)
   student = student_of(diary)
-  settlement = match change {
-    some(requested) => resettle(studio, student, requested, date_of(today))
-    none => settle(studio, student, date_of(today))
+  settlement = match call {
+    :settle => settle(studio, student, date_of(today))
+    :resettle(agreed) => resettle(studio, student, change_of(agreed), date_of(today))
+    :book(extra) => book_make_up(studio, student, make_up_of(extra), date_of(today))
   } catch e {
     return match e {
       Refusal(refusal) => :refused(:refusal(refusal))
@@ -337,7 +401,11 @@ fn expect_as_modeled(outcome: Outcome, diary: Diary, today: Int, problems: [Prob
   }
 }
 
-test "every settlement or refusal in a year matches the model" (year: Year, steps: List<Step>) {
+fn picked<T: Copy>(items: [T], pick: Pick) -> T? {
+  if items.is_empty() { none } else { items[items.size - 1 - pick % items.size] }
+}
+
+fn expect_year_as_modeled(year: Year, steps: [Step]) {
   var diary = Diary { year, canceled_for_all: year.canceled.map(day => Int(day)) }, today = -1
   for step in steps {
     var next = diary
@@ -351,6 +419,24 @@ test "every settlement or refusal in a year matches the model" (year: Year, step
         weekday = diary.history.filter_map(agreed => agreed.weekday).last() else year.weekday
         next.canceled.push(week * 7 + Int(weekday))
       }
+      :make_up(pick, wait) => {
+        replaces = picked(diary.cancellations(), pick) else continue
+        next.extras.push(Extra { day: replaces + 1 + wait, replaces })
+      }
+      :make_up_any(day, replaces) => next.extras.push(Extra { day, replaces })
+      :cancel_make_up(pick, for_all) => {
+        day = picked(diary.extras, pick)?.day else continue
+        if for_all { next.canceled_for_all.push(day) } else { next.canceled.push(day) }
+      }
+      :book(pick, notice) => {
+        replaces = picked(diary.cancellations(), pick) else continue
+        extra = Extra { day: max(today, replaces) + 1 + notice, replaces }
+        next.extras.push(extra)
+
+        outcome = outcome_of(diary, :book(extra), today)
+        objections = model_booking_objections(next, extra, today)
+        expect_as_modeled(outcome, next, today, objections + model_problems(next, today))
+      }
       :record(day, request) => next.history.push(agreed_on(day, request) else continue)
       :request(request) => {
         agreed = agreed_on(today, request) else continue
@@ -358,7 +444,7 @@ test "every settlement or refusal in a year matches the model" (year: Year, step
         // A teacher can record it even over an objection, as for a leave of absence.
         next.history.push(agreed)
 
-        outcome = outcome_of(diary, change_of(agreed), today)
+        outcome = outcome_of(diary, :resettle(agreed), today)
         objections = model_objections(diary.history, agreed, today)
         expect_as_modeled(outcome, next, today, objections + model_problems(next, today))
         if outcome is :settled(after) {
@@ -368,9 +454,26 @@ test "every settlement or refusal in a year matches the model" (year: Year, step
     }
 
     problems = model_problems(next, today)
-    expect_as_modeled(outcome_of(next, none, today), next, today, problems)
+    expect_as_modeled(outcome_of(next, :settle, today), next, today, problems)
     if problems.is_empty() { diary = next }  // The teacher strikes out what was refused.
   }
+}
+
+test "every settlement or refusal in a year matches the model" (year: Year, steps: List<Step>) {
+  expect_year_as_modeled(year, steps)
+}
+
+// A canceled lesson, two tries at making it up, and something else that happens meanwhile.
+data Mishap { week: Week, first: Notice, meanwhile: Step, second: Notice }
+
+// Few of the years above have a make-up that's charged, since few cancellations hit a lesson.
+test "years full of make-ups match the model" (year: Year, mishaps: List<Mishap>) {
+  var steps = List<Step>()
+  for Mishap { week, first, meanwhile, second } in mishaps {
+    steps += [:cancel_week(week), :book(0, first), meanwhile, :make_up(0, second)]
+  }
+
+  expect_year_as_modeled(year, steps)
 }
 
 type Nudge = Int where -8 <= it <= 8
@@ -394,6 +497,6 @@ test "close calls under a policy match the model" (year: Year, amendments: List<
       canceled_for_all: year.canceled.map(day => Int(day)),
     }
 
-    expect_as_modeled(outcome_of(diary, none, 0), diary, 0, model_problems(diary, 0))
+    expect_as_modeled(outcome_of(diary, :settle, 0), diary, 0, model_problems(diary, 0))
   }
 }

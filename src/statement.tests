@@ -1,3 +1,4 @@
+import ./calendar { Calendar }
 import ./samples { date, make_up, making_up, sample_student, sample_studio }
 import ./student { Change, Payment, Student }
 import ./studio { Rate }
@@ -141,11 +142,27 @@ fn asked_for(lines: [Str]) -> Int {
   if closing.contains("the studio refunds") { -last_figure(closing) } else { last_figure(closing) }
 }
 
+fn listed_price(line: Str) -> Int { cents_in(line.words().get(4) else panic("it has a price")) }
+
+type Delay = Int where 1 <= it <= 60
+
+// Makes up the first few canceled days, each after its delay, if the studio is open then.
+fn make_ups_for(calendar: Calendar, delays: [Delay]) -> List<MakeUp> {
+  var make_ups = List<MakeUp>()
+  for at, replaces in Set.of(calendar.canceled).keys().first_items(delays.size) {
+    day = replaces.plus_days(delays[at]) else panic("it's in range")
+    if calendar.is_open(day) { make_ups.push(MakeUp { date: day, replaces }) }
+  }
+
+  make_ups
+}
+
 test "the printed payments and installments add up to the printed lessons" (
   today: DayOfYear,
   last_day: DayOfYear?,
   canceled: List<DayInYear>,
   cents: Paid,
+  delays: List<Delay>,
 ) {
   var studio = sample_studio()
   studio.calendar.canceled = canceled.map(day => day_of_year(day))
@@ -153,6 +170,7 @@ test "the printed payments and installments add up to the printed lessons" (
   student = Student {
     ..sample_student([leaves]),
     payments: [Payment { date: day_of_year(0), amount: Money.units(cents) }],
+    make_ups: make_ups_for(studio.calendar, delays),
   }
 
   settlement = tuition.settle(studio, student, day_of_year(today))
@@ -162,12 +180,18 @@ test "the printed payments and installments add up to the printed lessons" (
   expect figure_after("Paid", lines) == cents
   expect figure_after("Balance", lines) == fees - cents
   expect asked_for(lines) == fees - cents
-  expect figure_after("Scheduled", lines) + figure_after("Canceled", lines) == fees
+  has_make_ups = lines.any(line => line.starts_with("Make-up"))
+  made_up = if has_make_ups { figure_after("Make-up lessons", lines) } else { 0 }
+  expect figure_after("Scheduled", lines) + made_up + figure_after("Canceled", lines) == fees
   expect figure_after("  taught", lines) + figure_after("  still to come", lines) == fees
 
   listing = lesson_list(settlement)
-  charged = listing.lines().filter(line => line.ends_with("taught") or line.ends_with("to come"))
-  expect charged.sum(line => cents_in(line.words().get(4) else panic("it has a price"))) == fees
+  charged = listing.lines().filter(line => line.contains("taught") or line.contains("to come"))
+  expect charged.sum(listed_price) == fees
+
+  make_ups = listing.lines().filter(line => line.contains("make-up for"))
+  expect has_make_ups == (make_ups.size > 0) and make_ups.sum(listed_price) == made_up
+  expect make_ups.size + lines.count(line => line.ends_with("has lapsed.")) == student.make_ups.size
 }
 
 type Lead = Int where -200 <= it <= 200
