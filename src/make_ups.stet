@@ -14,19 +14,24 @@ fn lesson_for(studio: Studio, student: Student, regular: [Lesson], make_up: Make
   MakeUp { date, replaces } = make_up
   if date > last_day_on(studio, student, date) { return none }
 
-  replaced = try regular.first_where(lesson => lesson.date == replaces)
+  replaced = try regular.get(regular.partition_point(lesson => lesson.date < replaces))
+  if replaced.date != replaces { return none }
+
   Lesson { ..replaced, date, is_canceled: is_canceled_on(studio, student, date), replaces }
 }
 
-pub fn with_make_ups(studio: Studio, student: Student, regular: [Lesson]) -> Schedule {
-  var lessons = copy regular, lapsed = List<MakeUp>()
+// The regular lessons have to be in date order.
+pub fn with_make_ups(studio: Studio, student: Student, take regular: List<Lesson>) -> Schedule {
+  var made_up = List<Lesson>(), lapsed = List<MakeUp>()
   for make_up in student.make_ups {
     match lesson_for(studio, student, regular, make_up) {
-      some(lesson) => lessons.push(lesson)
+      some(lesson) => made_up.push(lesson)
       none => lapsed.push(make_up)
     }
   }
 
+  var lessons = regular
+  lessons.append(made_up)
   lessons.sort_by(lesson => (lesson.date, lesson.is_make_up(), lesson.regular_date()))
   lapsed.sort_by(make_up => (make_up.date, make_up.replaces))
   Schedule { lessons, lapsed }

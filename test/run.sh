@@ -32,6 +32,21 @@ expect_line 'Fees for the year         521775  13,999,223.25'
 "$PROGRAM" policy.json older.json --today 0000-01-01 --last-day 9999-12-26 > out
 expect_line "From 0000-01-02, an earlier leaving date ends the family's older rate."
 
+# January 3 is a Monday every 400 years. Each of those is canceled, and made up on the last day.
+canceled='"0000-01-03"' make_ups=''
+for year in $(seq -w 400 400 9600); do
+  canceled="$canceled, \"$year-01-03\""
+  make_ups="$make_ups, {\"date\": \"9999-12-31\", \"replaces\": \"$year-01-03\"}"
+done
+cat > made_up.json <<END
+{"weekday": "monday", "minutes": 30, "canceled": [$canceled], "make_ups": [${make_ups#,}]}
+END
+"$PROGRAM" studio.json made_up.json --today 0000-01-01 --lessons \
+  --make-up 9999-12-31 --replaces 0000-01-03 > out
+expect_line 'Make-up lessons               25       25,000,000,000.00'
+expect_line 'Fees for the year         521775  521,775,000,000,000.00'
+expect_line '9999-12-31  Friday  30 min  1,000,000,000.00  current rate  to come   make-up for 9600-01-03'
+
 # Today is the local date. These two zones never share one, so UTC can't pass for both.
 for zone in EAST-14 WEST+12; do
   before=$(TZ=$zone date +%F)
