@@ -3,7 +3,7 @@
 import time { Date }
 import ./calendar { Calendar, Weekday }
 import ./money { Price }
-import ./student { Change, Student }
+import ./student { Change, MakeUp, Student }
 import ./studio { Billing, ChangeKind, Minutes, Rate, Studio }
 
 // The changes that have started by this day, oldest first. Those with one date stay as listed.
@@ -129,6 +129,27 @@ pub spec fn is_lesson_day(studio: Studio, student: Student, day: Date) -> Bool {
     and is_teaching_day(studio, student, weekday_after(student, history), day)
 }
 
+pub spec fn is_canceled_day(studio: Studio, student: Student, day: Date) -> Bool {
+  studio.calendar.canceled.has(day) or student.canceled.has(day)
+}
+
+// The make-up is after the last day agreed at the time, or there's no lesson for it to replace.
+pub spec fn has_lapsed(studio: Studio, student: Student, make_up: MakeUp) -> Bool {
+  last_day_after(studio, student, history_by(student, make_up.date)) < make_up.date
+    or not is_lesson_day(studio, student, make_up.replaces)
+}
+
+pub spec fn is_charged(studio: Studio, student: Student, make_up: MakeUp) -> Bool {
+  not has_lapsed(studio, student, make_up) and not is_canceled_day(studio, student, make_up.date)
+}
+
+// How many of the make-ups for this day's lesson are charged.
+pub spec fn charged_make_ups(studio: Studio, student: Student, day: Date) -> Int {
+  student.make_ups.count(
+    make_up => make_up.replaces == day and is_charged(studio, student, make_up)
+  )
+}
+
 // It's the due day of a month that's billed, or the last day of one that's too short to have it.
 pub spec fn is_due_date(billing: Billing, day: Date) -> Bool {
   billing.first_month <= day.year_month() <= billing.last_month
@@ -206,17 +227,31 @@ pub spec fn is_enrolled(calendar: Calendar, student: Student) -> Bool {
 }
 
 // No payment is in the future. Changes and the student's own cancellations are within the year,
-// and each of those cancellations is on a weekday that the student enrolled with or changed to.
+// and each of those cancellations is on a weekday that the student enrolled with or changed to, or
+// on the date of a make-up.
 pub spec fn has_sound_dates(calendar: Calendar, student: Student, today: Date) -> Bool {
   year = calendar.year
   (every payment in student.payments { payment.date <= today })
     and (every change in student.changes { year.first <= change.from <= year.last })
     and every day in student.canceled {
       year.first <= day <= year.last
-        and (day.weekday() == number_of(student.weekday) or any change in student.changes {
-          change.weekday is some(weekday) and day.weekday() == number_of(weekday)
-        })
+        and (day.weekday() == number_of(student.weekday)
+          or any change in student.changes {
+            change.weekday is some(weekday) and day.weekday() == number_of(weekday)
+          }
+          or any make_up in student.make_ups { make_up.date == day })
     }
+}
+
+// Each make-up replaces an earlier date that's canceled, and is on a day when the studio is open.
+pub spec fn has_sound_make_ups(studio: Studio, student: Student) -> Bool {
+  every make_up in student.make_ups {
+    day = make_up.date
+    is_canceled_day(studio, student, make_up.replaces)
+      and make_up.replaces < day
+      and studio.calendar.year.first <= day <= studio.calendar.year.last
+      and every closure in studio.calendar.closed { day < closure.first or closure.last < day }
+  }
 }
 
 // The day is after a last day that a change gives, but before that change starts.
@@ -232,6 +267,11 @@ pub spec fn can_settle(studio: Studio, student: Student, today: Date) -> Bool {
   is_sound_calendar(calendar)
     and is_enrolled(calendar, student)
     and has_sound_dates(calendar, student, today)
+    and has_sound_make_ups(studio, student)
+    and (every day: Date { charged_make_ups(studio, student, day) <= 1 })
+    and (every make_up in student.make_ups {
+      not (is_charged(studio, student, make_up) and is_after_leaving(student.changes, make_up.date))
+    })
     and every day: Date {
       if is_lesson_day(studio, student, day) {
         is_canceled = calendar.canceled.has(day) or student.canceled.has(day)

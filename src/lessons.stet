@@ -72,15 +72,17 @@ pub spec fn is_fairly_priced(studio: Studio, student: Student, lesson: Lesson) -
 
   studio.rates.has(Rate { minutes: lesson.minutes, price: lesson.price })
     and (student.older_rates is none or any change in student.changes {
-      change.from <= lesson.date and touches_policy(studio, change)
+      change.from <= (lesson.replaces else lesson.date) and touches_policy(studio, change)
     })
 }
 
 // The lesson has the length that's agreed for its day. It's at the older rate exactly when the
-// family had one, and there has been no change of a kind that the policy names.
+// family had one, and there has been no change of a kind that the policy names. A make-up goes by
+// the day that it replaces.
 pub spec fn is_on_agreed_terms(studio: Studio, student: Student, lesson: Lesson) -> Bool {
-  lesson.minutes == minutes_after(student, history_by(student, lesson.date))
-    and lesson.is_at_older_rate == keeps_older_rate(studio, student, lesson.date)
+  day = lesson.replaces else lesson.date
+  lesson.minutes == minutes_after(student, history_by(student, day))
+    and lesson.is_at_older_rate == keeps_older_rate(studio, student, day)
 }
 
 pub fn is_canceled_on(studio: Studio, student: Student, day: Date) -> Bool {
@@ -92,6 +94,7 @@ fn lesson_on(studio: Studio, student: Student, terms: Terms, date: Date) -> Less
   claim succeeds == has_price(studio, student, date)
   claim if succeeds {
     result.date == date
+      and result.replaces is none
       and result.is_canceled == (studio.calendar.canceled.has(date) or student.canceled.has(date))
       and is_fairly_priced(studio, student, result)
       and is_on_agreed_terms(studio, student, result)
@@ -105,8 +108,16 @@ fn lesson_on(studio: Studio, student: Student, terms: Terms, date: Date) -> Less
   Lesson { date, minutes, price, is_at_older_rate, is_canceled }
 }
 
-// No day has two lessons, none is on a closed day, and just the canceled ones are marked for
-// credit.
+// Lessons go by date. Only a make-up can follow another of its day, in order of the date replaced.
+pub spec fn may_follow(earlier: Lesson, lesson: Lesson) -> Bool {
+  earlier.date < lesson.date
+    or (earlier.date == lesson.date
+      and lesson.replaces is some(replaced)
+      and (earlier.replaces is not some(other) or other <= replaced))
+}
+
+// No day has two regular lessons, no lesson is on a closed day, and just the canceled ones are
+// marked for credit.
 pub spec fn follow_calendar(studio: Studio, student: Student, lessons: [Lesson]) -> Bool {
   calendar = studio.calendar
   every at, lesson in lessons {
@@ -116,14 +127,15 @@ pub spec fn follow_calendar(studio: Studio, student: Student, lessons: [Lesson])
       and (every closure in calendar.closed {
         lesson.date < closure.first or closure.last < lesson.date
       })
-      and (every earlier in lessons[..at] { earlier.date < lesson.date })
+      and (every earlier in lessons[..at] { may_follow(earlier, lesson) })
   }
 }
 
-// Each of the student's lesson days has a lesson, and no other day does.
+// Each of the student's lesson days has a regular lesson, and no other day does.
 pub spec fn cover_lesson_days(studio: Studio, student: Student, lessons: [Lesson]) -> Bool {
   every day: Date {
-    is_lesson_day(studio, student, day) == any lesson in lessons { lesson.date == day }
+    is_lesson_day(studio, student, day)
+      == any lesson in lessons { lesson.date == day and lesson.replaces is none }
   }
 }
 
@@ -135,6 +147,10 @@ pub data Recount {
 pub fn recount(studio: Studio, student: Student) -> Recount {
   claim succeeds == every day: Date {
     if is_lesson_day(studio, student, day) { has_price(studio, student, day) }
+  }
+
+  claim if succeeds {
+    every lesson in result.lessons { lesson.replaces is none }
   }
 
   claim if succeeds { follow_calendar(studio, student, result.lessons) }

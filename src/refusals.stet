@@ -1,8 +1,12 @@
 // Refuses records that would give a family a wrong bill if they were taken as they are.
 import time { Date }
-import ./agreement { can_add, has_sound_dates, is_after_leaving, is_enrolled, is_sound_calendar }
+import ./agreement {
+  can_add, has_sound_dates, has_sound_make_ups, is_after_leaving, is_canceled_day, is_enrolled,
+  is_sound_calendar,
+}
 import ./calendar { Calendar, weekday_of }
 import ./lessons { Lesson, is_canceled_on }
+import ./make_ups { charges_for }
 import ./student { Change, MakeUp, Student }
 import ./studio { Studio }
 
@@ -67,6 +71,8 @@ pub fn check_new_change(student: Student, change: Change, today: Date) {
 }
 
 pub fn check_new_make_up(studio: Studio, student: Student, make_up: MakeUp, today: Date) {
+  claim succeeds == (today < make_up.date and not is_canceled_day(studio, student, make_up.date))
+
   if make_up.date <= today { fail Refusal.bad_make_up(make_up, :backdated) }
   if is_canceled_on(studio, student, make_up.date) {
     fail Refusal.bad_make_up(make_up, :on_canceled_day)
@@ -111,6 +117,8 @@ fn fault_of(studio: Studio, student: Student, make_up: MakeUp) -> MakeUpFault? {
 
 // This goes for canceled and lapsed make-ups too.
 pub fn check_make_ups(studio: Studio, student: Student) {
+  claim succeeds == has_sound_make_ups(studio, student)
+
   for make_up in student.make_ups {
     if fault_of(studio, student, make_up) is some(fault) {
       fail Refusal.bad_make_up(make_up, fault)
@@ -120,8 +128,14 @@ pub fn check_make_ups(studio: Studio, student: Student) {
 
 // A lesson is only credited once, so a second make-up would have the family pay for it twice.
 pub fn check_made_up_once(lessons: [Lesson]) {
+  claim succeeds == every day: Date { charges_for(lessons, day) <= 1 }
+
   var made_up = Set<Date>()
-  for lesson in lessons {
+  for at, lesson in lessons {
+    invariant every day: Date {
+      charges_for(lessons[..at], day) == if made_up.has(day) { 1 } else { 0 }
+    }
+
     replaces = lesson.replaces else continue
     if lesson.is_canceled { continue }
     if made_up.has(replaces) {

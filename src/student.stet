@@ -46,6 +46,9 @@ pub fn Student.with_change(self, change: Change) -> Student {
 }
 
 pub fn Student.with_make_up(self, make_up: MakeUp) -> Student {
+  claim identical(result, Student { ..self, make_ups: result.make_ups })
+  claim result.make_ups == @make_ups + [make_up]
+
   Student { ..self, make_ups: @make_ups + [make_up] }
 }
 

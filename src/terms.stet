@@ -194,6 +194,8 @@ fn terms_before_policy(studio: Studio, student: Student, day: Date) -> Terms {
 }
 
 pub fn last_day_on(studio: Studio, student: Student, day: Date) -> Date {
+  claim result == last_day_after(studio, student, history_by(student, day))
+
   terms_before_policy(studio, student, day).last_day
 }
 

@@ -3,17 +3,19 @@ part proofs/tuition
 
 import time { Date }
 import ./agreement {
-  can_add, can_settle, eve_of, has_lesson_between, history_by, is_lesson_day, is_named, is_of_kind,
-  is_still_due, keeps_older_rate, last_day_after, last_lesson_before, minutes_after, number_of,
-  weekday_after,
+  can_add, can_settle, charged_make_ups, eve_of, has_lapsed, has_lesson_between, has_sound_make_ups,
+  history_by, is_charged, is_lesson_day, is_named, is_of_kind, is_still_due, keeps_older_rate,
+  last_day_after, last_lesson_before, minutes_after, number_of, weekday_after,
 }
 import ./calendar { Calendar }
 import ./installments { Plan, are_level, plan_for }
 import ./lessons {
   Lesson, Recount, cover_lesson_days, follow_calendar, is_fairly_priced, is_on_agreed_terms,
-  recount,
+  may_follow, recount,
 }
-import ./make_ups { Schedule, with_make_ups }
+import ./make_ups {
+  Schedule, account_for_make_ups, charges_for, has_original_in, is_lesson_for, with_make_ups,
+}
 import ./money { Money }
 import ./refusals { Refusal }
 import ./student { Change, MakeUp, Payment, Student }
@@ -104,13 +106,14 @@ spec fn is_tally_of(tally: Tally, lessons: [Lesson], is_counted: fn(Lesson) -> B
     and tally.amount.units == lessons.sum(one => if is_counted(one) { one.price.units } else { 0 })
 }
 
-// Each lesson is in the one subtotal that it belongs to, at its own price.
+// Each lesson is in the subtotals that it belongs to, at its own price.
 spec fn is_itemized(settlement: Settlement, today: Date) -> Bool {
   lessons = settlement.lessons
   settlement.as_of == today
     and is_tally_of(settlement.credited, lessons, one => one.is_canceled)
     and is_tally_of(settlement.taught, lessons, one => not one.is_canceled and one.date <= today)
     and is_tally_of(settlement.to_come, lessons, one => not one.is_canceled and today < one.date)
+    and is_tally_of(settlement.make_ups, lessons, one => one.replaces is not none)
 }
 
 // The installments are level, and none is due in the past, or after a family has left early.
@@ -130,7 +133,7 @@ spec fn follows_agreement(studio: Studio, student: Student, settlement: Settleme
     and every lesson in settlement.lessons { is_on_agreed_terms(studio, student, lesson) }
 }
 
-// A weekday or a length only costs a family its older rate on the day of a listed lesson that
+// A weekday or a length only costs a family its older rate on the day of a regular lesson that
 // differs in that way from an earlier one, or from the enrollment.
 spec fn has_lesson_to_blame(student: Student, settlement: Settlement) -> Bool {
   :ended(ending) = settlement.terms.older_rate else return true
@@ -138,9 +141,11 @@ spec fn has_lesson_to_blame(student: Student, settlement: Settlement) -> Bool {
 
   any lesson in settlement.lessons {
     lesson.date == ending.from
+      and lesson.replaces is none
       and (differs_from(lesson, ending.kind, number_of(student.weekday), student.minutes)
         or any earlier in settlement.lessons {
           earlier.date < lesson.date
+            and earlier.replaces is none
             and differs_from(lesson, ending.kind, earlier.date.weekday(), earlier.minutes)
         })
   }
@@ -162,6 +167,32 @@ spec fn is_never_dearer(studio: Studio, student: Student, lessons: [Lesson]) -> 
   }
 }
 
+// Just the make-ups that haven't lapsed are listed, each on the terms of the lesson it replaces.
+spec fn follows_make_ups(studio: Studio, student: Student, settlement: Settlement) -> Bool {
+  account_for_make_ups(studio, student, settlement.lessons, settlement.lapsed)
+    and every lesson in settlement.lessons {
+      lesson.replaces is none or has_original_in(settlement.lessons, lesson)
+    }
+}
+
+// What the family is charged for this day's regular lesson and all of its make-ups, in cents.
+spec fn cost_of(lessons: [Lesson], day: Date) -> Int {
+  lessons.sum(one => if is_charge_for(one, day) { one.price.units } else { 0 })
+}
+
+spec fn is_charge_for(lesson: Lesson, day: Date) -> Bool {
+  not lesson.is_canceled and (lesson.replaces else lesson.date) == day
+}
+
+// A regular lesson and all its make-ups together cost either nothing or exactly that lesson's
+// price.
+spec fn is_paid_for_once(lessons: [Lesson]) -> Bool {
+  every lesson in lessons {
+    cost = cost_of(lessons, lesson.date)
+    lesson.replaces is not none or cost == lesson.price.units or (lesson.is_canceled and cost == 0)
+  }
+}
+
 // Settles the year as it stands. Call it before the year begins to get the first installments.
 pub fn settle(studio: Studio, student: Student, today: Date) -> Settlement {
   claim succeeds == can_settle(studio, student, today)
@@ -180,6 +211,10 @@ pub fn settle(studio: Studio, student: Student, today: Date) -> Settlement {
   }
 
   claim if succeeds { is_never_dearer(studio, student, result.lessons) }
+  claim if succeeds { follows_make_ups(studio, student, result) }
+  claim if succeeds { is_paid_for_once(result.lessons) } by {
+    lessons_are_paid_for_once(studio, student, result)
+  }
 
   refusals.check_calendar(studio.calendar)
   refusals.check_enrollment(studio.calendar, student)
@@ -188,6 +223,7 @@ pub fn settle(studio: Studio, student: Student, today: Date) -> Settlement {
   Recount { lessons: regular, terms } = recount(studio, student)
   Schedule { lessons, lapsed } = with_make_ups(studio, student, regular)
   refusals.check_made_up_once(lessons)
+  proof charged_days_are_listed(studio, student, lessons, lapsed)
   refusals.check_leaving_dates(student.changes, lessons)
 
   taught = tally(lessons, lesson => not lesson.is_canceled and lesson.date <= today)
@@ -235,6 +271,11 @@ pub fn resettle(studio: Studio, student: Student, change: Change, today: Date) -
 
   claim if succeeds { has_lesson_to_blame(student, result) }
   claim if succeeds { is_never_dearer(studio, student, result.lessons) }
+  claim if succeeds {
+    follows_make_ups(studio, student.with_change(change), result)
+  }
+
+  claim if succeeds { is_paid_for_once(result.lessons) }
 
   refusals.check_new_change(student, change, today)
   settle(studio, student.with_change(change), today)
@@ -243,8 +284,25 @@ pub fn resettle(studio: Studio, student: Student, change: Change, today: Date) -
 // Settles the year with one more make-up, which has to be after today, and neither canceled nor
 // lapsed. To keep the make-up, use `student.with_make_up(make_up)` from then on.
 pub fn book_make_up(studio: Studio, student: Student, make_up: MakeUp, today: Date) -> Settlement {
-  refusals.check_new_make_up(studio, student, make_up, today)
-  settlement = settle(studio, student.with_make_up(make_up), today)
+  spec booked = student.with_make_up(make_up)
+
+  claim succeeds
+    == (today < make_up.date
+      and is_charged(studio, booked, make_up)
+      and can_settle(studio, booked, today))
+  claim if succeeds {
+    if settle(studio, booked, today) returns settled { result == settled }
+  }
+
+  claim if succeeds {
+    any lesson in result.lessons { is_lesson_for(lesson, make_up) and not lesson.is_canceled }
+  } by {
+    make_up_is_listed(studio, booked, result.lessons, result.lapsed, make_up)
+  }
+
+  with_booking = student.with_make_up(make_up)
+  refusals.check_new_make_up(studio, with_booking, make_up, today)
+  settlement = settle(studio, with_booking, today)
   if settlement.lapsed.has(make_up) { fail Refusal.bad_make_up(make_up, :would_lapse) }
 
   settlement
@@ -276,11 +334,11 @@ pub proof fn taught_lessons_are_kept(
           prove has_moved_on(studio, student, studio, changed, lesson.date)
           prove has_moved_on(studio, changed, studio, student, lesson.date)
           if before.lessons.has(lesson) {
-            lesson_is_kept(studio, student, lesson.date, studio, changed, lesson, after.lessons)
+            lesson_is_kept(studio, student, lesson.date, studio, changed, lesson, before, after)
           }
 
           if after.lessons.has(lesson) {
-            lesson_is_kept(studio, changed, lesson.date, studio, student, lesson, before.lessons)
+            lesson_is_kept(studio, changed, lesson.date, studio, student, lesson, after, before)
           }
         }
       }
@@ -288,8 +346,9 @@ pub proof fn taught_lessons_are_kept(
   }
 }
 
-// The records have moved on since `today`, by any payments, any cancellations, and any changes that
-// start after it. The rates, the policy, the closures and the enrollment are as they were.
+// The records have moved on since `today`, by any payments, cancellations and make-ups, and any
+// changes that start after it. The rates, the policy, the closures and the enrollment are as they
+// were.
 spec fn has_moved_on(
   studio: Studio,
   student: Student,
@@ -298,20 +357,28 @@ spec fn has_moved_on(
   today: Date,
 ) -> Bool {
   calendar = Calendar { ..studio.calendar, canceled: later_studio.calendar.canceled }
-  Student { canceled, payments, changes, .. } = later_student
+  Student { canceled, payments, changes, make_ups, .. } = later_student
   identical(later_studio, Studio { ..studio, calendar })
-    and identical(later_student, Student { ..student, canceled, payments, changes })
+    and identical(later_student, Student { ..student, canceled, payments, changes, make_ups })
     and changes.filter(change => change.from <= today)
       == student.changes.filter(change => change.from <= today)
 }
 
 spec fn is_listed_alike(lesson: Lesson, lessons: [Lesson]) -> Bool {
   any one in lessons {
-    one.date == lesson.date and one.minutes == lesson.minutes and one.price == lesson.price
+    one.date == lesson.date
+      and one.replaces == lesson.replaces
+      and one.minutes == lesson.minutes
+      and one.price == lesson.price
   }
 }
 
+spec fn is_recorded(student: Student, lesson: Lesson) -> Bool {
+  any make_up in student.make_ups { is_lesson_for(lesson, make_up) }
+}
+
 // A lesson that one statement shows as taught has the same length and price on every later one.
+// That goes for a make-up too, so long as its entry isn't taken out of the records.
 pub proof fn taught_lessons_keep_their_price(
   studio: Studio,
   student: Student,
@@ -321,6 +388,10 @@ pub proof fn taught_lessons_keep_their_price(
   later_day: Date,
 ) {
   require has_moved_on(studio, student, later_studio, later_student, today)
+  require every make_up in student.make_ups {
+    today < make_up.date or later_student.make_ups.has(make_up)
+  }
+
   claim if settle(studio, student, today) returns before {
     if settle(later_studio, later_student, later_day) returns after {
       every taught in before.lessons {
@@ -334,7 +405,43 @@ pub proof fn taught_lessons_keep_their_price(
       prove every taught in before.lessons {
         if taught.date <= today { is_listed_alike(taught, after.lessons) }
       } by {
-        lesson_is_kept(studio, student, today, later_studio, later_student, taught, after.lessons)
+        lesson_is_kept(studio, student, today, later_studio, later_student, taught, before, after)
+      }
+    }
+  }
+}
+
+// Records that differ only in their make-ups and cancellations give the same regular lessons, at
+// the same prices, and the same older rate and last day.
+pub proof fn make_ups_change_no_terms(
+  studio: Studio,
+  student: Student,
+  today: Date,
+  other_studio: Studio,
+  other: Student,
+) {
+  require has_moved_on(studio, student, other_studio, other, today),
+    other.changes == student.changes
+  claim if settle(studio, student, today) returns before {
+    if settle(other_studio, other, today) returns after {
+      after.terms == before.terms and every lesson in before.lessons {
+        if lesson.replaces is none or is_recorded(other, lesson) {
+          is_listed_alike(lesson, after.lessons)
+        }
+      }
+    }
+  }
+
+  spec year_end = studio.calendar.year.last
+  if settle(studio, student, today) returns before {
+    if settle(other_studio, other, today) returns after {
+      terms_are_kept(studio, student, other_studio, other, before.terms, after.terms)
+      prove every lesson in before.lessons {
+        if lesson.replaces is none or is_recorded(other, lesson) {
+          is_listed_alike(lesson, after.lessons)
+        }
+      } by {
+        lesson_is_kept(studio, student, year_end, other_studio, other, lesson, before, after)
       }
     }
   }

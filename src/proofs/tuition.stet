@@ -13,6 +13,128 @@ proof fn ending_has_its_lesson(studio: Studio, student: Student, settlement: Set
   }
 }
 
+// What `settle` says of the lessons that it lists.
+spec fn lists_lessons(studio: Studio, student: Student, settlement: Settlement) -> Bool {
+  has_sound_make_ups(studio, student)
+    and follow_calendar(studio, student, settlement.lessons)
+    and follows_agreement(studio, student, settlement)
+    and follows_make_ups(studio, student, settlement)
+    and every lesson in settlement.lessons { is_fairly_priced(studio, student, lesson) }
+}
+
+proof fn lessons_are_paid_for_once(studio: Studio, student: Student, settlement: Settlement) {
+  require lists_lessons(studio, student, settlement)
+  require every day: Date { charges_for(settlement.lessons, day) <= 1 }
+  claim is_paid_for_once(settlement.lessons)
+
+  spec lessons = settlement.lessons
+  prove every lesson in lessons {
+    if lesson.replaces is none {
+      cost = cost_of(lessons, lesson.date)
+      cost == lesson.price.units or (lesson.is_canceled and cost == 0)
+    }
+  } by {
+    prove every one in lessons {
+      if one.replaces is none and one.date == lesson.date { one == lesson }
+    }
+
+    prove every one in lessons {
+      if one.replaces == lesson.date { lesson.is_canceled and one.price == lesson.price }
+    } by {
+      make_up_is_recorded(studio, student, lessons, settlement.lapsed, one)
+    }
+
+    cost_is_counted(lessons, lesson)
+  }
+}
+
+// A lesson's cost is its price once if it's charged itself, and once for each charged make-up.
+proof fn cost_is_counted(lessons: [Lesson], lesson: Lesson) {
+  require lesson.replaces is none
+  require every at, one in lessons {
+    every earlier in lessons[..at] { may_follow(earlier, one) }
+  }
+
+  require every one in lessons {
+    (if one.replaces is none and one.date == lesson.date { one == lesson })
+      and if one.replaces == lesson.date { lesson.is_canceled and one.price == lesson.price }
+  }
+
+  claim cost_of(lessons, lesson.date)
+    == if lesson.is_canceled {
+      lesson.price.units * charges_for(lessons, lesson.date)
+    } else if lessons.has(lesson) {
+      lesson.price.units
+    } else {
+      0
+    }
+
+  if lessons.size > 0 { cost_is_counted(lessons[..lessons.size - 1], lesson) }
+}
+
+proof fn make_up_is_recorded(
+  studio: Studio,
+  student: Student,
+  lessons: [Lesson],
+  lapsed: [MakeUp],
+  lesson: Lesson,
+) {
+  require account_for_make_ups(studio, student, lessons, lapsed)
+  require lessons.has(lesson)
+  claim if lesson.replaces is some(replaces) {
+    make_up = MakeUp { date: lesson.date, replaces }
+    student.make_ups.has(make_up) and not has_lapsed(studio, student, make_up)
+  }
+
+  if lesson.replaces is some(replaces) {
+    spec make_up = MakeUp { date: lesson.date, replaces }
+    prove lessons.count(one => is_lesson_for(one, make_up)) > 0
+  }
+}
+
+proof fn make_up_is_listed(
+  studio: Studio,
+  student: Student,
+  lessons: [Lesson],
+  lapsed: [MakeUp],
+  make_up: MakeUp,
+) {
+  require account_for_make_ups(studio, student, lessons, lapsed)
+  require student.make_ups.has(make_up), not has_lapsed(studio, student, make_up)
+  claim any lesson in lessons { is_lesson_for(lesson, make_up) }
+
+  prove student.make_ups.count(one => one == make_up) > 0
+  prove lessons.count(one => is_lesson_for(one, make_up)) > 0
+}
+
+// The charged lessons are on the days that the records give.
+proof fn charged_days_are_listed(
+  studio: Studio,
+  student: Student,
+  lessons: [Lesson],
+  lapsed: [MakeUp],
+) {
+  require account_for_make_ups(studio, student, lessons, lapsed)
+  require follow_calendar(studio, student, lessons), cover_lesson_days(studio, student, lessons)
+  claim every lesson in lessons {
+    if not lesson.is_canceled {
+      is_lesson_day(studio, student, lesson.date) or any make_up in student.make_ups {
+        make_up.date == lesson.date and is_charged(studio, student, make_up)
+      }
+    }
+  } by {
+    make_up_is_recorded(studio, student, lessons, lapsed, lesson)
+  }
+
+  claim every make_up in student.make_ups {
+    if is_charged(studio, student, make_up) {
+      any lesson in lessons { lesson.date == make_up.date and not lesson.is_canceled }
+    }
+  } by {
+    make_up_is_listed(studio, student, lessons, lapsed, make_up)
+  }
+}
+
 proof fn lesson_is_kept(
   studio: Studio,
   student: Student,
@@ -20,22 +142,63 @@ proof fn lesson_is_kept(
   later_studio: Studio,
   later: Student,
   taught: Lesson,
-  later_lessons: [Lesson],
+  before: Settlement,
+  after: Settlement,
 ) {
   require has_moved_on(studio, student, later_studio, later, today), taught.date <= today
-  require is_lesson_day(studio, student, taught.date)
-  require is_on_agreed_terms(studio, student, taught), is_fairly_priced(studio, student, taught)
-  require cover_lesson_days(later_studio, later, later_lessons)
-  require every one in later_lessons {
-    is_on_agreed_terms(later_studio, later, one) and is_fairly_priced(later_studio, later, one)
+  require lists_lessons(studio, student, before), lists_lessons(later_studio, later, after)
+  require before.lessons.has(taught)
+  require if taught.replaces is some(replaces) {
+    make_up = MakeUp { date: taught.date, replaces }
+    not student.make_ups.has(make_up) or later.make_ups.has(make_up)
   }
 
-  claim any one in later_lessons { one == Lesson { ..taught, is_canceled: one.is_canceled } }
+  claim any one in after.lessons { one == Lesson { ..taught, is_canceled: one.is_canceled } }
 
+  spec day = taught.replaces else taught.date
+  make_up_is_recorded(studio, student, before.lessons, before.lapsed, taught)
   day_is_kept(studio, student, today, later_studio, later, taught.date)
-  older_rate_is_kept(studio, student, today, later_studio, later, taught.date)
-  if later_lessons.first_where(one => one.date == taught.date) is some(one) {
+  day_is_kept(studio, student, today, later_studio, later, day)
+  older_rate_is_kept(studio, student, today, later_studio, later, day)
+  if taught.replaces is some(replaces) {
+    make_up_is_listed(later_studio, later, after.lessons, after.lapsed, MakeUp {
+      date: taught.date,
+      replaces,
+    })
+  }
+
+  prove any one in after.lessons { one.date == taught.date and one.replaces == taught.replaces }
+  if after.lessons.first_where(one => one.date == taught.date and one.replaces == taught.replaces)
+      is some(one) {
     price_is_settled(studio, student, taught, one)
+  }
+}
+
+proof fn terms_are_kept(
+  studio: Studio,
+  student: Student,
+  later_studio: Studio,
+  later: Student,
+  before: Terms,
+  after: Terms,
+) {
+  require has_moved_on(studio, student, later_studio, later, studio.calendar.year.last)
+  require are_agreed(studio, student, studio.calendar.year.last, before)
+  require are_agreed(later_studio, later, studio.calendar.year.last, after)
+  claim after == before
+
+  spec year_end = studio.calendar.year.last
+  day_is_kept(studio, student, year_end, later_studio, later, year_end)
+  prove every day: Date {
+    if day <= year_end {
+      is_named(later_studio, later, day) == is_named(studio, student, day)
+    }
+  } by {
+    kinds_are_kept(studio, student, year_end, later_studio, later, day)
+  }
+
+  if before.older_rate is :ended(ending) {
+    kinds_are_kept(studio, student, year_end, later_studio, later, ending.from)
   }
 }
 
