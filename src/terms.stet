@@ -184,11 +184,7 @@ fn terms_before_policy(studio: Studio, student: Student, day: Date) -> Terms {
 
   history = changes_started_by(student, day)
   var terms = opening_terms(studio, student)
-  for at, change in history {
-    invariant are_set_by(studio, student, history[..at], terms)
-
-    terms = changed_terms(studio, terms, change)
-  }
+  for change in history { terms = changed_terms(studio, terms, change) }
 
   terms
 }

@@ -331,8 +331,6 @@ pub proof fn taught_lessons_are_kept(
         prove every lesson: Lesson {
           if lesson.date < change.from { after.lessons.has(lesson) == before.lessons.has(lesson) }
         } by {
-          prove has_moved_on(studio, student, studio, changed, lesson.date)
-          prove has_moved_on(studio, changed, studio, student, lesson.date)
           if before.lessons.has(lesson) {
             lesson_is_kept(studio, student, lesson.date, studio, changed, lesson, before, after)
           }

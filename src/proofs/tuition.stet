@@ -85,11 +85,6 @@ proof fn make_up_is_recorded(
     make_up = MakeUp { date: lesson.date, replaces }
     student.make_ups.has(make_up) and not has_lapsed(studio, student, make_up)
   }
-
-  if lesson.replaces is some(replaces) {
-    spec make_up = MakeUp { date: lesson.date, replaces }
-    prove lessons.count(one => is_lesson_for(one, make_up)) > 0
-  }
 }
 
 proof fn make_up_is_listed(
@@ -102,9 +97,6 @@ proof fn make_up_is_listed(
   require account_for_make_ups(studio, student, lessons, lapsed)
   require student.make_ups.has(make_up), not has_lapsed(studio, student, make_up)
   claim any lesson in lessons { is_lesson_for(lesson, make_up) }
-
-  prove student.make_ups.count(one => one == make_up) > 0
-  prove lessons.count(one => is_lesson_for(one, make_up)) > 0
 }
 
 // The charged lessons are on the days that the records give.
@@ -130,8 +122,6 @@ proof fn charged_days_are_listed(
     if is_charged(studio, student, make_up) {
       any lesson in lessons { lesson.date == make_up.date and not lesson.is_canceled }
     }
-  } by {
-    make_up_is_listed(studio, student, lessons, lapsed, make_up)
   }
 }
 
