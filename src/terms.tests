@@ -136,6 +136,12 @@ test "a last day is judged by the weekday in force on the day that its change st
   ) == :kept
 }
 
+test "a last day is judged by that weekday even if no lesson has it" {
+  asks = Change { from: date("2027-01-09"), weekday: :thursday, last_day: date("2027-06-01") }
+  back = Change { from: date("2027-01-11"), weekday: :tuesday }
+  expect older_rate_after(ChangeKind.all, [asks, back]) == ended("2027-01-09", :earlier_leaving)
+}
+
 test "a last day that's withdrawn later has still ended the older rate" {
   leaves = Change { from: date("2027-01-09"), last_day: date("2027-03-31") }
   stays = Change { from: date("2027-01-11"), last_day: date("2027-06-04") }
