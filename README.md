@@ -2,8 +2,8 @@
 
 A library, with a small command, that resets a music student's equal monthly payments when the
 weekday, lesson length or leaving date changes after the year has begun. It recounts the lessons
-taught and still to come, credits those that the teacher canceled, keeps or ends the family's older
-rate, and returns new installments or a closing balance.
+taught and still to come, credits those that the teacher canceled, charges for their make-ups, keeps
+or ends the family's older rate, and returns new installments or a closing balance.
 
 ## The command
 Build it with `stet build`, which writes tmp/main. Mina moves to Thursdays and a shorter lesson:
@@ -37,12 +37,18 @@ Build it with `stet build`, which writes tmp/main. Mina moves to Thursdays and a
 `--lessons` lists each lesson with its price. With no change, it settles the year as it stands. It
 exits with 1 if the library refuses the records, 2 for a bad option or file, and 3 if output is lost.
 
+`--make-up DATE --replaces DATE` books a make-up for a lesson that the teacher canceled, and ends by
+printing the entry to keep. It can't be combined with a change. The canceled lesson is still
+credited, and the make-up is charged at that lesson's price. To cancel a make-up, cancel its date.
+
 The two files in example/ show the format. Also:
 - `older_rate_ends_on` is the studio's policy. It can name `weekday`, `longer_lesson`,
   `shorter_lesson`, `earlier_leaving` and `later_leaving`.
 - `older_rates` needn't have every length. Mina's stop at 45 minutes, so 60 would cost her 53.67.
 - A student needs only `weekday` and `minutes`. It can have a `first_day`, a `last_day`, and its own
   list of `canceled` dates. A refund that has been paid out is a negative payment.
+- A student's `make_ups` look like `[{"date":"2027-01-16","replaces":"2026-10-13"}]`. They can be in
+  any order, past or future.
 
 ## Limits
 Nothing is saved: each year is worked out again from these records. So add to `changes`, and leave
@@ -55,7 +61,8 @@ the policy and the enrollment as they were, since editing those reprices the who
   as a cancellation, which reprices nothing. Closing it can reprice taught lessons.
 
 ## The library
-src/tuition.stet has `settle` and `resettle`. They take plain values, and use no file or clock.
+src/tuition.stet has `settle`, `resettle` and `book_make_up`. They take plain values, and use no file
+or clock.
 
     import time { Date }
     import ./student { Change, Student }
@@ -71,24 +78,32 @@ src/tuition.stet has `settle` and `resettle`. They take plain values, and use no
       }
     }
 
-Both fail with a `refusals.Refusal` or a `lessons.NoPrice`. To keep a change, use
-`student.with_change(change)` from then on. NOTES.md has the rules in detail.
+All three fail with a `refusals.Refusal` or a `lessons.NoPrice`. To keep a change or a booking, use
+`student.with_change(change)` or `student.with_make_up(make_up)` from then on. A settlement's
+`lessons` include the make-ups, which have a `replaces` date, and those that have lapsed are in its
+`lapsed`. NOTES.md has the rules in detail.
 
 ## What's proved
-The claims are on `settle` and `resettle`, and src/agreement.stet defines their terms. For every
-settlement that either returns:
+The claims are on `settle` and `resettle`, and src/agreement.stet defines their terms. A booking is
+proved to give what `settle` gives with that make-up on record, and to charge for it. For every
+settlement:
 - **The total.** The payments plus the installments or closing balance equal the prices of the
   lessons that weren't canceled, to the cent. Each lesson is counted in the right one of taught, to
   come and credited.
-- **The lessons.** There's one on each day of the year when the studio is open, that's the student's
-  weekday at the time, and that's between the first day and the last day agreed at the time. There
-  are no others. Each has the length agreed for its day, and just the canceled ones are credited.
-- **The older rate.** A lesson is at the older rate exactly when the family has one, and nothing
-  that the policy names has happened by its date. A weekday or length counts only at a lesson that
-  differs from the one before it, or from the enrollment if it's the first. A last day counts on the
-  day that its change starts, and only if it drops or adds a lesson from then on, going by that
-  day's weekday. If the rate ends, the settlement gives the first such day, and of that day's kinds
-  the one that the policy lists first.
+- **The regular lessons.** There's one on each day of the year when the studio is open, that's the
+  student's weekday at the time, and that's between the first day and the last day agreed at the
+  time. There are no others. Each has the length agreed for its day, and just the canceled ones are
+  credited.
+- **The make-ups.** Each one on record is among the lapsed ones if NOTES.md says that it lapses, and
+  otherwise among the lessons, in order. There are no others. A listed one has the length, price and
+  rate of the lesson that it replaces, and is credited just if its own date is canceled. A canceled
+  lesson and all its make-ups together cost either nothing or exactly that lesson's price.
+- **The older rate.** A regular lesson is at the older rate exactly when the family has one, and
+  nothing that the policy names has happened by its date. A weekday or length counts only at a
+  regular lesson that differs from the one before it, or from the enrollment if it's the first. A
+  last day counts on the day that its change starts, and only if it drops or adds a regular lesson
+  from then on, going by that day's weekday. If the rate ends, the settlement gives the first such
+  day, and of that day's kinds the one that the policy lists first.
 - **The prices.** A lesson costs what the list that applies to it gives for its length. A length
   that a kept older list lacks is prorated as NOTES.md says, and never costs more than the studio's
   own price.
@@ -99,25 +114,29 @@ settlement that either returns:
 
 Also:
 - **A taught lesson keeps its price.** `resettle` doesn't reprice, add or remove any lesson up to
-  today, or before the change starts. And a lesson up to today has the same length and price in any
-  later settlement, whatever payments, cancellations and changes that start after today are added.
-- **Refusals.** `settle` and `resettle` refuse when one of the reasons in NOTES.md applies, and
-  never otherwise. The limits on amounts are checked earlier, as a value is read or made.
+  today, or before the change starts. And a lesson up to today, even a make-up, has the same length
+  and price in any later settlement, whatever payments, cancellations, make-ups and changes that
+  start after today are added.
+- **A make-up changes nothing else.** Adding or canceling make-ups leaves the older rate, the last
+  day and every other lesson's length and price as they were.
+- **Refusals.** All three calls refuse when one of the reasons in NOTES.md applies, and never
+  otherwise. The limits on amounts are checked earlier, as a value is read or made.
 
 Where the proofs stop:
 - They're about the records that a call is given. Editing the rates, the policy, the year, its
   closures or the enrollment can reprice taught lessons. So can adding, editing or removing a change
   with a past date. Even a closure that's still to come can, if it takes away the only lesson that a
-  new last day dropped or added. The library saves nothing, so it can't notice.
+  new last day dropped or added. Taking a make-up out of the records takes its charge away too. The
+  library saves nothing, so it can't notice.
 - They end at the `Settlement`, and say nothing of the command or the printed statement.
 - They're about calls that don't panic. Overflow is checked at run time.
 - They rely on Stet's own dates, decimals and stable sort.
 
 ## What's only tested
-- Which reason a refusal gives, and the dates in it. Generated years are compared with a separate,
-  plain model for that, and for every field of each settlement.
+- Which reason a refusal gives, the dates in it, and the order of the lapsed make-ups. Generated
+  years are compared with a separate, plain model for those, and for every field of each settlement.
 - The printed statement, by examples, and by reading generated ones back to see that they add up and
   that the heading matches the last lesson, even a canceled one, and says rightly how far the
-  payments are ahead or behind.
+  payments are ahead or behind. That the heading passes over a make-up is tested by an example.
 - Reading the files and the options, the limits on amounts, the exit codes and finding today's date,
   by examples. test/run.sh also runs the built command on the largest calendar.
