@@ -3,12 +3,15 @@
 ## Open questions for the owner
 Each says what the program does for now.
 
-- **Should it be possible to cancel just one of the lessons on a day?** It isn't. A cancellation is a
-  date, so canceling a make-up that shares its day credits that day's other lessons too. To drop
-  only the make-up, take its entry out of `make_ups`.
-- **Should a lapsed make-up stay lapsed?** It doesn't. If a family gives notice and then stays after
-  all, a make-up that's still to come is charged again. If its lesson was rebooked in between, the
-  change is refused until one of the two is canceled or taken out.
+- **What should a change do to a lesson whose make-up has already been taught?** It's refused if it
+  would alter that lesson. The make-up has to keep its price (rule 2), that has to be the lesson's
+  price (rule 7), and the make-up can't hold the lesson's price still (rule 8). So a new weekday,
+  length or earlier last day has to wait until after the date replaced, unless the teacher gives up
+  the make-up's fee. Letting the change through at the old price would mean relaxing rule 7.
+- **Is `agreed_on` the right way to say that a change came first?** A change's start doesn't show
+  whether it was agreed before a make-up was taught. So a make-up can be booked across a change
+  that's on record, but from the make-up's day on, the records are refused until that change has an
+  earlier `agreed_on` date.
 
 ## Rules that must always hold
 1. What we've paid plus what we're still asked to pay equals the year's fees, to the cent.
@@ -17,12 +20,13 @@ Each says what the program does for now.
 3. We lose our older rate only through a kind of change that the studio's policy names, never
    through a weekday or length that no lesson has.
 4. We never pay for a lesson that the teacher canceled, except through its make-up, or for a day when
-   the studio was closed, and we never pay for a lesson twice.
+   the studio was closed. We pay for a lesson once at most, whether its make-up comes before it or
+   after.
 5. Our monthly payments are equal to within a cent, and none is due in the past or after we leave.
 6. A length that our older list lacks never costs us more than the studio's own price.
 7. A canceled lesson and all its make-ups together cost us either nothing or exactly that lesson's
    price.
-8. A make-up never costs us our older rate, or changes another lesson's price.
+8. A make-up, even an early one, never costs us our older rate, or changes another lesson's price.
 
 ## Other rules
 - Today's lesson is taught. An account is settled as of the end of the day, so a new change starts
@@ -57,12 +61,18 @@ Each says what the program does for now.
   no lesson credits nothing. A lesson that the student missed is still charged.
 - A lesson that's made up is still credited. Its make-up is charged with that lesson's length, price
   and rate, whatever has changed between them, and is taught or to come by its own date.
-- A make-up may fall on any weekday, and share its day with other lessons.
+- A make-up may fall on any weekday, any number of days before or after the lesson that it replaces,
+  and share its day with other lessons. An early one follows that lesson's terms until it's taught.
+- A cancellation covers every lesson on its date. To drop just a make-up, take its entry out.
 - A make-up is canceled by canceling its date, in either list, whatever its weekday. It's then
   credited like any lesson, and the regular lesson can be made up again.
-- A make-up lapses if it's after the last day in force on its date, or if the student has no regular
-  lesson on the date that it replaces. It's then neither listed, counted nor charged, even if
-  canceled.
+- A make-up lapses if it's before the student's first day or after the last day in force on its
+  date, or if the student has no regular lesson on the date that it replaces. It's then neither
+  listed, counted nor charged, even if canceled.
+- A lapsed make-up comes back if the family stays after all. That change is refused if it would
+  charge one lesson twice, or bring back an early make-up whose day has passed.
+- A change counts as made after a make-up unless it starts by the make-up's day, or its `agreed_on`
+  is before that day. That's all that `agreed_on` does.
 - Make-ups play no part in the older-rate policy or the due dates.
 - Each entry in `make_ups` counts, so a canceled or lapsed one that's entered twice shows twice.
 - A missed payment isn't due at once. It's spread over the installments that remain.
@@ -77,7 +87,8 @@ Each says what the program does for now.
   includes canceled ones.
 - In the list of lessons, a day's regular lesson comes first, then its make-ups by the date replaced.
 - These are refused:
-  - a new change that starts today or earlier, and any change that starts outside the year
+  - a new change that starts today or earlier, or whose `agreed_on` is before today, and any change
+    that starts outside the year
   - a leaving date that's followed by a charged lesson, even a make-up, before its change starts
   - a new leaving date that a recorded change with a later start would replace
   - an enrollment whose first and last days leave it no day in the year. A family that withdraws
@@ -92,6 +103,9 @@ Each says what the program does for now.
   - a price or a payment over a billion, or with a fraction of a cent
 - These are refused too, and the message gives the date replaced:
   - a make-up, even a canceled or lapsed one, that replaces a date in neither list of cancellations,
-    isn't later than that date, or is outside the year or on a closed day
-  - two make-ups for one lesson that would both be charged
+    is on that very date, or is outside the year or on a closed day
+  - two make-ups for one lesson that would both be charged, whichever side of it each falls on
+  - an early make-up dated today or earlier, if the changes made after it add or remove the lesson
+    that it replaces, or alter its length or rate. This goes for new and recorded changes alike, but
+    not for a make-up that's canceled, before the first day or after the last.
   - a new booking that's for today or earlier, or that would be canceled or lapsed
