@@ -133,9 +133,15 @@ pub spec fn is_canceled_day(studio: Studio, student: Student, day: Date) -> Bool
   studio.calendar.canceled.has(day) or student.canceled.has(day)
 }
 
-// The make-up is after the last day agreed at the time, or there's no lesson for it to replace.
+// The student has joined by this day, and it isn't after the last day agreed at the time.
+pub spec fn is_within_stay(studio: Studio, student: Student, day: Date) -> Bool {
+  (student.first_day is not some(first_day) or first_day <= day)
+    and day <= last_day_after(studio, student, history_by(student, day))
+}
+
+// The make-up is outside the student's stay, or there's no lesson for it to replace.
 pub spec fn has_lapsed(studio: Studio, student: Student, make_up: MakeUp) -> Bool {
-  last_day_after(studio, student, history_by(student, make_up.date)) < make_up.date
+  not is_within_stay(studio, student, make_up.date)
     or not is_lesson_day(studio, student, make_up.replaces)
 }
 
@@ -243,15 +249,39 @@ pub spec fn has_sound_dates(calendar: Calendar, student: Student, today: Date) -
     }
 }
 
-// Each make-up replaces an earlier date that's canceled, and is on a day when the studio is open.
+// Each make-up replaces another date that's canceled, and is on a day when the studio is open.
 pub spec fn has_sound_make_ups(studio: Studio, student: Student) -> Bool {
   every make_up in student.make_ups {
     day = make_up.date
     is_canceled_day(studio, student, make_up.replaces)
-      and make_up.replaces < day
+      and make_up.replaces != day
       and studio.calendar.year.first <= day <= studio.calendar.year.last
       and every closure in studio.calendar.closed { day < closure.first or closure.last < day }
   }
+}
+
+// The student's records, without the changes that were made after this day's lessons.
+pub spec fn records_on(student: Student, day: Date) -> Student {
+  Student { ..student, changes: student.changes.filter(change => change.from <= day) }
+}
+
+// Neither of these records has a regular lesson on this day, or both do, at one length and rate.
+pub spec fn have_same_lesson(studio: Studio, one: Student, other: Student, day: Date) -> Bool {
+  is_lesson_day(studio, one, day) == is_lesson_day(studio, other, day)
+    and if is_lesson_day(studio, one, day) {
+      minutes_after(one, history_by(one, day)) == minutes_after(other, history_by(other, day))
+        and keeps_older_rate(studio, one, day) == keeps_older_rate(studio, other, day)
+    }
+}
+
+// The make-up's day has come, and a change that was made after it alters the lesson it replaces.
+pub spec fn is_overtaken(studio: Studio, student: Student, make_up: MakeUp, today: Date) -> Bool {
+  MakeUp { date, replaces } = make_up
+  date <= today
+    and (any change in student.changes { date < change.from <= replaces })
+    and is_within_stay(studio, student, date)
+    and not is_canceled_day(studio, student, date)
+    and not have_same_lesson(studio, student, records_on(student, date), replaces)
 }
 
 // The day is after a last day that a change gives, but before that change starts.
@@ -268,6 +298,7 @@ pub spec fn can_settle(studio: Studio, student: Student, today: Date) -> Bool {
     and is_enrolled(calendar, student)
     and has_sound_dates(calendar, student, today)
     and has_sound_make_ups(studio, student)
+    and (every make_up in student.make_ups { not is_overtaken(studio, student, make_up, today) })
     and (every day: Date { charged_make_ups(studio, student, day) <= 1 })
     and (every make_up in student.make_ups {
       not (is_charged(studio, student, make_up) and is_after_leaving(student.changes, make_up.date))

@@ -396,12 +396,12 @@ test "a lesson whose make-up was canceled can be booked again" with scenarios {
 }
 
 test "a booking that's refused says why, and gives the date replaced" with scenarios {
-  lapses = "would lapse, since it's after the last day or replaces no regular lesson"
+  lapses = "would lapse, since it's outside the enrollment or replaces no lesson"
   (day, replaces, reason) = each(
     ("2027-01-16", "2026-10-13", "would be the second that's charged for that lesson"),
     ("2027-03-31", "2026-10-13", "is on a day when the studio is closed"),
     ("2027-06-05", "2027-01-19", "isn't within the studio's year"),
-    ("2027-01-16", "2027-01-19", "isn't later than the date that it replaces"),
+    ("2027-01-08", "2027-01-19", "has to be booked for a day after today"),
     ("2027-01-08", "2026-11-10", "has to be booked for a day after today"),
     ("2027-01-19", "2026-11-10", "can't be booked, since that day is canceled"),
     ("2027-05-01", "2026-11-10", lapses),

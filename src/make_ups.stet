@@ -6,7 +6,7 @@ import ./lessons {
 }
 import ./student { MakeUp, Student }
 import ./studio { Studio }
-import ./terms { last_day_on }
+import ./terms { is_enrolled_on }
 
 pub data Schedule {
   lessons: List<Lesson>,  // By date. A day's regular lesson is first, then its make-ups in order.
@@ -75,7 +75,7 @@ fn lesson_for(studio: Studio, student: Student, regular: [Lesson], make_up: Make
   }
 
   MakeUp { date, replaces } = make_up
-  if date > last_day_on(studio, student, date) { return none }
+  if not is_enrolled_on(studio, student, date) { return none }
 
   replaced = try regular.get(regular.partition_point(lesson => lesson.date < replaces))
   if replaced.date != replaces { return none }

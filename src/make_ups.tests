@@ -1,8 +1,8 @@
 import ./refusals { MakeUpFault }
-import ./samples { date, make_up, making_up, sample_studio }
+import ./samples { date, make_up, making_up, sample_student, sample_studio }
 import ./student { Change }
 import ./studio { ChangeKind }
-import ./tuition { Settlement, Tally, settle }
+import ./tuition { Settlement, Tally, book_make_up, resettle, settle }
 
 fn settled(student: Student, policy: [ChangeKind] = []) -> Settlement {
   settle(sample_studio(policy), student, date("2027-01-08"))
@@ -13,7 +13,13 @@ fn made_up(settlement: Settlement) -> List<Lesson> {
 }
 
 test "a make-up is taught or to come by its own date, and its lesson is still credited" {
-  (day, taught) = each(("2026-10-14", 16), ("2027-01-08", 16), ("2027-01-09", 15))
+  (day, taught) = each(
+    ("2026-09-07", 16),
+    ("2026-10-12", 16),
+    ("2026-10-14", 16),
+    ("2027-01-08", 16),
+    ("2027-01-09", 15),
+  )
   settlement = settled(making_up([make_up(day, "2026-10-13")]))
   expect (settlement.taught.lessons, settlement.to_come.lessons) == (taught, 36 - taught)
   expect settlement.credited == Tally { lessons: 1, amount: 40.25 } and settlement.fees == 1449
@@ -95,8 +101,7 @@ test "a family can't leave before a make-up that it's charged for" {
 
 test "a make-up with a wrong date is refused, even if it's canceled or has lapsed" {
   (day, fault) = each(
-    ("2026-10-12", MakeUpFault.too_early),
-    ("2026-10-13", MakeUpFault.too_early),
+    ("2026-10-13", MakeUpFault.on_replaced_day),
     ("2027-06-05", MakeUpFault.outside_year),
     ("2026-12-21", MakeUpFault.on_closed_day),
     ("2027-01-03", MakeUpFault.on_closed_day),
@@ -114,8 +119,8 @@ test "a make-up has to replace a date that's canceled, even if the student had n
 }
 
 test "a lesson can't have two make-ups that are both charged" {
-  second = make_up(each("2026-10-17", "2027-03-20"), "2026-10-13")
-  student = making_up([make_up("2026-10-17", "2026-10-13"), second])
+  second = make_up(each("2026-10-03", "2026-10-17", "2027-03-20"), "2026-10-13")
+  student = making_up([make_up(each("2026-10-10", "2026-10-17"), "2026-10-13"), second])
   expect settled(student) fails :bad_make_up(_, :charged_twice)
 }
 
@@ -126,4 +131,94 @@ test "a lesson can be made up again while its first make-up has lapsed" {
 
   stays = Change { from: date("2027-02-01"), last_day: date("2027-06-04") }
   expect settled(making_up(make_ups, [leaves, stays])) fails :bad_make_up(_, :charged_twice)
+}
+
+test "a make-up can't be before the year" {
+  student = making_up([make_up("2026-09-06", "2026-10-13")])
+  expect settled(student) fails :bad_make_up(_, :outside_year)
+}
+
+test "a make-up lapses if it's before the first day, and can't be booked for then" {
+  student = Student {
+    ..making_up([make_up("2027-01-09", "2027-01-19")]),
+    first_day: date("2027-01-10"),
+  }
+
+  expect settled(student).lapsed == student.make_ups
+
+  too_soon = make_up("2027-01-09", "2027-01-19")
+  expect book_make_up(sample_studio(), student, too_soon, date("2027-01-08")) fails :bad_make_up(
+    _, :would_lapse,
+  )
+
+  on_first_day = make_up("2027-01-10", "2027-01-19")
+  expect book_make_up(sample_studio(), student, on_first_day, date("2027-01-08")).make_ups.lessons
+    == 1
+}
+
+test "an early make-up that's still to come follows its lesson, and ends no older rate sooner" {
+  shorter = Change { from: date("2027-02-01"), minutes: 30 }
+  student = making_up([make_up("2027-01-09", "2027-02-09")], [shorter])
+  settlement = settled(student, ChangeKind.all)
+  expect made_up(settlement).map(one => (one.minutes, one.price, one.is_at_older_rate))
+    == [(30, 32, false)]
+  expect settlement.terms == settled(sample_student([shorter]), ChangeKind.all).terms
+  expect settlement.fees == settled(sample_student([shorter]), ChangeKind.all).fees
+}
+
+// Each of these alters the lesson on February 9, under a policy that names an earlier leaving date.
+fn altering_changes() -> List<Change> {
+  [
+    Change { from: date("2027-01-09"), minutes: 30 },
+    Change { from: date("2027-02-09"), minutes: 60 },
+    Change { from: date("2027-01-09"), weekday: :thursday },
+    Change { from: date("2027-01-09"), last_day: date("2027-02-08") },
+    Change { from: date("2027-01-09"), last_day: date("2027-04-30") },
+  ]
+}
+
+test "a change can't reprice or remove an early make-up that's been taught, even today" {
+  studio = sample_studio([:earlier_leaving])
+  student = making_up([make_up(each("2027-01-07", "2027-01-08"), "2027-02-09")])
+  change = each(altering_changes())
+  expect resettle(studio, student, change, date("2027-01-08")) fails :bad_make_up(_, :overtaken)
+
+  // It makes no difference if the change is just written down, and has started since.
+  today = date(each("2027-01-08", "2027-03-01"))
+  expect settle(studio, student.with_change(change), today) fails :bad_make_up(_, :overtaken)
+}
+
+test "an early make-up that wasn't taught stops no change" {
+  student = making_up([make_up("2027-01-07", "2027-02-09")], [each(altering_changes())])
+  untaught = each(
+    Student { ..student, canceled: student.canceled + [date("2027-01-07")] },
+    Student { ..student, first_day: date("2027-01-08") },
+  )
+
+  expect settled(untaught, [:earlier_leaving]).taught
+    == settled(Student { ..untaught, make_ups: [], canceled: [] }, [:earlier_leaving]).taught
+}
+
+test "a taught make-up allows any change that leaves its lesson alone" {
+  taught = [make_up("2027-01-07", "2027-02-09")]
+  away = Change { from: date("2027-01-09"), weekday: :thursday }
+  changes = each(
+    List.filled(1, Change { from: date("2027-02-10"), weekday: :thursday, minutes: 30 }),
+    List.filled(1, Change { from: date("2027-01-09"), last_day: date("2027-02-09") }),
+    [away, Change { from: date("2027-02-08"), weekday: :tuesday }],
+  )
+
+  expect made_up(settled(making_up(taught, changes), [:shorter_lesson]))
+    == made_up(settled(making_up(taught)))
+}
+
+test "a lapsed early make-up comes back if the family stays, unless its day has passed" {
+  leaves = Change { from: date("2027-01-04"), last_day: date("2027-01-31") }
+  stays = Change { from: date("2027-01-11"), last_day: date("2027-06-04") }
+  to_come = making_up([make_up("2027-01-09", "2027-02-09")], [leaves])
+  expect settled(to_come).lapsed.size == 1 and settled(to_come.with_change(stays)).fees == 1449
+
+  past = making_up([make_up("2027-01-08", "2027-02-09")], [leaves])
+  expect settled(past).lapsed.size == 1
+  expect settled(past.with_change(stays)) fails :bad_make_up(_, :overtaken)
 }

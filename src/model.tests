@@ -50,10 +50,11 @@ type Step =
   | request(Request)
   | record(NearDay, Request)  // Writes down a change that was requested on some other day.
   | cancel(NearDay)
-  | cancel_all(NearDay)    // Cancels every student's lesson.
-  | cancel_week(Week)      // Cancels the student's own lesson, on the weekday last agreed.
-  | make_up(Pick, Notice)  // Writes down a make-up for some days after a cancellation.
-  | book(Pick, Notice)     // Books one for some days after today, or after that cancellation.
+  | cancel_all(NearDay)       // Cancels every student's lesson.
+  | cancel_week(Week)         // Cancels the student's own lesson, on the weekday last agreed.
+  | make_up(Pick, Notice)     // Writes down a make-up for some days after a cancellation.
+  | book(Pick, Notice)        // Books one for some days after today, or after that cancellation.
+  | book_ahead(Pick, Notice)  // Books one for some days before a cancellation.
   | make_up_any(NearDay, NearDay)
   | cancel_make_up(Pick, for_all: Bool)
 
@@ -111,10 +112,10 @@ fn is_teaching_day(year: Year, weekday: Weekday, day: Int) -> Bool {
 
 fn model_schedule(diary: Diary) -> Schedule {
   year = diary.year
-  var weekday = year.weekday, quarters: Int = year.quarters, slots = List<Slot>()
+  var weekday = year.weekday, quarters: Int = year.quarters
   var last_day: Int = min(year.last_day else final_day, final_day)
   var older_rate: OlderRate = if year.has_older_rate { :kept } else { :never_had }
-  var regular = List<Slot>(), lapsed = List<Extra>()
+  var regular = List<Slot>(), enrolled = List<Int>()
   for day in 0..=final_day {
     old_last_day = last_day
     for agreed in diary.history.filter(agreed => agreed.from == day) {
@@ -147,13 +148,20 @@ fn model_schedule(diary: Diary) -> Schedule {
 
     is_canceled = diary.cancellations().has(day)
     if has_lesson {
-      slot = Slot { day, quarters, is_older: older_rate is :kept, is_canceled }
-      regular.push(slot)
-      slots.push(slot)
+      regular.push(Slot { day, quarters, is_older: older_rate is :kept, is_canceled })
     }
 
+    if (year.first_day else 0) <= day <= last_day { enrolled.push(day) }
+  }
+
+  // A make-up can come before its lesson, so these take a second walk through the year.
+  var slots = List<Slot>(), lapsed = List<Extra>()
+  for day in 0..=final_day {
+    is_canceled = diary.cancellations().has(day)
+    slots += regular.filter(slot => slot.day == day)
     for extra in diary.extras.filter(one => one.day == day).sorted_by(one => one.replaces) {
-      if day <= last_day and regular.first_where(slot => slot.day == extra.replaces) is some(lost) {
+      if enrolled.has(day)
+          and regular.first_where(slot => slot.day == extra.replaces) is some(lost) {
         slots.push(Slot { ..lost, day, is_canceled, replaces: extra.replaces })
       } else {
         lapsed.push(extra)
@@ -245,14 +253,26 @@ fn model_problems(diary: Diary, today: Int) -> List<Problem> {
     problems.push(:no_price(missing))
   }
 
-  problems + model_make_up_problems(diary, slots)
+  problems + model_make_up_problems(diary, slots, today)
 }
 
 fn problem_with(extra: Extra, fault: MakeUpFault) -> Problem {
   :refusal(:bad_make_up(make_up_of(extra), fault))
 }
 
-fn model_make_up_problems(diary: Diary, slots: [Slot]) -> List<Problem> {
+// How this make-up is charged, if it is.
+fn charge_for(extra: Extra, slots: [Slot]) -> Slot? {
+  slots.first_where(
+    one => one.day == extra.day and one.replaces == extra.replaces and not one.is_canceled
+  )
+}
+
+// The lessons as the diary gave them on this day.
+fn slots_as_of(diary: Diary, day: Int) -> List<Slot> {
+  model_schedule(Diary { ..diary, history: diary.history.filter(one => one.from <= day) }).slots
+}
+
+fn model_make_up_problems(diary: Diary, slots: [Slot], today: Int) -> List<Problem> {
   var problems = List<Problem>()
   closed = diary.year.closed_week
   for extra in diary.extras {
@@ -260,10 +280,14 @@ fn model_make_up_problems(diary: Diary, slots: [Slot]) -> List<Problem> {
     charged = slots.filter(slot => slot.replaces == replaces and not slot.is_canceled)
     var faults = List<MakeUpFault>()
     if not diary.cancellations().has(replaces) { faults.push(:nothing_canceled) }
-    if day <= replaces { faults.push(:too_early) }
+    if day == replaces { faults.push(:on_replaced_day) }
     if day < 0 or day > final_day { faults.push(:outside_year) }
     if closed <= day < closed + 7 { faults.push(:on_closed_day) }
     if charged.size > 1 and charged.any(slot => slot.day == day) { faults.push(:charged_twice) }
+    if day <= today and charge_for(extra, slots) != charge_for(extra, slots_as_of(diary, day)) {
+      faults.push(:overtaken)
+    }
+
     problems += faults.map(fault => problem_with(extra, fault))
   }
 
@@ -428,9 +452,15 @@ fn expect_year_as_modeled(year: Year, steps: [Step]) {
         day = picked(diary.extras, pick)?.day else continue
         if for_all { next.canceled_for_all.push(day) } else { next.canceled.push(day) }
       }
-      :book(pick, notice) => {
+      :book(pick, notice) | :book_ahead(pick, notice) => {
         replaces = picked(diary.cancellations(), pick) else continue
-        extra = Extra { day: max(today, replaces) + 1 + notice, replaces }
+        day = if step is :book(_, _) {
+          max(today, replaces) + 1 + notice
+        } else {
+          replaces - 1 - notice
+        }
+
+        extra = Extra { day, replaces }
         next.extras.push(extra)
 
         outcome = outcome_of(diary, :book(extra), today)
@@ -471,6 +501,19 @@ test "years full of make-ups match the model" (year: Year, mishaps: List<Mishap>
   var steps = List<Step>()
   for Mishap { week, first, meanwhile, second } in mishaps {
     steps += [:cancel_week(week), :book(0, first), meanwhile, :make_up(0, second)]
+  }
+
+  expect_year_as_modeled(year, steps)
+}
+
+// A lesson that's made up ahead of time, and a change that's requested some days after the booking.
+data Absence { week: Week, ahead: Notice, wait: Wait, request: Request, meanwhile: Step }
+
+// Few of the years above have a change that starts between an early make-up and its lesson.
+test "years full of early make-ups match the model" (year: Year, absences: List<Absence>) {
+  var steps = List<Step>()
+  for Absence { week, ahead, wait, request, meanwhile } in absences {
+    steps += [:cancel_week(week), :book_ahead(0, ahead), :wait(wait), :request(request), meanwhile]
   }
 
   expect_year_as_modeled(year, steps)

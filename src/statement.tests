@@ -144,14 +144,14 @@ fn asked_for(lines: [Str]) -> Int {
 
 fn listed_price(line: Str) -> Int { cents_in(line.words().get(4) else panic("it has a price")) }
 
-type Delay = Int where 1 <= it <= 60
+type Delay = Int where -60 <= it <= 60  // A negative one gives an early make-up.
 
 // Makes up the first few canceled days, each after its delay, if the studio is open then.
 fn make_ups_for(calendar: Calendar, delays: [Delay]) -> List<MakeUp> {
   var make_ups = List<MakeUp>()
   for at, replaces in Set.of(calendar.canceled).keys().first_items(delays.size) {
     day = replaces.plus_days(delays[at]) else panic("it's in range")
-    if calendar.is_open(day) { make_ups.push(MakeUp { date: day, replaces }) }
+    if day != replaces and calendar.is_open(day) { make_ups.push(MakeUp { date: day, replaces }) }
   }
 
   make_ups

@@ -52,6 +52,11 @@ pub fn Student.with_make_up(self, make_up: MakeUp) -> Student {
   Student { ..self, make_ups: @make_ups + [make_up] }
 }
 
+// The records without the changes that were made after this day's lessons.
+pub fn Student.as_of(self, day: Date) -> Student {
+  Student { ..self, changes: @changes.filter(change => change.from <= day) }
+}
+
 Student is Json
 Change is Json
 MakeUp is Json

@@ -4,7 +4,8 @@ part proofs/terms
 import time { Date }
 import ./agreement {
   eve_of, has_lesson_between, history_by, history_then, is_named, is_of_kind, is_teaching_day,
-  keeps_older_rate, last_day_after, last_lesson_before, minutes_after, weekday_after,
+  is_lesson_day, is_within_stay, keeps_older_rate, last_day_after, last_lesson_before,
+  minutes_after, weekday_after,
 }
 import ./calendar { Weekday, weekday_of }
 import ./student { Change, Student }
@@ -189,10 +190,10 @@ fn terms_before_policy(studio: Studio, student: Student, day: Date) -> Terms {
   terms
 }
 
-pub fn last_day_on(studio: Studio, student: Student, day: Date) -> Date {
-  claim result == last_day_after(studio, student, history_by(student, day))
+pub fn is_enrolled_on(studio: Studio, student: Student, day: Date) -> Bool {
+  claim result == is_within_stay(studio, student, day)
 
-  terms_before_policy(studio, student, day).last_day
+  (student.first_day else day) <= day <= terms_before_policy(studio, student, day).last_day
 }
 
 pub fn terms_on(studio: Studio, student: Student, past: Past, day: Date) -> Terms {
@@ -201,4 +202,29 @@ pub fn terms_on(studio: Studio, student: Student, past: Past, day: Date) -> Term
 
   terms = terms_before_policy(studio, student, day)
   Terms { ..terms, older_rate: older_rate_under(studio, student, past, terms, day) }
+}
+
+// The length of this day's regular lesson, if there is one, and whether it's at the older rate.
+pub fn length_and_rate_on(studio: Studio, student: Student, date: Date) -> (Minutes, Bool)? {
+  claim (result is not none) == is_lesson_day(studio, student, date)
+  claim if result is some((minutes, is_at_older_rate)) {
+    minutes == minutes_after(student, history_by(student, date))
+      and is_at_older_rate == keeps_older_rate(studio, student, date)
+  }
+
+  days = studio.calendar.year.first.through(date)
+  enrolled = opening_terms(studio, student)
+  var past = Past { day_before: enrolled, last_lesson: enrolled }
+  for at, day in days {
+    invariant at == days.size or leads_up_to(studio, student, past, days[at])
+    invariant at == 0 or are_agreed(studio, student, days[at - 1], past.day_before)
+
+    past.day_before = terms_on(studio, student, past, day)
+    if has_lesson(studio, student, past.day_before, day) { past.last_lesson = past.day_before }
+  }
+
+  terms = past.day_before
+  if not has_lesson(studio, student, terms, date) { return none }
+
+  (terms.minutes, terms.older_rate is :kept)
 }

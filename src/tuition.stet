@@ -220,6 +220,7 @@ pub fn settle(studio: Studio, student: Student, today: Date) -> Settlement {
   refusals.check_enrollment(studio.calendar, student)
   refusals.check_make_ups(studio, student)
   refusals.check_dates(studio.calendar, student, today)
+  refusals.check_past_make_ups(studio, student, today)
   Recount { lessons: regular, terms } = recount(studio, student)
   Schedule { lessons, lapsed } = with_make_ups(studio, student, regular)
   refusals.check_made_up_once(lessons)
