@@ -260,9 +260,14 @@ pub spec fn has_sound_make_ups(studio: Studio, student: Student) -> Bool {
   }
 }
 
+// The change starts after this day, and doesn't say that it was agreed before it.
+pub spec fn is_made_after(change: Change, day: Date) -> Bool {
+  day < change.from and (change.agreed_on is not some(agreed) or day <= agreed)
+}
+
 // The student's records, without the changes that were made after this day's lessons.
 pub spec fn records_on(student: Student, day: Date) -> Student {
-  Student { ..student, changes: student.changes.filter(change => change.from <= day) }
+  Student { ..student, changes: student.changes.filter(change => not is_made_after(change, day)) }
 }
 
 // Neither of these records has a regular lesson on this day, or both do, at one length and rate.
@@ -278,7 +283,7 @@ pub spec fn have_same_lesson(studio: Studio, one: Student, other: Student, day: 
 pub spec fn is_overtaken(studio: Studio, student: Student, make_up: MakeUp, today: Date) -> Bool {
   MakeUp { date, replaces } = make_up
   date <= today
-    and (any change in student.changes { date < change.from <= replaces })
+    and (any change in student.changes { is_made_after(change, date) and change.from <= replaces })
     and is_within_stay(studio, student, date)
     and not is_canceled_day(studio, student, date)
     and not have_same_lesson(studio, student, records_on(student, date), replaces)
@@ -312,9 +317,9 @@ pub spec fn can_settle(studio: Studio, student: Student, today: Date) -> Bool {
     }
 }
 
-// The change starts after today, and no later one on record would replace its last day.
+// The change is made after today's lessons, and no later one on record would replace its last day.
 pub spec fn can_add(student: Student, change: Change, today: Date) -> Bool {
-  today < change.from
+  is_made_after(change, today)
     and (change.last_day is none or every recorded in student.changes {
       recorded.last_day is none or recorded.from <= change.from
     })

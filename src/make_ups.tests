@@ -222,3 +222,24 @@ test "a lapsed early make-up comes back if the family stays, unless its day has 
   expect settled(past).lapsed.size == 1
   expect settled(past.with_change(stays)) fails :bad_make_up(_, :overtaken)
 }
+
+test "a change that was agreed before a make-up's day applies to it, even once it's taught" {
+  studio = sample_studio([:earlier_leaving])
+  change = Change { ..each(altering_changes()), agreed_on: date("2027-01-06") }
+  student = making_up([make_up("2027-01-07", "2027-02-09")])
+  quoted = resettle(studio, student, change, date("2027-01-06"))
+  later = settle(studio, student.with_change(change), date("2027-03-01"))
+  expect later.lessons == quoted.lessons and later.lapsed == quoted.lapsed
+
+  // One that's agreed on the make-up's own day comes after it.
+  too_late = student.with_change(Change { ..change, agreed_on: date("2027-01-07") })
+  expect settle(studio, too_late, date("2027-03-01")) fails :bad_make_up(_, :overtaken)
+}
+
+test "a new change can't get past a taught make-up by saying that it was agreed earlier" {
+  student = making_up([make_up("2027-01-08", "2027-02-09")])
+  change = Change { from: date("2027-01-09"), minutes: 30, agreed_on: date("2027-01-07") }
+  expect resettle(sample_studio(), student, change, date("2027-01-08")) fails :backdated_agreement(
+    _
+  )
+}

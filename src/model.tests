@@ -48,6 +48,7 @@ type Step =
   | pay(Cents)
   | pay_on(NearDay, Cents)
   | request(Request)
+  | dated(Wait, Request)      // A request that says it was agreed this many days ago.
   | record(NearDay, Request)  // Writes down a change that was requested on some other day.
   | cancel(NearDay)
   | cancel_all(NearDay)       // Cancels every student's lesson.
@@ -59,7 +60,7 @@ type Step =
   | cancel_make_up(Pick, for_all: Bool)
 
 // A request, once its days are counted from the start of the year.
-data Agreed { from: Int, weekday: Weekday?, quarters: Quarters?, last_day: Int? }
+data Agreed { from: Int, weekday: Weekday?, quarters: Quarters?, last_day: Int?, made: Int? = none }
 
 data Extra { day: Int, replaces: Int }  // A make-up.
 
@@ -269,7 +270,8 @@ fn charge_for(extra: Extra, slots: [Slot]) -> Slot? {
 
 // The lessons as the diary gave them on this day.
 fn slots_as_of(diary: Diary, day: Int) -> List<Slot> {
-  model_schedule(Diary { ..diary, history: diary.history.filter(one => one.from <= day) }).slots
+  history = diary.history.filter(one => one.from <= day or (one.made else day) < day)
+  model_schedule(Diary { ..diary, history }).slots
 }
 
 fn model_make_up_problems(diary: Diary, slots: [Slot], today: Int) -> List<Problem> {
@@ -308,6 +310,10 @@ fn model_objections(history: [Agreed], agreed: Agreed, today: Int) -> List<Probl
   var problems = List<Problem>()
   if agreed.from <= today {
     problems.push(:refusal(:backdated_change(date_of(agreed.from))))
+  }
+
+  if agreed.made is some(made) and made < today {
+    problems.push(:refusal(:backdated_agreement(date_of(made))))
   }
 
   for later in history.filter(one => one.from > agreed.from) {
@@ -384,6 +390,7 @@ fn change_of(agreed: Agreed) -> Change {
     weekday: agreed.weekday,
     minutes: agreed.quarters.map(quarters => quarters * 15),
     last_day: agreed.last_day.map(day => date_of(day)),
+    agreed_on: agreed.made.map(day => date_of(day)),
   }
 }
 
@@ -468,8 +475,9 @@ fn expect_year_as_modeled(year: Year, steps: [Step]) {
         expect_as_modeled(outcome, next, today, objections + model_problems(next, today))
       }
       :record(day, request) => next.history.push(agreed_on(day, request) else continue)
-      :request(request) => {
-        agreed = agreed_on(today, request) else continue
+      :request(request) | :dated(_, request) => {
+        var agreed = agreed_on(today, request) else continue
+        if step is :dated(ago, _) { agreed.made = today - ago }
 
         // A teacher can record it even over an objection, as for a leave of absence.
         next.history.push(agreed)
@@ -507,13 +515,21 @@ test "years full of make-ups match the model" (year: Year, mishaps: List<Mishap>
 }
 
 // A lesson that's made up ahead of time, and a change that's requested some days after the booking.
-data Absence { week: Week, ahead: Notice, wait: Wait, request: Request, meanwhile: Step }
+data Absence {
+  week: Week,
+  ahead: Notice,
+  wait: Wait,
+  request: Request,
+  ago: Wait?,
+  meanwhile: Step,
+}
 
 // Few of the years above have a change that starts between an early make-up and its lesson.
 test "years full of early make-ups match the model" (year: Year, absences: List<Absence>) {
   var steps = List<Step>()
-  for Absence { week, ahead, wait, request, meanwhile } in absences {
-    steps += [:cancel_week(week), :book_ahead(0, ahead), :wait(wait), :request(request), meanwhile]
+  for Absence { week, ahead, wait, request, ago, meanwhile } in absences {
+    asks: Step = if ago is some(days) { :dated(days, request) } else { :request(request) }
+    steps += [:cancel_week(week), :book_ahead(0, ahead), :wait(wait), asks, meanwhile]
   }
 
   expect_year_as_modeled(year, steps)

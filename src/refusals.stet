@@ -13,6 +13,7 @@ import ./terms { is_enrolled_on, length_and_rate_on }
 
 pub type Refusal =
   | backdated_change(from: Date)
+  | backdated_agreement(agreed_on: Date)
   | leaving_date_replaced(by_change_from: Date)
   | change_outside_year(from: Date)
   | lesson_after_leaving(lesson: Date, last_day: Date)
@@ -29,7 +30,7 @@ pub table MakeUpFault | reason: Literal {
   outside_year        | "isn't within the studio's year"
   on_closed_day       | "is on a day when the studio is closed"
   charged_twice       | "would be the second that's charged for that lesson"
-  overtaken           | "is past, and a change made after it would alter the lesson it replaces"
+  overtaken           | "is past, so a change can't alter that lesson without an earlier agreed_on"
   backdated           | "has to be booked for a day after today"
   on_canceled_day     | "can't be booked, since that day is canceled"
   would_lapse         | "would lapse, since it's outside the enrollment or replaces no lesson"
@@ -39,6 +40,7 @@ Refusal is Shown {
   fn text(self) -> LogLine {
     match self {
       :backdated_change(from) => "a new change has to start after today, and not on {from}"
+      :backdated_agreement(day) => "a new change can't have been agreed before today, on {day}"
       :leaving_date_replaced(from) =>
         "the change from {from} would replace this last day with its own"
       :change_outside_year(from) => "the change from {from} doesn't start within the studio's year"
@@ -62,6 +64,7 @@ pub fn check_new_change(student: Student, change: Change, today: Date) {
   claim succeeds == can_add(student, change, today)
 
   if change.from <= today { fail Refusal.backdated_change(change.from) }
+  if change.agreed_on is some(day) and day < today { fail Refusal.backdated_agreement(day) }
   if change.last_day is none { return }
 
   // Otherwise a family that has just given notice would have its lessons start up again.
@@ -133,7 +136,7 @@ fn has_been_overtaken(studio: Studio, student: Student, make_up: MakeUp, today: 
 
   MakeUp { date, replaces } = make_up
   date <= today
-    and student.changes.any(change => date < change.from <= replaces)
+    and student.changes.any(change => not change.is_made_by(date) and change.from <= replaces)
     and not is_canceled_on(studio, student, date)
     and is_enrolled_on(studio, student, date)
     and length_and_rate_on(studio, student, replaces)

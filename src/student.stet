@@ -11,7 +11,13 @@ pub data Change {
   weekday: Weekday? = none,
   minutes: Minutes? = none,
   last_day: Date? = none,
+  agreed_on: Date? = none,  // Only needed to show that the change came before an early make-up.
 } where weekday is not none or minutes is not none or last_day is not none, "changes nothing"
+
+// A change that's agreed on a day comes after that day's lessons.
+pub fn Change.is_made_by(self, day: Date) -> Bool {
+  @from <= day or (@agreed_on is some(agreed) and agreed < day)
+}
 
 // A refund that the studio has paid out is a negative payment.
 pub data Payment { date: Date, amount: Transfer }
@@ -54,7 +60,7 @@ pub fn Student.with_make_up(self, make_up: MakeUp) -> Student {
 
 // The records without the changes that were made after this day's lessons.
 pub fn Student.as_of(self, day: Date) -> Student {
-  Student { ..self, changes: @changes.filter(change => change.from <= day) }
+  Student { ..self, changes: @changes.filter(change => change.is_made_by(day)) }
 }
 
 Student is Json
