@@ -112,7 +112,7 @@ test "a length that's put back before any lesson has it doesn't end the older ra
 
 test "the older rate ends on the date of a shorter lesson, even a canceled one" with scenarios {
   with_tool(() => {
-    write_file("studio", studio_json.replace(`"2026-10-13"`, `"2026-10-13", "2027-01-12"`))
+    cancel_for_all("2027-01-12")
     write_file("student", student_json.replace("[]", shorter_from_saturday))
     lines = lines_with("--today 2027-01-12 --from 2027-01-13 --minutes 45")
     expect lines[2] == "From 2027-01-12, a shorter lesson ends the family's older rate."
@@ -463,5 +463,252 @@ test "a change that would reprice a taught make-up is refused, unless it came fi
     write_file("student", undated.replace(`"from"`, `"agreed_on": "2027-01-06", "from"`))
     expect lines_with("--today 2027-01-08 --lessons")
       .has("2027-01-07 Thursday 30 min 32.00 current rate taught make-up for 2027-02-09")
+  })
+}
+
+fn cancel_for_all(day: Str) {
+  write_file("studio", studio_json.replace(`"2026-10-13"`, "\"2026-10-13\", \"{day}\""))
+}
+
+test "a make-up can be booked before its lesson" with scenarios {
+  with_tool(() => {
+    write_student_with(`"canceled": ["2027-02-09"]`)
+    expect run_with("--make-up 2027-02-06 --replaces 2027-02-09").stdout == """
+      Settled as of 2027-01-08.
+      45 minutes on Tuesdays, until 2027-06-04.
+      The family keeps its older rate.
+      Payments are 120.75 ahead of the lessons taught.
+
+                               Lessons    Amount
+      Scheduled                     36  1,449.00
+      Make-up lessons                1     40.25
+      Canceled by the teacher        2    -80.50
+      Fees for the year             35  1,408.75
+        taught                      15    603.75
+        still to come               20    805.00
+      Paid                                724.50
+      Balance                             684.25
+
+      Installments
+      2027-02-01  136.85
+      2027-03-01  136.85
+      2027-04-01  136.85
+      2027-05-01  136.85
+      2027-06-01  136.85
+
+      To keep this make-up, add it to the student's "make_ups":
+      \{"date":"2027-02-06","replaces":"2027-02-09"}
+
+      """
+  })
+}
+
+test "an early make-up is listed and taught by its own date" with scenarios {
+  with_tool(() => {
+    cancel_for_all("2027-01-19")
+    write_file(
+      "student",
+      """
+        \{
+          "weekday": "tuesday", "minutes": 30, "first_day": "2026-12-01", "last_day": "2027-02-02",
+          "payments": [
+            \{"date": "2026-12-01", "amount": 85.34}, \{"date": "2027-01-04", "amount": 85.33}
+          ],
+          "make_ups": [\{"date": "2027-01-05", "replaces": "2027-01-19"}]
+        }
+        """,
+    )
+    expect run_with("--lessons").stdout == """
+      Settled as of 2027-01-08.
+      30 minutes on Tuesdays, until 2027-02-02.
+      Payments are 10.67 ahead of the lessons taught.
+
+                               Lessons  Amount
+      Scheduled                      8  256.00
+      Make-up lessons                1   32.00
+      Canceled by the teacher        1  -32.00
+      Fees for the year              8  256.00
+        taught                       5  160.00
+        still to come                3   96.00
+      Paid                              170.67
+      Balance                            85.33
+
+      Installments
+      2027-02-01  85.33
+
+      Lessons
+      2026-12-01  Tuesday  30 min  32.00  current rate  taught
+      2026-12-08  Tuesday  30 min  32.00  current rate  taught
+      2026-12-15  Tuesday  30 min  32.00  current rate  taught
+      2027-01-05  Tuesday  30 min  32.00  current rate  taught
+      2027-01-05  Tuesday  30 min  32.00  current rate  taught    make-up for 2027-01-19
+      2027-01-12  Tuesday  30 min  32.00  current rate  to come
+      2027-01-19  Tuesday  30 min  32.00  current rate  credited
+      2027-01-26  Tuesday  30 min  32.00  current rate  to come
+      2027-02-02  Tuesday  30 min  32.00  current rate  to come
+
+      """
+  })
+}
+
+test "a lesson on the year's last day can be made up" with scenarios {
+  with_tool(() => {
+    cancel_for_all("2027-06-04")
+    shorter = `[{"from": "2027-02-01", "minutes": 30}]`
+    write_file("student", student_json.replace("tuesday", "friday").replace("[]", shorter))
+    expect run_with("--make-up 2027-05-29 --replaces 2027-06-04").stdout == """
+      Settled as of 2027-01-08.
+      30 minutes on Fridays, until 2027-06-04.
+      From 2027-02-05, a shorter lesson ends the family's older rate.
+      Payments are 120.75 ahead of the lessons taught.
+
+                               Lessons    Amount
+      Scheduled                     35  1,268.50
+      Make-up lessons                1     32.00
+      Canceled by the teacher        1    -32.00
+      Fees for the year             35  1,268.50
+        taught                      15    603.75
+        still to come               20    664.75
+      Paid                                724.50
+      Balance                             544.00
+
+      Installments
+      2027-02-01  108.80
+      2027-03-01  108.80
+      2027-04-01  108.80
+      2027-05-01  108.80
+      2027-06-01  108.80
+
+      To keep this make-up, add it to the student's "make_ups":
+      \{"date":"2027-05-29","replaces":"2027-06-04"}
+
+      """
+  })
+}
+
+test "an early make-up can be canceled and rebooked" with scenarios {
+  with_tool(() => {
+    write_student_with("""
+      "canceled": ["2027-02-09", "2027-01-07"],
+      "make_ups": [\{"date": "2027-01-07", "replaces": "2027-02-09"}]
+      """)
+    expect run_with("--make-up 2027-01-23 --replaces 2027-02-09").stdout == """
+      Settled as of 2027-01-08.
+      45 minutes on Tuesdays, until 2027-06-04.
+      The family keeps its older rate.
+      Payments are 120.75 ahead of the lessons taught.
+
+                               Lessons    Amount
+      Scheduled                     36  1,449.00
+      Make-up lessons                2     80.50
+      Canceled by the teacher        3   -120.75
+      Fees for the year             35  1,408.75
+        taught                      15    603.75
+        still to come               20    805.00
+      Paid                                724.50
+      Balance                             684.25
+
+      Installments
+      2027-02-01  136.85
+      2027-03-01  136.85
+      2027-04-01  136.85
+      2027-05-01  136.85
+      2027-06-01  136.85
+
+      To keep this make-up, add it to the student's "make_ups":
+      \{"date":"2027-01-23","replaces":"2027-02-09"}
+
+      """
+  })
+}
+
+test "a make-up before the first day is named as lapsed" with scenarios {
+  with_tool(() => {
+    cancel_for_all("2027-01-19")
+    write_file(
+      "student",
+      """
+        \{
+          "weekday": "tuesday", "minutes": 45, "first_day": "2027-01-12",
+          "make_ups": [\{"date": "2027-01-09", "replaces": "2027-01-19"}]
+        }
+        """,
+    )
+    expect run_with("").stdout == """
+      Settled as of 2027-01-08.
+      45 minutes on Tuesdays, until 2027-06-04.
+      Payments are level with the lessons taught.
+      The make-up on 2027-01-09 for 2027-01-19 has lapsed.
+
+                               Lessons  Amount
+      Scheduled                     20  930.00
+      Canceled by the teacher        1  -46.50
+      Fees for the year             19  883.50
+        taught                       0    0.00
+        still to come               19  883.50
+      Paid                                0.00
+      Balance                           883.50
+
+      Installments
+      2027-02-01  176.70
+      2027-03-01  176.70
+      2027-04-01  176.70
+      2027-05-01  176.70
+      2027-06-01  176.70
+
+      """
+  })
+}
+
+test "a change after an early make-up and its lesson leaves both alone" with scenarios {
+  with_tool(() => {
+    write_student_with(
+      `"canceled": ["2026-12-15"], "make_ups": [{"date": "2026-12-05", "replaces": "2026-12-15"}]`
+    )
+    expect run_with("--from 2027-01-11 --weekday thursday --minutes 30").stdout == """
+      Settled as of 2027-01-08.
+      30 minutes on Thursdays, until 2027-06-04.
+      From 2027-01-14, a shorter lesson ends the family's older rate.
+      Payments are 120.75 ahead of the lessons taught.
+
+                               Lessons    Amount
+      Scheduled                     36  1,284.00
+      Make-up lessons                1     40.25
+      Canceled by the teacher        2    -80.50
+      Fees for the year             35  1,243.75
+        taught                      15    603.75
+        still to come               20    640.00
+      Paid                                724.50
+      Balance                             519.25
+
+      Installments
+      2027-02-01  103.85
+      2027-03-01  103.85
+      2027-04-01  103.85
+      2027-05-01  103.85
+      2027-06-01  103.85
+
+      To keep this change, add it to the end of the student's "changes":
+      \{"from":"2027-01-11","weekday":"thursday","minutes":30}
+
+      """
+  })
+}
+
+test "a make-up can't be on its lesson's date, or be a second on the other side" with scenarios {
+  with_tool(() => {
+    write_student_with(
+      `"canceled": ["2027-02-09"], "make_ups": [{"date": "2027-02-09", "replaces": "2027-02-09"}]`
+    )
+    expect run_with("")
+      == failure(1, "the make-up on 2027-02-09 for 2027-02-09 is on the very date that it replaces")
+
+    write_student_with(
+      `"canceled": ["2027-02-09"], "make_ups": [{"date": "2027-02-13", "replaces": "2027-02-09"}]`
+    )
+    expect run_with("--make-up 2027-02-06 --replaces 2027-02-09") == failure(
+      1,
+      "the make-up on 2027-02-13 for 2027-02-09 would be the second that's charged for that lesson",
+    )
   })
 }
