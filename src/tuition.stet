@@ -5,6 +5,7 @@ import time { Date }
 import ./agreement {
   can_add, can_settle, charged_make_ups, eve_of, has_lapsed, has_lesson_between, has_sound_make_ups,
   history_by, is_charged, is_lesson_day, is_named, is_of_kind, is_still_due, keeps_older_rate,
+  is_made_after, is_overtaken, is_within_stay, is_canceled_day, have_same_lesson, records_on,
   last_day_after, last_lesson_before, minutes_after, number_of, weekday_after,
 }
 import ./calendar { Calendar }
@@ -309,7 +310,14 @@ pub fn book_make_up(studio: Studio, student: Student, make_up: MakeUp, today: Da
   settlement
 }
 
-// A change neither reprices, adds nor removes a lesson up to today, or up to the day it starts.
+// The lesson has been taught, or else it's before `from`, and so is any lesson that it makes up.
+spec fn is_out_of_reach(lesson: Lesson, today: Date, from: Date) -> Bool {
+  (lesson.date <= today and not lesson.is_canceled)
+    or (lesson.date < from and (lesson.replaces else lesson.date) < from)
+}
+
+// A change neither reprices, adds nor removes a lesson up to today, or up to the day it starts. The
+// exception is an early make-up that hasn't been taught, which follows the lesson that it replaces.
 pub proof fn taught_lessons_are_kept(
   studio: Studio,
   student: Student,
@@ -319,7 +327,7 @@ pub proof fn taught_lessons_are_kept(
   claim if settle(studio, student, today) returns before {
     if resettle(studio, student, change, today) returns after {
       every lesson: Lesson {
-        if lesson.date <= today or lesson.date < change.from {
+        if is_out_of_reach(lesson, today, change.from) {
           after.lessons.has(lesson) == before.lessons.has(lesson)
         }
       }
@@ -330,14 +338,31 @@ pub proof fn taught_lessons_are_kept(
     if resettle(studio, student, change, today) returns after {
       if student.with_change(change) returns changed {
         prove every lesson: Lesson {
-          if lesson.date < change.from { after.lessons.has(lesson) == before.lessons.has(lesson) }
-        } by {
-          if before.lessons.has(lesson) {
-            lesson_is_kept(studio, student, lesson.date, studio, changed, lesson, before, after)
+          if is_out_of_reach(lesson, today, change.from) {
+            after.lessons.has(lesson) == before.lessons.has(lesson)
           }
+        } by {
+          spec day = max(lesson.date, lesson.replaces else lesson.date)
+          if day < change.from {
+            if before.lessons.has(lesson) {
+              lesson_is_kept(studio, student, day, studio, changed, lesson, before, after)
+            }
 
-          if after.lessons.has(lesson) {
-            lesson_is_kept(studio, changed, lesson.date, studio, student, lesson, after, before)
+            if after.lessons.has(lesson) {
+              lesson_is_kept(studio, changed, day, studio, student, lesson, after, before)
+            }
+          } else {
+            if before.lessons.has(lesson) {
+              early_make_up_is_kept(
+                studio, student, today, studio, changed, today, lesson, before, after,
+              )
+            }
+
+            if after.lessons.has(lesson) {
+              early_make_up_is_kept(
+                studio, changed, today, studio, student, today, lesson, after, before,
+              )
+            }
           }
         }
       }
@@ -376,8 +401,36 @@ spec fn is_recorded(student: Student, lesson: Lesson) -> Bool {
   any make_up in student.make_ups { is_lesson_for(lesson, make_up) }
 }
 
+// None of the changes that were added says that it was agreed before `today`.
+spec fn has_no_backdating(student: Student, later: Student, today: Date) -> Bool {
+  later.changes.filter(change => not is_made_after(change, today))
+    == student.changes.filter(change => not is_made_after(change, today))
+}
+
+// The lesson is a make-up for one that's after `today`.
+spec fn is_taught_ahead(lesson: Lesson, today: Date) -> Bool {
+  lesson.replaces is some(replaced) and today < replaced
+}
+
+// The lesson is dated `today` or earlier. If it makes up one that's still to come, then it's also
+// taught, and not canceled, both today and as the later records stand on `later_day`.
+spec fn stays_past(
+  lesson: Lesson,
+  today: Date,
+  later_studio: Studio,
+  later: Student,
+  later_day: Date,
+) -> Bool {
+  lesson.date <= today
+    and if is_taught_ahead(lesson, today) {
+      not lesson.is_canceled
+        and not is_canceled_day(later_studio, later, lesson.date)
+        and lesson.date <= later_day
+    }
+}
+
 // A lesson that one statement shows as taught has the same length and price on every later one.
-// That goes for a make-up too, so long as its entry isn't taken out of the records.
+// That goes for a make-up too, even an early one, so long as its entry isn't taken out.
 pub proof fn taught_lessons_keep_their_price(
   studio: Studio,
   student: Student,
@@ -387,6 +440,7 @@ pub proof fn taught_lessons_keep_their_price(
   later_day: Date,
 ) {
   require has_moved_on(studio, student, later_studio, later_student, today)
+  require has_no_backdating(student, later_student, today)
   require every make_up in student.make_ups {
     today < make_up.date or later_student.make_ups.has(make_up)
   }
@@ -394,7 +448,9 @@ pub proof fn taught_lessons_keep_their_price(
   claim if settle(studio, student, today) returns before {
     if settle(later_studio, later_student, later_day) returns after {
       every taught in before.lessons {
-        if taught.date <= today { is_listed_alike(taught, after.lessons) }
+        if stays_past(taught, today, later_studio, later_student, later_day) {
+          is_listed_alike(taught, after.lessons)
+        }
       }
     }
   }
@@ -402,9 +458,17 @@ pub proof fn taught_lessons_keep_their_price(
   if settle(studio, student, today) returns before {
     if settle(later_studio, later_student, later_day) returns after {
       prove every taught in before.lessons {
-        if taught.date <= today { is_listed_alike(taught, after.lessons) }
+        if stays_past(taught, today, later_studio, later_student, later_day) {
+          is_listed_alike(taught, after.lessons)
+        }
       } by {
-        lesson_is_kept(studio, student, today, later_studio, later_student, taught, before, after)
+        if is_taught_ahead(taught, today) {
+          early_make_up_is_kept(
+            studio, student, today, later_studio, later_student, later_day, taught, before, after,
+          )
+        } else {
+          lesson_is_kept(studio, student, today, later_studio, later_student, taught, before, after)
+        }
       }
     }
   }
@@ -440,6 +504,7 @@ pub proof fn make_ups_change_no_terms(
           is_listed_alike(lesson, after.lessons)
         }
       } by {
+        make_up_is_recorded(studio, student, before.lessons, before.lapsed, lesson)
         lesson_is_kept(studio, student, year_end, other_studio, other, lesson, before, after)
       }
     }
