@@ -504,7 +504,6 @@ pub proof fn make_ups_change_no_terms(
           is_listed_alike(lesson, after.lessons)
         }
       } by {
-        make_up_is_recorded(studio, student, before.lessons, before.lapsed, lesson)
         lesson_is_kept(studio, student, year_end, other_studio, other, lesson, before, after)
       }
     }
