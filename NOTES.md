@@ -5,9 +5,10 @@ Each says what the program does for now.
 
 - **What should a change do to a lesson whose make-up has already been taught?** It's refused if it
   would alter that lesson. The make-up has to keep its price (rule 2), that has to be the lesson's
-  price (rule 7), and the make-up can't hold the lesson's price still (rule 8). So a new weekday,
-  length or earlier last day has to wait until after the date replaced, unless the teacher gives up
-  the make-up's fee. Letting the change through at the old price would mean relaxing rule 7.
+  price (rule 7), and the make-up can't hold the lesson's price still (rule 8). So a new weekday or
+  length has to start after the date replaced, and the family can't leave before it, unless the
+  teacher gives up the make-up's fee. Letting the change through at the old price would mean
+  relaxing rule 7.
 - **Is `agreed_on` the right way to say that a change came first?** A change's start doesn't show
   whether it was agreed before a make-up was taught. So a make-up can be booked across a change
   that's on record, but from the make-up's day on, the records are refused until that change has an

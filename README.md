@@ -38,8 +38,15 @@ Build it with `stet build`, which writes tmp/main. Mina moves to Thursdays and a
 exits with 1 if the library refuses the records, 2 for a bad option or file, and 3 if output is lost.
 
 `--make-up DATE --replaces DATE` books a make-up for a lesson that the teacher canceled, and ends by
-printing the entry to keep. It can't be combined with a change. The canceled lesson is still
-credited, and the make-up is charged at that lesson's price. To cancel a make-up, cancel its date.
+printing the entry to keep. It can't be combined with a change. The make-up can be before or after
+that lesson, but has to be after today. The canceled lesson is still credited, and the make-up is
+charged at that lesson's price. To cancel a make-up, cancel its date, which cancels every lesson on
+that date. To drop just the make-up, take its entry out of `make_ups`.
+
+Once an early make-up has been taught, a change that would reprice or remove the lesson it replaces
+is refused, since the make-up has to keep its price. Start the change after that lesson's date. If
+the change was agreed before the make-up's day, say so in its entry, or the file is refused from that
+day on: `{"from":"2027-02-01","minutes":30,"agreed_on":"2027-01-08"}`.
 
 The two files in example/ show the format. Also:
 - `older_rate_ends_on` is the studio's policy. It can name `weekday`, `longer_lesson`,
@@ -54,7 +61,8 @@ The two files in example/ show the format. Also:
 Nothing is saved: each year is worked out again from these records. So add to `changes`, and leave
 the policy and the enrollment as they were, since editing those reprices the whole year.
 - **A past-dated change in the file corrects the record of what was taught.** It applies from its own
-  date, so it can reprice taught lessons. The options and `resettle` refuse a past date.
+  date, so it can reprice taught lessons. So can a past `agreed_on`, for an early make-up. The options
+  and `resettle` refuse a past date.
 - **A price list holds for the whole year.** It has no start date, so editing the studio's list or a
   family's older one reprices taught lessons too.
 - **Closures are the calendar as it was published before the year.** Enter a day that's lost later
@@ -97,7 +105,8 @@ settlement:
 - **The make-ups.** Each one on record is among the lapsed ones if NOTES.md says that it lapses, and
   otherwise among the lessons, in order. There are no others. A listed one has the length, price and
   rate of the lesson that it replaces, and is credited just if its own date is canceled. A canceled
-  lesson and all its make-ups together cost either nothing or exactly that lesson's price.
+  lesson and all its make-ups, before it or after, together cost either nothing or exactly that
+  lesson's price.
 - **The older rate.** A regular lesson is at the older rate exactly when the family has one, and
   nothing that the policy names has happened by its date. A weekday or length counts only at a
   regular lesson that differs from the one before it, or from the enrollment if it's the first. A
@@ -116,9 +125,11 @@ Also:
 - **A taught lesson keeps its price.** `resettle` doesn't reprice, add or remove any lesson up to
   today, or before the change starts. And a lesson up to today, even a make-up, has the same length
   and price in any later settlement, whatever payments, cancellations, make-ups and changes that
-  start after today are added.
-- **A make-up changes nothing else.** Adding or canceling make-ups leaves the older rate, the last
-  day and every other lesson's length and price as they were.
+  start after today are added, if none has a past `agreed_on`. Both leave out an early make-up that's
+  canceled or still to come, which follows its lesson. For one that's been taught, the rule is
+  checked on every call, and records that would break it are refused.
+- **A make-up changes nothing else.** Adding or canceling make-ups, early or late, leaves the older
+  rate, the last day and every other lesson's length and price as they were.
 - **Refusals.** All three calls refuse when one of the reasons in NOTES.md applies, and never
   otherwise. The limits on amounts are checked earlier, as a value is read or made.
 
