@@ -254,7 +254,7 @@ fn model_problems(diary: Diary, today: Int) -> List<Problem> {
     problems.push(:no_price(missing))
   }
 
-  problems + model_make_up_problems(diary, slots, today)
+  problems + model_make_up_problems(diary, slots) + model_overtaken(diary, slots, today)
 }
 
 fn problem_with(extra: Extra, fault: MakeUpFault) -> Problem {
@@ -268,13 +268,27 @@ fn charge_for(extra: Extra, slots: [Slot]) -> Slot? {
   )
 }
 
-// The lessons as the diary gave them on this day.
-fn slots_as_of(diary: Diary, day: Int) -> List<Slot> {
-  history = diary.history.filter(one => one.from <= day or (one.made else day) < day)
-  model_schedule(Diary { ..diary, history }).slots
+// Each make-up whose day has come has to be charged just as the diary had it on that day.
+fn model_overtaken(diary: Diary, slots: [Slot], today: Int) -> List<Problem> {
+  var problems = List<Problem>(), then = Diary { ..diary, history: [] }
+  var slots_then = model_schedule(then).slots
+  for extra in diary.extras.filter(one => one.day <= today).sorted_by(one => one.day) {
+    day = extra.day
+    history = diary.history.filter(one => one.from <= day or (one.made else day) < day)
+    if history != then.history {
+      then.history = history
+      slots_then = model_schedule(then).slots
+    }
+
+    if charge_for(extra, slots) != charge_for(extra, slots_then) {
+      problems.push(problem_with(extra, :overtaken))
+    }
+  }
+
+  problems
 }
 
-fn model_make_up_problems(diary: Diary, slots: [Slot], today: Int) -> List<Problem> {
+fn model_make_up_problems(diary: Diary, slots: [Slot]) -> List<Problem> {
   var problems = List<Problem>()
   closed = diary.year.closed_week
   for extra in diary.extras {
@@ -286,10 +300,6 @@ fn model_make_up_problems(diary: Diary, slots: [Slot], today: Int) -> List<Probl
     if day < 0 or day > final_day { faults.push(:outside_year) }
     if closed <= day < closed + 7 { faults.push(:on_closed_day) }
     if charged.size > 1 and charged.any(slot => slot.day == day) { faults.push(:charged_twice) }
-    if day <= today and charge_for(extra, slots) != charge_for(extra, slots_as_of(diary, day)) {
-      faults.push(:overtaken)
-    }
-
     problems += faults.map(fault => problem_with(extra, fault))
   }
 
