@@ -45,8 +45,8 @@ that date. To drop just the make-up, take its entry out of `make_ups`.
 
 Once an early make-up has been taught, a change that would reprice or remove the lesson it replaces
 is refused, since the make-up has to keep its price. Start the change after that lesson's date. If
-the change was agreed before the make-up's day, say so in its entry, or the file is refused from that
-day on: `{"from":"2027-02-01","minutes":30,"agreed_on":"2027-01-08"}`.
+the change was agreed before the make-up's day, say so in its entry, or the file is refused from
+that day on: `{"from":"2027-02-01","minutes":30,"agreed_on":"2027-01-08"}`.
 
 The two files in example/ show the format. Also:
 - `older_rate_ends_on` is the studio's policy. It can name `weekday`, `longer_lesson`,
@@ -60,9 +60,9 @@ The two files in example/ show the format. Also:
 ## Limits
 Nothing is saved: each year is worked out again from these records. So add to `changes`, and leave
 the policy and the enrollment as they were, since editing those reprices the whole year.
-- **A past-dated change in the file corrects the record of what was taught.** It applies from its own
-  date, so it can reprice taught lessons. So can a past `agreed_on`, for an early make-up. The options
-  and `resettle` refuse a past date.
+- **A past-dated change in the file corrects the record of what was taught.** It applies from its
+  own date, so it can reprice taught lessons. So can a past `agreed_on`, for an early make-up. The
+  options and `resettle` refuse a past date.
 - **A price list holds for the whole year.** It has no start date, so editing the studio's list or a
   family's older one reprices taught lessons too.
 - **Closures are the calendar as it was published before the year.** Enter a day that's lost later
@@ -125,9 +125,9 @@ Also:
 - **A taught lesson keeps its price.** `resettle` doesn't reprice, add or remove any lesson up to
   today, or before the change starts. And a lesson up to today, even a make-up, has the same length
   and price in any later settlement, whatever payments, cancellations, make-ups and changes that
-  start after today are added, if none has a past `agreed_on`. Both leave out an early make-up that's
-  canceled or still to come, which follows its lesson. For one that's been taught, the rule is
-  checked on every call, and records that would break it are refused.
+  start after today are added, if none has a past `agreed_on`. Both leave out an early make-up
+  that's canceled or still to come, which follows its lesson. For one that's been taught, the rule
+  is checked on every call, and records that would break it are refused.
 - **A make-up changes nothing else.** Adding or canceling make-ups, early or late, leaves the older
   rate, the last day and every other lesson's length and price as they were.
 - **Refusals.** All three calls refuse when one of the reasons in NOTES.md applies, and never
