@@ -108,5 +108,6 @@ Each says what the program does for now.
   - two make-ups for one lesson that would both be charged, whichever side of it each falls on
   - an early make-up dated today or earlier, if the changes made after it add or remove the lesson
     that it replaces, or alter its length or rate. This goes for new and recorded changes alike, but
-    not for a make-up that's canceled, before the first day or after the last.
+    not for a make-up that's canceled, before the first day or after the last. A new change is also
+    refused if this is so of the records without it.
   - a new booking that's for today or earlier, or that would be canceled or lapsed

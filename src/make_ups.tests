@@ -243,3 +243,17 @@ test "a new change can't get past a taught make-up by saying that it was agreed 
     _
   )
 }
+
+test "a new change can't undo the one that a taught make-up was booked under" {
+  from = date("2027-02-01")
+  agreed_on: Date? = each(none, date("2027-01-06"))
+  (recorded, undoes, replaces) = each(
+    (Change { from, minutes: 30, agreed_on }, Change { from, minutes: 45 }, "2027-02-09"),
+    (Change { from, weekday: :friday, agreed_on }, Change { from, last_day: from }, "2027-02-12"),
+  )
+
+  student = making_up([make_up("2027-01-07", replaces)], [recorded])
+  expect resettle(sample_studio(), student, undoes, date("2027-01-08")) fails :bad_make_up(
+    _, :overtaken,
+  )
+}

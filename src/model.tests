@@ -494,6 +494,7 @@ fn expect_year_as_modeled(year: Year, steps: [Step]) {
 
         outcome = outcome_of(diary, :resettle(agreed), today)
         objections = model_objections(diary.history, agreed, today)
+          + model_overtaken(diary, model_schedule(diary).slots, today)
         expect_as_modeled(outcome, next, today, objections + model_problems(next, today))
         if outcome is :settled(after) {
           expect after.taught == model_settlement(diary, today).taught

@@ -255,7 +255,9 @@ pub fn settle(studio: Studio, student: Student, today: Date) -> Settlement {
 // `student.with_change(change)` from then on.
 pub fn resettle(studio: Studio, student: Student, change: Change, today: Date) -> Settlement {
   claim succeeds
-    == (can_add(student, change, today) and can_settle(studio, student.with_change(change), today))
+    == (can_add(student, change, today)
+      and can_settle(studio, student.with_change(change), today)
+      and every make_up in student.make_ups { not is_overtaken(studio, student, make_up, today) })
   claim if succeeds { adds_up(result, student.payments) }
   claim if succeeds { is_itemized(result, today) }
   claim if succeeds { follow_calendar(studio, student, result.lessons) }
@@ -280,7 +282,11 @@ pub fn resettle(studio: Studio, student: Student, change: Change, today: Date) -
   claim if succeeds { is_paid_for_once(result.lessons) }
 
   refusals.check_new_change(student, change, today)
-  settle(studio, student.with_change(change), today)
+  settlement = settle(studio, student.with_change(change), today)
+
+  // A make-up may have been taught on the terms of a recorded change that this one would undo.
+  refusals.check_past_make_ups(studio, student, today)
+  settlement
 }
 
 // Settles the year with one more make-up, which has to be after today, and neither canceled nor
