@@ -122,23 +122,31 @@ settlement:
   balance only if nothing is owed or no due date remains.
 
 Also:
-- **A taught lesson keeps its price.** `resettle` doesn't reprice, add or remove any lesson up to
-  today, or before the change starts. And a lesson up to today, even a make-up, has the same length
-  and price in any later settlement, whatever payments, cancellations, make-ups and changes that
-  start after today are added, if none has a past `agreed_on`. Both leave out an early make-up
-  that's canceled or still to come, which follows its lesson. For one that's been taught, the rule
-  is checked on every call, and records that would break it are refused.
+- **A taught lesson keeps its price.** Once a settlement shows a lesson as taught, even a make-up,
+  later ones give it the same length and price. That holds whatever payments, cancellations and
+  make-ups are added, and any changes that aren't backdated by their start or their `agreed_on`.
+  Nor does `resettle` reprice, add or remove a lesson that's before the change starts.
+  - That leaves out an early make-up that's canceled or still to come, which follows its lesson.
+  - For an early make-up that's been taught, the rule is checked on every call, and an added change
+    that would break it is refused.
 - **A make-up changes nothing else.** Adding or canceling make-ups, early or late, leaves the older
-  rate, the last day and every other lesson's length and price as they were.
+  rate, the last day and every other lesson's length and price as they were. That's proved only for
+  the same list of changes. A taught early make-up can stop a family from calling off a change, and
+  so cost it the older rate (REVIEWS.md, bug 1).
 - **Refusals.** All three calls refuse when one of the reasons in NOTES.md applies, and never
   otherwise. The limits on amounts are checked earlier, as a value is read or made.
 
 Where the proofs stop:
-- They're about the records that a call is given. Editing the rates, the policy, the year, its
-  closures or the enrollment can reprice taught lessons. So can adding, editing or removing a change
-  with a past date. Even a closure that's still to come can, if it takes away the only lesson that a
-  new last day dropped or added. Taking a make-up out of the records takes its charge away too. The
-  library saves nothing, so it can't notice.
+- They're about the records that a call is given. The library saves nothing, so it can't notice
+  these edits, which can reprice taught lessons:
+  - editing the rates, the policy, the year, its closures or the enrollment. Even a closure that's
+    still to come can, if it takes away the only lesson that a new last day dropped or added.
+  - adding, editing or removing a change that has started, or whose `agreed_on` is past
+  - taking out a make-up, which takes its charge away too
+- They don't promise that records which settle today will settle later. A change that starts between
+  an early make-up and its lesson is accepted at first. If it alters that lesson and has no
+  `agreed_on`, the records are refused from the make-up's day on (REVIEWS.md, bug 2). No settlement
+  has then shown the make-up as taught, so undoing the change in the file reprices it unnoticed.
 - They end at the `Settlement`, and say nothing of the command or the printed statement.
 - They're about calls that don't panic. Overflow is checked at run time.
 - They rely on Stet's own dates, decimals and stable sort.
