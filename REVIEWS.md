@@ -68,3 +68,85 @@ Each follows README.md or NOTES.md, but could hurt someone.
 6. **The older limits are as README.md gives them.** With no make-up, on 2027-01-08, the 603.75 that
    was taught becomes 480.00 after a change to 30 minutes from 2026-09-08, and 630.00 after the older
    price is edited to 42.00. A closure that's still to come can reprice taught lessons too.
+
+## 2027-01-09, at 6a4b0e8: two more bugs, with changes that were called off
+The review above compared the program with a model of NOTES.md. This one compared records that
+ought to give the same answer, over 1,500 random years. Reordering the lists, repeating a
+cancellation or moving it to the studio's list, and shifting the year changed nothing. Canceling a
+lesson repriced none, and paying each installment when due left the rest as quoted and ended at
+zero. But after a change was made and called off, the next request got a different answer in 93 of
+1,406 tries. I also tried repeated keys, nulls, a byte order mark, UTF-16, large refunds, the
+longest lesson, and a year whose lessons after the first are all made up early, with 1,000 changes
+(0.05 s), and found nothing there.
+
+The cases use the files in example/ and `--today 2027-01-08`. Each entry in `changes` is as the
+command printed it, unless it's said to be added by hand. The numbers go on from the review above,
+whose bugs are still open.
+
+### Bug 3: a change that was called off cuts a later one short, and can end the older rate
+**Input.** Mina asks for 30 minutes from March, and then calls it off as NOTES.md says. Her `changes`
+are `[{"from":"2027-03-01","minutes":30},{"from":"2027-03-01","minutes":45}]`, and her statement is
+as it was before. Now she asks for a longer lesson: `--minutes 60`.
+
+**Right answer.** 60 minutes for the rest of the year, at the older rate, with fees of 1,677.15.
+That's what she gets with no `changes`. The policy names only a shorter lesson, and the one that
+she asked for was called off. NOTES.md says that this leaves "the older rate intact", and that "a
+change that only restates a term isn't a change, and never ends an older rate".
+
+**What it did.** It exits with 0, puts her back to 45 minutes in March, and says "From 2027-03-02, a
+shorter lesson ends the family's older rate". Her last 13 lessons are 45 minutes at 46.50, where her
+older price is 40.25, and the fees are 1,583.94.
+
+A term that's merely restated does the same. With
+`[{"from":"2027-03-01","weekday":"thursday","minutes":45}]`, `--minutes 60` loses the rate from
+2027-03-04. A restated weekday likewise undoes a move. NOTES.md does say that a new length lasts
+"until a recorded change with a later start sets its own", but by its own rule these aren't changes.
+
+### Bug 4: a notice that was called off still blocks leaving, make-ups and a new weekday
+**Input A.** Mina gave notice and called it off. Her `changes` are
+`[{"from":"2027-04-01","last_day":"2027-04-30"},{"from":"2027-04-01","last_day":"2027-06-04"}]`. Now
+she has to leave in January: `--last-day 2027-01-31`.
+
+**Right answer.** Fees of 724.50 and "nothing is owed", as with no `changes`. The two entries count
+as one, which only restates her last day, and so isn't a change.
+
+**What it did.** It exits with 1: "the change from 2027-04-01 would replace this last day with its
+own". Every `--from` to the end of the year is refused too, so no option gets her a closing balance.
+If `{"from":"2027-01-09","last_day":"2027-01-31"}` is added by hand, it exits with 0, brings her back
+in April, and asks for 362.25 for nine lessons after she has left.
+
+**Input B.** Her `changes` are
+`[{"from":"2027-02-01","last_day":"2027-01-26"},{"from":"2027-02-01","last_day":"2027-06-04"}]`, so
+she's staying all year. Book `--make-up 2027-01-30 --replaces 2026-10-13`.
+
+**Right answer.** It's booked, and the fees are 1,449.00, as with the second entry alone. NOTES.md
+says that changes with one start date "count as one, and where they disagree, the last one listed
+wins".
+
+**What it did.** It exits with 1: "the last day can't be 2027-01-26, since the lesson on 2027-01-30
+is before the change starts". `--weekday thursday` is refused in the same way. With the make-up
+added by hand, the file gets no statement, even in May.
+
+### For the owner to decide
+7. **A family can't bring its leaving date forward past the start of a notice that's on record.**
+   With just the first entry of input A, `--last-day 2027-01-31` is refused, as NOTES.md says. The
+   message doesn't say to take the old entry out. Adding the new one by hand, as README.md's "add
+   to `changes`" suggests, bills 161.00 for April.
+8. **A call-off without the first change's `--from` does nothing, and isn't refused.** With just the
+   first entry of bug 3, `--minutes 45` prints an entry to keep, but Mina still drops to 30 minutes in
+   March and loses her rate. The heading shows that, but README.md never says how to call one off.
+9. **Other mistyped years get no warning,** though a closure's or a cancellation's does.
+   - A student who joins on 2027-01-12, typed as 2026-01-12, has fees of 1,408.75 for 805.00.
+   - A year that starts on 2025-09-07 gives Mina 87 lessons, and fees of 3,501.75.
+   - With last year's billing months, she owes all 684.25 at once. With a `last_month` of 2028-06,
+     she pays until a year after her last lesson.
+   - A payment left over from 2025-10-01 is counted toward this year.
+10. **A student's own cancellation on a weekday that she has left credits nothing, silently.** After
+    a move to Thursdays from 2027-01-11, canceling Tuesday 2027-02-09 is accepted, and isn't shown.
+11. **Of two bookings in one command, the first is dropped silently.** Any repeated option takes its
+    last value. Only the second make-up is charged, and only its entry is printed.
+12. **Editing the policy reprices taught lessons,** as README.md warns. If Mina moved to Thursdays
+    from 2026-10-05, adding `weekday` to the policy turns the 603.75 that was taught into 672.50.
+13. **Another project can't use the library.** `stet add DIR studio/tuition` fails with "The source
+    has no `tuition.stet`", and an import by path is refused as outside the package. It can be called
+    only from inside this project, as README.md's sample does. SPEC.md asks for "a library".
