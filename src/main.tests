@@ -712,3 +712,22 @@ test "a make-up can't be on its lesson's date, or be a second on the other side"
     )
   })
 }
+
+fn write_changes(entries: Str) {
+  write_file("student", student_json.replace("[]", "[{entries}]"))
+}
+
+test "a length that's called off or restated doesn't cut a later one short" with scenarios {
+  recorded = each(
+    `{"from": "2027-03-01", "minutes": 30}, {"from": "2027-03-01", "minutes": 45}`,
+    `{"from": "2027-03-01", "minutes": 45}`,
+  )
+
+  with_tool(() => {
+    write_changes(recorded)
+    lines = lines_with("--today 2027-01-08 --from 2027-01-09 --minutes 60")
+    expect lines[1] == "60 minutes on Tuesdays, until 2027-06-04."
+    expect lines[2] == "The family keeps its older rate."
+    expect lines.has("Fees for the year 35 1,677.15") and lines.has("2027-06-01 190.53")
+  })
+}
