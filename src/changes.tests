@@ -1,0 +1,73 @@
+// Draws histories of changes, and compares records that ought to give a family the same answer.
+import time { Date }
+import ./calendar { Weekday }
+import ./samples { date, sample_student, sample_studio }
+import ./student { Change }
+import ./studio { ChangeKind }
+import ./tuition { settle }
+
+// Changes start on one of a few Mondays, so that they often share a start.
+type Start = Int where 0 <= it <= 3
+type Quarters = Int where 2 <= it <= 4
+type Weeks = Int where 0 <= it <= 24
+
+data Request { start: Start, weekday: Weekday?, quarters: Quarters?, stays_for: Weeks? }
+
+fn today() -> Date { date("2027-01-08") }
+
+fn days_after(day: Date, days: Int) -> Date { day.plus_days(days) else panic("it's in range") }
+
+fn change_for(request: Request) -> Change? {
+  Request { start, weekday, quarters, stays_for } = request
+  if weekday is none and quarters is none and stays_for is none { return none }
+
+  from = days_after(date("2027-01-11"), 28 * start)
+  Change {
+    from,
+    weekday,
+    minutes: quarters.map(count => count * 15),
+    last_day: stays_for.map(weeks => days_after(from, 7 * weeks)),
+  }
+}
+
+// Gives each term that the change names the value that it has just before the change starts.
+fn calling_off(change: Change, earlier: [Change]) -> Change {
+  var studio = sample_studio()
+  studio.calendar.canceled = today().through(studio.calendar.year.last)  // So nothing is refused.
+  started = earlier.filter(one => one.from < change.from)
+  before = settle(studio, sample_student(started), today()).terms
+  Change {
+    from: change.from,
+    weekday: change.weekday.map(_ => before.weekday),
+    minutes: change.minutes.map(_ => before.minutes),
+    last_day: change.last_day.map(_ => before.last_day),
+  }
+}
+
+// Something is asked for and called off, or else just restated, between other requests.
+data Story {
+  policy: List<ChangeKind>,
+  earlier: List<Request>,
+  dropped: Request,
+  is_just_restated: Bool,
+  later: List<Request>,
+}
+
+// Returns the story's changes with the dropped request's entries, and then without them.
+fn Story.both_ways(self) -> (List<Change>, List<Change>)? {
+  dropped = try change_for(@dropped)
+  earlier = @earlier.filter_map(change_for).filter(one => one.from != dropped.from)
+  later = @later.filter_map(change_for)
+
+  var told = earlier
+  if not @is_just_restated { told.push(dropped) }
+  told.push(calling_off(dropped, earlier))
+  (told + later, earlier + later)
+}
+
+test "a change that's called off or restated leaves no trace in the year" (story: Story) {
+  (told, untold) = story.both_ways() else return
+  studio = sample_studio(story.policy)
+  expect settle(studio, sample_student(told), today())
+    == settle(studio, sample_student(untold), today())
+}
