@@ -731,3 +731,28 @@ test "a length that's called off or restated doesn't cut a later one short" with
     expect lines.has("Fees for the year 35 1,677.15") and lines.has("2027-06-01 190.53")
   })
 }
+
+test "a notice that was called off doesn't stop the family from leaving earlier" with scenarios {
+  with_tool(() => {
+    write_changes("""
+      \{"from": "2027-04-01", "last_day": "2027-04-30"},
+      \{"from": "2027-04-01", "last_day": "2027-06-04"}
+      """)
+    lines = lines_with("--today 2027-01-08 --from 2027-01-09 --last-day 2027-01-31")
+    expect lines.has("45 minutes on Tuesdays, until 2027-01-31.")
+    expect lines.has("Fees for the year 18 724.50")
+    expect lines.has("Closing balance: nothing is owed.")
+  })
+}
+
+test "a last day that was called off or overridden doesn't block a make-up" with scenarios {
+  (last_day, fees) = each(("2027-06-04", "36 1,449.00"), ("2027-05-31", "35 1,408.75"))
+  with_tool(() => {
+    write_changes("""
+      \{"from": "2027-02-01", "last_day": "2027-01-26"},
+      \{"from": "2027-02-01", "last_day": "{last_day}"}
+      """)
+    lines = lines_with("--today 2027-01-08 --make-up 2027-01-30 --replaces 2026-10-13")
+    expect lines.has("Make-up lessons 1 40.25") and lines.has("Fees for the year {fees}")
+  })
+}
