@@ -2,14 +2,14 @@
 import time { Date }
 import ./calendar { Weekday }
 import ./samples { date, sample_student, sample_studio }
-import ./student { Change }
+import ./student { Change, MakeUp, Student }
 import ./studio { ChangeKind }
-import ./tuition { settle }
+import ./tuition { Settlement, book_make_up, resettle, settle }
 
 // Changes start on one of a few Mondays, so that they often share a start.
 type Start = Int where 0 <= it <= 3
 type Quarters = Int where 2 <= it <= 4
-type Weeks = Int where 0 <= it <= 24
+type Weeks = Int where -2 <= it <= 24  // A last day can be before its change starts.
 
 data Request { start: Start, weekday: Weekday?, quarters: Quarters?, stays_for: Weeks? }
 
@@ -33,7 +33,8 @@ fn change_for(request: Request) -> Change? {
 // Gives each term that the change names the value that it has just before the change starts.
 fn calling_off(change: Change, earlier: [Change]) -> Change {
   var studio = sample_studio()
-  studio.calendar.canceled = today().through(studio.calendar.year.last)  // So nothing is refused.
+  year = studio.calendar.year
+  studio.calendar.canceled = year.first.through(year.last)  // So that no last day is refused.
   started = earlier.filter(one => one.from < change.from)
   before = settle(studio, sample_student(started), today()).terms
   Change {
@@ -65,9 +66,46 @@ fn Story.both_ways(self) -> (List<Change>, List<Change>)? {
   (told + later, earlier + later)
 }
 
-test "a change that's called off or restated leaves no trace in the year" (story: Story) {
+type Wait = Int where 1 <= it <= 90
+type Question = as_it_stands | change(Request) | make_up(Wait)
+type Answer = settled(Settlement) | refused(Text)
+
+fn answer_to(question: Question, policy: [ChangeKind], changes: [Change]) -> Answer? {
+  studio = sample_studio(policy)
+  replaces = date("2026-10-13")
+  student = Student { ..sample_student(changes), canceled: [replaces] }
+  settlement = match question {
+    :as_it_stands => settle(studio, student, today())
+    :change(request) => resettle(studio, student, try change_for(request), today())
+    :make_up(wait) =>
+      book_make_up(studio, student, MakeUp { date: days_after(today(), wait), replaces }, today())
+  } catch e {
+    return :refused("{e}")
+  }
+
+  :settled(settlement)
+}
+
+test "a change that's called off or restated alters no settlement, and causes no refusal" (
+  story: Story,
+  question: Question,
+) {
   (told, untold) = story.both_ways() else return
-  studio = sample_studio(story.policy)
-  expect settle(studio, sample_student(told), today())
-    == settle(studio, sample_student(untold), today())
+  expect answer_to(question, story.policy, told) == answer_to(question, story.policy, untold)
+}
+
+test "a last day that's overridden is as if the family had never given it" (
+  start: Start,
+  first: Weeks,
+  second: Weeks,
+  question: Question,
+) {
+  changes = [first, second].filter_map(weeks => change_for(Request {
+    start,
+    weekday: none,
+    quarters: none,
+    stays_for: weeks,
+  }))
+
+  expect answer_to(question, [], changes) == answer_to(question, [], changes[1..])
 }
