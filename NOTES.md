@@ -28,16 +28,21 @@ Each says what the program does for now.
 7. A canceled lesson and all its make-ups together cost us either nothing or exactly that lesson's
    price.
 8. A make-up, even an early one, never costs us our older rate, or changes another lesson's price.
+9. A change that's called off before it starts never cuts a later one short or ends our older rate.
 
 ## Other rules
 - Today's lesson is taught. An account is settled as of the end of the day, so a new change starts
   tomorrow at the earliest, and so do the new installments.
 - A new weekday may put two lessons in one week, or none. Moving from Tuesday to Thursday on a
   Wednesday gives both lessons. Start the change on a Monday to keep one a week.
-- A change that only restates a term isn't a change, and never ends an older rate.
-- Changes with the same start date count as one, and where they disagree, the last one listed wins.
-  So a change is called off, with the older rate intact, by another that restores the terms from the
-  same date.
+- `changes` are listed in the order agreed. If an entry gives a term the value that it has just
+  before the entry's start, going by those listed earlier, it sets nothing for that term, and wipes
+  whatever they set for it from that same start. That's how a change is called off.
+- Otherwise, where entries with the same start disagree, the last one listed overrides the others.
+- A last day that's overridden or wiped, or that sets nothing, causes no refusal once it's on record.
+  A new one is still refused if a recorded change with a later start sets its own.
+- Such an entry still has to start within the year, and its weekday still counts as one that the
+  student has had, for the student's own cancellations.
 - For weekday and length, the policy compares each lesson with the one before it, and the first with
   the enrollment. Canceled lessons count. The older rate ends at the first lesson that differs in a
   named way, and the statement gives that lesson's date.
@@ -56,7 +61,7 @@ Each says what the program does for now.
   nearest length on the older list, or the longer on a tie. It costs that price in proportion to the
   minutes, to the nearest cent with a half going up, or the studio's price if that's less. Either
   way it's listed as the older rate.
-- A leaving date after the end of the year means staying to its end.
+- A leaving date after the end of the year means staying to its end, and is the same value as that.
 - A student who has left comes back on the day that a change with a later leaving date starts.
 - A canceled lesson is credited once, at the price it would have had. A cancellation on a day with
   no lesson credits nothing. A lesson that the student missed is still charged.

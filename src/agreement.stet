@@ -6,6 +6,52 @@ import ./money { Price }
 import ./student { Change, MakeUp, Student }
 import ./studio { Billing, ChangeKind, Minutes, Rate, Studio }
 
+// What's left of an entry once a later one is listed, which wipes the terms that it names if both
+// have the same start.
+pub spec fn left_by(later: Change, entry: Change) -> Change? {
+  is_spared = entry.from != later.from
+  weekday = if is_spared or later.weekday is none { entry.weekday } else { none }
+  minutes = if is_spared or later.minutes is none { entry.minutes } else { none }
+  last_day = if is_spared or later.last_day is none { entry.last_day } else { none }
+  if weekday is none and minutes is none and last_day is none { return none }
+
+  Change { ..entry, weekday, minutes, last_day }
+}
+
+// What an entry sets: the terms that it gives a value other than the one that this history leaves.
+pub spec fn set_by(studio: Studio, student: Student, history: [Change], entry: Change) -> Change? {
+  is_same_last_day = entry.last_day is some(day)
+    and min(day, studio.calendar.year.last) == last_day_after(studio, student, history)
+  weekday = if entry.weekday == weekday_after(student, history) { none } else { entry.weekday }
+  minutes = if entry.minutes == minutes_after(student, history) { none } else { entry.minutes }
+  last_day = if is_same_last_day { none } else { entry.last_day }
+  if weekday is none and minutes is none and last_day is none { return none }
+
+  Change { ..entry, weekday, minutes, last_day }
+}
+
+// The changes that start before this day, oldest first.
+pub spec fn history_before(changes: [Change], day: Date) -> [Change] {
+  changes.filter(change => change.from < day).sorted_by(change => change.from)
+}
+
+// What these entries set, once each has been read against those listed before it.
+pub spec fn effective_changes(studio: Studio, student: Student, listed: [Change]) -> [Change] {
+  claim result.size <= listed.size
+
+  latest = listed.last() else return []
+  earlier = effective_changes(studio, student, listed[..listed.size - 1])
+  left = earlier.filter_map(entry => left_by(latest, entry))
+  added = set_by(studio, student, history_before(earlier, latest.from), latest) else return left
+  left + [added]
+}
+
+// The records with just those changes. The definitions of terms, lesson days and rates below take
+// each change at its word, so the claims give them these records.
+pub spec fn in_effect(studio: Studio, student: Student) -> Student {
+  Student { ..student, changes: effective_changes(studio, student, student.changes) }
+}
+
 // The changes that have started by this day, oldest first. Those with one date stay as listed.
 pub spec fn history_by(student: Student, day: Date) -> [Change] {
   opaque  // Few proofs need to look into the sort, and it slows the others down.
@@ -141,8 +187,9 @@ pub spec fn is_within_stay(studio: Studio, student: Student, day: Date) -> Bool 
 
 // The make-up is outside the student's stay, or there's no lesson for it to replace.
 pub spec fn has_lapsed(studio: Studio, student: Student, make_up: MakeUp) -> Bool {
-  not is_within_stay(studio, student, make_up.date)
-    or not is_lesson_day(studio, student, make_up.replaces)
+  effective = in_effect(studio, student)
+  not is_within_stay(studio, effective, make_up.date)
+    or not is_lesson_day(studio, effective, make_up.replaces)
 }
 
 pub spec fn is_charged(studio: Studio, student: Student, make_up: MakeUp) -> Bool {
@@ -282,11 +329,17 @@ pub spec fn have_same_lesson(studio: Studio, one: Student, other: Student, day: 
 // The make-up's day has come, and a change that was made after it alters the lesson it replaces.
 pub spec fn is_overtaken(studio: Studio, student: Student, make_up: MakeUp, today: Date) -> Bool {
   MakeUp { date, replaces } = make_up
+  effective = in_effect(studio, student)
   date <= today
     and (any change in student.changes { is_made_after(change, date) and change.from <= replaces })
-    and is_within_stay(studio, student, date)
+    and is_within_stay(studio, effective, date)
     and not is_canceled_day(studio, student, date)
-    and not have_same_lesson(studio, student, records_on(student, date), replaces)
+    and not have_same_lesson(
+      studio,
+      effective,
+      in_effect(studio, records_on(student, date)),
+      replaces,
+    )
 }
 
 // The day is after a last day that a change gives, but before that change starts.
@@ -299,6 +352,7 @@ pub spec fn is_after_leaving(changes: [Change], day: Date) -> Bool {
 // None of the reasons for which NOTES.md refuses records applies.
 pub spec fn can_settle(studio: Studio, student: Student, today: Date) -> Bool {
   calendar = studio.calendar
+  effective = in_effect(studio, student)
   is_sound_calendar(calendar)
     and is_enrolled(calendar, student)
     and has_sound_dates(calendar, student, today)
@@ -306,21 +360,22 @@ pub spec fn can_settle(studio: Studio, student: Student, today: Date) -> Bool {
     and (every make_up in student.make_ups { not is_overtaken(studio, student, make_up, today) })
     and (every day: Date { charged_make_ups(studio, student, day) <= 1 })
     and (every make_up in student.make_ups {
-      not (is_charged(studio, student, make_up) and is_after_leaving(student.changes, make_up.date))
+      not (is_charged(studio, student, make_up)
+        and is_after_leaving(effective.changes, make_up.date))
     })
     and every day: Date {
-      if is_lesson_day(studio, student, day) {
+      if is_lesson_day(studio, effective, day) {
         is_canceled = calendar.canceled.has(day) or student.canceled.has(day)
-        has_price(studio, student, day)
-          and (is_canceled or not is_after_leaving(student.changes, day))
+        has_price(studio, effective, day)
+          and (is_canceled or not is_after_leaving(effective.changes, day))
       }
     }
 }
 
-// The change is made after today's lessons, and no later one on record would replace its last day.
-pub spec fn can_add(student: Student, change: Change, today: Date) -> Bool {
+// The change is made after today's lessons, and no later one in effect would replace its last day.
+pub spec fn can_add(studio: Studio, student: Student, change: Change, today: Date) -> Bool {
   is_made_after(change, today)
-    and (change.last_day is none or every recorded in student.changes {
+    and (change.last_day is none or every recorded in in_effect(studio, student).changes {
       recorded.last_day is none or recorded.from <= change.from
     })
 }

@@ -111,19 +111,46 @@ fn is_teaching_day(year: Year, weekday: Weekday, day: Int) -> Bool {
     and not (year.closed_week <= day < year.closed_week + 7)
 }
 
+// The value that each term takes, on each day that it's set from.
+data Settings { weekday: Map<Int, Weekday>, quarters: Map<Int, Int>, last_day: Map<Int, Int> }
+
+// A value that the term already has on the eve rubs out what was written for that day.
+fn write_down<T: Plain + Equal>(edit settings: Map<Int, T>, enrolled: T, from: Int, value: T) {
+  var on_eve = enrolled
+  for day in 0..from { on_eve = settings.get(day) else on_eve }
+  if value == on_eve { _ = settings.swap_remove(from) } else { settings[from] = value }
+}
+
+fn model_settings(diary: Diary) -> Settings {
+  year = diary.year
+  enrolled_until: Int = min(year.last_day else final_day, final_day)
+  var settings = Settings { weekday: Map(), quarters: Map(), last_day: Map() }
+  for Agreed { from, weekday, quarters, last_day, .. } in diary.history {
+    if weekday is some(given) { write_down(edit settings.weekday, year.weekday, from, given) }
+    if quarters is some(given) {
+      write_down(edit settings.quarters, Int(year.quarters), from, Int(given))
+    }
+
+    if last_day is some(given) {
+      write_down(edit settings.last_day, enrolled_until, from, min(given, final_day))
+    }
+  }
+
+  settings
+}
+
 fn model_schedule(diary: Diary) -> Schedule {
   year = diary.year
+  settings = model_settings(diary)
   var weekday = year.weekday, quarters: Int = year.quarters
   var last_day: Int = min(year.last_day else final_day, final_day)
   var older_rate: OlderRate = if year.has_older_rate { :kept } else { :never_had }
   var regular = List<Slot>(), enrolled = List<Int>()
   for day in 0..=final_day {
     old_last_day = last_day
-    for agreed in diary.history.filter(agreed => agreed.from == day) {
-      weekday = agreed.weekday else weekday
-      quarters = agreed.quarters else quarters
-      last_day = min(agreed.last_day else last_day, final_day)
-    }
+    weekday = settings.weekday.get(day) else weekday
+    quarters = settings.quarters.get(day) else quarters
+    last_day = settings.last_day.get(day) else last_day
 
     has_lesson = day <= last_day and is_teaching_day(year, weekday, day)
 
@@ -240,9 +267,11 @@ fn model_problems(diary: Diary, today: Int) -> List<Problem> {
   }
 
   slots = model_schedule(diary).slots
-  for Agreed { from, last_day, .. } in diary.history {
+  for Agreed { from, .. } in diary.history {
     if from < 0 or from > final_day { problems.push(:refusal(:change_outside_year(date_of(from)))) }
-    left = last_day else continue
+  }
+
+  for from, left in model_settings(diary).last_day {
     for slot in slots.filter(slot => left < slot.day < from and not slot.is_canceled) {
       problems.push(:refusal(:lesson_after_leaving(date_of(slot.day), date_of(left))))
     }
@@ -316,7 +345,7 @@ fn model_booking_objections(diary: Diary, extra: Extra, today: Int) -> List<Prob
 }
 
 // Lists the further reasons to refuse a change that's requested today.
-fn model_objections(history: [Agreed], agreed: Agreed, today: Int) -> List<Problem> {
+fn model_objections(diary: Diary, agreed: Agreed, today: Int) -> List<Problem> {
   var problems = List<Problem>()
   if agreed.from <= today {
     problems.push(:refusal(:backdated_change(date_of(agreed.from))))
@@ -326,9 +355,9 @@ fn model_objections(history: [Agreed], agreed: Agreed, today: Int) -> List<Probl
     problems.push(:refusal(:backdated_agreement(date_of(made))))
   }
 
-  for later in history.filter(one => one.from > agreed.from) {
-    if agreed.last_day is not none and later.last_day is not none {
-      problems.push(:refusal(:leaving_date_replaced(date_of(later.from))))
+  for from, _ in model_settings(diary).last_day {
+    if agreed.last_day is not none and from > agreed.from {
+      problems.push(:refusal(:leaving_date_replaced(date_of(from))))
     }
   }
 
@@ -493,7 +522,7 @@ fn expect_year_as_modeled(year: Year, steps: [Step]) {
         next.history.push(agreed)
 
         outcome = outcome_of(diary, :resettle(agreed), today)
-        objections = model_objections(diary.history, agreed, today)
+        objections = model_objections(diary, agreed, today)
           + model_overtaken(diary, model_schedule(diary).slots, today)
         expect_as_modeled(outcome, next, today, objections + model_problems(next, today))
         if outcome is :settled(after) {
@@ -543,6 +572,31 @@ test "years full of early make-ups match the model" (year: Year, absences: List<
     steps += [:cancel_week(week), :book_ahead(0, ahead), :wait(wait), asks, meanwhile]
   }
 
+  expect_year_as_modeled(year, steps)
+}
+
+type Choice = Int where 1 <= it <= 3
+
+// A request that starts on one of just three days, and gives one of a few values.
+data Whim { start: Choice, weekday: Weekday?, quarters: UsualQuarters?, leaves: Choice? }
+
+fn request_for(whim: Whim) -> Request {
+  notice = 7 * whim.start - 1
+  Request {
+    notice,
+    weekday: whim.weekday,
+    quarters: whim.quarters,
+    stays_for: whim.leaves.map(leaves => if leaves == 3 {
+      final_day
+    } else {
+      10 * leaves - notice
+    }),
+  }
+}
+
+// Few of the years above call a change off, since few changes share a start.
+test "years full of second thoughts match the model" (year: Year, whims: List<Whim>) {
+  steps: List<Step> = whims.map(whim => :request(request_for(whim)))
   expect_year_as_modeled(year, steps)
 }
 

@@ -9,7 +9,7 @@ import ./lessons { Lesson, is_canceled_on }
 import ./make_ups { charges_for }
 import ./student { Change, MakeUp, Student }
 import ./studio { Studio }
-import ./terms { is_enrolled_on, length_and_rate_on }
+import ./terms { is_enrolled_on, length_and_rate_on, with_effective_changes }
 
 pub type Refusal =
   | backdated_change(from: Date)
@@ -60,15 +60,15 @@ Refusal is Shown {
   }
 }
 
-pub fn check_new_change(student: Student, change: Change, today: Date) {
-  claim succeeds == can_add(student, change, today)
+pub fn check_new_change(studio: Studio, student: Student, change: Change, today: Date) {
+  claim succeeds == can_add(studio, student, change, today)
 
   if change.from <= today { fail Refusal.backdated_change(change.from) }
   if change.agreed_on is some(day) and day < today { fail Refusal.backdated_agreement(day) }
   if change.last_day is none { return }
 
   // Otherwise a family that has just given notice would have its lessons start up again.
-  for recorded in student.changes {
+  for recorded in with_effective_changes(studio, student).changes {
     if recorded.last_day is not none and recorded.from > change.from {
       fail Refusal.leaving_date_replaced(recorded.from)
     }
@@ -138,9 +138,9 @@ fn has_been_overtaken(studio: Studio, student: Student, make_up: MakeUp, today: 
   date <= today
     and student.changes.any(change => not change.is_made_by(date) and change.from <= replaces)
     and not is_canceled_on(studio, student, date)
-    and is_enrolled_on(studio, student, date)
-    and length_and_rate_on(studio, student, replaces)
-      != length_and_rate_on(studio, student.as_of(date), replaces)
+    and is_enrolled_on(studio, with_effective_changes(studio, student), date)
+    and length_and_rate_on(studio, with_effective_changes(studio, student), replaces)
+      != length_and_rate_on(studio, with_effective_changes(studio, student.as_of(date)), replaces)
 }
 
 // A make-up has the price of the lesson that it replaces, so an early one that's been taught would

@@ -35,7 +35,7 @@ pub data Student {
   older_rates: Rates? = none,
   canceled: List<Date> = [],  // Days on which the teacher canceled just this student's lesson.
   payments: List<Payment> = [],
-  changes: List<Change> = [],  // In any order. If two with one date set a term, the later one wins.
+  changes: List<Change> = [],   // In the order agreed, since one can call off an earlier one.
   make_ups: List<MakeUp> = [],  // In any order.
 }
 

@@ -3,9 +3,9 @@ part proofs/terms
 
 import time { Date }
 import ./agreement {
-  eve_of, has_lesson_between, history_by, history_then, is_named, is_of_kind, is_teaching_day,
-  is_lesson_day, is_within_stay, keeps_older_rate, last_day_after, last_lesson_before,
-  minutes_after, weekday_after,
+  effective_changes, eve_of, has_lesson_between, history_by, history_then, in_effect, is_named,
+  is_of_kind, is_teaching_day, is_lesson_day, is_within_stay, keeps_older_rate, last_day_after,
+  last_lesson_before, minutes_after, weekday_after,
 }
 import ./calendar { Weekday, weekday_of }
 import ./student { Change, Student }
@@ -59,6 +59,61 @@ fn changed_terms(studio: Studio, before: Terms, change: Change) -> Terms {
     last_day: within_year(studio, change.last_day else before.last_day),
     older_rate: before.older_rate,
   }
+}
+
+fn terms_after(studio: Studio, student: Student, history: [Change]) -> Terms {
+  claim are_set_by(studio, student, history, result)
+
+  var terms = opening_terms(studio, student)
+  for change in history { terms = changed_terms(studio, terms, change) }
+
+  terms
+}
+
+// The change with just the terms that are chosen, or none if that leaves it nothing to set.
+fn part_of(change: Change, has_weekday: Bool, has_minutes: Bool, has_last_day: Bool) -> Change? {
+  weekday = if has_weekday { change.weekday } else { none }
+  minutes = if has_minutes { change.minutes } else { none }
+  last_day = if has_last_day { change.last_day } else { none }
+  if weekday is none and minutes is none and last_day is none { return none }
+
+  Change { ..change, weekday, minutes, last_day }
+}
+
+// An entry takes each term that it names away from those listed before it with the same start.
+fn remainder_of(earlier: Change, entry: Change) -> Change? {
+  if earlier.from != entry.from { return earlier }
+
+  part_of(earlier, entry.weekday is none, entry.minutes is none, entry.last_day is none)
+}
+
+// An entry only sets the terms that it gives a value other than the one just before its start.
+fn new_part_of(studio: Studio, before: Terms, entry: Change) -> Change? {
+  after = changed_terms(studio, before, entry)
+  part_of(
+    entry,
+    after.weekday != before.weekday,
+    after.minutes != before.minutes,
+    after.last_day != before.last_day,
+  )
+}
+
+// The records without the terms that were overridden, called off or only restated. The rest of this
+// module takes each change at its word, so give it these records.
+pub fn with_effective_changes(studio: Studio, student: Student) -> Student {
+  claim identical(result, in_effect(studio, student))
+
+  var changes = List<Change>()
+  for at, entry in student.changes {
+    invariant changes == effective_changes(studio, student, student.changes[..at])
+
+    started = changes.filter(change => change.from < entry.from).sorted_by(change => change.from)
+    before = terms_after(studio, student, started)
+    changes = changes.filter_map(earlier => remainder_of(earlier, entry))
+    if new_part_of(studio, before, entry) is some(change) { changes.push(change) }
+  }
+
+  Student { ..student, changes }
 }
 
 // These terms give a lesson on or after `from` that a student who left on `last_day` would miss.
@@ -183,11 +238,7 @@ fn changes_started_by(student: Student, day: Date) -> List<Change> {
 fn terms_before_policy(studio: Studio, student: Student, day: Date) -> Terms {
   claim are_set_by(studio, student, history_by(student, day), result)
 
-  history = changes_started_by(student, day)
-  var terms = opening_terms(studio, student)
-  for change in history { terms = changed_terms(studio, terms, change) }
-
-  terms
+  terms_after(studio, student, changes_started_by(student, day))
 }
 
 pub fn is_enrolled_on(studio: Studio, student: Student, day: Date) -> Bool {

@@ -4,9 +4,9 @@ part proofs/tuition
 import time { Date }
 import ./agreement {
   can_add, can_settle, charged_make_ups, eve_of, has_lapsed, has_lesson_between, has_sound_make_ups,
-  history_by, is_charged, is_lesson_day, is_named, is_of_kind, is_still_due, keeps_older_rate,
-  is_made_after, is_overtaken, is_within_stay, is_canceled_day, have_same_lesson, records_on,
-  last_day_after, last_lesson_before, minutes_after, number_of, weekday_after,
+  history_by, in_effect, is_charged, is_lesson_day, is_named, is_of_kind, is_still_due,
+  keeps_older_rate, is_made_after, is_overtaken, is_within_stay, is_canceled_day, have_same_lesson,
+  records_on, last_day_after, last_lesson_before, minutes_after, number_of, weekday_after,
 }
 import ./calendar { Calendar }
 import ./installments { Plan, are_level, plan_for }
@@ -21,7 +21,7 @@ import ./money { Money }
 import ./refusals { Refusal }
 import ./student { Change, MakeUp, Payment, Student }
 import ./studio { ChangeKind, Studio }
-import ./terms { Terms, are_agreed }
+import ./terms { Terms, are_agreed, with_effective_changes }
 
 pub data Tally { lessons: Int, amount: Money }
 
@@ -129,9 +129,10 @@ spec fn is_payable(settlement: Settlement, year_end: Date, today: Date) -> Bool 
 // The days with lessons, each one's terms and the terms for the statement follow from the records
 // and the policy.
 spec fn follows_agreement(studio: Studio, student: Student, settlement: Settlement) -> Bool {
-  are_agreed(studio, student, studio.calendar.year.last, settlement.terms)
-    and cover_lesson_days(studio, student, settlement.lessons)
-    and every lesson in settlement.lessons { is_on_agreed_terms(studio, student, lesson) }
+  effective = in_effect(studio, student)
+  are_agreed(studio, effective, studio.calendar.year.last, settlement.terms)
+    and cover_lesson_days(studio, effective, settlement.lessons)
+    and every lesson in settlement.lessons { is_on_agreed_terms(studio, effective, lesson) }
 }
 
 // A weekday or a length only costs a family its older rate on the day of a regular lesson that
@@ -222,11 +223,12 @@ pub fn settle(studio: Studio, student: Student, today: Date) -> Settlement {
   refusals.check_make_ups(studio, student)
   refusals.check_dates(studio.calendar, student, today)
   refusals.check_past_make_ups(studio, student, today)
-  Recount { lessons: regular, terms } = recount(studio, student)
-  Schedule { lessons, lapsed } = with_make_ups(studio, student, regular)
+  effective = with_effective_changes(studio, student)
+  Recount { lessons: regular, terms } = recount(studio, effective)
+  Schedule { lessons, lapsed } = with_make_ups(studio, effective, regular)
   refusals.check_made_up_once(lessons)
   proof charged_days_are_listed(studio, student, lessons, lapsed)
-  refusals.check_leaving_dates(student.changes, lessons)
+  refusals.check_leaving_dates(effective.changes, lessons)
 
   taught = tally(lessons, lesson => not lesson.is_canceled and lesson.date <= today)
   to_come = tally(lessons, lesson => not lesson.is_canceled and lesson.date > today)
@@ -255,7 +257,7 @@ pub fn settle(studio: Studio, student: Student, today: Date) -> Settlement {
 // `student.with_change(change)` from then on.
 pub fn resettle(studio: Studio, student: Student, change: Change, today: Date) -> Settlement {
   claim succeeds
-    == (can_add(student, change, today)
+    == (can_add(studio, student, change, today)
       and can_settle(studio, student.with_change(change), today)
       and every make_up in student.make_ups { not is_overtaken(studio, student, make_up, today) })
   claim if succeeds { adds_up(result, student.payments) }
@@ -281,7 +283,7 @@ pub fn resettle(studio: Studio, student: Student, change: Change, today: Date) -
 
   claim if succeeds { is_paid_for_once(result.lessons) }
 
-  refusals.check_new_change(student, change, today)
+  refusals.check_new_change(studio, student, change, today)
   settlement = settle(studio, student.with_change(change), today)
 
   // A make-up may have been taught on the terms of a recorded change that this one would undo.
