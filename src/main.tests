@@ -756,3 +756,24 @@ test "a last day that was called off or overridden doesn't block a make-up" with
     expect lines.has("Make-up lessons 1 40.25") and lines.has("Fees for the year {fees}")
   })
 }
+
+// February 9 is canceled, and made up on January 16.
+fn write_early_make_up(entries: Str) {
+  made_up =
+    `"canceled": ["2027-02-09"], "make_ups": [{"date": "2027-01-16", "replaces": "2027-02-09"}]`
+  write_file("student", student_json.replace("[]", "[{entries}], {made_up}"))
+}
+
+test "a printed entry still gives its quote once an early make-up is taught" with scenarios {
+  with_tool(() => {
+    write_early_make_up("")
+    quote = lines_with("--today 2027-01-08 --from 2027-02-01 --minutes 30")
+    expect quote.has("Make-up lessons 1 32.00") and quote.has("Fees for the year 35 1,268.50")
+
+    entry = quote.last() else panic("there's output")
+    write_early_make_up(entry)
+    today = each("2027-01-15", "2027-01-16", "2027-07-01")
+    expect lines_with("--today {today}").has("Fees for the year 35 1,268.50")
+    expect entry == `{"from":"2027-02-01","minutes":30,"agreed_on":"2027-01-08"}`
+  })
+}
