@@ -1,5 +1,6 @@
 // These tests run the real main on a simulated machine, with the files in example/.
 import server/scenarios { CommandResult, run_command, write_file }
+import ./samples { date }
 
 const studio_json: [u8] = embed "../example/studio.json"
 const student_json: [u8] = embed "../example/mina.json"
@@ -776,4 +777,55 @@ test "a printed entry still gives its quote once an early make-up is taught" wit
     expect lines_with("--today {today}").has("Fees for the year 35 1,268.50")
     expect entry == `{"from":"2027-02-01","minutes":30,"agreed_on":"2027-01-08"}`
   })
+}
+
+type Wait = Int where 0 <= it <= 20
+type Quarters = Int where 2 <= it <= 4
+type Ask = weekday(Weekday) | length(Quarters) | stay_for(Wait) | make_up
+
+// Some days after the last visit, the family asks for something that's some days ahead.
+data Visit { wait: Wait, notice: Wait, ask: Ask }
+
+type Visits = List<Visit> where it.size <= 5
+
+fn days_after(day: Date, days: Int) -> Date { day.plus_days(days) else panic("it's in range") }
+
+fn options_for(visit: Visit, today: Date) -> Text {
+  day = days_after(today, 1 + visit.notice)
+  match visit.ask {
+    :weekday(weekday) => "--from {day} --weekday {weekday.name}"
+    :length(quarters) => "--from {day} --minutes {quarters * 15}"
+    :stay_for(weeks) => "--from {day} --last-day {days_after(day, 7 * weeks)}"
+    :make_up => "--make-up {day} --replaces 2027-03-09"
+  }
+}
+
+fn fees_in(lines: [Text]) -> Text? { lines.first_where(line => line.starts_with("Fees")) }
+
+test "whatever entry is printed and kept, every later day gives the fees quoted" (visits: Visits)
+    with scenarios {
+  with_tool(() => {
+    var today = date("2027-01-08"), changes = List<Text>()
+    var make_ups: List<Text> = [`{"date": "2027-01-16", "replaces": "2027-02-09"}`]
+    write_entries(changes, make_ups)
+    for visit in visits {
+      today = days_after(today, visit.wait)
+      quote = lines_with("--today {today} {options_for(visit, today)}")
+      entry = quote.last() else continue  // It was refused, so there's nothing to keep.
+      if visit.ask is :make_up { make_ups.push(entry) } else { changes.push(entry) }
+
+      write_entries(changes, make_ups)
+      for later in [today, days_after(today, 10), date("2027-07-01")] {
+        expect fees_in(lines_with("--today {later}")) == fees_in(quote)
+      }
+    }
+  })
+}
+
+fn write_entries(changes: [Text], make_ups: [Text]) {
+  fields = """
+    [{changes.join(",")}],
+    "canceled": ["2027-02-09", "2027-03-09"], "make_ups": [{make_ups.join(",")}]
+    """
+  write_file("student", student_json.replace("[]", fields))
 }
