@@ -29,10 +29,13 @@ Each says what the program does for now.
    price.
 8. A make-up, even an early one, never costs us our older rate, or changes another lesson's price.
 9. A change that's called off before it starts never cuts a later one short or ends our older rate.
+10. If we keep the entry that's printed, every later day gives the fees that were quoted, until the
+    records change again.
 
 ## Other rules
 - Today's lesson is taught. An account is settled as of the end of the day, so a new change starts
   tomorrow at the earliest, and so do the new installments.
+- A change made by the options is agreed today, and its printed entry ends with that `agreed_on`.
 - A new weekday may put two lessons in one week, or none. Moving from Tuesday to Thursday on a
   Wednesday gives both lessons. Start the change on a Monday to keep one a week.
 - `changes` are listed in the order agreed. If an entry gives a term the value that it has just

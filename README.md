@@ -31,7 +31,7 @@ Build it with `stet build`, which writes tmp/main. Mina moves to Thursdays and a
     2027-06-01  103.85
 
     To keep this change, add it to the end of the student's "changes":
-    {"from":"2027-01-09","weekday":"thursday","minutes":30}
+    {"from":"2027-01-09","weekday":"thursday","minutes":30,"agreed_on":"2027-01-08"}
 
 `--last-day DATE` sets a leaving date, `--from DATE` starts the change later than tomorrow, and
 `--lessons` lists each lesson with its price. With no change, it settles the year as it stands. It
@@ -79,7 +79,7 @@ or clock.
 
     fn print_leaving_plan(studio: Studio, student: Student, today: Date, last_day: Date) {
       tomorrow = today.plus_days(1) else panic("it's not yet the year 10000")
-      change = Change { from: tomorrow, last_day }
+      change = Change { from: tomorrow, last_day, agreed_on: today }
       match tuition.resettle(studio, student, change, today).plan {
         :installments(all) => for one in all { Console.print("{one.amount} on {one.due}") }
         :closing_balance(owed) => Console.print("{owed} now")  // A refund, if it's negative.

@@ -64,7 +64,8 @@ fn requested_change(options: Options, studio: Studio, today: Date) -> Change? {
   Options { weekday, minutes, last_day, .. } = options
   if weekday is none and minutes is none and last_day is none { return none }
 
-  Change { from: options.from else earliest_start(studio, today), weekday, minutes, last_day }
+  from = options.from else earliest_start(studio, today)
+  Change { from, weekday, minutes, last_day, agreed_on: today }
 }
 
 fn requested_make_up(options: Options) -> MakeUp? {

@@ -88,7 +88,7 @@ test "a change that's kept in the student's file gives the same statement" with 
 
     change = output.lines().last() else panic("there's output")
     expect change
-      == `{"from":"2027-01-09","weekday":"thursday","minutes":30,"last_day":"2027-03-31"}`
+      == `{"from":"2027-01-09","weekday":"thursday","minutes":30,"last_day":"2027-03-31","agreed_on":"2027-01-08"}`
 
     write_file("student", student_json.replace("[]", "[{change}]"))
     expect run_with("") == CommandResult { stdout: printed }
@@ -148,7 +148,7 @@ test "before the year begins, a change starts on its first day" with scenarios {
   with_tool(() => {
     write_file("student", `{"weekday": "monday", "minutes": 30}`)
     expect run_command("studio student --today 2026-08-01 --minutes 60").stdout
-      .ends_with(`{"from":"2026-09-07","minutes":60}` + "\n")
+      .ends_with(`{"from":"2026-09-07","minutes":60,"agreed_on":"2026-08-01"}` + "\n")
   })
 }
 
@@ -279,7 +279,7 @@ test "make-ups have a row in the totals, and a last column in the list of lesson
       2027-02-09  Tuesday  30 min  32.00  current rate  to come
 
       To keep this change, add it to the end of the student's "changes":
-      \{"from":"2027-01-09","minutes":30,"last_day":"2027-02-09"}
+      \{"from":"2027-01-09","minutes":30,"last_day":"2027-02-09","agreed_on":"2027-01-08"}
 
       """
   })
@@ -316,7 +316,7 @@ test "the heading names each make-up that has lapsed, and the totals leave it ou
       2027-03-01  140.87
 
       To keep this change, add it to the end of the student's "changes":
-      \{"from":"2027-02-01","weekday":"thursday","last_day":"2027-03-18"}
+      \{"from":"2027-02-01","weekday":"thursday","last_day":"2027-03-18","agreed_on":"2027-01-08"}
 
       """
   })
@@ -690,7 +690,7 @@ test "a change after an early make-up and its lesson leaves both alone" with sce
       2027-06-01  103.85
 
       To keep this change, add it to the end of the student's "changes":
-      \{"from":"2027-01-11","weekday":"thursday","minutes":30}
+      \{"from":"2027-01-11","weekday":"thursday","minutes":30,"agreed_on":"2027-01-08"}
 
       """
   })
