@@ -829,3 +829,47 @@ fn write_entries(changes: [Text], make_ups: [Text]) {
     """
   write_file("student", student_json.replace("[]", fields))
 }
+
+test "a family can leave after an early make-up, and owes for it" with scenarios {
+  with_tool(() => {
+    write_early_make_up("")
+    lines = lines_with("--today 2027-01-20 --from 2027-01-21 --last-day 2027-01-31")
+    expect lines.has("Make-up lessons 1 40.25") and lines.has("Fees for the year 19 764.75")
+    expect lines.has("Closing balance: the family owes 40.25.")
+  })
+}
+
+test "a family can call off its notice after an early make-up, and keep its rate" with scenarios {
+  with_tool(() => {
+    write_file("studio", studio_json.replace("shorter_lesson", "earlier_leaving"))
+    write_early_make_up(
+      `{"from": "2027-02-01", "last_day": "2027-04-30", "agreed_on": "2027-01-08"}`
+    )
+    lines = lines_with("--today 2027-01-20 --from 2027-02-01 --last-day 2027-06-04")
+    expect lines.has("The family keeps its older rate.")
+    expect lines.has("Make-up lessons 1 46.50") and lines.has("Canceled by the teacher 2 -80.50")
+    expect lines.has("Fees for the year 35 1,415.00") and lines.has("2027-06-01 138.10")
+  })
+}
+
+test "a family can stay after all, and a past make-up that lapsed stays lapsed" with scenarios {
+  with_tool(() => {
+    write_early_make_up(
+      `{"from": "2027-01-09", "last_day": "2027-01-31", "agreed_on": "2027-01-08"}`
+    )
+    lines = lines_with("--today 2027-01-20 --from 2027-01-21 --last-day 2027-06-04")
+    expect lines.has("The make-up on 2027-01-16 for 2027-02-09 has lapsed.")
+    expect lines.has("Fees for the year 34 1,368.50") and lines.has("2027-06-01 128.80")
+  })
+}
+
+test "a change with no agreed_on counts as made just before it starts" with scenarios {
+  (today, status) = each(("2027-01-15", "to come"), ("2027-01-16", "taught"))
+  with_tool(() => {
+    write_early_make_up(`{"from": "2027-02-01", "minutes": 30}`)
+    lines = lines_with("--today {today} --lessons")
+    expect lines.has("2027-01-16 Saturday 45 min 40.25 older rate {status} make-up for 2027-02-09")
+    expect lines.has("2027-02-09 Tuesday 30 min 32.00 current rate credited")
+    expect lines.has("Fees for the year 35 1,276.75") and lines.has("2027-06-01 110.45")
+  })
+}
