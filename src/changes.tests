@@ -1,9 +1,10 @@
 // Draws histories of changes, and compares records that ought to give a family the same answer.
 import time { Date }
 import ./calendar { Weekday }
+import ./lessons { Lesson }
 import ./samples { date, sample_student, sample_studio }
 import ./student { Change, MakeUp, Student }
-import ./studio { ChangeKind }
+import ./studio { ChangeKind, Studio }
 import ./tuition { Settlement, book_make_up, resettle, settle }
 
 // Changes start on one of a few Mondays, so that they often share a start.
@@ -108,4 +109,48 @@ test "a last day that's overridden is as if the family had never given it" (
   }))
 
   expect answer_to(question, [], changes) == answer_to(question, [], changes[1..])
+}
+
+fn outcome_of(studio: Studio, student: Student, change: Change, day: Date) -> Answer {
+  settlement = resettle(studio, student, change, day) catch e { return :refused("{e}") }
+  :settled(settlement)
+}
+
+fn made_up(settlement: Settlement) -> List<Lesson> {
+  settlement.lessons.filter(lesson => lesson.is_make_up())
+}
+
+type WeeksAhead = Int where 0 <= it <= 10
+
+test "a past make-up stays as it is, and no change is refused or priced differently for it" (
+  policy: List<ChangeKind>,
+  before: Request?,
+  ahead: WeeksAhead,
+  afterwards: List<Request>,
+) {
+  studio = sample_studio(policy)
+  day = date("2027-01-09")
+  replaces = days_after(date("2027-01-12"), 7 * ahead)
+  var without = Student { ..sample_student(), canceled: [replaces] }
+  if before is some(request) and change_for(request) is some(change) {
+    without.changes.push(Change { ..change, agreed_on: today() })
+  }
+
+  make_up = MakeUp { date: day, replaces }
+  taught = settle(studio, without.with_make_up(make_up), day) catch _ { return }
+  for request in afterwards {
+    change = Change { ..change_for(request) else continue, agreed_on: day }
+    outcome = outcome_of(studio, without.with_make_up(make_up), change, day)
+    match outcome_of(studio, without, change, day) {
+      :refused(reason) => expect outcome == :refused(reason)
+      :settled(plain) => {
+        expect outcome is :settled(after)
+          and made_up(after) == made_up(taught)
+          and after.lapsed == taught.lapsed
+          and after.lessons.filter(lesson => not lesson.is_make_up()) == plain.lessons
+          and after.terms == plain.terms
+        without = without.with_change(change)
+      }
+    }
+  }
 }
