@@ -3,21 +3,16 @@
 ## Open questions for the owner
 Each says what the program does for now.
 
-- **What should a change do to a lesson whose make-up has already been taught?** It's refused if it
-  would alter that lesson. The make-up has to keep its price (rule 2), that has to be the lesson's
-  price (rule 7), and the make-up can't hold the lesson's price still (rule 8). So a new weekday or
-  length has to start after the date replaced, and the family can't leave before it, unless the
-  teacher gives up the make-up's fee. Letting the change through at the old price would mean
-  relaxing rule 7.
-- **Is `agreed_on` the right way to say that a change came first?** A change's start doesn't show
-  whether it was agreed before a make-up was taught. So a make-up can be booked across a change
-  that's on record, but from the make-up's day on, the records are refused until that change has an
-  earlier `agreed_on` date.
+- **Should calling a change off also undo what it did to the entries listed since?** It doesn't,
+  since each entry is read against those listed before it. Say that a family asks for 30 minutes
+  from February, then for 45 again from March, and then calls off the first. The March entry still
+  sets 45, and would end a new 60 minutes, until it's called off too. Had it said 30, it would have
+  set nothing, and still wouldn't.
 
 ## Rules that must always hold
 1. What we've paid plus what we're still asked to pay equals the year's fees, to the cent.
-2. A lesson that's already been taught, even a make-up, keeps its price, whatever is canceled, booked
-   or changed afterwards.
+2. A lesson that's already been taught, even a make-up, keeps its length and price, whatever is
+   canceled, booked, changed or called off afterwards.
 3. We lose our older rate only through a kind of change that the studio's policy names, never
    through a weekday or length that no lesson has.
 4. We never pay for a lesson that the teacher canceled, except through its make-up, or for a day when
@@ -26,7 +21,7 @@ Each says what the program does for now.
 5. Our monthly payments are equal to within a cent, and none is due in the past or after we leave.
 6. A length that our older list lacks never costs us more than the studio's own price.
 7. A canceled lesson and all its make-ups together cost us either nothing or exactly that lesson's
-   price.
+   price, under the changes made before the make-up that's charged.
 8. A make-up, even an early one, never costs us our older rate, or changes another lesson's price.
 9. A change that's called off before it starts never cuts a later one short or ends our older rate.
 10. If we keep the entry that's printed, every later day gives the fees that were quoted, until the
@@ -68,20 +63,22 @@ Each says what the program does for now.
 - A student who has left comes back on the day that a change with a later leaving date starts.
 - A canceled lesson is credited once, at the price it would have had. A cancellation on a day with
   no lesson credits nothing. A lesson that the student missed is still charged.
-- A lesson that's made up is still credited. Its make-up is charged with that lesson's length, price
-  and rate, whatever has changed between them, and is taught or to come by its own date.
+- A make-up goes by the changes made before it: those that start by its day, or whose `agreed_on` is
+  before that day. That's all that `agreed_on` does. The make-up has the length, price and rate that
+  those changes alone give the lesson replaced, and is taught or to come by its own date.
+- Any other change leaves the make-up as it is, charged or lapsed. The regular lesson and its credit
+  follow all the changes. So an early make-up may differ in price from its lesson, or be charged
+  after that lesson has gone.
 - A make-up may fall on any weekday, any number of days before or after the lesson that it replaces,
-  and share its day with other lessons. An early one follows that lesson's terms until it's taught.
+  and share its day with other lessons. A lesson that's made up is still credited.
 - A cancellation covers every lesson on its date. To drop just a make-up, take its entry out.
 - A make-up is canceled by canceling its date, in either list, whatever its weekday. It's then
   credited like any lesson, and the regular lesson can be made up again.
 - A make-up lapses if it's before the student's first day or after the last day in force on its
-  date, or if the student has no regular lesson on the date that it replaces. It's then neither
-  listed, counted nor charged, even if canceled.
-- A lapsed make-up comes back if the family stays after all. That change is refused if it would
-  charge one lesson twice, or bring back an early make-up whose day has passed.
-- A change counts as made after a make-up unless it starts by the make-up's day, or its `agreed_on`
-  is before that day. That's all that `agreed_on` does.
+  date, or if the changes made before it give no regular lesson on the date that it replaces. It's
+  then neither listed, counted nor charged, even if canceled.
+- A lapsed make-up comes back if the family stays after all, by a change made before the make-up.
+  That change is refused if it would charge one lesson twice.
 - Make-ups play no part in the older-rate policy or the due dates.
 - Each entry in `make_ups` counts, so a canceled or lapsed one that's entered twice shows twice.
 - A missed payment isn't due at once. It's spread over the installments that remain.
@@ -91,7 +88,8 @@ Each says what the program does for now.
   does one that joins late, even before its first lesson.
 - A due day that a month doesn't have falls on that month's last day.
 - A statement's heading gives the weekday and length of the student's last regular lesson of the
-  year. Its last lines name the lapsed make-ups, by their date and then by the date replaced.
+  year. With none it says "No lessons this year", even if an early make-up is charged. Its last lines
+  name the lapsed make-ups, by their date and then by the date replaced.
 - "Scheduled" is the regular lessons alone. "Make-up lessons" follows it if there are any, and
   includes canceled ones.
 - In the list of lessons, a day's regular lesson comes first, then its make-ups by the date replaced.
@@ -114,8 +112,5 @@ Each says what the program does for now.
   - a make-up, even a canceled or lapsed one, that replaces a date in neither list of cancellations,
     is on that very date, or is outside the year or on a closed day
   - two make-ups for one lesson that would both be charged, whichever side of it each falls on
-  - an early make-up dated today or earlier, if the changes made after it add or remove the lesson
-    that it replaces, or alter its length or rate. This goes for new and recorded changes alike, but
-    not for a make-up that's canceled, before the first day or after the last. A new change is also
-    refused if this is so of the records without it.
+  - a make-up that hasn't lapsed, even a canceled one, whose length has no price
   - a new booking that's for today or earlier, or that would be canceled or lapsed

@@ -185,11 +185,33 @@ pub spec fn is_within_stay(studio: Studio, student: Student, day: Date) -> Bool 
     and day <= last_day_after(studio, student, history_by(student, day))
 }
 
-// The make-up is outside the student's stay, or there's no lesson for it to replace.
+// The change starts after this day, and doesn't say that it was agreed before it.
+pub spec fn is_made_after(change: Change, day: Date) -> Bool {
+  day < change.from and (change.agreed_on is not some(agreed) or day <= agreed)
+}
+
+// The student's records, without the changes that were made after this day's lessons.
+pub spec fn records_on(student: Student, day: Date) -> Student {
+  Student { ..student, changes: student.changes.filter(change => not is_made_after(change, day)) }
+}
+
+// What a make-up on this day goes by. A change that's made later can't wipe any of it.
+pub spec fn in_effect_on(studio: Studio, student: Student, day: Date) -> Student {
+  in_effect(studio, records_on(student, day))
+}
+
+// A change that was made after the make-up starts by the date of the lesson that it replaces.
+pub spec fn is_overtaken(student: Student, make_up: MakeUp) -> Bool {
+  any change in student.changes {
+    is_made_after(change, make_up.date) and change.from <= make_up.replaces
+  }
+}
+
+// The make-up is outside the student's stay, or the changes made before it give no lesson for it to
+// replace.
 pub spec fn has_lapsed(studio: Studio, student: Student, make_up: MakeUp) -> Bool {
-  effective = in_effect(studio, student)
-  not is_within_stay(studio, effective, make_up.date)
-    or not is_lesson_day(studio, effective, make_up.replaces)
+  not is_within_stay(studio, in_effect(studio, student), make_up.date)
+    or not is_lesson_day(studio, in_effect_on(studio, student, make_up.date), make_up.replaces)
 }
 
 pub spec fn is_charged(studio: Studio, student: Student, make_up: MakeUp) -> Bool {
@@ -259,6 +281,12 @@ pub spec fn has_price(studio: Studio, student: Student, day: Date) -> Bool {
   }
 }
 
+// The make-up has lapsed, or the changes made before it give its lesson a length that has a price.
+pub spec fn is_priced(studio: Studio, student: Student, make_up: MakeUp) -> Bool {
+  has_lapsed(studio, student, make_up)
+    or has_price(studio, in_effect_on(studio, student, make_up.date), make_up.replaces)
+}
+
 // Each closure has a day in the year, and each of the studio's cancellations is on one.
 pub spec fn is_sound_calendar(calendar: Calendar) -> Bool {
   year = calendar.year
@@ -307,41 +335,6 @@ pub spec fn has_sound_make_ups(studio: Studio, student: Student) -> Bool {
   }
 }
 
-// The change starts after this day, and doesn't say that it was agreed before it.
-pub spec fn is_made_after(change: Change, day: Date) -> Bool {
-  day < change.from and (change.agreed_on is not some(agreed) or day <= agreed)
-}
-
-// The student's records, without the changes that were made after this day's lessons.
-pub spec fn records_on(student: Student, day: Date) -> Student {
-  Student { ..student, changes: student.changes.filter(change => not is_made_after(change, day)) }
-}
-
-// Neither of these records has a regular lesson on this day, or both do, at one length and rate.
-pub spec fn have_same_lesson(studio: Studio, one: Student, other: Student, day: Date) -> Bool {
-  is_lesson_day(studio, one, day) == is_lesson_day(studio, other, day)
-    and if is_lesson_day(studio, one, day) {
-      minutes_after(one, history_by(one, day)) == minutes_after(other, history_by(other, day))
-        and keeps_older_rate(studio, one, day) == keeps_older_rate(studio, other, day)
-    }
-}
-
-// The make-up's day has come, and a change that was made after it alters the lesson it replaces.
-pub spec fn is_overtaken(studio: Studio, student: Student, make_up: MakeUp, today: Date) -> Bool {
-  MakeUp { date, replaces } = make_up
-  effective = in_effect(studio, student)
-  date <= today
-    and (any change in student.changes { is_made_after(change, date) and change.from <= replaces })
-    and is_within_stay(studio, effective, date)
-    and not is_canceled_day(studio, student, date)
-    and not have_same_lesson(
-      studio,
-      effective,
-      in_effect(studio, records_on(student, date)),
-      replaces,
-    )
-}
-
 // The day is after a last day that a change gives, but before that change starts.
 pub spec fn is_after_leaving(changes: [Change], day: Date) -> Bool {
   any change in changes {
@@ -357,7 +350,7 @@ pub spec fn can_settle(studio: Studio, student: Student, today: Date) -> Bool {
     and is_enrolled(calendar, student)
     and has_sound_dates(calendar, student, today)
     and has_sound_make_ups(studio, student)
-    and (every make_up in student.make_ups { not is_overtaken(studio, student, make_up, today) })
+    and (every make_up in student.make_ups { is_priced(studio, student, make_up) })
     and (every day: Date { charged_make_ups(studio, student, day) <= 1 })
     and (every make_up in student.make_ups {
       not (is_charged(studio, student, make_up)

@@ -89,7 +89,7 @@ pub fn is_canceled_on(studio: Studio, student: Student, day: Date) -> Bool {
   studio.calendar.canceled.has(day) or student.canceled.has(day)
 }
 
-fn lesson_on(studio: Studio, student: Student, terms: Terms, date: Date) -> Lesson {
+pub fn lesson_on(studio: Studio, student: Student, terms: Terms, date: Date) -> Lesson {
   proved require are_agreed(studio, student, date, terms)
   claim succeeds == has_price(studio, student, date)
   claim if succeeds {

@@ -441,25 +441,19 @@ test "a booking needs both of its options, and none of a change's" with scenario
   })
 }
 
-test "a change that would reprice a taught make-up is refused, unless it came first"
+test "a taught make-up keeps its price under a change, unless the change came first"
     with scenarios {
-  refused = failure(
-    1,
-    "the make-up on 2027-01-07 for 2027-02-09 is past, "
-      + "so a change can't alter that lesson without an earlier agreed_on",
-  )
-
+  as_taught = "2027-01-07 Thursday 45 min 40.25 older rate taught make-up for 2027-02-09"
   with_tool(() => {
     taught =
       `"canceled": ["2027-02-09"], "make_ups": [{"date": "2027-01-07", "replaces": "2027-02-09"}]`
     write_student_with(taught)
-    expect run_with("--minutes 30") == refused
-    expect lines_with("--today 2027-01-08 --minutes 30 --from 2027-02-10 --lessons")
-      .has("2027-01-07 Thursday 45 min 40.25 older rate taught make-up for 2027-02-09")
+    expect lines_with("--today 2027-01-08 --minutes 30 --lessons").has(as_taught)
+    expect lines_with("--today 2027-01-08 --minutes 30 --from 2027-02-10 --lessons").has(as_taught)
 
     undated = student_json.replace("[]", `[{"from": "2027-02-01", "minutes": 30}], ` + taught)
     write_file("student", undated)
-    expect run_with("") == refused
+    expect lines_with("--today 2027-01-08 --lessons").has(as_taught)
 
     write_file("student", undated.replace(`"from"`, `"agreed_on": "2027-01-06", "from"`))
     expect lines_with("--today 2027-01-08 --lessons")

@@ -1,12 +1,16 @@
 // Adds a student's make-ups to the regular lessons, once those have been priced.
 import time { Date }
-import ./agreement { charged_make_ups, has_lapsed, has_sound_make_ups, is_canceled_day, is_charged }
+import ./agreement {
+  charged_make_ups, has_lapsed, has_price, has_sound_make_ups, in_effect, in_effect_on,
+  is_canceled_day, is_charged, is_lesson_day, is_overtaken, is_priced,
+}
 import ./lessons {
   Lesson, cover_lesson_days, follow_calendar, is_canceled_on, is_fairly_priced, is_on_agreed_terms,
+  lesson_on,
 }
 import ./student { MakeUp, Student }
 import ./studio { Studio }
-import ./terms { is_enrolled_on }
+import ./terms { is_enrolled_on, lesson_terms_on, with_effective_changes }
 
 pub data Schedule {
   lessons: List<Lesson>,  // By date. A day's regular lesson is first, then its make-ups in order.
@@ -28,11 +32,28 @@ pub spec fn is_lesson_for(lesson: Lesson, make_up: MakeUp) -> Bool {
   lesson.date == make_up.date and lesson.replaces == make_up.replaces
 }
 
-// The lesson makes up one of these regular lessons, and has its length, price and rate.
-pub spec fn has_original_in(lessons: [Lesson], lesson: Lesson) -> Bool {
-  any original in lessons {
+// A regular lesson goes by all the changes, and a make-up by those that were made before it.
+pub spec fn records_for(studio: Studio, student: Student, lesson: Lesson) -> Student {
+  if lesson.replaces is none {
+    in_effect(studio, student)
+  } else {
+    in_effect_on(studio, student, lesson.date)
+  }
+}
+
+// The lesson has the length, price and rate that those changes give it, or the one it replaces.
+pub spec fn is_as_agreed(studio: Studio, student: Student, lesson: Lesson) -> Bool {
+  records = records_for(studio, student, lesson)
+  is_fairly_priced(studio, records, lesson) and is_on_agreed_terms(studio, records, lesson)
+}
+
+// Unless a later change has come between them, a make-up is listed with the lesson that it
+// replaces, at the same length, price and rate.
+pub spec fn matches_original(student: Student, lessons: [Lesson], lesson: Lesson) -> Bool {
+  replaces = lesson.replaces else return true
+  is_overtaken(student, MakeUp { date: lesson.date, replaces }) or any original in lessons {
     original.replaces is none
-      and lesson.replaces == original.date
+      and original.date == replaces
       and lesson.minutes == original.minutes
       and lesson.price == original.price
       and lesson.is_at_older_rate == original.is_at_older_rate
@@ -64,44 +85,91 @@ pub spec fn charges_for(lessons: [Lesson], day: Date) -> Int {
   lessons.count(lesson => lesson.replaces == day and not lesson.is_canceled)
 }
 
-// A make-up has the length, price and rate of the lesson that it replaces. It's none if it lapsed.
-fn lesson_for(studio: Studio, student: Student, regular: [Lesson], make_up: MakeUp) -> Lesson? {
-  proved require are_regular(studio, student, regular)
-  claim (result is none) == has_lapsed(studio, student, make_up)
-  claim if result is some(lesson) {
+// The lesson that a make-up replaces, if the changes made before the make-up give one.
+fn replaced_by(studio: Studio, student: Student, regular: [Lesson], make_up: MakeUp) -> Lesson? {
+  spec records = in_effect_on(studio, student, make_up.date)
+  spec is_given = is_lesson_day(studio, records, make_up.replaces)
+
+  proved require are_regular(studio, in_effect(studio, student), regular)
+  claim succeeds == (not is_given or has_price(studio, records, make_up.replaces))
+  claim if succeeds { (result is not none) == is_given }
+  claim if succeeds and result is some(lesson) {
+    lesson.date == make_up.replaces
+      and lesson.replaces is none
+      and is_fairly_priced(studio, records, lesson)
+      and is_on_agreed_terms(studio, records, lesson)
+      and (is_overtaken(student, make_up) or regular.has(lesson))
+  }
+
+  // Working a lesson out afresh takes a walk through the year, so it's only done if it may differ.
+  MakeUp { date, replaces } = make_up
+  if student.changes.any(change => not change.is_made_by(date) and change.from <= replaces) {
+    earlier = with_effective_changes(studio, student.as_of(date))
+    return lesson_on(studio, earlier, try lesson_terms_on(studio, earlier, replaces), replaces)
+  }
+
+  found = try regular.get(regular.partition_point(lesson => lesson.date < replaces))
+  if found.date == replaces { found } else { none }
+}
+
+// A make-up has the length, price and rate of that lesson. It's none if it lapsed.
+fn lesson_for(
+  studio: Studio,
+  student: Student,
+  effective: Student,
+  regular: [Lesson],
+  make_up: MakeUp,
+) -> Lesson? {
+  proved require identical(effective, in_effect(studio, student))
+  proved require are_regular(studio, effective, regular)
+  claim succeeds == is_priced(studio, student, make_up)
+  claim if succeeds { (result is none) == has_lapsed(studio, student, make_up) }
+  claim if succeeds and result is some(lesson) {
     is_lesson_for(lesson, make_up)
       and lesson.is_canceled == is_canceled_day(studio, student, make_up.date)
-      and has_original_in(regular, lesson)
+      and is_as_agreed(studio, student, lesson)
+      and matches_original(student, regular, lesson)
   }
 
   MakeUp { date, replaces } = make_up
-  if not is_enrolled_on(studio, student, date) { return none }
+  if not is_enrolled_on(studio, effective, date) { return none }
 
-  replaced = try regular.get(regular.partition_point(lesson => lesson.date < replaces))
-  if replaced.date != replaces { return none }
-
+  replaced = try replaced_by(studio, student, regular, make_up)
   Lesson { ..replaced, date, is_canceled: is_canceled_on(studio, student, date), replaces }
 }
 
 pub fn with_make_ups(studio: Studio, student: Student, take regular: List<Lesson>) -> Schedule {
-  proved require are_regular(studio, student, regular) and has_sound_make_ups(studio, student)
-  claim follow_calendar(studio, student, result.lessons)
-  claim cover_lesson_days(studio, student, result.lessons)
-  claim every lesson in result.lessons {
-    is_fairly_priced(studio, student, lesson)
-      and is_on_agreed_terms(studio, student, lesson)
-      and (lesson.replaces is none or has_original_in(result.lessons, lesson))
+  proved require are_regular(studio, in_effect(studio, student), regular)
+  proved require has_sound_make_ups(studio, student)
+  claim succeeds == every make_up in student.make_ups { is_priced(studio, student, make_up) }
+  claim if succeeds { follow_calendar(studio, student, result.lessons) }
+  claim if succeeds {
+    cover_lesson_days(studio, in_effect(studio, student), result.lessons)
   }
 
-  claim account_for_make_ups(studio, student, result.lessons, result.lapsed)
-  claim every day: Date {
-    charges_for(result.lessons, day) == charged_make_ups(studio, student, day)
+  claim if succeeds {
+    every lesson in result.lessons {
+      is_as_agreed(studio, student, lesson) and matches_original(student, result.lessons, lesson)
+    }
   }
 
+  claim if succeeds {
+    account_for_make_ups(studio, student, result.lessons, result.lapsed)
+  }
+
+  claim if succeeds {
+    every day: Date {
+      charges_for(result.lessons, day) == charged_make_ups(studio, student, day)
+    }
+  }
+
+  effective = with_effective_changes(studio, student)
   var made_up = List<Lesson>(), lapsed = List<MakeUp>()
   for at, make_up in student.make_ups {
+    invariant every one in student.make_ups[..at] { is_priced(studio, student, one) }
     invariant every lesson in made_up {
-      has_original_in(regular, lesson)
+      is_as_agreed(studio, student, lesson)
+        and matches_original(student, regular, lesson)
         and lesson.is_canceled == is_canceled_day(studio, student, lesson.date)
         and any one in student.make_ups { is_lesson_for(lesson, one) }
     }
@@ -123,7 +191,7 @@ pub fn with_make_ups(studio: Studio, student: Student, take regular: List<Lesson
       )
     }
 
-    match lesson_for(studio, student, regular, make_up) {
+    match lesson_for(studio, student, effective, regular, make_up) {
       some(lesson) => made_up.push(lesson)
       none => lapsed.push(make_up)
     }

@@ -1,3 +1,4 @@
+import ./lessons { NoPrice }
 import ./refusals { MakeUpFault }
 import ./samples { date, make_up, making_up, sample_student, sample_studio }
 import ./student { Change }
@@ -156,8 +157,8 @@ test "a make-up lapses if it's before the first day, and can't be booked for the
     == 1
 }
 
-test "an early make-up that's still to come follows its lesson, and ends no older rate sooner" {
-  shorter = Change { from: date("2027-02-01"), minutes: 30 }
+test "an early make-up follows a change made before it, and ends no older rate sooner" {
+  shorter = Change { from: date("2027-02-01"), minutes: 30, agreed_on: date("2027-01-08") }
   student = making_up([make_up("2027-01-09", "2027-02-09")], [shorter])
   settlement = settled(student, ChangeKind.all)
   expect made_up(settlement).map(one => (one.minutes, one.price, one.is_at_older_rate))
@@ -181,11 +182,13 @@ test "a change can't reprice or remove an early make-up that's been taught, even
   studio = sample_studio([:earlier_leaving])
   student = making_up([make_up(each("2027-01-07", "2027-01-08"), "2027-02-09")])
   change = each(altering_changes())
-  expect resettle(studio, student, change, date("2027-01-08")) fails :bad_make_up(_, :overtaken)
+  taught = made_up(settled(student))
+  expect taught.size == 1
+    and made_up(resettle(studio, student, change, date("2027-01-08"))) == taught
 
   // It makes no difference if the change is just written down, and has started since.
   today = date(each("2027-01-08", "2027-03-01"))
-  expect settle(studio, student.with_change(change), today) fails :bad_make_up(_, :overtaken)
+  expect made_up(settle(studio, student.with_change(change), today)) == taught
 }
 
 test "an early make-up that wasn't taught stops no change" {
@@ -214,13 +217,18 @@ test "a taught make-up allows any change that leaves its lesson alone" {
 
 test "a lapsed early make-up comes back if the family stays, unless its day has passed" {
   leaves = Change { from: date("2027-01-04"), last_day: date("2027-01-31") }
-  stays = Change { from: date("2027-01-11"), last_day: date("2027-06-04") }
+  stays = Change {
+    from: date("2027-01-11"),
+    last_day: date("2027-06-04"),
+    agreed_on: date("2027-01-08"),
+  }
+
   to_come = making_up([make_up("2027-01-09", "2027-02-09")], [leaves])
   expect settled(to_come).lapsed.size == 1 and settled(to_come.with_change(stays)).fees == 1449
 
   past = making_up([make_up("2027-01-08", "2027-02-09")], [leaves])
   expect settled(past).lapsed.size == 1
-  expect settled(past.with_change(stays)) fails :bad_make_up(_, :overtaken)
+  expect settled(past.with_change(stays)).lapsed == past.make_ups
 }
 
 test "a change that was agreed before a make-up's day applies to it, even once it's taught" {
@@ -233,7 +241,7 @@ test "a change that was agreed before a make-up's day applies to it, even once i
 
   // One that's agreed on the make-up's own day comes after it.
   too_late = student.with_change(Change { ..change, agreed_on: date("2027-01-07") })
-  expect settle(studio, too_late, date("2027-03-01")) fails :bad_make_up(_, :overtaken)
+  expect made_up(settle(studio, too_late, date("2027-03-01"))) == made_up(settled(student))
 }
 
 test "a new change can't get past a taught make-up by saying that it was agreed earlier" {
@@ -244,7 +252,7 @@ test "a new change can't get past a taught make-up by saying that it was agreed 
   )
 }
 
-test "a new change can't undo the one that a taught make-up was booked under" {
+test "undoing the change that a taught make-up was under leaves the make-up as it was" {
   from = date("2027-02-01")
   agreed_on: Date? = each(none, date("2027-01-06"))
   (recorded, undoes, replaces) = each(
@@ -253,7 +261,36 @@ test "a new change can't undo the one that a taught make-up was booked under" {
   )
 
   student = making_up([make_up("2027-01-07", replaces)], [recorded])
-  expect resettle(sample_studio(), student, undoes, date("2027-01-08")) fails :bad_make_up(
-    _, :overtaken,
-  )
+  before = settled(student)
+  after = resettle(sample_studio(), student, undoes, date("2027-01-08"))
+  expect made_up(after) == made_up(before) and after.lapsed == before.lapsed
+}
+
+test "a make-up goes by a change made before it, even one that restates a later-made change" {
+  undated = Change { from: date("2027-02-01"), minutes: 30 }
+  dated = Change { from: date("2027-02-08"), minutes: 30, agreed_on: date("2027-01-08") }
+  student = making_up([make_up("2027-01-16", "2027-02-09")], [undated, dated])
+  expect made_up(settled(student)).map(one => one.minutes) == [30]
+}
+
+test "a make-up that outlived its lesson still stops a second from being charged" {
+  moves = Change { from: date("2027-01-11"), weekday: :thursday }
+  first = make_up("2027-01-07", "2027-02-09")
+  expect settled(
+    making_up([first, make_up("2027-01-09", "2027-02-09")], [moves])
+  ) fails :bad_make_up(_, :charged_twice)
+
+  late = make_up("2027-02-13", "2027-02-09")
+  expect settled(making_up([first, late], [moves])).lapsed == [late]
+}
+
+test "a make-up needs a price for its own length, and for no other that was called off" {
+  from = date("2027-02-01")
+  asks = Change { from, minutes: 90, agreed_on: date("2027-01-06") }
+  undoes = Change { from, minutes: 45, agreed_on: date("2027-01-08") }
+  early = [make_up("2027-01-07", "2027-02-09")]
+  expect settled(making_up(early, [asks, undoes])) fails NoPrice { minutes: 90, .. }
+
+  back = Change { ..undoes, from: date("2027-02-08"), agreed_on: asks.agreed_on }
+  expect made_up(settled(making_up(early, [asks, back, undoes]))).map(one => one.minutes) == [45]
 }

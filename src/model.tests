@@ -78,15 +78,17 @@ fn Diary.cancellations(self) -> List<Int> { @canceled_for_all + @canceled }
 
 data Slot { day: Int, quarters: Int, is_older: Bool, is_canceled: Bool, replaces: Int? = none }
 
-// The year's lessons, and how things stand at its end.
-data Schedule {
-  slots: List<Slot>,
-  lapsed: List<Extra>,
+// The year's regular lessons, and how things stand at its end.
+data Timetable {
+  regular: List<Slot>,
+  enrolled: List<Int>,  // The days of the student's stay.
   weekday: Weekday,
   quarters: Int,
   last_day: Int,
   older_rate: OlderRate,
 }
+
+data Schedule { slots: List<Slot>, lapsed: List<Extra> }
 
 type Problem = refusal(Refusal) | no_price(NoPrice)
 type Outcome = settled(Settlement) | refused(Problem)
@@ -139,7 +141,7 @@ fn model_settings(diary: Diary) -> Settings {
   settings
 }
 
-fn model_schedule(diary: Diary) -> Schedule {
+fn model_timetable(diary: Diary) -> Timetable {
   year = diary.year
   settings = model_settings(diary)
   var weekday = year.weekday, quarters: Int = year.quarters
@@ -182,14 +184,26 @@ fn model_schedule(diary: Diary) -> Schedule {
     if (year.first_day else 0) <= day <= last_day { enrolled.push(day) }
   }
 
-  // A make-up can come before its lesson, so these take a second walk through the year.
+  Timetable { regular, enrolled, weekday, quarters, last_day, older_rate }
+}
+
+// Each make-up is looked up in the timetable that the diary gave on its own day.
+fn model_schedule(diary: Diary) -> Schedule {
+  timetable = model_timetable(diary)
+  var then = diary, regular_then = timetable.regular
   var slots = List<Slot>(), lapsed = List<Extra>()
   for day in 0..=final_day {
     is_canceled = diary.cancellations().has(day)
-    slots += regular.filter(slot => slot.day == day)
+    slots += timetable.regular.filter(slot => slot.day == day)
     for extra in diary.extras.filter(one => one.day == day).sorted_by(one => one.replaces) {
-      if enrolled.has(day)
-          and regular.first_where(slot => slot.day == extra.replaces) is some(lost) {
+      history = diary.history.filter(one => one.from <= day or (one.made else day) < day)
+      if history != then.history {
+        then.history = history
+        regular_then = model_timetable(then).regular
+      }
+
+      if timetable.enrolled.has(day)
+          and regular_then.first_where(slot => slot.day == extra.replaces) is some(lost) {
         slots.push(Slot { ..lost, day, is_canceled, replaces: extra.replaces })
       } else {
         lapsed.push(extra)
@@ -197,7 +211,7 @@ fn model_schedule(diary: Diary) -> Schedule {
     }
   }
 
-  Schedule { slots, lapsed, weekday, quarters, last_day, older_rate }
+  Schedule { slots, lapsed }
 }
 
 // Deals the balance out a cent at a time.
@@ -217,7 +231,8 @@ fn tally_of(slots: [Slot]) -> Tally {
 }
 
 fn model_settlement(diary: Diary, today: Int) -> Settlement {
-  Schedule { slots, lapsed, weekday, quarters, last_day, older_rate } = model_schedule(diary)
+  Timetable { weekday, quarters, last_day, older_rate, .. } = model_timetable(diary)
+  Schedule { slots, lapsed } = model_schedule(diary)
   charged = slots.filter(slot => not slot.is_canceled)
   fees = charged.sum(cents_of)
   paid = diary.payments.sum(((_, cents)) => Int(cents))
@@ -277,44 +292,22 @@ fn model_problems(diary: Diary, today: Int) -> List<Problem> {
     }
   }
 
-  for Slot { day, quarters, is_older, .. } in slots {
+  for Slot { day, quarters, is_older, replaces, .. } in slots {
     if current_lengths.has(quarters) or (is_older and older_lengths.has(quarters)) { continue }
-    missing = NoPrice { date: date_of(day), minutes: quarters * 15, is_at_older_rate: is_older }
+    missing = NoPrice {
+      date: date_of(replaces else day),
+      minutes: quarters * 15,
+      is_at_older_rate: is_older,
+    }
+
     problems.push(:no_price(missing))
   }
 
-  problems + model_make_up_problems(diary, slots) + model_overtaken(diary, slots, today)
+  problems + model_make_up_problems(diary, slots)
 }
 
 fn problem_with(extra: Extra, fault: MakeUpFault) -> Problem {
   :refusal(:bad_make_up(make_up_of(extra), fault))
-}
-
-// How this make-up is charged, if it is.
-fn charge_for(extra: Extra, slots: [Slot]) -> Slot? {
-  slots.first_where(
-    one => one.day == extra.day and one.replaces == extra.replaces and not one.is_canceled
-  )
-}
-
-// Each make-up whose day has come has to be charged just as the diary had it on that day.
-fn model_overtaken(diary: Diary, slots: [Slot], today: Int) -> List<Problem> {
-  var problems = List<Problem>(), then = Diary { ..diary, history: [] }
-  var slots_then = model_schedule(then).slots
-  for extra in diary.extras.filter(one => one.day <= today).sorted_by(one => one.day) {
-    day = extra.day
-    history = diary.history.filter(one => one.from <= day or (one.made else day) < day)
-    if history != then.history {
-      then.history = history
-      slots_then = model_schedule(then).slots
-    }
-
-    if charge_for(extra, slots) != charge_for(extra, slots_then) {
-      problems.push(problem_with(extra, :overtaken))
-    }
-  }
-
-  problems
 }
 
 fn model_make_up_problems(diary: Diary, slots: [Slot]) -> List<Problem> {
@@ -523,7 +516,6 @@ fn expect_year_as_modeled(year: Year, steps: [Step]) {
 
         outcome = outcome_of(diary, :resettle(agreed), today)
         objections = model_objections(diary, agreed, today)
-          + model_overtaken(diary, model_schedule(diary).slots, today)
         expect_as_modeled(outcome, next, today, objections + model_problems(next, today))
         if outcome is :settled(after) {
           expect after.taught == model_settlement(diary, today).taught

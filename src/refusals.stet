@@ -2,14 +2,14 @@
 import time { Date }
 import ./agreement {
   can_add, has_sound_dates, has_sound_make_ups, is_after_leaving, is_canceled_day, is_enrolled,
-  is_overtaken, is_sound_calendar,
+  is_sound_calendar,
 }
 import ./calendar { Calendar, weekday_of }
 import ./lessons { Lesson, is_canceled_on }
 import ./make_ups { charges_for }
 import ./student { Change, MakeUp, Student }
 import ./studio { Studio }
-import ./terms { is_enrolled_on, length_and_rate_on, with_effective_changes }
+import ./terms { with_effective_changes }
 
 pub type Refusal =
   | backdated_change(from: Date)
@@ -30,7 +30,6 @@ pub table MakeUpFault | reason: Literal {
   outside_year        | "isn't within the studio's year"
   on_closed_day       | "is on a day when the studio is closed"
   charged_twice       | "would be the second that's charged for that lesson"
-  overtaken           | "is past, so a change can't alter that lesson without an earlier agreed_on"
   backdated           | "has to be booked for a day after today"
   on_canceled_day     | "can't be booked, since that day is canceled"
   would_lapse         | "would lapse, since it's outside the enrollment or replaces no lesson"
@@ -127,30 +126,6 @@ pub fn check_make_ups(studio: Studio, student: Student) {
   for make_up in student.make_ups {
     if fault_of(studio, student, make_up) is some(fault) {
       fail Refusal.bad_make_up(make_up, fault)
-    }
-  }
-}
-
-fn has_been_overtaken(studio: Studio, student: Student, make_up: MakeUp, today: Date) -> Bool {
-  claim result == is_overtaken(studio, student, make_up, today)
-
-  MakeUp { date, replaces } = make_up
-  date <= today
-    and student.changes.any(change => not change.is_made_by(date) and change.from <= replaces)
-    and not is_canceled_on(studio, student, date)
-    and is_enrolled_on(studio, with_effective_changes(studio, student), date)
-    and length_and_rate_on(studio, with_effective_changes(studio, student), replaces)
-      != length_and_rate_on(studio, with_effective_changes(studio, student.as_of(date)), replaces)
-}
-
-// A make-up has the price of the lesson that it replaces, so an early one that's been taught would
-// be repriced or lapse if that lesson changed. One that had lapsed would be charged as if taught.
-pub fn check_past_make_ups(studio: Studio, student: Student, today: Date) {
-  claim fails == any make_up in student.make_ups { is_overtaken(studio, student, make_up, today) }
-
-  for make_up in student.make_ups {
-    if has_been_overtaken(studio, student, make_up, today) {
-      fail Refusal.bad_make_up(make_up, :overtaken)
     }
   }
 }

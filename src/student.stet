@@ -11,7 +11,7 @@ pub data Change {
   weekday: Weekday? = none,
   minutes: Minutes? = none,
   last_day: Date? = none,
-  agreed_on: Date? = none,  // Only needed to show that the change came before an early make-up.
+  agreed_on: Date? = none,  // With none, the change counts as made just before it starts.
 } where weekday is not none or minutes is not none or last_day is not none, "changes nothing"
 
 // A change that's agreed on a day comes after that day's lessons.

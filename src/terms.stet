@@ -255,13 +255,10 @@ pub fn terms_on(studio: Studio, student: Student, past: Past, day: Date) -> Term
   Terms { ..terms, older_rate: older_rate_under(studio, student, past, terms, day) }
 }
 
-// The length of this day's regular lesson, if there is one, and whether it's at the older rate.
-pub fn length_and_rate_on(studio: Studio, student: Student, date: Date) -> (Minutes, Bool)? {
+// The terms of this day's regular lesson, if there is one.
+pub fn lesson_terms_on(studio: Studio, student: Student, date: Date) -> Terms? {
   claim (result is not none) == is_lesson_day(studio, student, date)
-  claim if result is some((minutes, is_at_older_rate)) {
-    minutes == minutes_after(student, history_by(student, date))
-      and is_at_older_rate == keeps_older_rate(studio, student, date)
-  }
+  claim if result is some(terms) { are_agreed(studio, student, date, terms) }
 
   days = studio.calendar.year.first.through(date)
   enrolled = opening_terms(studio, student)
@@ -275,7 +272,5 @@ pub fn length_and_rate_on(studio: Studio, student: Student, date: Date) -> (Minu
   }
 
   terms = past.day_before
-  if not has_lesson(studio, student, terms, date) { return none }
-
-  (terms.minutes, terms.older_rate is :kept)
+  if has_lesson(studio, student, terms, date) { terms } else { none }
 }

@@ -5,8 +5,8 @@ import time { Date }
 import ./agreement {
   can_add, can_settle, charged_make_ups, eve_of, has_lapsed, has_lesson_between, has_sound_make_ups,
   history_by, in_effect, is_charged, is_lesson_day, is_named, is_of_kind, is_still_due,
-  keeps_older_rate, is_made_after, is_overtaken, is_within_stay, is_canceled_day, have_same_lesson,
-  records_on, last_day_after, last_lesson_before, minutes_after, number_of, weekday_after,
+  keeps_older_rate, is_made_after, in_effect_on, is_within_stay, is_canceled_day, records_on,
+  last_day_after, last_lesson_before, minutes_after, number_of, weekday_after,
 }
 import ./calendar { Calendar }
 import ./installments { Plan, are_level, plan_for }
@@ -15,7 +15,8 @@ import ./lessons {
   may_follow, recount,
 }
 import ./make_ups {
-  Schedule, account_for_make_ups, charges_for, has_original_in, is_lesson_for, with_make_ups,
+  Schedule, account_for_make_ups, charges_for, is_as_agreed, is_lesson_for, matches_original,
+  records_for, with_make_ups,
 }
 import ./money { Money }
 import ./refusals { Refusal }
@@ -126,13 +127,13 @@ spec fn is_payable(settlement: Settlement, year_end: Date, today: Date) -> Bool 
   }
 }
 
-// The days with lessons, each one's terms and the terms for the statement follow from the records
-// and the policy.
+// The days with lessons, each one's terms and price, and the terms for the statement follow from
+// the records and the policy.
 spec fn follows_agreement(studio: Studio, student: Student, settlement: Settlement) -> Bool {
   effective = in_effect(studio, student)
   are_agreed(studio, effective, studio.calendar.year.last, settlement.terms)
     and cover_lesson_days(studio, effective, settlement.lessons)
-    and every lesson in settlement.lessons { is_on_agreed_terms(studio, effective, lesson) }
+    and every lesson in settlement.lessons { is_as_agreed(studio, student, lesson) }
 }
 
 // A weekday or a length only costs a family its older rate on the day of a regular lesson that
@@ -169,12 +170,11 @@ spec fn is_never_dearer(studio: Studio, student: Student, lessons: [Lesson]) -> 
   }
 }
 
-// Just the make-ups that haven't lapsed are listed, each on the terms of the lesson it replaces.
+// Just the make-ups that haven't lapsed are listed, each like its lesson unless a later change has
+// come between them.
 spec fn follows_make_ups(studio: Studio, student: Student, settlement: Settlement) -> Bool {
   account_for_make_ups(studio, student, settlement.lessons, settlement.lapsed)
-    and every lesson in settlement.lessons {
-      lesson.replaces is none or has_original_in(settlement.lessons, lesson)
-    }
+    and every lesson in settlement.lessons { matches_original(student, settlement.lessons, lesson) }
 }
 
 // What the family is charged for this day's regular lesson and all of its make-ups, in cents.
@@ -186,12 +186,11 @@ spec fn is_charge_for(lesson: Lesson, day: Date) -> Bool {
   not lesson.is_canceled and (lesson.replaces else lesson.date) == day
 }
 
-// A regular lesson and all its make-ups together cost either nothing or exactly that lesson's
-// price.
+// A regular lesson and all its make-ups together cost either nothing, or exactly the price of the
+// one of them that's charged.
 spec fn is_paid_for_once(lessons: [Lesson]) -> Bool {
   every lesson in lessons {
-    cost = cost_of(lessons, lesson.date)
-    lesson.replaces is not none or cost == lesson.price.units or (lesson.is_canceled and cost == 0)
+    lesson.is_canceled or cost_of(lessons, lesson.replaces else lesson.date) == lesson.price.units
   }
 }
 
@@ -203,10 +202,6 @@ pub fn settle(studio: Studio, student: Student, today: Date) -> Settlement {
   claim if succeeds { follow_calendar(studio, student, result.lessons) }
   claim if succeeds { is_payable(result, studio.calendar.year.last, today) }
   claim if succeeds { is_spread(studio, result.plan, result.terms.last_day, today) }
-  claim if succeeds {
-    every lesson in result.lessons { is_fairly_priced(studio, student, lesson) }
-  }
-
   claim if succeeds { follows_agreement(studio, student, result) }
   claim if succeeds { has_lesson_to_blame(student, result) } by {
     ending_has_its_lesson(studio, student, result)
@@ -222,10 +217,9 @@ pub fn settle(studio: Studio, student: Student, today: Date) -> Settlement {
   refusals.check_enrollment(studio.calendar, student)
   refusals.check_make_ups(studio, student)
   refusals.check_dates(studio.calendar, student, today)
-  refusals.check_past_make_ups(studio, student, today)
   effective = with_effective_changes(studio, student)
   Recount { lessons: regular, terms } = recount(studio, effective)
-  Schedule { lessons, lapsed } = with_make_ups(studio, effective, regular)
+  Schedule { lessons, lapsed } = with_make_ups(studio, student, regular)
   refusals.check_made_up_once(lessons)
   proof charged_days_are_listed(studio, student, lessons, lapsed)
   refusals.check_leaving_dates(effective.changes, lessons)
@@ -258,19 +252,12 @@ pub fn settle(studio: Studio, student: Student, today: Date) -> Settlement {
 pub fn resettle(studio: Studio, student: Student, change: Change, today: Date) -> Settlement {
   claim succeeds
     == (can_add(studio, student, change, today)
-      and can_settle(studio, student.with_change(change), today)
-      and every make_up in student.make_ups { not is_overtaken(studio, student, make_up, today) })
+      and can_settle(studio, student.with_change(change), today))
   claim if succeeds { adds_up(result, student.payments) }
   claim if succeeds { is_itemized(result, today) }
   claim if succeeds { follow_calendar(studio, student, result.lessons) }
   claim if succeeds { is_payable(result, studio.calendar.year.last, today) }
   claim if succeeds { is_spread(studio, result.plan, result.terms.last_day, today) }
-  claim if succeeds {
-    every lesson in result.lessons {
-      is_fairly_priced(studio, student.with_change(change), lesson)
-    }
-  }
-
   claim if succeeds {
     follows_agreement(studio, student.with_change(change), result)
   }
@@ -284,11 +271,7 @@ pub fn resettle(studio: Studio, student: Student, change: Change, today: Date) -
   claim if succeeds { is_paid_for_once(result.lessons) }
 
   refusals.check_new_change(studio, student, change, today)
-  settlement = settle(studio, student.with_change(change), today)
-
-  // A make-up may have been taught on the terms of a recorded change that this one would undo.
-  refusals.check_past_make_ups(studio, student, today)
-  settlement
+  settle(studio, student.with_change(change), today)
 }
 
 // Settles the year with one more make-up, which has to be after today, and neither canceled nor
@@ -318,14 +301,13 @@ pub fn book_make_up(studio: Studio, student: Student, make_up: MakeUp, today: Da
   settlement
 }
 
-// The lesson has been taught, or else it's before `from`, and so is any lesson that it makes up.
+// The lesson's day has come, or else it's before `from`, and so is any lesson that it makes up.
 spec fn is_out_of_reach(lesson: Lesson, today: Date, from: Date) -> Bool {
-  (lesson.date <= today and not lesson.is_canceled)
-    or (lesson.date < from and (lesson.replaces else lesson.date) < from)
+  lesson.date <= today or (lesson.date < from and (lesson.replaces else lesson.date) < from)
 }
 
 // A change neither reprices, adds nor removes a lesson up to today, or up to the day it starts. The
-// exception is an early make-up that hasn't been taught, which follows the lesson that it replaces.
+// exception is an early make-up that's still to come, which goes by a change made before it.
 pub proof fn taught_lessons_are_kept(
   studio: Studio,
   student: Student,
@@ -350,27 +332,12 @@ pub proof fn taught_lessons_are_kept(
             after.lessons.has(lesson) == before.lessons.has(lesson)
           }
         } by {
-          spec day = max(lesson.date, lesson.replaces else lesson.date)
-          if day < change.from {
-            if before.lessons.has(lesson) {
-              lesson_is_kept(studio, student, day, studio, changed, lesson, before, after)
-            }
+          if before.lessons.has(lesson) {
+            lesson_is_kept(studio, student, today, studio, changed, lesson, before, after)
+          }
 
-            if after.lessons.has(lesson) {
-              lesson_is_kept(studio, changed, day, studio, student, lesson, after, before)
-            }
-          } else {
-            if before.lessons.has(lesson) {
-              early_make_up_is_kept(
-                studio, student, today, studio, changed, today, lesson, before, after,
-              )
-            }
-
-            if after.lessons.has(lesson) {
-              early_make_up_is_kept(
-                studio, changed, today, studio, student, today, lesson, after, before,
-              )
-            }
+          if after.lessons.has(lesson) {
+            lesson_is_kept(studio, changed, today, studio, student, lesson, after, before)
           }
         }
       }
@@ -415,28 +382,6 @@ spec fn has_no_backdating(student: Student, later: Student, today: Date) -> Bool
     == student.changes.filter(change => not is_made_after(change, today))
 }
 
-// The lesson is a make-up for one that's after `today`.
-spec fn is_taught_ahead(lesson: Lesson, today: Date) -> Bool {
-  lesson.replaces is some(replaced) and today < replaced
-}
-
-// The lesson is dated `today` or earlier. If it makes up one that's still to come, then it's also
-// taught, and not canceled, both today and as the later records stand on `later_day`.
-spec fn stays_past(
-  lesson: Lesson,
-  today: Date,
-  later_studio: Studio,
-  later: Student,
-  later_day: Date,
-) -> Bool {
-  lesson.date <= today
-    and if is_taught_ahead(lesson, today) {
-      not lesson.is_canceled
-        and not is_canceled_day(later_studio, later, lesson.date)
-        and lesson.date <= later_day
-    }
-}
-
 // A lesson that one statement shows as taught has the same length and price on every later one.
 // That goes for a make-up too, even an early one, so long as its entry isn't taken out.
 pub proof fn taught_lessons_keep_their_price(
@@ -456,9 +401,7 @@ pub proof fn taught_lessons_keep_their_price(
   claim if settle(studio, student, today) returns before {
     if settle(later_studio, later_student, later_day) returns after {
       every taught in before.lessons {
-        if stays_past(taught, today, later_studio, later_student, later_day) {
-          is_listed_alike(taught, after.lessons)
-        }
+        if taught.date <= today { is_listed_alike(taught, after.lessons) }
       }
     }
   }
@@ -466,17 +409,9 @@ pub proof fn taught_lessons_keep_their_price(
   if settle(studio, student, today) returns before {
     if settle(later_studio, later_student, later_day) returns after {
       prove every taught in before.lessons {
-        if stays_past(taught, today, later_studio, later_student, later_day) {
-          is_listed_alike(taught, after.lessons)
-        }
+        if taught.date <= today { is_listed_alike(taught, after.lessons) }
       } by {
-        if is_taught_ahead(taught, today) {
-          early_make_up_is_kept(
-            studio, student, today, later_studio, later_student, later_day, taught, before, after,
-          )
-        } else {
-          lesson_is_kept(studio, student, today, later_studio, later_student, taught, before, after)
-        }
+        lesson_is_kept(studio, student, today, later_studio, later_student, taught, before, after)
       }
     }
   }

@@ -47,7 +47,7 @@ expect_line 'Make-up lessons               25       25,000,000,000.00'
 expect_line 'Fees for the year         521775  521,775,000,000,000.00'
 expect_line '9999-12-31  Friday  30 min  1,000,000,000.00  current rate  to come   make-up for 9600-01-03'
 
-# The last Monday is made up on the first day. A change between them mustn't alter that lesson.
+# The last Monday is made up on the first day. It's still charged once that lesson has gone.
 cat > ahead.json <<'END'
 {"weekday": "monday", "minutes": 30, "canceled": ["9999-12-27"],
  "make_ups": [{"date": "0000-01-01", "replaces": "9999-12-27"}]}
@@ -55,10 +55,9 @@ END
 "$PROGRAM" studio.json ahead.json --today 0000-01-01 --last-day 9999-12-27 > out
 expect_line '  taught                       1        1,000,000,000.00'
 expect_line 'Fees for the year         521775  521,775,000,000,000.00'
-status=0
-"$PROGRAM" studio.json ahead.json --today 0000-01-01 --last-day 9999-12-26 2> out || status=$?
-[ "$status" = 1 ] || { echo "expected exit code 1, but got $status:"; cat out; exit 1; }
-expect_line "tuition: the make-up on 0000-01-01 for 9999-12-27 is past, so a change can't alter that lesson without an earlier agreed_on"
+"$PROGRAM" studio.json ahead.json --today 0000-01-01 --last-day 9999-12-26 > out
+expect_line 'Canceled by the teacher        0                    0.00'
+expect_line 'Fees for the year         521775  521,775,000,000,000.00'
 
 # Today is the local date. These two zones never share one, so UTC can't pass for both.
 for zone in EAST-14 WEST+12; do

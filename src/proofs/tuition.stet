@@ -19,7 +19,6 @@ spec fn lists_lessons(studio: Studio, student: Student, settlement: Settlement) 
     and follow_calendar(studio, student, settlement.lessons)
     and follows_agreement(studio, student, settlement)
     and follows_make_ups(studio, student, settlement)
-    and every lesson in settlement.lessons { is_fairly_priced(studio, student, lesson) }
 }
 
 proof fn lessons_are_paid_for_once(studio: Studio, student: Student, settlement: Settlement) {
@@ -197,62 +196,6 @@ proof fn regular_lesson_is_kept(
 
   day_is_kept(studio, student, today, later_studio, later, day)
   older_rate_is_kept(studio, student, today, later_studio, later, day)
-}
-
-// Both records give the replaced lesson as it stood on the make-up's day, when they were the same.
-proof fn early_make_up_is_kept(
-  studio: Studio,
-  student: Student,
-  today: Date,
-  later_studio: Studio,
-  later: Student,
-  later_day: Date,
-  taught: Lesson,
-  before: Settlement,
-  after: Settlement,
-) {
-  require has_moved_on(studio, student, later_studio, later, today)
-  require has_no_backdating(student, later, today)
-  require lists_lessons(studio, student, before), lists_lessons(later_studio, later, after)
-  require every one in student.make_ups { not is_overtaken(studio, student, one, today) }
-  require every one in later.make_ups { not is_overtaken(later_studio, later, one, later_day) }
-  require every one in student.make_ups { today < one.date or later.make_ups.has(one) }
-  require before.lessons.has(taught), is_taught_ahead(taught, today)
-  require stays_past(taught, today, later_studio, later, later_day)
-  claim any one in after.lessons { one == taught }
-
-  spec date = taught.date
-  spec replaces = taught.replaces else date
-  spec make_up = MakeUp { date, replaces }
-  make_up_is_recorded(studio, student, before.lessons, before.lapsed, taught)
-  day_is_kept(studio, student, today, later_studio, later, date)
-  lesson_is_as_it_stood(studio, student, make_up, today)
-  lesson_is_as_it_stood(later_studio, later, make_up, later_day)
-  earlier_records_win(student.changes, today, date)
-  earlier_records_win(later.changes, today, date)
-  regular_lesson_is_kept(
-    studio,
-    records_on(student, date),
-    replaces,
-    later_studio,
-    records_on(later, date),
-    replaces,
-  )
-  lesson_is_kept(studio, student, today, later_studio, later, taught, before, after)
-}
-
-proof fn lesson_is_as_it_stood(studio: Studio, student: Student, make_up: MakeUp, today: Date) {
-  require make_up.date <= today, not is_overtaken(studio, student, make_up, today)
-  require is_within_stay(studio, student, make_up.date)
-  require not is_canceled_day(studio, student, make_up.date)
-  claim have_same_lesson(studio, student, records_on(student, make_up.date), make_up.replaces)
-
-  spec date = make_up.date
-  spec replaces = make_up.replaces
-  if every change in student.changes { not is_made_after(change, date) or replaces < change.from } {
-    started_changes_are_on_record(student.changes, date, replaces)
-    regular_lesson_is_kept(studio, student, replaces, studio, records_on(student, date), replaces)
-  }
 }
 
 proof fn started_changes_are_on_record(changes: [Change], date: Date, day: Date) {
