@@ -6,13 +6,11 @@ import ./money { Price }
 import ./student { Change, MakeUp, Student }
 import ./studio { Billing, ChangeKind, Minutes, Rate, Studio }
 
-// What's left of an entry once a later one is listed, which wipes the terms that it names if both
-// have the same start.
+// What's left of an entry once a later one with the same start has wiped the terms that it names.
 pub spec fn left_by(later: Change, entry: Change) -> Change? {
-  is_spared = entry.from != later.from
-  weekday = if is_spared or later.weekday is none { entry.weekday } else { none }
-  minutes = if is_spared or later.minutes is none { entry.minutes } else { none }
-  last_day = if is_spared or later.last_day is none { entry.last_day } else { none }
+  weekday = if later.weekday is none { entry.weekday } else { none }
+  minutes = if later.minutes is none { entry.minutes } else { none }
+  last_day = if later.last_day is none { entry.last_day } else { none }
   if weekday is none and minutes is none and last_day is none { return none }
 
   Change { ..entry, weekday, minutes, last_day }
@@ -30,9 +28,19 @@ pub spec fn set_by(studio: Studio, student: Student, history: [Change], entry: C
   Change { ..entry, weekday, minutes, last_day }
 }
 
-// The changes that start before this day, oldest first.
-pub spec fn history_before(changes: [Change], day: Date) -> [Change] {
-  changes.filter(change => change.from < day).sorted_by(change => change.from)
+// The changes that are in effect once one more entry is listed. Both lists go by their starts.
+pub spec fn with_entry(
+  studio: Studio,
+  student: Student,
+  changes: [Change],
+  entry: Change,
+) -> [Change] {
+  before = changes.filter(change => change.from < entry.from)
+  left =
+    changes.filter(change => change.from == entry.from).filter_map(change => left_by(entry, change))
+  after = changes.filter(change => entry.from < change.from)
+  added = set_by(studio, student, before, entry) else return before + left + after
+  before + left + [added] + after
 }
 
 // What these entries set, once each has been read against those listed before it.
@@ -40,10 +48,7 @@ pub spec fn effective_changes(studio: Studio, student: Student, listed: [Change]
   claim result.size <= listed.size
 
   latest = listed.last() else return []
-  earlier = effective_changes(studio, student, listed[..listed.size - 1])
-  left = earlier.filter_map(entry => left_by(latest, entry))
-  added = set_by(studio, student, history_before(earlier, latest.from), latest) else return left
-  left + [added]
+  with_entry(studio, student, effective_changes(studio, student, listed[..listed.size - 1]), latest)
 }
 
 // The records with just those changes. The definitions of terms, lesson days and rates below take

@@ -138,14 +138,17 @@ fn lesson_for(
   Lesson { ..replaced, date, is_canceled: is_canceled_on(studio, student, date), replaces }
 }
 
-pub fn with_make_ups(studio: Studio, student: Student, take regular: List<Lesson>) -> Schedule {
-  proved require are_regular(studio, in_effect(studio, student), regular)
-  proved require has_sound_make_ups(studio, student)
+pub fn with_make_ups(
+  studio: Studio,
+  student: Student,
+  effective: Student,
+  take regular: List<Lesson>,
+) -> Schedule {
+  proved require identical(effective, in_effect(studio, student))
+  proved require are_regular(studio, effective, regular) and has_sound_make_ups(studio, student)
   claim succeeds == every make_up in student.make_ups { is_priced(studio, student, make_up) }
   claim if succeeds { follow_calendar(studio, student, result.lessons) }
-  claim if succeeds {
-    cover_lesson_days(studio, in_effect(studio, student), result.lessons)
-  }
+  claim if succeeds { cover_lesson_days(studio, effective, result.lessons) }
 
   claim if succeeds {
     every lesson in result.lessons {
@@ -163,7 +166,6 @@ pub fn with_make_ups(studio: Studio, student: Student, take regular: List<Lesson
     }
   }
 
-  effective = with_effective_changes(studio, student)
   var made_up = List<Lesson>(), lapsed = List<MakeUp>()
   for at, make_up in student.make_ups {
     invariant every one in student.make_ups[..at] { is_priced(studio, student, one) }

@@ -80,10 +80,8 @@ fn part_of(change: Change, has_weekday: Bool, has_minutes: Bool, has_last_day: B
   Change { ..change, weekday, minutes, last_day }
 }
 
-// An entry takes each term that it names away from those listed before it with the same start.
+// An entry takes each term that it names away from one that's listed before it with the same start.
 fn remainder_of(earlier: Change, entry: Change) -> Change? {
-  if earlier.from != entry.from { return earlier }
-
   part_of(earlier, entry.weekday is none, entry.minutes is none, entry.last_day is none)
 }
 
@@ -103,14 +101,18 @@ fn new_part_of(studio: Studio, before: Terms, entry: Change) -> Change? {
 pub fn with_effective_changes(studio: Studio, student: Student) -> Student {
   claim identical(result, in_effect(studio, student))
 
-  var changes = List<Change>()
+  var changes = List<Change>()  // In order of their starts.
   for at, entry in student.changes {
     invariant changes == effective_changes(studio, student, student.changes[..at])
 
-    started = changes.filter(change => change.from < entry.from).sorted_by(change => change.from)
-    before = terms_after(studio, student, started)
-    changes = changes.filter_map(earlier => remainder_of(earlier, entry))
-    if new_part_of(studio, before, entry) is some(change) { changes.push(change) }
+    var next = changes.filter(change => change.from < entry.from)
+    before = terms_after(studio, student, next)
+    alongside = changes.filter(change => change.from == entry.from)
+    next += alongside.filter_map(earlier => remainder_of(earlier, entry))
+    if new_part_of(studio, before, entry) is some(change) { next.push(change) }
+
+    next += changes.filter(change => change.from > entry.from)
+    changes = next
   }
 
   Student { ..student, changes }

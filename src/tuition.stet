@@ -219,7 +219,7 @@ pub fn settle(studio: Studio, student: Student, today: Date) -> Settlement {
   refusals.check_dates(studio.calendar, student, today)
   effective = with_effective_changes(studio, student)
   Recount { lessons: regular, terms } = recount(studio, effective)
-  Schedule { lessons, lapsed } = with_make_ups(studio, student, regular)
+  Schedule { lessons, lapsed } = with_make_ups(studio, student, effective, regular)
   refusals.check_made_up_once(lessons)
   proof charged_days_are_listed(studio, student, lessons, lapsed)
   refusals.check_leaving_dates(effective.changes, lessons)
