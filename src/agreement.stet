@@ -35,6 +35,13 @@ pub spec fn with_entry(
   changes: [Change],
   entry: Change,
 ) -> [Change] {
+  claim result.size <= changes.size + 1 by {
+    prove changes.count(change => change.from < entry.from)
+        + changes.count(change => change.from == entry.from)
+        + changes.count(change => entry.from < change.from)
+      == changes.size
+  }
+
   before = changes.filter(change => change.from < entry.from)
   left =
     changes.filter(change => change.from == entry.from).filter_map(change => left_by(entry, change))
@@ -45,6 +52,8 @@ pub spec fn with_entry(
 
 // What these entries set, once each has been read against those listed before it.
 pub spec fn effective_changes(studio: Studio, student: Student, listed: [Change]) -> [Change] {
+  opaque
+
   claim result.size <= listed.size
 
   latest = listed.last() else return []
@@ -376,4 +385,28 @@ pub spec fn can_add(studio: Studio, student: Student, change: Change, today: Dat
     and (change.last_day is none or every recorded in in_effect(studio, student).changes {
       recorded.last_day is none or recorded.from <= change.from
     })
+}
+
+// The records have moved on since `today`, by any payments, cancellations and make-ups, and any
+// changes that start after it. The rates, the policy, the closures and the enrollment are as they
+// were.
+pub spec fn has_moved_on(
+  studio: Studio,
+  student: Student,
+  later_studio: Studio,
+  later_student: Student,
+  today: Date,
+) -> Bool {
+  calendar = Calendar { ..studio.calendar, canceled: later_studio.calendar.canceled }
+  Student { canceled, payments, changes, make_ups, .. } = later_student
+  identical(later_studio, Studio { ..studio, calendar })
+    and identical(later_student, Student { ..student, canceled, payments, changes, make_ups })
+    and changes.filter(change => change.from <= today)
+      == student.changes.filter(change => change.from <= today)
+}
+
+// None of the changes that were added says that it was agreed before `today`.
+pub spec fn has_no_backdating(student: Student, later: Student, today: Date) -> Bool {
+  later.changes.filter(change => not is_made_after(change, today))
+    == student.changes.filter(change => not is_made_after(change, today))
 }

@@ -10,7 +10,7 @@ import ./lessons {
 }
 import ./student { MakeUp, Student }
 import ./studio { Studio }
-import ./terms { is_enrolled_on, lesson_terms_on, with_effective_changes }
+import ./terms { is_enrolled_on, lesson_is_as_it_stood, lesson_terms_on, with_effective_changes }
 
 pub data Schedule {
   lessons: List<Lesson>,  // By date. A day's regular lesson is first, then its make-ups in order.
@@ -108,6 +108,7 @@ fn replaced_by(studio: Studio, student: Student, regular: [Lesson], make_up: Mak
     return lesson_on(studio, earlier, try lesson_terms_on(studio, earlier, replaces), replaces)
   }
 
+  proof lesson_is_as_it_stood(studio, student, make_up)
   found = try regular.get(regular.partition_point(lesson => lesson.date < replaces))
   if found.date == replaces { found } else { none }
 }

@@ -3,12 +3,13 @@ part proofs/terms
 
 import time { Date }
 import ./agreement {
-  effective_changes, eve_of, has_lesson_between, history_by, history_then, in_effect, is_named,
-  is_of_kind, is_teaching_day, is_lesson_day, is_within_stay, keeps_older_rate, last_day_after,
-  last_lesson_before, minutes_after, weekday_after,
+  effective_changes, eve_of, has_lesson_between, has_moved_on, has_no_backdating, history_by,
+  history_then, in_effect, in_effect_on, is_lesson_day, is_made_after, is_named, is_of_kind,
+  is_overtaken, is_teaching_day, is_within_stay, keeps_older_rate, last_day_after,
+  last_lesson_before, left_by, minutes_after, records_on, set_by, weekday_after, with_entry,
 }
 import ./calendar { Weekday, weekday_of }
-import ./student { Change, Student }
+import ./student { Change, MakeUp, Student }
 import ./studio { ChangeKind, Minutes, Studio }
 
 pub data Ending { from: Date, kind: ChangeKind }
@@ -82,6 +83,8 @@ fn part_of(change: Change, has_weekday: Bool, has_minutes: Bool, has_last_day: B
 
 // An entry takes each term that it names away from one that's listed before it with the same start.
 fn remainder_of(earlier: Change, entry: Change) -> Change? {
+  claim result == left_by(entry, earlier)
+
   part_of(earlier, entry.weekday is none, entry.minutes is none, entry.last_day is none)
 }
 
@@ -111,7 +114,12 @@ pub fn with_effective_changes(studio: Studio, student: Student) -> Student {
     next += alongside.filter_map(earlier => remainder_of(earlier, entry))
     if new_part_of(studio, before, entry) is some(change) { next.push(change) }
 
-    next += changes.filter(change => change.from > entry.from)
+    next += changes.filter(change => entry.from < change.from)
+    prove new_part_of(studio, before, entry)
+      == set_by(studio, student, changes.filter(change => change.from < entry.from), entry)
+    prove alongside.filter_map(earlier => remainder_of(earlier, entry))
+      == alongside.filter_map(change => left_by(entry, change))
+    prove next == with_entry(studio, student, changes, entry)
     changes = next
   }
 

@@ -3,10 +3,10 @@ part proofs/tuition
 
 import time { Date }
 import ./agreement {
-  can_add, can_settle, charged_make_ups, eve_of, has_lapsed, has_lesson_between, has_sound_make_ups,
-  history_by, in_effect, is_charged, is_lesson_day, is_named, is_of_kind, is_still_due,
-  keeps_older_rate, is_made_after, in_effect_on, is_within_stay, is_canceled_day, records_on,
-  last_day_after, last_lesson_before, minutes_after, number_of, weekday_after,
+  can_add, can_settle, charged_make_ups, eve_of, has_lapsed, has_moved_on, has_no_backdating,
+  has_sound_make_ups, history_by, in_effect, is_charged, is_lesson_day, is_named, is_of_kind,
+  is_still_due, keeps_older_rate, is_made_after, in_effect_on, is_within_stay, is_canceled_day,
+  records_on, last_day_after, last_lesson_before, minutes_after, number_of, weekday_after,
 }
 import ./calendar { Calendar }
 import ./installments { Plan, are_level, plan_for }
@@ -22,7 +22,10 @@ import ./money { Money }
 import ./refusals { Refusal }
 import ./student { Change, MakeUp, Payment, Student }
 import ./studio { ChangeKind, Studio }
-import ./terms { Terms, are_agreed, with_effective_changes }
+import ./terms {
+  Terms, are_agreed, day_is_kept, earlier_effect_is_kept, effect_is_kept, regular_lesson_is_kept,
+  terms_are_kept, with_effective_changes,
+}
 
 pub data Tally { lessons: Int, amount: Money }
 
@@ -332,35 +335,23 @@ pub proof fn taught_lessons_are_kept(
             after.lessons.has(lesson) == before.lessons.has(lesson)
           }
         } by {
+          spec day = if lesson.date <= today {
+            today
+          } else {
+            max(lesson.date, lesson.replaces else lesson.date)
+          }
+
           if before.lessons.has(lesson) {
-            lesson_is_kept(studio, student, today, studio, changed, lesson, before, after)
+            lesson_is_kept(studio, student, day, studio, changed, lesson, before, after)
           }
 
           if after.lessons.has(lesson) {
-            lesson_is_kept(studio, changed, today, studio, student, lesson, after, before)
+            lesson_is_kept(studio, changed, day, studio, student, lesson, after, before)
           }
         }
       }
     }
   }
-}
-
-// The records have moved on since `today`, by any payments, cancellations and make-ups, and any
-// changes that start after it. The rates, the policy, the closures and the enrollment are as they
-// were.
-spec fn has_moved_on(
-  studio: Studio,
-  student: Student,
-  later_studio: Studio,
-  later_student: Student,
-  today: Date,
-) -> Bool {
-  calendar = Calendar { ..studio.calendar, canceled: later_studio.calendar.canceled }
-  Student { canceled, payments, changes, make_ups, .. } = later_student
-  identical(later_studio, Studio { ..studio, calendar })
-    and identical(later_student, Student { ..student, canceled, payments, changes, make_ups })
-    and changes.filter(change => change.from <= today)
-      == student.changes.filter(change => change.from <= today)
 }
 
 spec fn is_listed_alike(lesson: Lesson, lessons: [Lesson]) -> Bool {
@@ -374,12 +365,6 @@ spec fn is_listed_alike(lesson: Lesson, lessons: [Lesson]) -> Bool {
 
 spec fn is_recorded(student: Student, lesson: Lesson) -> Bool {
   any make_up in student.make_ups { is_lesson_for(lesson, make_up) }
-}
-
-// None of the changes that were added says that it was agreed before `today`.
-spec fn has_no_backdating(student: Student, later: Student, today: Date) -> Bool {
-  later.changes.filter(change => not is_made_after(change, today))
-    == student.changes.filter(change => not is_made_after(change, today))
 }
 
 // A lesson that one statement shows as taught has the same length and price on every later one.
@@ -441,7 +426,15 @@ pub proof fn make_ups_change_no_terms(
   spec year_end = studio.calendar.year.last
   if settle(studio, student, today) returns before {
     if settle(other_studio, other, today) returns after {
-      terms_are_kept(studio, student, other_studio, other, before.terms, after.terms)
+      effect_is_kept(studio, student, year_end, other_studio, other)
+      terms_are_kept(
+        studio,
+        in_effect(studio, student),
+        other_studio,
+        in_effect(other_studio, other),
+        before.terms,
+        after.terms,
+      )
       prove every lesson in before.lessons {
         if lesson.replaces is none or is_recorded(other, lesson) {
           is_listed_alike(lesson, after.lessons)
