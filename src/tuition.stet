@@ -272,6 +272,9 @@ pub fn resettle(studio: Studio, student: Student, change: Change, today: Date) -
   }
 
   claim if succeeds { is_paid_for_once(result.lessons) }
+  claim if succeeds {
+    if settle(studio, student.with_change(change), today) returns settled { result == settled }
+  }
 
   refusals.check_new_change(studio, student, change, today)
   settle(studio, student.with_change(change), today)
@@ -302,6 +305,18 @@ pub fn book_make_up(studio: Studio, student: Student, make_up: MakeUp, today: Da
   if settlement.lapsed.has(make_up) { fail Refusal.bad_make_up(make_up, :would_lapse) }
 
   settlement
+}
+
+// Records that settle on one day settle on every later one, with the same lessons and fees. A
+// change or a booking gives what `settle` gives once it's kept, so that goes for their quotes too.
+pub proof fn quoted_fees_stand(studio: Studio, student: Student, today: Date, later_day: Date) {
+  require today <= later_day
+  claim if settle(studio, student, today) returns quoted {
+    can_settle(studio, student, later_day)
+      and if settle(studio, student, later_day) returns later {
+        later.lessons == quoted.lessons and later.fees == quoted.fees
+      }
+  }
 }
 
 // The lesson's day has come, or else it's before `from`, and so is any lesson that it makes up.
@@ -400,6 +415,41 @@ pub proof fn taught_lessons_keep_their_price(
       }
     }
   }
+}
+
+// Nor does a make-up that had lapsed when its day came ever come back, to be charged as if taught.
+pub proof fn past_make_ups_stay_lapsed(
+  studio: Studio,
+  student: Student,
+  today: Date,
+  later_studio: Studio,
+  later_student: Student,
+  make_up: MakeUp,
+) {
+  require has_moved_on(studio, student, later_studio, later_student, today)
+  require has_no_backdating(student, later_student, today), make_up.date <= today
+  claim has_lapsed(later_studio, later_student, make_up) == has_lapsed(studio, student, make_up)
+
+  spec date = make_up.date
+  spec replaces = make_up.replaces
+  effect_is_kept(studio, student, today, later_studio, later_student)
+  day_is_kept(
+    studio,
+    in_effect(studio, student),
+    today,
+    later_studio,
+    in_effect(later_studio, later_student),
+    date,
+  )
+  earlier_effect_is_kept(studio, student, today, later_studio, later_student, date, replaces)
+  day_is_kept(
+    studio,
+    in_effect_on(studio, student, date),
+    replaces,
+    later_studio,
+    in_effect_on(later_studio, later_student, date),
+    replaces,
+  )
 }
 
 // Records that differ only in their make-ups and cancellations give the same regular lessons, at

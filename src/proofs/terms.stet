@@ -30,6 +30,120 @@ proof fn unset_terms_are_kept(studio: Studio, student: Student, history: [Change
   }
 }
 
+spec fn are_in_order(changes: [Change]) -> Bool {
+  every at, change in changes {
+    every earlier in changes[..at] { earlier.from <= change.from }
+  }
+}
+
+proof fn effective_changes_are_in_order(studio: Studio, student: Student, listed: [Change]) {
+  claim are_in_order(effective_changes(studio, student, listed))
+
+  if listed.last() is some(latest) {
+    spec earlier = listed[..listed.size - 1]
+    effective_changes_are_in_order(studio, student, earlier)
+    entry_keeps_order(studio, student, effective_changes(studio, student, earlier), latest)
+  }
+}
+
+proof fn entry_keeps_order(studio: Studio, student: Student, changes: [Change], entry: Change) {
+  require are_in_order(changes)
+  claim are_in_order(with_entry(studio, student, changes, entry))
+
+  spec before = changes.filter(change => change.from < entry.from)
+  spec left =
+    changes.filter(change => change.from == entry.from).filter_map(change => left_by(entry, change))
+  spec after = changes.filter(change => entry.from < change.from)
+  prove are_in_order(before)
+  prove are_in_order(after)
+  prove every change in left { change.from == entry.from }
+  prove are_in_order(before + left)
+}
+
+proof fn call_off_restores(
+  studio: Studio,
+  student: Student,
+  changes: [Change],
+  change: Change,
+  call_off: Change,
+) {
+  spec before = changes.filter(one => one.from < change.from)
+
+  require are_in_order(changes), every one in changes { one.from != change.from }
+  require calls_off(studio, student, before, change, call_off)
+
+  claim with_entry(studio, student, with_entry(studio, student, changes, change), call_off)
+    == changes
+
+  spec after = changes.filter(one => change.from < one.from)
+  spec added: [Change] = if set_by(studio, student, before, change) is some(one) {
+    [one]
+  } else {
+    []
+  }
+
+  spec asked = with_entry(studio, student, changes, change)
+  filter_none(changes, one => one.from == change.from)
+  prove asked == before + added + after
+  prove every one in added { one.from == change.from and left_by(call_off, one) is none }
+  parts_are_found_again(before, added, after, change.from)
+  prove added.filter_map(one => left_by(call_off, one)).size == 0
+  prove set_by(studio, student, before, call_off) is none
+  parts_make_the_whole(changes, change.from)
+}
+
+proof fn parts_are_found_again(before: [Change], alongside: [Change], after: [Change], day: Date) {
+  require every one in before { one.from < day }
+  require every one in alongside { one.from == day }
+  require every one in after { day < one.from }
+  claim (before + alongside + after).filter(one => one.from < day) == before
+  claim (before + alongside + after).filter(one => one.from == day) == alongside
+  claim (before + alongside + after).filter(one => day < one.from) == after
+
+  filter_all(before, one => one.from < day)
+  filter_none(alongside, one => one.from < day)
+  filter_none(after, one => one.from < day)
+  filter_none(before, one => one.from == day)
+  filter_all(alongside, one => one.from == day)
+  filter_none(after, one => one.from == day)
+  filter_none(before, one => day < one.from)
+  filter_none(alongside, one => day < one.from)
+  filter_all(after, one => day < one.from)
+}
+
+proof fn parts_make_the_whole(changes: [Change], day: Date) {
+  require are_in_order(changes), every one in changes { one.from != day }
+  claim changes.filter(one => one.from < day) + changes.filter(one => day < one.from) == changes
+
+  if changes.last() is some(last) {
+    if last.from < day {
+      filter_all(changes, one => one.from < day)
+      filter_none(changes, one => day < one.from)
+    } else {
+      parts_make_the_whole(changes[..changes.size - 1], day)
+    }
+  }
+}
+
+proof fn later_entries_build_alike(
+  studio: Studio,
+  student: Student,
+  one: [Change],
+  other: [Change],
+  later: [Change],
+) {
+  require effective_changes(studio, student, one) == effective_changes(studio, student, other)
+  claim effective_changes(studio, student, one + later)
+    == effective_changes(studio, student, other + later)
+
+  if later.size > 0 {
+    spec earlier = later[..later.size - 1]
+    later_entries_build_alike(studio, student, one, other, earlier)
+    prove (one + later)[..one.size + later.size - 1] == one + earlier
+    prove (other + later)[..other.size + later.size - 1] == other + earlier
+  }
+}
+
 // The changes that had taken effect by `today` are the same, if the entries that had started are.
 pub proof fn effect_is_kept(
   studio: Studio,
