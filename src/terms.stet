@@ -165,9 +165,6 @@ pub proof fn called_off_change_leaves_no_trace(
 
   effective_changes_are_in_order(studio, student, student.changes)
   call_off_restores(studio, student, recorded, change, call_off)
-  prove effective_changes(studio, student, student.changes + [change])
-    == with_entry(studio, student, recorded, change)
-  prove effective_changes(studio, student, student.changes + [change] + [call_off]) == recorded
   later_entries_build_alike(
     studio,
     student,

@@ -476,7 +476,6 @@ pub proof fn make_ups_change_no_terms(
   spec year_end = studio.calendar.year.last
   if settle(studio, student, today) returns before {
     if settle(other_studio, other, today) returns after {
-      effect_is_kept(studio, student, year_end, other_studio, other)
       terms_are_kept(
         studio,
         in_effect(studio, student),

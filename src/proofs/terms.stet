@@ -115,13 +115,8 @@ proof fn parts_make_the_whole(changes: [Change], day: Date) {
   require are_in_order(changes), every one in changes { one.from != day }
   claim changes.filter(one => one.from < day) + changes.filter(one => day < one.from) == changes
 
-  if changes.last() is some(last) {
-    if last.from < day {
-      filter_all(changes, one => one.from < day)
-      filter_none(changes, one => day < one.from)
-    } else {
-      parts_make_the_whole(changes[..changes.size - 1], day)
-    }
+  if changes.last() is some(last) and day < last.from {
+    parts_make_the_whole(changes[..changes.size - 1], day)
   }
 }
 
@@ -139,8 +134,6 @@ proof fn later_entries_build_alike(
   if later.size > 0 {
     spec earlier = later[..later.size - 1]
     later_entries_build_alike(studio, student, one, other, earlier)
-    prove (one + later)[..one.size + later.size - 1] == one + earlier
-    prove (other + later)[..other.size + later.size - 1] == other + earlier
   }
 }
 
@@ -162,8 +155,6 @@ pub proof fn effect_is_kept(
   )
 
   later_starts_have_no_say(studio, student, student.changes, today)
-  later_starts_have_no_say(studio, student, later.changes, today)
-  only_enrollment_matters(studio, student, later_studio, later, later.changes)
 }
 
 proof fn later_starts_have_no_say(studio: Studio, student: Student, listed: [Change], day: Date) {
@@ -180,9 +171,6 @@ proof fn later_starts_have_no_say(studio: Studio, student: Student, listed: [Cha
       latest,
       day,
     )
-    prove listed.filter(change => change.from <= day)
-      == earlier.filter(change => change.from <= day)
-        + if latest.from <= day { [latest] } else { [] }
   }
 }
 
@@ -209,8 +197,6 @@ proof fn entry_keeps_to_its_start(
   }
 
   prove with_entry(studio, student, changes, entry) == before + left + added + after
-  prove every change in left { change.from == entry.from }
-  prove every change in added { change.from == entry.from }
   filter_join(before + left + added, after, change => change.from <= day)
   filter_join(before + left, added, change => change.from <= day)
   filter_join(before, left, change => change.from <= day)
@@ -220,13 +206,9 @@ proof fn entry_keeps_to_its_start(
     filters_commute(changes, change => change.from <= day, change => entry.from < change.from)
     filter_all(before, change => change.from <= day)
     filter_all(left, change => change.from <= day)
-    filter_all(added, change => change.from <= day)
-    prove with_entry(studio, student, started, entry)
-      == before + left + added + after.filter(change => change.from <= day)
   } else {
     narrower_filter_wins(changes, change => change.from < entry.from, change => change.from <= day)
     filter_none(left, change => change.from <= day)
-    filter_none(added, change => change.from <= day)
     filter_none(after, change => change.from <= day)
   }
 }
@@ -242,28 +224,6 @@ proof fn narrower_filter_wins(
 
 proof fn filters_commute(changes: [Change], one: fn(Change) -> Bool, other: fn(Change) -> Bool) {
   claim changes.filter(one).filter(other) == changes.filter(other).filter(one)
-}
-
-proof fn only_enrollment_matters(
-  studio: Studio,
-  student: Student,
-  other_studio: Studio,
-  other: Student,
-  listed: [Change],
-) {
-  require other_studio.calendar.year == studio.calendar.year, other.weekday == student.weekday
-  require other.minutes == student.minutes, other.last_day == student.last_day
-  claim effective_changes(other_studio, other, listed) == effective_changes(studio, student, listed)
-
-  if listed.last() is some(latest) {
-    spec earlier = listed[..listed.size - 1]
-    only_enrollment_matters(studio, student, other_studio, other, earlier)
-    spec before =
-      effective_changes(studio, student, earlier).filter(change => change.from < latest.from)
-    prove weekday_after(other, before) == weekday_after(student, before)
-    prove minutes_after(other, before) == minutes_after(student, before)
-    prove last_day_after(other_studio, other, before) == last_day_after(studio, student, before)
-  }
 }
 
 // What a make-up on `date` goes by is the same, as far as `day`.
@@ -323,8 +283,10 @@ pub proof fn lesson_is_as_it_stood(studio: Studio, student: Student, make_up: Ma
 
   require not is_overtaken(student, make_up)
 
-  claim has_moved_on(studio, effective, studio, records, make_up.replaces)
   claim keeps_lesson(studio, effective, studio, records, make_up.replaces)
+  claim every change in effective.changes {
+    make_up.replaces < change.from or records.changes.has(change)
+  }
 
   started_changes_are_on_record(student.changes, make_up.date, make_up.replaces)
   effect_is_kept(studio, student, make_up.replaces, studio, records_on(student, make_up.date))

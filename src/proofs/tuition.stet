@@ -37,19 +37,7 @@ proof fn lessons_are_paid_for_once(studio: Studio, student: Student, settlement:
     lesson.is_canceled or cost_of(lessons, lesson.replaces else lesson.date) == lesson.price.units
   } by {
     spec day = lesson.replaces else lesson.date
-    if lesson.replaces is none {
-      prove every one in lessons {
-        if is_charge_for(one, day) { one.replaces is none }
-      }
-
-      regular_lesson_is_charged_once(lessons, day)
-    } else {
-      prove every one in lessons {
-        if is_charge_for(one, day) { one.replaces == day }
-      }
-
-      prove lessons.count(one => is_charge_for(one, day)) == charges_for(lessons, day)
-    }
+    if lesson.replaces is none { regular_lesson_is_charged_once(lessons, day) }
 
     cost_is_counted(lessons, day, lesson)
   }
