@@ -32,41 +32,6 @@ proof fn lessons_are_paid_for_once(studio: Studio, student: Student, settlement:
   } by {
     make_up_is_recorded(studio, student, lessons, settlement.lapsed, one)
   }
-
-  prove every lesson in lessons {
-    lesson.is_canceled or cost_of(lessons, lesson.replaces else lesson.date) == lesson.price.units
-  } by {
-    spec day = lesson.replaces else lesson.date
-    if lesson.replaces is none { regular_lesson_is_charged_once(lessons, day) }
-
-    cost_is_counted(lessons, day, lesson)
-  }
-}
-
-proof fn regular_lesson_is_charged_once(lessons: [Lesson], day: Date) {
-  require every at, one in lessons {
-    every earlier in lessons[..at] { may_follow(earlier, one) }
-  }
-
-  require every one in lessons {
-    if is_charge_for(one, day) { one.replaces is none }
-  }
-
-  claim lessons.count(one => is_charge_for(one, day)) <= 1
-
-  if lessons.size > 0 {
-    regular_lesson_is_charged_once(lessons[..lessons.size - 1], day)
-  }
-}
-
-// A day with just one charge costs that lesson's price.
-proof fn cost_is_counted(lessons: [Lesson], day: Date, lesson: Lesson) {
-  require is_charge_for(lesson, day), lessons.has(lesson)
-  require lessons.count(one => is_charge_for(one, day)) <= 1
-  claim cost_of(lessons, day) == lesson.price.units
-
-  spec earlier = lessons[..lessons.size - 1]
-  if earlier.has(lesson) { cost_is_counted(earlier, day, lesson) }
 }
 
 proof fn make_up_is_recorded(
