@@ -37,18 +37,19 @@ Each says what the program does for now.
   before the entry's start, going by those listed earlier, it sets nothing for that term, and wipes
   whatever they set for it from that same start. That's how a change is called off.
 - Otherwise, where entries with the same start disagree, the last one listed overrides the others.
-- A last day that's overridden or wiped, or that sets nothing, causes no refusal once it's on record.
-  A new one is still refused if a recorded change with a later start sets its own.
+- A last day that's overridden or wiped, or that sets nothing, causes no refusal once it's on
+  record. A new one is still refused if a recorded change with a later start sets its own.
 - Such an entry still has to start within the year, and its weekday still counts as one that the
   student has had, for the student's own cancellations.
 - For weekday and length, the policy compares each lesson with the one before it, and the first with
   the enrollment. Canceled lessons count. The older rate ends at the first lesson that differs in a
   named way, and the statement gives that lesson's date.
 - A new last day is judged on the day that its change starts, even if it's withdrawn later. It's
-  earlier or later only if it drops or adds a lesson, canceled or not, from that day on, going by the
-  weekday in force that day. If it ends the older rate, the lessons from that day on cost the current
-  one. The due dates follow the last day, whether or not it drops a lesson.
-- That weekday is used even if no lesson ever has it, since it's the leaving date that ends the rate.
+  earlier or later only if it drops or adds a lesson, canceled or not, from that day on, going by
+  the weekday in force that day. If it ends the older rate, the lessons from that day on cost the
+  current one. The due dates follow the last day, whether or not it drops a lesson.
+- That weekday is used even if no lesson ever has it, since it's the leaving date that ends the
+  rate.
 - Closures are the calendar as it was published before the year. A day that's lost later is entered
   as a cancellation, which reprices nothing.
 - The statement gives the earliest ending, and on a tie the kind that the policy lists first.
@@ -88,11 +89,12 @@ Each says what the program does for now.
   does one that joins late, even before its first lesson.
 - A due day that a month doesn't have falls on that month's last day.
 - A statement's heading gives the weekday and length of the student's last regular lesson of the
-  year. With none it says "No lessons this year", even if an early make-up is charged. Its last lines
-  name the lapsed make-ups, by their date and then by the date replaced.
+  year. With none it says "No lessons this year", even if an early make-up is charged. Its last
+  lines name the lapsed make-ups, by their date and then by the date replaced.
 - "Scheduled" is the regular lessons alone. "Make-up lessons" follows it if there are any, and
   includes canceled ones.
-- In the list of lessons, a day's regular lesson comes first, then its make-ups by the date replaced.
+- In the list of lessons, a day's regular lesson comes first, then its make-ups by the date
+  replaced.
 - These are refused:
   - a new change that starts today or earlier, or whose `agreed_on` is before today, and any change
     that starts outside the year

@@ -37,16 +37,29 @@ Build it with `stet build`, which writes tmp/main. Mina moves to Thursdays and a
 `--lessons` lists each lesson with its price. With no change, it settles the year as it stands. It
 exits with 1 if the library refuses the records, 2 for a bad option or file, and 3 if output is lost.
 
+**To call off an entry,** ask again from the same start, for the value that each of its terms has
+just before that start. Say that Mina's `changes` have `{"from":"2027-03-01","minutes":30}`, and her
+lessons are 45 minutes until then:
+
+    $ tmp/main studio.json mina.json --today 2027-01-08 --from 2027-03-01 --minutes 45
+    ...
+    {"from":"2027-03-01","minutes":45,"agreed_on":"2027-01-08"}
+
+Add that to the end of `changes`, and leave the old entry in, since a taught make-up may go by it.
+The `--from` matters: without it she would still drop to 30 minutes in March. To call off a notice,
+give the last day that she had before, as in `--from 2027-04-01 --last-day 2027-06-04`. If
+several last days are on record, call off the one with the latest start first.
+
 `--make-up DATE --replaces DATE` books a make-up for a lesson that the teacher canceled, and ends by
 printing the entry to keep. It can't be combined with a change. The make-up can be before or after
 that lesson, but has to be after today. The canceled lesson is still credited, and the make-up is
 charged at that lesson's price. To cancel a make-up, cancel its date, which cancels every lesson on
 that date. To drop just the make-up, take its entry out of `make_ups`.
 
-Once an early make-up has been taught, a change that would reprice or remove the lesson it replaces
-is refused, since the make-up has to keep its price. Start the change after that lesson's date. If
-the change was agreed before the make-up's day, say so in its entry, or the file is refused from
-that day on: `{"from":"2027-02-01","minutes":30,"agreed_on":"2027-01-08"}`.
+A make-up goes by the changes made before it: those that start by its day, or whose `agreed_on` is
+before that day. A change made by the options is agreed today, so it can alter a make-up that's
+still to come, but never one that's been taught. The regular lesson and its credit follow all the
+changes, so an early make-up can differ in price from its lesson, or be charged after that has gone.
 
 The two files in example/ show the format. Also:
 - `older_rate_ends_on` is the studio's policy. It can name `weekday`, `longer_lesson`,
@@ -60,6 +73,11 @@ The two files in example/ show the format. Also:
 ## Limits
 Nothing is saved: each year is worked out again from these records. So add to `changes`, and leave
 the policy and the enrollment as they were, since editing those reprices the whole year.
+- **The order of `changes` matters.** List them in the order agreed. An entry that gives a term the
+  value it has just before the entry's start, going by those listed earlier, sets nothing for that
+  term, and wipes whatever they set for it from that same start.
+- **A change with no `agreed_on` counts as made just before it starts.** So it doesn't apply to a
+  make-up on an earlier day, even one that's still to come.
 - **A past-dated change in the file corrects the record of what was taught.** It applies from its
   own date, so it can reprice taught lessons. So can a past `agreed_on`, for an early make-up. The
   options and `resettle` refuse a past date.
@@ -92,9 +110,10 @@ All three fail with a `refusals.Refusal` or a `lessons.NoPrice`. To keep a chang
 `lapsed`. NOTES.md has the rules in detail.
 
 ## What's proved
-The claims are on `settle` and `resettle`, and src/agreement.stet defines their terms. A booking is
-proved to give what `settle` gives with that make-up on record, and to charge for it. For every
-settlement:
+The claims are on `settle` and `resettle`, and src/agreement.stet defines their terms. A change or a
+booking is proved to give what `settle` gives with it on record, and a booking to charge for its
+make-up. What's agreed is what the entries set, by NOTES.md's rule for reading them in order. For
+every settlement:
 - **The total.** The payments plus the installments or closing balance equal the prices of the
   lessons that weren't canceled, to the cent. Each lesson is counted in the right one of taught, to
   come and credited.
@@ -104,9 +123,9 @@ settlement:
   credited.
 - **The make-ups.** Each one on record is among the lapsed ones if NOTES.md says that it lapses, and
   otherwise among the lessons, in order. There are no others. A listed one has the length, price and
-  rate of the lesson that it replaces, and is credited just if its own date is canceled. A canceled
-  lesson and all its make-ups, before it or after, together cost either nothing or exactly that
-  lesson's price.
+  rate that the changes made before it give the lesson that it replaces, and is credited just if its
+  own date is canceled. A canceled lesson and all its make-ups, before it or after, together cost
+  either nothing or exactly that price, for the one make-up that's charged.
 - **The older rate.** A regular lesson is at the older rate exactly when the family has one, and
   nothing that the policy names has happened by its date. A weekday or length counts only at a
   regular lesson that differs from the one before it, or from the enrollment if it's the first. A
@@ -125,14 +144,16 @@ Also:
 - **A taught lesson keeps its price.** Once a settlement shows a lesson as taught, even a make-up,
   later ones give it the same length and price. That holds whatever payments, cancellations and
   make-ups are added, and any changes that aren't backdated by their start or their `agreed_on`.
-  Nor does `resettle` reprice, add or remove a lesson that's before the change starts.
-  - That leaves out an early make-up that's canceled or still to come, which follows its lesson.
-  - For an early make-up that's been taught, the rule is checked on every call, and an added change
-    that would break it is refused.
+  Nor do those changes bring back a lapsed make-up whose day has come. And `resettle` doesn't
+  reprice, add or remove a lesson that's before the change starts, apart from an early make-up
+  that's still to come.
+- **A quote stands.** Records that settle on one day settle on every later one, with the same
+  lessons and fees. That the printed entry is the change that was quoted is only tested.
+- **A called-off change leaves no trace.** If it's called off by the next entry, and nothing else
+  was set from its start, then whatever is agreed afterwards sets just what it would have without
+  those two. Other call-offs are only proved to follow the rule for reading entries.
 - **A make-up changes nothing else.** Adding or canceling make-ups, early or late, leaves the older
-  rate, the last day and every other lesson's length and price as they were. That's proved only for
-  the same list of changes. A taught early make-up can stop a family from calling off a change, and
-  so cost it the older rate (REVIEWS.md, bug 1).
+  rate, the last day and every other lesson's length and price as they were.
 - **Refusals.** All three calls refuse when one of the reasons in NOTES.md applies, and never
   otherwise. The limits on amounts are checked earlier, as a value is read or made.
 
@@ -143,10 +164,6 @@ Where the proofs stop:
     still to come can, if it takes away the only lesson that a new last day dropped or added.
   - adding, editing or removing a change that has started, or whose `agreed_on` is past
   - taking out a make-up, which takes its charge away too
-- They don't promise that records which settle today will settle later. A change that starts between
-  an early make-up and its lesson is accepted at first. If it alters that lesson and has no
-  `agreed_on`, the records are refused from the make-up's day on (REVIEWS.md, bug 2). No settlement
-  has then shown the make-up as taught, so undoing the change in the file reprices it unnoticed.
 - They end at the `Settlement`, and say nothing of the command or the printed statement.
 - They're about calls that don't panic. Overflow is checked at run time.
 - They rely on Stet's own dates, decimals and stable sort.
@@ -157,5 +174,8 @@ Where the proofs stop:
 - The printed statement, by examples, and by reading generated ones back to see that they add up and
   that the heading matches the last lesson, even a canceled one, and says rightly how far the
   payments are ahead or behind. That the heading passes over a make-up is tested by an example.
+- That a called-off or restated change causes no refusal, and that a taught early make-up blocks no
+  change but a last day before it, by comparing generated records with and without them.
+- That an entry which the command prints gives its quote on later days, by generated runs of it.
 - Reading the files and the options, the limits on amounts, the exit codes and finding today's date,
   by examples. test/run.sh also runs the built command on the largest calendar.

@@ -1,4 +1,6 @@
 # Reviews
+Bugs 1 to 4 below have since been fixed. That also settled items 1 and 2 for the owner, and took
+away the refusal that items 3 and 4 mention.
 
 ## 2027-01-09, at ad4cbd5: two bugs
 I played 6,500 random years through the built command, a step at a time, keeping each entry that it
