@@ -2,7 +2,7 @@
 import time { Date }
 import ./calendar { Weekday }
 import ./lessons { Lesson }
-import ./samples { date, sample_student, sample_studio }
+import ./samples { date, days_after, sample_student, sample_studio }
 import ./student { Change, MakeUp, Student }
 import ./studio { ChangeKind, Studio }
 import ./tuition { Settlement, book_make_up, resettle, settle }
@@ -15,8 +15,6 @@ type Weeks = Int where -2 <= it <= 24  // A last day can be before its change st
 data Request { start: Start, weekday: Weekday?, quarters: Quarters?, stays_for: Weeks? }
 
 fn today() -> Date { date("2027-01-08") }
-
-fn days_after(day: Date, days: Int) -> Date { day.plus_days(days) else panic("it's in range") }
 
 fn change_for(request: Request) -> Change? {
   Request { start, weekday, quarters, stays_for } = request

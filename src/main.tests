@@ -1,6 +1,6 @@
 // These tests run the real main on a simulated machine, with the files in example/.
 import server/scenarios { CommandResult, run_command, write_file }
-import ./samples { date }
+import ./samples { date, days_after }
 
 const studio_json: [u8] = embed "../example/studio.json"
 const student_json: [u8] = embed "../example/mina.json"
@@ -781,8 +781,6 @@ type Ask = weekday(Weekday) | length(Quarters) | stay_for(Wait) | make_up
 data Visit { wait: Wait, notice: Wait, ask: Ask }
 
 type Visits = List<Visit> where it.size <= 5
-
-fn days_after(day: Date, days: Int) -> Date { day.plus_days(days) else panic("it's in range") }
 
 fn options_for(visit: Visit, today: Date) -> Text {
   day = days_after(today, 1 + visit.notice)

@@ -6,6 +6,8 @@ import ./studio { Billing, ChangeKind, Rate, Studio }
 
 pub fn date(text: Str) -> Date { Date.parse(text) else panic("a test's date is valid") }
 
+pub fn days_after(day: Date, days: Int) -> Date { day.plus_days(days) else panic("it's in range") }
+
 pub fn span(first: Str, last: Str) -> Span { Span { first: date(first), last: date(last) } }
 
 pub fn make_up(day: Str, replaces: Str) -> MakeUp {
