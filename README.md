@@ -75,7 +75,11 @@ Nothing is saved: each year is worked out again from these records. So add to `c
 the policy and the enrollment as they were, since editing those reprices the whole year.
 - **The order of `changes` matters.** List them in the order agreed. An entry that gives a term the
   value it has just before the entry's start, going by those listed earlier, sets nothing for that
-  term, and wipes whatever they set for it from that same start.
+  term, and wipes whatever they set for it from that same start. Otherwise, where entries with the
+  same start disagree, the last one listed wins.
+- **Calling a change off doesn't re-read the entries listed since.** Each of those stands until it's
+  called off too. Say that a family asks for 30 minutes from February, then for 45 again from March,
+  and then calls off the first. The March entry still sets 45, so it would end a new 60 minutes.
 - **A change with no `agreed_on` counts as made just before it starts.** So it doesn't apply to a
   make-up on an earlier day, even one that's still to come.
 - **A past-dated change in the file corrects the record of what was taught.** It applies from its
@@ -85,6 +89,11 @@ the policy and the enrollment as they were, since editing those reprices the who
   family's older one reprices taught lessons too.
 - **Closures are the calendar as it was published before the year.** Enter a day that's lost later
   as a cancellation, which reprices nothing. Closing it can reprice taught lessons.
+- **A mistyped year isn't always noticed.** It can get through in a closure that still touches the
+  year, a first day, the studio's year, a billing month, a payment or an `agreed_on`.
+- **A student's own cancellation on a weekday that they've left credits nothing.** It's accepted,
+  and the statement doesn't mention it.
+- **A repeated option takes its last value,** so one run books one make-up.
 
 ## The library
 src/tuition.stet has `settle`, `resettle` and `book_make_up`. They take plain values, and use no file
