@@ -1,8 +1,7 @@
 // Draws histories of changes, and compares records that ought to give a family the same answer.
 import time { Date }
 import ./calendar { Weekday }
-import ./lessons { Lesson }
-import ./samples { date, days_after, sample_student, sample_studio }
+import ./samples { date, days_after, made_up, sample_student, sample_studio, today }
 import ./student { Change, MakeUp, Student }
 import ./studio { ChangeKind, Studio }
 import ./tuition { Settlement, book_make_up, resettle, settle }
@@ -13,8 +12,6 @@ type Quarters = Int where 2 <= it <= 4
 type Weeks = Int where -2 <= it <= 24  // A last day can be before its change starts.
 
 data Request { start: Start, weekday: Weekday?, quarters: Quarters?, stays_for: Weeks? }
-
-fn today() -> Date { date("2027-01-08") }
 
 fn change_for(request: Request) -> Change? {
   Request { start, weekday, quarters, stays_for } = request
@@ -112,10 +109,6 @@ test "a last day that's overridden is as if the family had never given it" (
 fn outcome_of(studio: Studio, student: Student, change: Change, day: Date) -> Answer {
   settlement = resettle(studio, student, change, day) catch e { return :refused("{e}") }
   :settled(settlement)
-}
-
-fn made_up(settlement: Settlement) -> List<Lesson> {
-  settlement.lessons.filter(lesson => lesson.is_make_up())
 }
 
 type WeeksAhead = Int where 0 <= it <= 10

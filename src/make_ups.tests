@@ -1,16 +1,12 @@
 import ./lessons { NoPrice }
 import ./refusals { MakeUpFault }
-import ./samples { date, make_up, making_up, sample_student, sample_studio }
+import ./samples { date, made_up, make_up, making_up, sample_student, sample_studio, today }
 import ./student { Change }
 import ./studio { ChangeKind }
 import ./tuition { Settlement, Tally, book_make_up, resettle, settle }
 
 fn settled(student: Student, policy: [ChangeKind] = []) -> Settlement {
-  settle(sample_studio(policy), student, date("2027-01-08"))
-}
-
-fn made_up(settlement: Settlement) -> List<Lesson> {
-  settlement.lessons.filter(lesson => lesson.is_make_up())
+  settle(sample_studio(policy), student, today())
 }
 
 test "a make-up is taught or to come by its own date, and its lesson is still credited" {
@@ -54,7 +50,7 @@ test "a make-up is canceled by its date in either list, and the lesson can be ma
   edit canceled = if each(true, false) { studio.calendar.canceled } else { student.canceled }
   canceled.push(date("2026-10-17"))
 
-  settlement = settle(studio, student, date("2027-01-08"))
+  settlement = settle(studio, student, today())
   expect made_up(settlement).map(lesson => lesson.is_canceled) == [true, false]
   expect settlement.credited == Tally { lessons: 2, amount: 80.50 } and settlement.fees == 1449
 }
@@ -148,17 +144,16 @@ test "a make-up lapses if it's before the first day, and can't be booked for the
   expect settled(student).lapsed == student.make_ups
 
   too_soon = make_up("2027-01-09", "2027-01-19")
-  expect book_make_up(sample_studio(), student, too_soon, date("2027-01-08")) fails :bad_make_up(
+  expect book_make_up(sample_studio(), student, too_soon, today()) fails :bad_make_up(
     _, :would_lapse,
   )
 
   on_first_day = make_up("2027-01-10", "2027-01-19")
-  expect book_make_up(sample_studio(), student, on_first_day, date("2027-01-08")).make_ups.lessons
-    == 1
+  expect book_make_up(sample_studio(), student, on_first_day, today()).make_ups.lessons == 1
 }
 
 test "an early make-up follows a change made before it, and ends no older rate sooner" {
-  shorter = Change { from: date("2027-02-01"), minutes: 30, agreed_on: date("2027-01-08") }
+  shorter = Change { from: date("2027-02-01"), minutes: 30, agreed_on: today() }
   student = making_up([make_up("2027-01-09", "2027-02-09")], [shorter])
   settlement = settled(student, ChangeKind.all)
   expect made_up(settlement).map(one => (one.minutes, one.price, one.is_at_older_rate))
@@ -183,19 +178,18 @@ test "a change can't reprice or remove an early make-up that's been taught, even
   student = making_up([make_up(each("2027-01-07", "2027-01-08"), "2027-02-09")])
   change = each(altering_changes())
   taught = made_up(settled(student))
-  expect taught.size == 1
-    and made_up(resettle(studio, student, change, date("2027-01-08"))) == taught
+  expect taught.size == 1 and made_up(resettle(studio, student, change, today())) == taught
 
   // It makes no difference if the change is just written down, and has started since.
-  today = date(each("2027-01-08", "2027-03-01"))
-  expect made_up(settle(studio, student.with_change(change), today)) == taught
+  day = date(each("2027-01-08", "2027-03-01"))
+  expect made_up(settle(studio, student.with_change(change), day)) == taught
 }
 
 test "an early make-up that wasn't taught stops no change" {
   student = making_up([make_up("2027-01-07", "2027-02-09")], [each(altering_changes())])
   untaught = each(
     Student { ..student, canceled: student.canceled + [date("2027-01-07")] },
-    Student { ..student, first_day: date("2027-01-08") },
+    Student { ..student, first_day: today() },
   )
 
   expect settled(untaught, [:earlier_leaving]).taught
@@ -217,11 +211,7 @@ test "a taught make-up allows any change that leaves its lesson alone" {
 
 test "a lapsed early make-up comes back if the family stays, unless its day has passed" {
   leaves = Change { from: date("2027-01-04"), last_day: date("2027-01-31") }
-  stays = Change {
-    from: date("2027-01-11"),
-    last_day: date("2027-06-04"),
-    agreed_on: date("2027-01-08"),
-  }
+  stays = Change { from: date("2027-01-11"), last_day: date("2027-06-04"), agreed_on: today() }
 
   to_come = making_up([make_up("2027-01-09", "2027-02-09")], [leaves])
   expect settled(to_come).lapsed.size == 1 and settled(to_come.with_change(stays)).fees == 1449
@@ -247,9 +237,7 @@ test "a change that was agreed before a make-up's day applies to it, even once i
 test "a new change can't get past a taught make-up by saying that it was agreed earlier" {
   student = making_up([make_up("2027-01-08", "2027-02-09")])
   change = Change { from: date("2027-01-09"), minutes: 30, agreed_on: date("2027-01-07") }
-  expect resettle(sample_studio(), student, change, date("2027-01-08")) fails :backdated_agreement(
-    _
-  )
+  expect resettle(sample_studio(), student, change, today()) fails :backdated_agreement(_)
 }
 
 test "undoing the change that a taught make-up was under leaves the make-up as it was" {
@@ -262,13 +250,13 @@ test "undoing the change that a taught make-up was under leaves the make-up as i
 
   student = making_up([make_up("2027-01-07", replaces)], [recorded])
   before = settled(student)
-  after = resettle(sample_studio(), student, undoes, date("2027-01-08"))
+  after = resettle(sample_studio(), student, undoes, today())
   expect made_up(after) == made_up(before) and after.lapsed == before.lapsed
 }
 
 test "a make-up goes by a change made before it, even one that restates a later-made change" {
   undated = Change { from: date("2027-02-01"), minutes: 30 }
-  dated = Change { from: date("2027-02-08"), minutes: 30, agreed_on: date("2027-01-08") }
+  dated = Change { from: date("2027-02-08"), minutes: 30, agreed_on: today() }
   student = making_up([make_up("2027-01-16", "2027-02-09")], [undated, dated])
   expect made_up(settled(student)).map(one => one.minutes) == [30]
 }
@@ -287,7 +275,7 @@ test "a make-up that outlived its lesson still stops a second from being charged
 test "a make-up needs a price for its own length, and for no other that was called off" {
   from = date("2027-02-01")
   asks = Change { from, minutes: 90, agreed_on: date("2027-01-06") }
-  undoes = Change { from, minutes: 45, agreed_on: date("2027-01-08") }
+  undoes = Change { from, minutes: 45, agreed_on: today() }
   early = [make_up("2027-01-07", "2027-02-09")]
   expect settled(making_up(early, [asks, undoes])) fails NoPrice { minutes: 90, .. }
 

@@ -6,7 +6,7 @@ import ./installments { Installment, Plan }
 import ./lessons { Lesson, NoPrice }
 import ./money { Money }
 import ./refusals { MakeUpFault, Refusal }
-import ./samples { date }
+import ./samples { date, days_after }
 import ./student { Change, MakeUp, Payment, Student }
 import ./studio { Billing, ChangeKind, Rate, Studio }
 import ./terms { Ending, OlderRate, Terms }
@@ -357,9 +357,7 @@ fn model_objections(diary: Diary, agreed: Agreed, today: Int) -> List<Problem> {
   problems
 }
 
-fn date_of(day: Int) -> Date {
-  date("2027-01-04").plus_days(day) else panic("it's in range")
-}
+fn date_of(day: Int) -> Date { days_after(date("2027-01-04"), day) }
 
 fn lesson_of(slot: Slot) -> Lesson {
   Lesson {

@@ -1,10 +1,15 @@
 // Sample values that the tests share.
 import time { Date }
 import ./calendar { Calendar, Span }
+import ./lessons { Lesson }
 import ./student { Change, MakeUp, Payment, Student }
 import ./studio { Billing, ChangeKind, Rate, Studio }
+import ./tuition { Settlement }
 
 pub fn date(text: Str) -> Date { Date.parse(text) else panic("a test's date is valid") }
+
+// The day on which most tests settle, which is a Friday.
+pub fn today() -> Date { date("2027-01-08") }
 
 pub fn days_after(day: Date, days: Int) -> Date { day.plus_days(days) else panic("it's in range") }
 
@@ -64,4 +69,8 @@ pub fn making_up(make_ups: [MakeUp], changes: [Change] = []) -> Student {
     canceled: make_ups.map(one => one.replaces),
     make_ups: copy make_ups,
   }
+}
+
+pub fn made_up(settlement: Settlement) -> List<Lesson> {
+  settlement.lessons.filter(lesson => lesson.is_make_up())
 }

@@ -1,11 +1,11 @@
 import ./calendar { Calendar }
-import ./samples { date, make_up, making_up, sample_student, sample_studio }
+import ./samples { date, days_after, make_up, making_up, sample_student, sample_studio, today }
 import ./student { Change, Payment, Student }
 import ./studio { Rate }
 import ./terms { Ending }
 
 fn settled(student: Student) -> Settlement {
-  tuition.settle(sample_studio([:weekday]), student, date("2027-01-08"))
+  tuition.settle(sample_studio([:weekday]), student, today())
 }
 
 test "a summary shows how the installments come about" {
@@ -119,9 +119,7 @@ type DayOfYear = Int where 0 <= it <= 300
 type DayInYear = DayOfYear where 18 <= it <= 288
 type Paid = Int where -50_000 <= it <= 250_000
 
-fn day_of_year(day: DayOfYear) -> Date {
-  date("2026-08-20").plus_days(day) else panic("it's in range")
-}
+fn day_of_year(day: DayOfYear) -> Date { days_after(date("2026-08-20"), day) }
 
 fn cents_in(word: Str) -> Int {
   word.replace(",", "").replace(".", "").to_int() else panic("it's an amount")
@@ -150,7 +148,7 @@ type Delay = Int where -60 <= it <= 60  // A negative one gives an early make-up
 fn make_ups_for(calendar: Calendar, delays: [Delay]) -> List<MakeUp> {
   var make_ups = List<MakeUp>()
   for at, replaces in Set.of(calendar.canceled).keys().first_items(delays.size) {
-    day = replaces.plus_days(delays[at]) else panic("it's in range")
+    day = days_after(replaces, delays[at])
     if day != replaces and calendar.is_open(day) { make_ups.push(MakeUp { date: day, replaces }) }
   }
 
@@ -158,7 +156,7 @@ fn make_ups_for(calendar: Calendar, delays: [Delay]) -> List<MakeUp> {
 }
 
 test "the printed payments and installments add up to the printed lessons" (
-  today: DayOfYear,
+  as_of: DayOfYear,
   last_day: DayOfYear?,
   canceled: List<DayInYear>,
   cents: Paid,
@@ -173,7 +171,7 @@ test "the printed payments and installments add up to the printed lessons" (
     make_ups: make_ups_for(studio.calendar, delays),
   }
 
-  settlement = tuition.settle(studio, student, day_of_year(today))
+  settlement = tuition.settle(studio, student, day_of_year(as_of))
   page = summary(settlement)
   lines = page.lines()
   fees = figure_after("Fees for the year", lines)
@@ -197,15 +195,15 @@ test "the printed payments and installments add up to the printed lessons" (
 type Lead = Int where -200 <= it <= 200
 
 test "the heading says how far the printed payments are from the printed lessons taught" (
-  today: DayOfYear,
+  as_of: DayOfYear,
   drawn: Lead,
 ) {
   unpaid = Student { ..sample_student(), payments: [] }
-  taught = tuition.settle(sample_studio(), unpaid, day_of_year(today)).taught.amount
+  taught = tuition.settle(sample_studio(), unpaid, day_of_year(as_of)).taught.amount
   payment = Payment { date: day_of_year(0), amount: taught + Money.units(each(-1, 0, 1, drawn)) }
   student = Student { ..unpaid, payments: [payment] }
 
-  page = summary(tuition.settle(sample_studio(), student, day_of_year(today)))
+  page = summary(tuition.settle(sample_studio(), student, day_of_year(as_of)))
   lines = page.lines()
   expect figure_after("Paid", lines) - figure_after("  taught", lines)
     == match lines[3].words().list() {
@@ -235,7 +233,7 @@ test "the heading gives the weekday and length of the last lesson that's listed"
     minutes: if move.is_short { 30 } else { 45 },
   })
 
-  settlement = tuition.settle(studio, sample_student(changes + [leaves]), date("2027-01-08"))
+  settlement = tuition.settle(studio, sample_student(changes + [leaves]), today())
   until = min(day_of_year(last_day), studio.calendar.year.last)
   listing = lesson_list(settlement)
   last_row = listing.lines().last() else panic("it has a title at least")

@@ -1,10 +1,8 @@
 import ./calendar { Weekday }
-import ./samples { date, sample_student, sample_studio, span }
+import ./samples { date, days_after, sample_student, sample_studio, span, today }
 import ./student { Payment }
 import ./studio { ChangeKind }
 import ./terms { Ending }
-
-fn today() -> Date { date("2027-01-08") }
 
 fn summary(plan: Plan) -> Text {
   match plan {
@@ -200,17 +198,15 @@ test "a leaving date that's corrected before it applies is judged as if it had b
 
 type DaysOn = Int where 0 <= it <= 160
 
-fn after_today(days: DaysOn) -> Date { today().plus_days(days) else panic("it's in range") }
-
 test "a new last day costs the older rate only if the family gets fewer or more lessons" (
   weekday: Weekday,
   old_last_day: DaysOn,
   new_last_day: DaysOn,
 ) {
   studio = sample_studio([:earlier_leaving, :later_leaving])
-  student = Student { ..sample_student(), weekday, last_day: after_today(old_last_day) }
+  student = Student { ..sample_student(), weekday, last_day: days_after(today(), old_last_day) }
   before = settle(studio, student, today())
-  change = Change { from: after_today(1), last_day: after_today(new_last_day) }
+  change = Change { from: days_after(today(), 1), last_day: days_after(today(), new_last_day) }
   after = resettle(studio, student, change, today())
   if after.lessons.size == before.lessons.size {
     expect after.terms.older_rate == :kept and after.lessons == before.lessons
