@@ -1,5 +1,5 @@
 // These tests run the real main on a simulated machine, with the files in example/.
-import server/scenarios { CommandResult, run_command, write_file }
+import server/scenarios { CommandResult, read_file, run_command, write_file }
 import ./samples { date, days_after }
 
 const studio_json: [u8] = embed "../example/studio.json"
@@ -14,8 +14,39 @@ fn run_with(options: Str) -> CommandResult {
   run_command("studio student --today 2027-01-08 {options}")
 }
 
+// Returns the lines of a statement, with one space between their words.
+fn lines_with(options: Str) -> List<Text> {
+  run_command("studio student {options}").stdout.lines().map(line => line.words().list().join(" "))
+}
+
 fn failure(exit_code: u8, message: Str) -> CommandResult {
   CommandResult { exit_code, stderr: "tuition: {message}\n" }
+}
+
+// The file has to hold the original text, so that a new example can't quietly empty a test.
+fn edit_file(name: Str, original: Str, replacement: Str) {
+  contents = read_file(name) else panic("with_tool wrote it")
+  expect contents.contains(original)
+  write_file(name, contents.replace(original, replacement))
+}
+
+fn cancel_for_all(day: Str) {
+  edit_file("studio", `"canceled": [`, "\"canceled\": [\"{day}\", ")
+}
+
+// Writes Mina's file afresh, with these lists in it. The changes and the make-ups are JSON entries.
+fn write_mina(changes: [Text] = [], canceled: [Text] = [], make_ups: [Text] = []) {
+  lists = """
+    "changes": [{changes.join(", ")}],
+    "canceled": [{canceled.map(day => "\"{day}\"").join(", ")}],
+    "make_ups": [{make_ups.join(", ")}]
+    """
+  write_file("student", student_json)
+  edit_file("student", `"changes": []`, lists)
+}
+
+fn make_up_entry(day: Str, replaces: Str) -> Text {
+  "\{\"date\": \"{day}\", \"replaces\": \"{replaces}\"}"
 }
 
 test "with no change, it settles the year as it stands" with scenarios {
@@ -27,19 +58,27 @@ test "with no change, it settles the year as it stands" with scenarios {
 }
 
 test "a file that's missing or wrong exits with 2, and says where" with scenarios {
+  (file, original, edited, message) = each(
+    (
+      "student",
+      "payments",
+      "payment",
+      "line 8: payment isn't allowed here. Did you mean payments?",
+    ),
+    (
+      "student",
+      "144.90",
+      "144.905",
+      `"payments[0].amount": must have at most 2 digits after the point`,
+    ),
+    ("studio", ": 30", ": 45", `"rates": a lesson length is listed twice`),
+  )
+
   with_tool(() => {
     expect run_command("studio nobody") == failure(2, `"nobody": no such file or folder`)
 
-    write_file("student", student_json.replace("payments", "payment"))
-    expect run_with("")
-      == failure(2, "student: line 8: payment isn't allowed here. Did you mean payments?")
-
-    write_file("student", student_json.replace("144.90", "144.905"))
-    expect run_with("")
-      == failure(2, `student: "payments[0].amount": must have at most 2 digits after the point`)
-
-    write_file("studio", studio_json.replace(": 30", ": 45"))
-    expect run_with("") == failure(2, `studio: "rates": a lesson length is listed twice`)
+    edit_file(file, original, edited)
+    expect run_with("") == failure(2, "{file}: {message}")
   })
 }
 
@@ -59,8 +98,7 @@ test "records that the library refuses exit with 1" with scenarios {
     expect run_with("")
       == failure(1, "the studio's rates have no price for the 20-minute lesson on 2026-09-07")
 
-    recorded = `[{"from": "2027-04-01", "last_day": "2027-05-15"}]`
-    write_file("student", student_json.replace("[]", recorded))
+    write_mina(changes: [`{"from": "2027-04-01", "last_day": "2027-05-15"}`])
     expect run_with("--last-day 2027-01-31")
       == failure(1, "the change from 2027-04-01 would replace this last day with its own")
   })
@@ -68,13 +106,12 @@ test "records that the library refuses exit with 1" with scenarios {
 
 test "a closure or a studio's cancellation in the wrong year is refused" with scenarios {
   with_tool(() => {
-    write_file(
-      "studio",
-      studio_json.replace("2027-03-29", "2026-03-29").replace("2027-04", "2026-04"),
-    )
+    edit_file("studio", "2027-03-29", "2026-03-29")
+    edit_file("studio", "2027-04-02", "2026-04-02")
     expect run_with("") == failure(1, "the closure from 2026-03-29 has no day in the studio's year")
 
-    write_file("studio", studio_json.replace("2026-10-13", "2027-10-13"))
+    write_file("studio", studio_json)
+    edit_file("studio", "2026-10-13", "2027-10-13")
     expect run_with("--minutes 30")
       == failure(1, "the studio's cancellation on 2027-10-13 isn't within its year")
   })
@@ -90,21 +127,16 @@ test "a change that's kept in the student's file gives the same statement" with 
     expect change
       == `{"from":"2027-01-09","weekday":"thursday","minutes":30,"last_day":"2027-03-31","agreed_on":"2027-01-08"}`
 
-    write_file("student", student_json.replace("[]", "[{change}]"))
+    write_mina(changes: [change])
     expect run_with("") == CommandResult { stdout: printed }
   })
 }
 
-// Returns the lines of a statement, with one space between their words.
-fn lines_with(options: Str) -> List<Text> {
-  run_command("studio student {options}").stdout.lines().map(line => line.words().list().join(" "))
-}
-
-const shorter_from_saturday = `[{"from": "2027-01-09", "minutes": 30}]`
+const shorter_from_saturday = `{"from": "2027-01-09", "minutes": 30}`
 
 test "a length that's put back before any lesson has it doesn't end the older rate" with scenarios {
   with_tool(() => {
-    write_file("student", student_json.replace("[]", shorter_from_saturday))
+    write_mina(changes: [shorter_from_saturday])
     lines = lines_with("--today 2027-01-10 --from 2027-01-11 --minutes 45")
     expect lines[2] == "The family keeps its older rate."
     expect lines.has("Fees for the year 35 1,408.75")
@@ -114,7 +146,7 @@ test "a length that's put back before any lesson has it doesn't end the older ra
 test "the older rate ends on the date of a shorter lesson, even a canceled one" with scenarios {
   with_tool(() => {
     cancel_for_all("2027-01-12")
-    write_file("student", student_json.replace("[]", shorter_from_saturday))
+    write_mina(changes: [shorter_from_saturday])
     lines = lines_with("--today 2027-01-12 --from 2027-01-13 --minutes 45")
     expect lines[2] == "From 2027-01-12, a shorter lesson ends the family's older rate."
     expect lines.has("Canceled by the teacher 2 -72.25")
@@ -124,7 +156,7 @@ test "the older rate ends on the date of a shorter lesson, even a canceled one" 
 
 test "a last day ends the older rate only if it drops a lesson" with scenarios {
   with_tool(() => {
-    write_file("studio", studio_json.replace("shorter_lesson", "earlier_leaving"))
+    edit_file("studio", "shorter_lesson", "earlier_leaving")
     kept = lines_with("--today 2027-01-08 --last-day 2027-06-01")
     expect kept[2] == "The family keeps its older rate."
     expect kept.has("Fees for the year 35 1,408.75") and kept.has("2027-06-01 136.85")
@@ -172,7 +204,7 @@ test "a change that's refused says why" with scenarios {
 
 test "a record that has no sensible meaning isn't read" with scenarios {
   (file, original, edited) = each(
-    ("student", "[]", `[{"from": "2027-02-01"}]`),
+    ("student", `"changes": []`, `"changes": [{"from": "2027-02-01"}]`),
     ("student", "144.90", "1000000000.01"),
     ("student", "144.90", "-1000000000.01"),
     ("student", "28.00", "-0.01"),
@@ -182,8 +214,7 @@ test "a record that has no sensible meaning isn't read" with scenarios {
   )
 
   with_tool(() => {
-    contents = if file == "studio" { studio_json } else { student_json }
-    write_file(file, contents.replace(original, edited))
+    edit_file(file, original, edited)
     outcome = run_with("")
     expect outcome.exit_code == 2 and outcome.stdout == ""
     expect outcome.stderr.starts_with("tuition: {file}: ")
@@ -204,18 +235,13 @@ test "each option by itself changes the lessons from the date given" with scenar
   })
 }
 
-// Adds these fields to Mina's record.
-fn write_student_with(fields: Str) {
-  write_file("student", student_json.replace(`"changes": []`, `"changes": [], ` + fields))
-}
-
 test "a recorded make-up that's refused says why" with scenarios {
   with_tool(() => {
-    write_student_with(`"make_ups": [{"date": "2026-10-24", "replaces": "2026-10-20"}]`)
+    write_mina(make_ups: [make_up_entry("2026-10-24", "2026-10-20")])
     expect run_with("")
       == failure(1, "the make-up on 2026-10-24 for 2026-10-20 replaces a date that isn't canceled")
 
-    write_student_with(`"make_ups": [{"date": "2027-01-07", "replaces": "2026-10-13"}]`)
+    write_mina(make_ups: [make_up_entry("2027-01-07", "2026-10-13")])
     expect run_with("--from 2027-01-09 --last-day 2027-01-05") == failure(
       1,
       "the last day can't be 2027-01-05, since the lesson on 2027-01-07 is before the change starts",
@@ -225,14 +251,11 @@ test "a recorded make-up that's refused says why" with scenarios {
 
 test "make-ups have a row in the totals, and a last column in the list of lessons" with scenarios {
   with_tool(() => {
-    write_student_with("""
-      "canceled": ["2026-11-10", "2027-01-19"],
-      "make_ups": [
-        \{"date": "2027-01-26", "replaces": "2027-01-19"},
-        \{"date": "2027-01-26", "replaces": "2026-10-13"},
-        \{"date": "2027-01-08", "replaces": "2026-11-10"}
-      ]
-      """)
+    write_mina(canceled: ["2026-11-10", "2027-01-19"], make_ups: [
+      make_up_entry("2027-01-26", "2027-01-19"),
+      make_up_entry("2027-01-26", "2026-10-13"),
+      make_up_entry("2027-01-08", "2026-11-10"),
+    ])
     expect run_with("--minutes 30 --last-day 2027-02-09 --from 2027-01-09 --lessons").stdout == """
       Settled as of 2027-01-08.
       30 minutes on Tuesdays, until 2027-02-09.
@@ -287,13 +310,10 @@ test "make-ups have a row in the totals, and a last column in the list of lesson
 
 test "the heading names each make-up that has lapsed, and the totals leave it out" with scenarios {
   with_tool(() => {
-    write_student_with("""
-      "canceled": ["2027-02-09"],
-      "make_ups": [
-        \{"date": "2027-03-20", "replaces": "2026-10-13"},
-        \{"date": "2027-02-13", "replaces": "2027-02-09"}
-      ]
-      """)
+    write_mina(canceled: ["2027-02-09"], make_ups: [
+      make_up_entry("2027-03-20", "2026-10-13"),
+      make_up_entry("2027-02-13", "2027-02-09"),
+    ])
     expect run_with("--from 2027-02-01 --weekday thursday --last-day 2027-03-18").stdout == """
       Settled as of 2027-01-08.
       45 minutes on Thursdays, until 2027-03-18.
@@ -355,17 +375,15 @@ test "a booking that's kept in the student's file gives the same statement" with
 
     (printed, _) = output.cut_text("\nTo keep this make-up")
     entry = output.lines().last() else panic("there's output")
-    write_student_with(`"make_ups": ` + "[{entry}]")
+    write_mina(make_ups: [entry])
     expect run_with("") == CommandResult { stdout: printed }
   })
 }
 
 test "a lesson whose make-up was canceled can be booked again" with scenarios {
   with_tool(() => {
-    write_file("studio", studio_json.replace("shorter_lesson", "weekday"))
-    write_student_with(
-      `"canceled": ["2026-10-17"], "make_ups": [{"date": "2026-10-17", "replaces": "2026-10-13"}]`
-    )
+    edit_file("studio", "shorter_lesson", "weekday")
+    write_mina(canceled: ["2026-10-17"], make_ups: [make_up_entry("2026-10-17", "2026-10-13")])
     expect run_with("--make-up 2027-06-03 --replaces 2026-10-13").stdout == """
       Settled as of 2027-01-08.
       45 minutes on Tuesdays, until 2027-06-04.
@@ -410,14 +428,11 @@ test "a booking that's refused says why, and gives the date replaced" with scena
   )
 
   with_tool(() => {
-    write_student_with("""
-      "last_day": "2027-04-30",
-      "canceled": ["2026-11-10", "2026-11-14", "2027-01-19"],
-      "make_ups": [
-        \{"date": "2026-10-17", "replaces": "2026-10-13"},
-        \{"date": "2026-11-14", "replaces": "2026-11-10"}
-      ]
-      """)
+    write_mina(canceled: ["2026-11-10", "2026-11-14", "2027-01-19"], make_ups: [
+      make_up_entry("2026-10-17", "2026-10-13"),
+      make_up_entry("2026-11-14", "2026-11-10"),
+    ])
+    edit_file("student", `"changes"`, `"last_day": "2027-04-30", "changes"`)
     expect run_with("--make-up {day} --replaces {replaces}")
       == failure(1, "the make-up on {day} for {replaces} {reason}")
   })
@@ -445,29 +460,24 @@ test "a taught make-up keeps its price under a change, unless the change came fi
     with scenarios {
   as_taught = "2027-01-07 Thursday 45 min 40.25 older rate taught make-up for 2027-02-09"
   with_tool(() => {
-    taught =
-      `"canceled": ["2027-02-09"], "make_ups": [{"date": "2027-01-07", "replaces": "2027-02-09"}]`
-    write_student_with(taught)
+    taught = make_up_entry("2027-01-07", "2027-02-09")
+    write_mina(canceled: ["2027-02-09"], make_ups: [taught])
     expect lines_with("--today 2027-01-08 --minutes 30 --lessons").has(as_taught)
     expect lines_with("--today 2027-01-08 --minutes 30 --from 2027-02-10 --lessons").has(as_taught)
 
-    undated = student_json.replace("[]", `[{"from": "2027-02-01", "minutes": 30}], ` + taught)
-    write_file("student", undated)
+    undated = `{"from": "2027-02-01", "minutes": 30}`
+    write_mina(changes: [undated], canceled: ["2027-02-09"], make_ups: [taught])
     expect lines_with("--today 2027-01-08 --lessons").has(as_taught)
 
-    write_file("student", undated.replace(`"from"`, `"agreed_on": "2027-01-06", "from"`))
+    edit_file("student", `"from"`, `"agreed_on": "2027-01-06", "from"`)
     expect lines_with("--today 2027-01-08 --lessons")
       .has("2027-01-07 Thursday 30 min 32.00 current rate taught make-up for 2027-02-09")
   })
 }
 
-fn cancel_for_all(day: Str) {
-  write_file("studio", studio_json.replace(`"2026-10-13"`, "\"2026-10-13\", \"{day}\""))
-}
-
 test "a make-up can be booked before its lesson" with scenarios {
   with_tool(() => {
-    write_student_with(`"canceled": ["2027-02-09"]`)
+    write_mina(canceled: ["2027-02-09"])
     expect run_with("--make-up 2027-02-06 --replaces 2027-02-09").stdout == """
       Settled as of 2027-01-08.
       45 minutes on Tuesdays, until 2027-06-04.
@@ -549,8 +559,8 @@ test "an early make-up is listed and taught by its own date" with scenarios {
 test "a lesson on the year's last day can be made up" with scenarios {
   with_tool(() => {
     cancel_for_all("2027-06-04")
-    shorter = `[{"from": "2027-02-01", "minutes": 30}]`
-    write_file("student", student_json.replace("tuesday", "friday").replace("[]", shorter))
+    write_mina(changes: [`{"from": "2027-02-01", "minutes": 30}`])
+    edit_file("student", "tuesday", "friday")
     expect run_with("--make-up 2027-05-29 --replaces 2027-06-04").stdout == """
       Settled as of 2027-01-08.
       30 minutes on Fridays, until 2027-06-04.
@@ -583,10 +593,9 @@ test "a lesson on the year's last day can be made up" with scenarios {
 
 test "an early make-up can be canceled and rebooked" with scenarios {
   with_tool(() => {
-    write_student_with("""
-      "canceled": ["2027-02-09", "2027-01-07"],
-      "make_ups": [\{"date": "2027-01-07", "replaces": "2027-02-09"}]
-      """)
+    write_mina(canceled: ["2027-02-09", "2027-01-07"], make_ups: [
+      make_up_entry("2027-01-07", "2027-02-09"),
+    ])
     expect run_with("--make-up 2027-01-23 --replaces 2027-02-09").stdout == """
       Settled as of 2027-01-08.
       45 minutes on Tuesdays, until 2027-06-04.
@@ -657,9 +666,7 @@ test "a make-up before the first day is named as lapsed" with scenarios {
 
 test "a change after an early make-up and its lesson leaves both alone" with scenarios {
   with_tool(() => {
-    write_student_with(
-      `"canceled": ["2026-12-15"], "make_ups": [{"date": "2026-12-05", "replaces": "2026-12-15"}]`
-    )
+    write_mina(canceled: ["2026-12-15"], make_ups: [make_up_entry("2026-12-05", "2026-12-15")])
     expect run_with("--from 2027-01-11 --weekday thursday --minutes 30").stdout == """
       Settled as of 2027-01-08.
       30 minutes on Thursdays, until 2027-06-04.
@@ -692,15 +699,11 @@ test "a change after an early make-up and its lesson leaves both alone" with sce
 
 test "a make-up can't be on its lesson's date, or be a second on the other side" with scenarios {
   with_tool(() => {
-    write_student_with(
-      `"canceled": ["2027-02-09"], "make_ups": [{"date": "2027-02-09", "replaces": "2027-02-09"}]`
-    )
+    write_mina(canceled: ["2027-02-09"], make_ups: [make_up_entry("2027-02-09", "2027-02-09")])
     expect run_with("")
       == failure(1, "the make-up on 2027-02-09 for 2027-02-09 is on the very date that it replaces")
 
-    write_student_with(
-      `"canceled": ["2027-02-09"], "make_ups": [{"date": "2027-02-13", "replaces": "2027-02-09"}]`
-    )
+    write_mina(canceled: ["2027-02-09"], make_ups: [make_up_entry("2027-02-13", "2027-02-09")])
     expect run_with("--make-up 2027-02-06 --replaces 2027-02-09") == failure(
       1,
       "the make-up on 2027-02-13 for 2027-02-09 would be the second that's charged for that lesson",
@@ -708,18 +711,14 @@ test "a make-up can't be on its lesson's date, or be a second on the other side"
   })
 }
 
-fn write_changes(entries: Str) {
-  write_file("student", student_json.replace("[]", "[{entries}]"))
-}
-
 test "a length that's called off or restated doesn't cut a later one short" with scenarios {
-  recorded = each(
-    `{"from": "2027-03-01", "minutes": 30}, {"from": "2027-03-01", "minutes": 45}`,
-    `{"from": "2027-03-01", "minutes": 45}`,
+  changes: List<Text> = each(
+    [`{"from": "2027-03-01", "minutes": 30}`, `{"from": "2027-03-01", "minutes": 45}`],
+    [`{"from": "2027-03-01", "minutes": 45}`],
   )
 
   with_tool(() => {
-    write_changes(recorded)
+    write_mina(changes)
     lines = lines_with("--today 2027-01-08 --from 2027-01-09 --minutes 60")
     expect lines[1] == "60 minutes on Tuesdays, until 2027-06-04."
     expect lines[2] == "The family keeps its older rate."
@@ -729,10 +728,10 @@ test "a length that's called off or restated doesn't cut a later one short" with
 
 test "a notice that was called off doesn't stop the family from leaving earlier" with scenarios {
   with_tool(() => {
-    write_changes("""
-      \{"from": "2027-04-01", "last_day": "2027-04-30"},
-      \{"from": "2027-04-01", "last_day": "2027-06-04"}
-      """)
+    write_mina(changes: [
+      `{"from": "2027-04-01", "last_day": "2027-04-30"}`,
+      `{"from": "2027-04-01", "last_day": "2027-06-04"}`,
+    ])
     lines = lines_with("--today 2027-01-08 --from 2027-01-09 --last-day 2027-01-31")
     expect lines.has("45 minutes on Tuesdays, until 2027-01-31.")
     expect lines.has("Fees for the year 18 724.50")
@@ -743,30 +742,25 @@ test "a notice that was called off doesn't stop the family from leaving earlier"
 test "a last day that was called off or overridden doesn't block a make-up" with scenarios {
   (last_day, fees) = each(("2027-06-04", "36 1,449.00"), ("2027-05-31", "35 1,408.75"))
   with_tool(() => {
-    write_changes("""
-      \{"from": "2027-02-01", "last_day": "2027-01-26"},
-      \{"from": "2027-02-01", "last_day": "{last_day}"}
-      """)
+    write_mina(changes: [
+      `{"from": "2027-02-01", "last_day": "2027-01-26"}`,
+      `{"from": "2027-02-01", "last_day": ` + "\"{last_day}\"}",
+    ])
     lines = lines_with("--today 2027-01-08 --make-up 2027-01-30 --replaces 2026-10-13")
     expect lines.has("Make-up lessons 1 40.25") and lines.has("Fees for the year {fees}")
   })
 }
 
-// February 9 is canceled, and made up on January 16.
-fn write_early_make_up(entries: Str) {
-  made_up =
-    `"canceled": ["2027-02-09"], "make_ups": [{"date": "2027-01-16", "replaces": "2027-02-09"}]`
-  write_file("student", student_json.replace("[]", "[{entries}], {made_up}"))
-}
-
 test "a printed entry still gives its quote once an early make-up is taught" with scenarios {
   with_tool(() => {
-    write_early_make_up("")
+    write_mina(canceled: ["2027-02-09"], make_ups: [make_up_entry("2027-01-16", "2027-02-09")])
     quote = lines_with("--today 2027-01-08 --from 2027-02-01 --minutes 30")
     expect quote.has("Make-up lessons 1 32.00") and quote.has("Fees for the year 35 1,268.50")
 
     entry = quote.last() else panic("there's output")
-    write_early_make_up(entry)
+    write_mina(changes: [entry], canceled: ["2027-02-09"], make_ups: [
+      make_up_entry("2027-01-16", "2027-02-09"),
+    ])
     today = each("2027-01-15", "2027-01-16", "2027-07-01")
     expect lines_with("--today {today}").has("Fees for the year 35 1,268.50")
     expect entry == `{"from":"2027-02-01","minutes":30,"agreed_on":"2027-01-08"}`
@@ -798,15 +792,16 @@ test "whatever entry is printed and kept, every later day gives the fees quoted"
     with scenarios {
   with_tool(() => {
     var today = date("2027-01-08"), changes = List<Text>()
-    var make_ups: List<Text> = [`{"date": "2027-01-16", "replaces": "2027-02-09"}`]
-    write_entries(changes, make_ups)
+    var make_ups: List<Text> = [make_up_entry("2027-01-16", "2027-02-09")]
+    canceled: List<Text> = ["2027-02-09", "2027-03-09"]
+    write_mina(changes, canceled, make_ups)
     for visit in visits {
       today = days_after(today, visit.wait)
       quote = lines_with("--today {today} {options_for(visit, today)}")
       entry = quote.last() else continue  // It was refused, so there's nothing to keep.
       if visit.ask is :make_up { make_ups.push(entry) } else { changes.push(entry) }
 
-      write_entries(changes, make_ups)
+      write_mina(changes, canceled, make_ups)
       for later in [today, days_after(today, 10), date("2027-07-01")] {
         expect fees_in(lines_with("--today {later}")) == fees_in(quote)
       }
@@ -814,17 +809,9 @@ test "whatever entry is printed and kept, every later day gives the fees quoted"
   })
 }
 
-fn write_entries(changes: [Text], make_ups: [Text]) {
-  fields = """
-    [{changes.join(",")}],
-    "canceled": ["2027-02-09", "2027-03-09"], "make_ups": [{make_ups.join(",")}]
-    """
-  write_file("student", student_json.replace("[]", fields))
-}
-
 test "a family can leave after an early make-up, and owes for it" with scenarios {
   with_tool(() => {
-    write_early_make_up("")
+    write_mina(canceled: ["2027-02-09"], make_ups: [make_up_entry("2027-01-16", "2027-02-09")])
     lines = lines_with("--today 2027-01-20 --from 2027-01-21 --last-day 2027-01-31")
     expect lines.has("Make-up lessons 1 40.25") and lines.has("Fees for the year 19 764.75")
     expect lines.has("Closing balance: the family owes 40.25.")
@@ -833,9 +820,11 @@ test "a family can leave after an early make-up, and owes for it" with scenarios
 
 test "a family can call off its notice after an early make-up, and keep its rate" with scenarios {
   with_tool(() => {
-    write_file("studio", studio_json.replace("shorter_lesson", "earlier_leaving"))
-    write_early_make_up(
-      `{"from": "2027-02-01", "last_day": "2027-04-30", "agreed_on": "2027-01-08"}`
+    edit_file("studio", "shorter_lesson", "earlier_leaving")
+    write_mina(
+      changes: [`{"from": "2027-02-01", "last_day": "2027-04-30", "agreed_on": "2027-01-08"}`],
+      canceled: ["2027-02-09"],
+      make_ups: [make_up_entry("2027-01-16", "2027-02-09")],
     )
     lines = lines_with("--today 2027-01-20 --from 2027-02-01 --last-day 2027-06-04")
     expect lines.has("The family keeps its older rate.")
@@ -846,8 +835,10 @@ test "a family can call off its notice after an early make-up, and keep its rate
 
 test "a family can stay after all, and a past make-up that lapsed stays lapsed" with scenarios {
   with_tool(() => {
-    write_early_make_up(
-      `{"from": "2027-01-09", "last_day": "2027-01-31", "agreed_on": "2027-01-08"}`
+    write_mina(
+      changes: [`{"from": "2027-01-09", "last_day": "2027-01-31", "agreed_on": "2027-01-08"}`],
+      canceled: ["2027-02-09"],
+      make_ups: [make_up_entry("2027-01-16", "2027-02-09")],
     )
     lines = lines_with("--today 2027-01-20 --from 2027-01-21 --last-day 2027-06-04")
     expect lines.has("The make-up on 2027-01-16 for 2027-02-09 has lapsed.")
@@ -858,7 +849,11 @@ test "a family can stay after all, and a past make-up that lapsed stays lapsed" 
 test "a change with no agreed_on counts as made just before it starts" with scenarios {
   (today, status) = each(("2027-01-15", "to come"), ("2027-01-16", "taught"))
   with_tool(() => {
-    write_early_make_up(`{"from": "2027-02-01", "minutes": 30}`)
+    write_mina(
+      changes: [`{"from": "2027-02-01", "minutes": 30}`],
+      canceled: ["2027-02-09"],
+      make_ups: [make_up_entry("2027-01-16", "2027-02-09")],
+    )
     lines = lines_with("--today {today} --lessons")
     expect lines.has("2027-01-16 Saturday 45 min 40.25 older rate {status} make-up for 2027-02-09")
     expect lines.has("2027-02-09 Tuesday 30 min 32.00 current rate credited")
