@@ -1,5 +1,5 @@
 // Runs the command on changes that come before or after an early make-up.
-import server/scenarios
+import server/scenarios { run_command, write_file }
 import ../main { edit_file, lines_with, make_up_entry, run_with, with_tool, write_mina }
 
 test "a taught make-up keeps its price under a change, unless the change came first"
@@ -103,5 +103,46 @@ test "a family can stay after all, and a past make-up that lapsed stays lapsed" 
     lines = lines_with("--today 2027-01-20 --from 2027-01-21 --last-day 2027-06-04")
     expect lines.has("The make-up on 2027-01-16 for 2027-02-09 has lapsed.")
     expect lines.has("Fees for the year 34 1,368.50") and lines.has("2027-06-01 128.80")
+  })
+}
+
+test "a family that has only an early make-up owes for it" with scenarios {
+  with_tool(() => {
+    write_file(
+      "student",
+      """
+        \{
+          "weekday": "tuesday", "minutes": 45, "first_day": "2027-01-11",
+          "canceled": ["2027-01-19"],
+          "make_ups": [\{"date": "2027-01-11", "replaces": "2027-01-19"}]
+        }
+        """,
+    )
+    expect run_command(
+      "studio student --today 2027-01-11 --from 2027-01-12 --last-day 2027-01-11 --lessons"
+    ).stdout == """
+      Settled as of 2027-01-11.
+      No lessons this year.
+      Payments are 46.50 behind the lessons taught.
+
+                               Lessons  Amount
+      Scheduled                      0    0.00
+      Make-up lessons                1   46.50
+      Canceled by the teacher        0    0.00
+      Fees for the year              1   46.50
+        taught                       1   46.50
+        still to come                0    0.00
+      Paid                                0.00
+      Balance                            46.50
+
+      Closing balance: the family owes 46.50.
+
+      Lessons
+      2027-01-11  Monday  45 min  46.50  current rate  taught  make-up for 2027-01-19
+
+      To keep this change, add it to the end of the student's "changes":
+      \{"from":"2027-01-12","last_day":"2027-01-11","agreed_on":"2027-01-11"}
+
+      """
   })
 }

@@ -194,3 +194,34 @@ test "a recorded make-up that's refused says why" with scenarios {
     )
   })
 }
+
+test "a make-up that costs nothing still has its row in the totals" with scenarios {
+  with_tool(() => {
+    write_file(
+      "student",
+      `{"weekday": "tuesday", "minutes": 45, "older_rates": [{"minutes": 45, "price": 0}]}`,
+    )
+    expect run_with("--make-up 2027-01-16 --replaces 2026-10-13").stdout == """
+      Settled as of 2027-01-08.
+      45 minutes on Tuesdays, until 2027-06-04.
+      The family keeps its older rate.
+      Payments are level with the lessons taught.
+
+                               Lessons  Amount
+      Scheduled                     36    0.00
+      Make-up lessons                1    0.00
+      Canceled by the teacher        1    0.00
+      Fees for the year             36    0.00
+        taught                      15    0.00
+        still to come               21    0.00
+      Paid                                0.00
+      Balance                             0.00
+
+      Closing balance: nothing is owed.
+
+      To keep this make-up, add it to the student's "make_ups":
+      \{"date":"2027-01-16","replaces":"2026-10-13"}
+
+      """
+  })
+}
