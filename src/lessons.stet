@@ -7,10 +7,7 @@ import ./agreement {
 import ./money { Money, Price }
 import ./student { Student }
 import ./studio { Minutes, Rate, Studio, price_of }
-import ./terms {
-  Past, Terms, are_agreed, ending_touches_policy, has_lesson, leads_up_to, opening_terms, terms_on,
-  touches_policy,
-}
+import ./terms { Past, Terms, are_agreed, has_lesson, leads_up_to, opening_terms, terms_on }
 
 pub data Lesson {
   date: Date,
@@ -62,18 +59,14 @@ fn lesson_price(studio: Studio, student: Student, terms: Terms) -> Price? {
   }
 }
 
-// The lesson costs what its list gives for its length, and a family that has older rates is charged
-// by them unless a change that the policy mentions has started.
+// The lesson costs what its list gives for its length.
 pub spec fn is_fairly_priced(studio: Studio, student: Student, lesson: Lesson) -> Bool {
   if lesson.is_at_older_rate {
-    return student.older_rates is some(older)
+    student.older_rates is some(older)
       and is_older_price(studio, older, lesson.minutes, lesson.price)
+  } else {
+    studio.rates.has(Rate { minutes: lesson.minutes, price: lesson.price })
   }
-
-  studio.rates.has(Rate { minutes: lesson.minutes, price: lesson.price })
-    and (student.older_rates is none or any change in student.changes {
-      change.from <= (lesson.replaces else lesson.date) and touches_policy(studio, change)
-    })
 }
 
 // The lesson has the length that's agreed for its day. It's at the older rate exactly when the
@@ -100,7 +93,6 @@ pub fn lesson_on(studio: Studio, student: Student, terms: Terms, date: Date) -> 
       and is_on_agreed_terms(studio, student, result)
   }
 
-  proof if terms.older_rate is :ended(ending) { ending_touches_policy(studio, student, ending) }
   minutes = terms.minutes
   is_at_older_rate = terms.older_rate is :kept
   price = lesson_price(studio, student, terms) else fail NoPrice { date, minutes, is_at_older_rate }

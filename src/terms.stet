@@ -44,15 +44,6 @@ pub fn has_lesson(studio: Studio, student: Student, terms: Terms, day: Date) -> 
     and studio.calendar.is_open(day)
 }
 
-// The change sets one of the terms that the policy mentions, in either direction.
-pub spec fn touches_policy(studio: Studio, change: Change) -> Bool {
-  policy = studio.older_rate_ends_on
-  (change.weekday is not none and policy.has(:weekday))
-    or (change.minutes is not none and (policy.has(:longer_lesson) or policy.has(:shorter_lesson)))
-    or (change.last_day is not none
-      and (policy.has(:earlier_leaving) or policy.has(:later_leaving)))
-}
-
 fn changed_terms(studio: Studio, before: Terms, change: Change) -> Terms {
   Terms {
     weekday: change.weekday else before.weekday,

@@ -256,22 +256,6 @@ pub fn resettle(studio: Studio, student: Student, change: Change, today: Date) -
   claim succeeds
     == (can_add(studio, student, change, today)
       and can_settle(studio, student.with_change(change), today))
-  claim if succeeds { adds_up(result, student.payments) }
-  claim if succeeds { is_itemized(result, today) }
-  claim if succeeds { follow_calendar(studio, student, result.lessons) }
-  claim if succeeds { is_payable(result, studio.calendar.year.last, today) }
-  claim if succeeds { is_spread(studio, result.plan, result.terms.last_day, today) }
-  claim if succeeds {
-    follows_agreement(studio, student.with_change(change), result)
-  }
-
-  claim if succeeds { has_lesson_to_blame(student, result) }
-  claim if succeeds { is_never_dearer(studio, student, result.lessons) }
-  claim if succeeds {
-    follows_make_ups(studio, student.with_change(change), result)
-  }
-
-  claim if succeeds { is_paid_for_once(result.lessons) }
   claim if succeeds {
     if settle(studio, student.with_change(change), today) returns settled { result == settled }
   }

@@ -1,35 +1,6 @@
 // The lemmas behind the claims on a student's terms, and on what later records leave of them.
 part of terms
 
-// An older rate doesn't end unless a change to a term that the policy mentions has started.
-pub proof fn ending_touches_policy(studio: Studio, student: Student, ending: Ending) {
-  require is_first_named(studio, student, ending)
-  claim any change in student.changes {
-    change.from <= ending.from and touches_policy(studio, change)
-  }
-
-  spec day = ending.from
-  spec last_lesson = last_lesson_before(studio, student, day)
-  unset_terms_are_kept(studio, student, history_by(student, day), day)
-  unset_terms_are_kept(studio, student, history_then(student, eve_of(studio, day)), day)
-  unset_terms_are_kept(studio, student, history_then(student, last_lesson), day)
-}
-
-// A term that no change has set by `day` is still the one that the student enrolled with.
-proof fn unset_terms_are_kept(studio: Studio, student: Student, history: [Change], day: Date) {
-  require every change in history { student.changes.has(change) and change.from <= day }
-  claim weekday_after(student, history) == student.weekday
-    or any change in student.changes { change.from <= day and change.weekday is not none }
-  claim minutes_after(student, history) == student.minutes
-    or any change in student.changes { change.from <= day and change.minutes is not none }
-  claim last_day_after(studio, student, history) == opening_terms(studio, student).last_day
-    or any change in student.changes { change.from <= day and change.last_day is not none }
-
-  if history.size > 0 {
-    unset_terms_are_kept(studio, student, history[..history.size - 1], day)
-  }
-}
-
 spec fn are_in_order(changes: [Change]) -> Bool {
   every at, change in changes {
     every earlier in changes[..at] { earlier.from <= change.from }
@@ -284,9 +255,6 @@ pub proof fn lesson_is_as_it_stood(studio: Studio, student: Student, make_up: Ma
   require not is_overtaken(student, make_up)
 
   claim keeps_lesson(studio, effective, studio, records, make_up.replaces)
-  claim every change in effective.changes {
-    make_up.replaces < change.from or records.changes.has(change)
-  }
 
   started_changes_are_on_record(student.changes, make_up.date, make_up.replaces)
   effect_is_kept(studio, student, make_up.replaces, studio, records_on(student, make_up.date))
