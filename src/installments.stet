@@ -1,5 +1,6 @@
 // Turns a balance into equal installments, or into a closing balance.
 import time { Date }
+import ./agreement { are_level }
 import ./money { Money }
 
 pub data Installment { due: Date, amount: Money }
@@ -13,13 +14,6 @@ pub fn Plan.total(self) -> Money {
   match self {
     :installments(installments) => installments.sum(installment => installment.amount)
     :closing_balance(amount) => amount
-  }
-}
-
-// Each installment asks for something, and none for over a cent more than another.
-pub spec fn are_level(installments: [Installment]) -> Bool {
-  every one in installments {
-    one.amount > 0 and every other in installments { one.amount.units <= other.amount.units + 1 }
   }
 }
 

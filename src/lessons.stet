@@ -1,13 +1,13 @@
 // Lists a student's regular lessons for the whole year, each with its price.
 import time { Date }
 import ./agreement {
-  has_older_price, has_price, history_by, is_lesson_day, is_older_price, keeps_older_rate,
-  minutes_after,
+  are_agreed, cover_lesson_days, follow_calendar, has_older_price, has_price, is_fairly_priced,
+  is_lesson_day, is_older_price, is_on_agreed_terms,
 }
 import ./money { Money, Price }
 import ./student { Student }
 import ./studio { Minutes, Rate, Studio, price_of }
-import ./terms { Past, Terms, are_agreed, has_lesson, leads_up_to, opening_terms, terms_on }
+import ./terms { Past, Terms, has_lesson, leads_up_to, opening_terms, terms_on }
 
 pub data Lesson {
   date: Date,
@@ -59,25 +59,6 @@ fn lesson_price(studio: Studio, student: Student, terms: Terms) -> Price? {
   }
 }
 
-// The lesson costs what its list gives for its length.
-pub spec fn is_fairly_priced(studio: Studio, student: Student, lesson: Lesson) -> Bool {
-  if lesson.is_at_older_rate {
-    student.older_rates is some(older)
-      and is_older_price(studio, older, lesson.minutes, lesson.price)
-  } else {
-    studio.rates.has(Rate { minutes: lesson.minutes, price: lesson.price })
-  }
-}
-
-// The lesson has the length that's agreed for its day. It's at the older rate exactly when the
-// family had one, and there has been no change of a kind that the policy names. A make-up goes by
-// the day that it replaces.
-pub spec fn is_on_agreed_terms(studio: Studio, student: Student, lesson: Lesson) -> Bool {
-  day = lesson.replaces else lesson.date
-  lesson.minutes == minutes_after(student, history_by(student, day))
-    and lesson.is_at_older_rate == keeps_older_rate(studio, student, day)
-}
-
 pub fn is_canceled_on(studio: Studio, student: Student, day: Date) -> Bool {
   studio.calendar.canceled.has(day) or student.canceled.has(day)
 }
@@ -98,37 +79,6 @@ pub fn lesson_on(studio: Studio, student: Student, terms: Terms, date: Date) -> 
   price = lesson_price(studio, student, terms) else fail NoPrice { date, minutes, is_at_older_rate }
   is_canceled = is_canceled_on(studio, student, date)
   Lesson { date, minutes, price, is_at_older_rate, is_canceled }
-}
-
-// Lessons go by date. Only a make-up can follow another of its day, in order of the date replaced.
-pub spec fn may_follow(earlier: Lesson, lesson: Lesson) -> Bool {
-  earlier.date < lesson.date
-    or (earlier.date == lesson.date
-      and lesson.replaces is some(replaced)
-      and (earlier.replaces is not some(other) or other <= replaced))
-}
-
-// No day has two regular lessons, no lesson is on a closed day, and just the canceled ones are
-// marked for credit.
-pub spec fn follow_calendar(studio: Studio, student: Student, lessons: [Lesson]) -> Bool {
-  calendar = studio.calendar
-  every at, lesson in lessons {
-    calendar.year.first <= lesson.date <= calendar.year.last
-      and lesson.is_canceled
-        == (calendar.canceled.has(lesson.date) or student.canceled.has(lesson.date))
-      and (every closure in calendar.closed {
-        lesson.date < closure.first or closure.last < lesson.date
-      })
-      and (every earlier in lessons[..at] { may_follow(earlier, lesson) })
-  }
-}
-
-// Each of the student's lesson days has a regular lesson, and no other day does.
-pub spec fn cover_lesson_days(studio: Studio, student: Student, lessons: [Lesson]) -> Bool {
-  every day: Date {
-    is_lesson_day(studio, student, day)
-      == any lesson in lessons { lesson.date == day and lesson.replaces is none }
-  }
 }
 
 pub data Recount {

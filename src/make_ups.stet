@@ -1,13 +1,12 @@
 // Adds a student's make-ups to the regular lessons, once those have been priced.
 import time { Date }
 import ./agreement {
-  charged_make_ups, has_lapsed, has_price, has_sound_make_ups, in_effect, in_effect_on,
-  is_canceled_day, is_charged, is_lesson_day, is_overtaken, is_priced,
+  account_for_make_ups, are_regular, charged_make_ups, charges_for, cover_lesson_days,
+  follow_calendar, has_lapsed, has_price, has_sound_make_ups, in_effect, in_effect_on, is_as_agreed,
+  is_canceled_day, is_charged, is_fairly_priced, is_lesson_day, is_lesson_for, is_on_agreed_terms,
+  is_overtaken, is_priced, matches_original,
 }
-import ./lessons {
-  Lesson, cover_lesson_days, follow_calendar, is_canceled_on, is_fairly_priced, is_on_agreed_terms,
-  lesson_on,
-}
+import ./lessons { Lesson, is_canceled_on, lesson_on }
 import ./student { MakeUp, Student }
 import ./studio { Studio }
 import ./terms { is_enrolled_on, lesson_is_as_it_stood, lesson_terms_on, with_effective_changes }
@@ -15,74 +14,6 @@ import ./terms { is_enrolled_on, lesson_is_as_it_stood, lesson_terms_on, with_ef
 pub data Schedule {
   lessons: List<Lesson>,  // By date. A day's regular lesson is first, then its make-ups in order.
   lapsed: List<MakeUp>,   // By date, and then by the date replaced.
-}
-
-// These are the student's regular lessons, and no others.
-spec fn are_regular(studio: Studio, student: Student, lessons: [Lesson]) -> Bool {
-  follow_calendar(studio, student, lessons)
-    and cover_lesson_days(studio, student, lessons)
-    and every lesson in lessons {
-      lesson.replaces is none
-        and is_fairly_priced(studio, student, lesson)
-        and is_on_agreed_terms(studio, student, lesson)
-    }
-}
-
-pub spec fn is_lesson_for(lesson: Lesson, make_up: MakeUp) -> Bool {
-  lesson.date == make_up.date and lesson.replaces == make_up.replaces
-}
-
-// A regular lesson goes by all the changes, and a make-up by those that were made before it.
-pub spec fn records_for(studio: Studio, student: Student, lesson: Lesson) -> Student {
-  if lesson.replaces is none {
-    in_effect(studio, student)
-  } else {
-    in_effect_on(studio, student, lesson.date)
-  }
-}
-
-// The lesson has the length, price and rate that those changes give it, or the one it replaces.
-pub spec fn is_as_agreed(studio: Studio, student: Student, lesson: Lesson) -> Bool {
-  records = records_for(studio, student, lesson)
-  is_fairly_priced(studio, records, lesson) and is_on_agreed_terms(studio, records, lesson)
-}
-
-// Unless a later change has come between them, a make-up is listed with the lesson that it
-// replaces, at the same length, price and rate.
-pub spec fn matches_original(student: Student, lessons: [Lesson], lesson: Lesson) -> Bool {
-  replaces = lesson.replaces else return true
-  is_overtaken(student, MakeUp { date: lesson.date, replaces }) or any original in lessons {
-    original.replaces is none
-      and original.date == replaces
-      and lesson.minutes == original.minutes
-      and lesson.price == original.price
-      and lesson.is_at_older_rate == original.is_at_older_rate
-  }
-}
-
-// Each make-up on record is among the lapsed ones if it has lapsed, and otherwise among the
-// lessons, as often as it's recorded. Neither list has any other.
-pub spec fn account_for_make_ups(
-  studio: Studio,
-  student: Student,
-  lessons: [Lesson],
-  lapsed: [MakeUp],
-) -> Bool {
-  every make_up: MakeUp {
-    recorded = student.make_ups.count(one => one == make_up)
-    as_lesson = lessons.count(lesson => is_lesson_for(lesson, make_up))
-    as_lapsed = lapsed.count(one => one == make_up)
-    if has_lapsed(studio, student, make_up) {
-      as_lesson == 0 and as_lapsed == recorded
-    } else {
-      as_lesson == recorded and as_lapsed == 0
-    }
-  }
-}
-
-// How many of these lessons make up this day's, and are charged.
-pub spec fn charges_for(lessons: [Lesson], day: Date) -> Int {
-  lessons.count(lesson => lesson.replaces == day and not lesson.is_canceled)
 }
 
 // The lesson that a make-up replaces, if the changes made before the make-up give one.

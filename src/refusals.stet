@@ -1,12 +1,11 @@
 // Refuses records that would give a family a wrong bill if they were taken as they are.
 import time { Date }
 import ./agreement {
-  can_add, has_sound_dates, has_sound_make_ups, is_after_leaving, is_canceled_day, is_enrolled,
-  is_sound_calendar,
+  can_add, charges_for, has_sound_dates, has_sound_make_ups, is_after_leaving, is_canceled_day,
+  is_enrolled, is_sound_calendar,
 }
 import ./calendar { Calendar, weekday_of }
 import ./lessons { Lesson, is_canceled_on }
-import ./make_ups { charges_for }
 import ./student { Change, MakeUp, Student }
 import ./studio { Studio }
 import ./terms { with_effective_changes }

@@ -39,14 +39,9 @@ pub data Student {
   make_ups: List<MakeUp> = [],  // In any order.
 }
 
-// The two are the same student, apart from one more change.
-pub spec fn is_changed_by(student: Student, changed: Student, change: Change) -> Bool {
-  identical(changed, Student { ..student, changes: changed.changes })
-    and changed.changes == student.changes + [change]
-}
-
 pub fn Student.with_change(self, change: Change) -> Student {
-  claim is_changed_by(self, result, change)
+  claim identical(result, Student { ..self, changes: result.changes })
+  claim result.changes == @changes + [change]
 
   Student { ..self, changes: @changes + [change] }
 }

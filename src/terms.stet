@@ -3,10 +3,11 @@ part proofs/terms
 
 import time { Date }
 import ./agreement {
-  effective_changes, eve_of, has_lesson_between, has_moved_on, has_no_backdating, history_by,
-  history_then, in_effect, in_effect_on, is_lesson_day, is_made_after, is_named, is_of_kind,
-  is_overtaken, is_teaching_day, is_within_stay, keeps_older_rate, last_day_after,
-  last_lesson_before, left_by, minutes_after, records_on, set_by, weekday_after, with_entry,
+  are_agreed, are_set_by, calls_off, effective_changes, eve_of, has_lesson_between, has_moved_on,
+  has_no_backdating, history_by, history_then, in_effect, in_effect_on, is_lesson_day,
+  is_made_after, is_named, is_of_kind, is_overtaken, is_teaching_day, is_within_stay,
+  keeps_older_rate, last_day_after, last_lesson_before, left_by, minutes_after, records_on, set_by,
+  weekday_after, with_entry,
 }
 import ./calendar { Weekday, weekday_of }
 import ./student { Change, MakeUp, Student }
@@ -117,20 +118,6 @@ pub fn with_effective_changes(studio: Studio, student: Student) -> Student {
   Student { ..student, changes }
 }
 
-// The entry has the change's start, and gives each of its terms the value that this history leaves.
-spec fn calls_off(
-  studio: Studio,
-  student: Student,
-  history: [Change],
-  change: Change,
-  entry: Change,
-) -> Bool {
-  entry.from == change.from
-    and entry.weekday == change.weekday.map(_ => weekday_after(student, history))
-    and entry.minutes == change.minutes.map(_ => minutes_after(student, history))
-    and entry.last_day == change.last_day.map(_ => last_day_after(studio, student, history))
-}
-
 // Once a change is called off, whatever is agreed next has the effect that it would have had if the
 // change had never been asked for. So it can't be cut short by it, or lose the older rate to it.
 pub proof fn called_off_change_leaves_no_trace(
@@ -238,33 +225,6 @@ fn older_rate_under(
     named => is_change_of_kind(studio, student, past, terms, day, named)
   ) else return :kept
   :ended(Ending { from: day, kind })
-}
-
-// The ending gives the first day with a change that the policy names, and of that day's kinds, the
-// one that the policy lists first.
-spec fn is_first_named(studio: Studio, student: Student, ending: Ending) -> Bool {
-  student.older_rates is not none
-    and is_named(studio, student, ending.from)
-    and (every day: Date { ending.from <= day or not is_named(studio, student, day) })
-    and studio.older_rate_ends_on.first_where(
-      kind => is_of_kind(studio, student, ending.from, kind)
-    ) == ending.kind
-}
-
-// The weekday, length and last day are those that the enrollment and these changes leave in force.
-spec fn are_set_by(studio: Studio, student: Student, history: [Change], terms: Terms) -> Bool {
-  terms.weekday == weekday_after(student, history)
-    and terms.minutes == minutes_after(student, history)
-    and terms.last_day == last_day_after(studio, student, history)
-}
-
-// Those terms are right for this day, and the older rate is kept or ended as the policy says.
-pub spec fn are_agreed(studio: Studio, student: Student, day: Date, terms: Terms) -> Bool {
-  are_set_by(studio, student, history_by(student, day), terms) and match terms.older_rate {
-    :never_had => student.older_rates is none
-    :kept => keeps_older_rate(studio, student, day)
-    :ended(ending) => ending.from <= day and is_first_named(studio, student, ending)
-  }
 }
 
 // This is how the days before `day` leave things.

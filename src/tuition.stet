@@ -3,27 +3,22 @@ part proofs/tuition
 
 import time { Date }
 import ./agreement {
-  can_add, can_settle, charged_make_ups, eve_of, has_lapsed, has_moved_on, has_no_backdating,
-  has_sound_make_ups, history_by, in_effect, is_charged, is_lesson_day, is_named, is_of_kind,
-  is_still_due, keeps_older_rate, is_made_after, in_effect_on, is_within_stay, is_canceled_day,
-  records_on, last_day_after, last_lesson_before, minutes_after, number_of, weekday_after,
+  account_for_make_ups, adds_up, can_add, can_settle, charges_for, cover_lesson_days,
+  follow_calendar, follows_agreement, follows_make_ups, has_lapsed, has_lesson_to_blame,
+  has_moved_on, has_no_backdating, has_sound_make_ups, in_effect, in_effect_on, is_as_agreed,
+  is_canceled_day, is_charged, is_fairly_priced, is_itemized, is_lesson_day, is_lesson_for,
+  is_listed_alike, is_never_dearer, is_of_kind, is_out_of_reach, is_paid_for_once, is_payable,
+  is_recorded, is_spread, is_still_due, is_tally_of, records_for,
 }
-import ./calendar { Calendar }
-import ./installments { Plan, are_level, plan_for }
-import ./lessons {
-  Lesson, Recount, cover_lesson_days, follow_calendar, is_fairly_priced, is_on_agreed_terms,
-  may_follow, recount,
-}
-import ./make_ups {
-  Schedule, account_for_make_ups, charges_for, is_as_agreed, is_lesson_for, matches_original,
-  records_for, with_make_ups,
-}
+import ./installments { Plan, plan_for }
+import ./lessons { Lesson, Recount, recount }
+import ./make_ups { Schedule, with_make_ups }
 import ./money { Money }
 import ./refusals { Refusal }
-import ./student { Change, MakeUp, Payment, Student }
-import ./studio { ChangeKind, Studio }
+import ./student { Change, MakeUp, Student }
+import ./studio { Studio }
 import ./terms {
-  Terms, are_agreed, day_is_kept, earlier_effect_is_kept, effect_is_kept, regular_lesson_is_kept,
+  Terms, day_is_kept, earlier_effect_is_kept, effect_is_kept, regular_lesson_is_kept,
   terms_are_kept, with_effective_changes,
 }
 
@@ -68,133 +63,10 @@ fn remaining_due_dates(studio: Studio, last_day: Date, today: Date) -> List<Date
   studio.billing.due_dates().filter(due => due > today and (stays_all_year or due <= last_day))
 }
 
-// A family that owes money is asked for it once on each due date that remains, with the odd cents
-// first. Only the last dates can be left out, and only when there isn't a cent for each of them.
-spec fn is_spread(studio: Studio, plan: Plan, last_day: Date, today: Date) -> Bool {
-  match plan {
-    :closing_balance(owed) => owed <= 0
-      or every day: Date { not is_still_due(studio, last_day, today, day) }
-    :installments(all) => all.size > 0
-      and (every at, one in all {
-        is_still_due(studio, last_day, today, one.due)
-          and every earlier in all[..at] { earlier.due < one.due and earlier.amount >= one.amount }
-      })
-      and every day: Date {
-        if is_still_due(studio, last_day, today, day) {
-          (any one in all { one.due == day })
-            or every one in all { one.due < day and one.amount == 0.01 }
-        }
-      }
-  }
-}
-
 fn remaining_plan(studio: Studio, balance: Money, last_day: Date, today: Date) -> Plan {
   claim is_spread(studio, result, last_day, today)
 
   plan_for(balance, remaining_due_dates(studio, last_day, today))
-}
-
-// The payments and the plan add up to the prices of the lessons that weren't canceled.
-spec fn adds_up(settlement: Settlement, payments: [Payment]) -> Bool {
-  fees = settlement.lessons.sum(lesson => if lesson.is_canceled { 0 } else { lesson.price.units })
-  paid = payments.sum(payment => payment.amount.units)
-  still_to_pay = match settlement.plan {
-    :installments(installments) => installments.sum(one => one.amount).units
-    :closing_balance(amount) => amount.units
-  }
-
-  paid + still_to_pay == fees and settlement.fees.units == fees and settlement.paid.units == paid
-}
-
-spec fn is_tally_of(tally: Tally, lessons: [Lesson], is_counted: fn(Lesson) -> Bool) -> Bool {
-  tally.lessons == lessons.count(is_counted)
-    and tally.amount.units == lessons.sum(one => if is_counted(one) { one.price.units } else { 0 })
-}
-
-// Each lesson is in the subtotals that it belongs to, at its own price.
-spec fn is_itemized(settlement: Settlement, today: Date) -> Bool {
-  lessons = settlement.lessons
-  settlement.as_of == today
-    and is_tally_of(settlement.credited, lessons, one => one.is_canceled)
-    and is_tally_of(settlement.taught, lessons, one => not one.is_canceled and one.date <= today)
-    and is_tally_of(settlement.to_come, lessons, one => not one.is_canceled and today < one.date)
-    and is_tally_of(settlement.make_ups, lessons, one => one.replaces is not none)
-}
-
-// The installments are level, and none is due in the past, or after a family has left early.
-spec fn is_payable(settlement: Settlement, year_end: Date, today: Date) -> Bool {
-  :installments(installments) = settlement.plan else return true
-  last_day = settlement.terms.last_day
-  are_level(installments) and every one in installments {
-    one.due > today and (one.due <= last_day or last_day == year_end)
-  }
-}
-
-// The days with lessons, each one's terms and price, and the terms for the statement follow from
-// the records and the policy.
-spec fn follows_agreement(studio: Studio, student: Student, settlement: Settlement) -> Bool {
-  effective = in_effect(studio, student)
-  are_agreed(studio, effective, studio.calendar.year.last, settlement.terms)
-    and cover_lesson_days(studio, effective, settlement.lessons)
-    and every lesson in settlement.lessons { is_as_agreed(studio, student, lesson) }
-}
-
-// A weekday or a length only costs a family its older rate on the day of a regular lesson that
-// differs in that way from an earlier one, or from the enrollment.
-spec fn has_lesson_to_blame(student: Student, settlement: Settlement) -> Bool {
-  :ended(ending) = settlement.terms.older_rate else return true
-  if ending.kind is :earlier_leaving | :later_leaving { return true }
-
-  any lesson in settlement.lessons {
-    lesson.date == ending.from
-      and lesson.replaces is none
-      and (differs_from(lesson, ending.kind, number_of(student.weekday), student.minutes)
-        or any earlier in settlement.lessons {
-          earlier.date < lesson.date
-            and earlier.replaces is none
-            and differs_from(lesson, ending.kind, earlier.date.weekday(), earlier.minutes)
-        })
-  }
-}
-
-spec fn differs_from(lesson: Lesson, kind: ChangeKind, weekday: Int, minutes: Int) -> Bool {
-  (kind is :weekday and lesson.date.weekday() != weekday)
-    or (kind is :longer_lesson and lesson.minutes > minutes)
-    or (kind is :shorter_lesson and lesson.minutes < minutes)
-}
-
-// A length that the family's older list lacks never costs it more than the studio's own price.
-spec fn is_never_dearer(studio: Studio, student: Student, lessons: [Lesson]) -> Bool {
-  every lesson in lessons {
-    (student.older_rates is some(older) and any rate in older { rate.minutes == lesson.minutes })
-      or any rate in studio.rates {
-        rate.minutes == lesson.minutes and lesson.price <= rate.price
-      }
-  }
-}
-
-// Just the make-ups that haven't lapsed are listed, each like its lesson unless a later change has
-// come between them.
-spec fn follows_make_ups(studio: Studio, student: Student, settlement: Settlement) -> Bool {
-  account_for_make_ups(studio, student, settlement.lessons, settlement.lapsed)
-    and every lesson in settlement.lessons { matches_original(student, settlement.lessons, lesson) }
-}
-
-// What the family is charged for this day's regular lesson and all of its make-ups, in cents.
-spec fn cost_of(lessons: [Lesson], day: Date) -> Int {
-  lessons.sum(one => if is_charge_for(one, day) { one.price.units } else { 0 })
-}
-
-spec fn is_charge_for(lesson: Lesson, day: Date) -> Bool {
-  not lesson.is_canceled and (lesson.replaces else lesson.date) == day
-}
-
-// A regular lesson and all its make-ups together cost either nothing, or exactly the price of the
-// one of them that's charged.
-spec fn is_paid_for_once(lessons: [Lesson]) -> Bool {
-  every lesson in lessons {
-    lesson.is_canceled or cost_of(lessons, lesson.replaces else lesson.date) == lesson.price.units
-  }
 }
 
 // Settles the year as it stands. Call it before the year begins to get the first installments.
@@ -303,11 +175,6 @@ pub proof fn quoted_fees_stand(studio: Studio, student: Student, today: Date, la
   }
 }
 
-// The lesson's day has come, or else it's before `from`, and so is any lesson that it makes up.
-spec fn is_out_of_reach(lesson: Lesson, today: Date, from: Date) -> Bool {
-  lesson.date <= today or (lesson.date < from and (lesson.replaces else lesson.date) < from)
-}
-
 // A change neither reprices, adds nor removes a lesson up to today, or up to the day it starts. The
 // exception is an early make-up that's still to come, which goes by a change made before it.
 pub proof fn taught_lessons_are_kept(
@@ -351,19 +218,6 @@ pub proof fn taught_lessons_are_kept(
       }
     }
   }
-}
-
-spec fn is_listed_alike(lesson: Lesson, lessons: [Lesson]) -> Bool {
-  any one in lessons {
-    one.date == lesson.date
-      and one.replaces == lesson.replaces
-      and one.minutes == lesson.minutes
-      and one.price == lesson.price
-  }
-}
-
-spec fn is_recorded(student: Student, lesson: Lesson) -> Bool {
-  any make_up in student.make_ups { is_lesson_for(lesson, make_up) }
 }
 
 // A lesson that one statement shows as taught has the same length and price on every later one.

@@ -1,0 +1,76 @@
+// What the entries in a student's `changes` come to, once each is read against those before it.
+part of agreement
+
+// What's left of an entry once a later one with the same start has wiped the terms that it names.
+pub spec fn left_by(later: Change, entry: Change) -> Change? {
+  weekday = if later.weekday is none { entry.weekday } else { none }
+  minutes = if later.minutes is none { entry.minutes } else { none }
+  last_day = if later.last_day is none { entry.last_day } else { none }
+  if weekday is none and minutes is none and last_day is none { return none }
+
+  Change { ..entry, weekday, minutes, last_day }
+}
+
+// What an entry sets: the terms that it gives a value other than the one that this history leaves.
+pub spec fn set_by(studio: Studio, student: Student, history: [Change], entry: Change) -> Change? {
+  is_same_last_day = entry.last_day is some(day)
+    and min(day, studio.calendar.year.last) == last_day_after(studio, student, history)
+  weekday = if entry.weekday == weekday_after(student, history) { none } else { entry.weekday }
+  minutes = if entry.minutes == minutes_after(student, history) { none } else { entry.minutes }
+  last_day = if is_same_last_day { none } else { entry.last_day }
+  if weekday is none and minutes is none and last_day is none { return none }
+
+  Change { ..entry, weekday, minutes, last_day }
+}
+
+// The changes that are in effect once one more entry is listed. Both lists go by their starts.
+pub spec fn with_entry(
+  studio: Studio,
+  student: Student,
+  changes: [Change],
+  entry: Change,
+) -> [Change] {
+  claim result.size <= changes.size + 1 by {
+    prove changes.count(change => change.from < entry.from)
+        + changes.count(change => change.from == entry.from)
+        + changes.count(change => entry.from < change.from)
+      == changes.size
+  }
+
+  before = changes.filter(change => change.from < entry.from)
+  left =
+    changes.filter(change => change.from == entry.from).filter_map(change => left_by(entry, change))
+  after = changes.filter(change => entry.from < change.from)
+  added = set_by(studio, student, before, entry) else return before + left + after
+  before + left + [added] + after
+}
+
+// What these entries set, once each has been read against those listed before it.
+pub spec fn effective_changes(studio: Studio, student: Student, listed: [Change]) -> [Change] {
+  opaque
+
+  claim result.size <= listed.size
+
+  latest = listed.last() else return []
+  with_entry(studio, student, effective_changes(studio, student, listed[..listed.size - 1]), latest)
+}
+
+// The records with just those changes. The definitions of terms, lesson days and rates below take
+// each change at its word, so the claims give them these records.
+pub spec fn in_effect(studio: Studio, student: Student) -> Student {
+  Student { ..student, changes: effective_changes(studio, student, student.changes) }
+}
+
+// The entry has the change's start, and gives each of its terms the value that this history leaves.
+pub spec fn calls_off(
+  studio: Studio,
+  student: Student,
+  history: [Change],
+  change: Change,
+  entry: Change,
+) -> Bool {
+  entry.from == change.from
+    and entry.weekday == change.weekday.map(_ => weekday_after(student, history))
+    and entry.minutes == change.minutes.map(_ => minutes_after(student, history))
+    and entry.last_day == change.last_day.map(_ => last_day_after(studio, student, history))
+}

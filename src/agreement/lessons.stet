@@ -1,0 +1,77 @@
+// Which lessons a settlement lists, in what order, and on what terms.
+part of agreement
+
+// Lessons go by date. Only a make-up can follow another of its day, in order of the date replaced.
+spec fn may_follow(earlier: Lesson, lesson: Lesson) -> Bool {
+  earlier.date < lesson.date
+    or (earlier.date == lesson.date
+      and lesson.replaces is some(replaced)
+      and (earlier.replaces is not some(other) or other <= replaced))
+}
+
+// No day has two regular lessons, no lesson is on a closed day, and just the canceled ones are
+// marked for credit.
+pub spec fn follow_calendar(studio: Studio, student: Student, lessons: [Lesson]) -> Bool {
+  calendar = studio.calendar
+  every at, lesson in lessons {
+    calendar.year.first <= lesson.date <= calendar.year.last
+      and lesson.is_canceled
+        == (calendar.canceled.has(lesson.date) or student.canceled.has(lesson.date))
+      and (every closure in calendar.closed {
+        lesson.date < closure.first or closure.last < lesson.date
+      })
+      and (every earlier in lessons[..at] { may_follow(earlier, lesson) })
+  }
+}
+
+// Each of the student's lesson days has a regular lesson, and no other day does.
+pub spec fn cover_lesson_days(studio: Studio, student: Student, lessons: [Lesson]) -> Bool {
+  every day: Date {
+    is_lesson_day(studio, student, day)
+      == any lesson in lessons { lesson.date == day and lesson.replaces is none }
+  }
+}
+
+// The lesson has the length that's agreed for its day. It's at the older rate exactly when the
+// family had one, and there has been no change of a kind that the policy names. A make-up goes by
+// the day that it replaces.
+pub spec fn is_on_agreed_terms(studio: Studio, student: Student, lesson: Lesson) -> Bool {
+  day = lesson.replaces else lesson.date
+  lesson.minutes == minutes_after(student, history_by(student, day))
+    and lesson.is_at_older_rate == keeps_older_rate(studio, student, day)
+}
+
+// These are the student's regular lessons, and no others.
+pub spec fn are_regular(studio: Studio, student: Student, lessons: [Lesson]) -> Bool {
+  follow_calendar(studio, student, lessons)
+    and cover_lesson_days(studio, student, lessons)
+    and every lesson in lessons {
+      lesson.replaces is none
+        and is_fairly_priced(studio, student, lesson)
+        and is_on_agreed_terms(studio, student, lesson)
+    }
+}
+
+// A regular lesson goes by all the changes, and a make-up by those that were made before it.
+pub spec fn records_for(studio: Studio, student: Student, lesson: Lesson) -> Student {
+  if lesson.replaces is none {
+    in_effect(studio, student)
+  } else {
+    in_effect_on(studio, student, lesson.date)
+  }
+}
+
+// The lesson has the length, price and rate that those changes give it, or the one it replaces.
+pub spec fn is_as_agreed(studio: Studio, student: Student, lesson: Lesson) -> Bool {
+  records = records_for(studio, student, lesson)
+  is_fairly_priced(studio, records, lesson) and is_on_agreed_terms(studio, records, lesson)
+}
+
+// The days with lessons, each one's terms and price, and the terms for the statement follow from
+// the records and the policy.
+pub spec fn follows_agreement(studio: Studio, student: Student, settlement: Settlement) -> Bool {
+  effective = in_effect(studio, student)
+  are_agreed(studio, effective, studio.calendar.year.last, settlement.terms)
+    and cover_lesson_days(studio, effective, settlement.lessons)
+    and every lesson in settlement.lessons { is_as_agreed(studio, student, lesson) }
+}
