@@ -118,40 +118,6 @@ pub fn with_effective_changes(studio: Studio, student: Student) -> Student {
   Student { ..student, changes }
 }
 
-// Once a change is called off, whatever is agreed next has the effect that it would have had if the
-// change had never been asked for. So it can't be cut short by it, or lose the older rate to it.
-pub proof fn called_off_change_leaves_no_trace(
-  studio: Studio,
-  student: Student,
-  change: Change,
-  call_off: Change,
-  later: [Change],
-) {
-  spec recorded = effective_changes(studio, student, student.changes)
-
-  require every one in recorded { one.from != change.from }
-  require calls_off(
-    studio,
-    student,
-    recorded.filter(one => one.from < change.from),
-    change,
-    call_off,
-  )
-
-  claim effective_changes(studio, student, student.changes + [change, call_off] + later)
-    == effective_changes(studio, student, student.changes + later)
-
-  effective_changes_are_in_order(studio, student, student.changes)
-  call_off_restores(studio, student, recorded, change, call_off)
-  later_entries_build_alike(
-    studio,
-    student,
-    student.changes + [change, call_off],
-    student.changes,
-    later,
-  )
-}
-
 // These terms give a lesson on or after `from` that a student who left on `last_day` would miss.
 fn drops_lesson(
   studio: Studio,

@@ -1,14 +1,15 @@
 // The library's entry points, which settle a student's year as of the end of a given day.
-part proofs/tuition
+// The terms in their claims are defined in agreement/, and promises.stet has the other claims.
+part promises, proofs/tuition
 
 import time { Date }
 import ./agreement {
-  account_for_make_ups, adds_up, can_add, can_settle, charges_for, cover_lesson_days,
-  follow_calendar, follows_agreement, follows_make_ups, has_lapsed, has_lesson_to_blame,
-  has_moved_on, has_no_backdating, has_sound_make_ups, in_effect, in_effect_on, is_as_agreed,
-  is_canceled_day, is_charged, is_fairly_priced, is_itemized, is_lesson_day, is_lesson_for,
-  is_listed_alike, is_never_dearer, is_of_kind, is_out_of_reach, is_paid_for_once, is_payable,
-  is_recorded, is_spread, is_still_due, is_tally_of, records_for,
+  account_for_make_ups, adds_up, calls_off, can_add, can_settle, charges_for, cover_lesson_days,
+  effective_changes, follow_calendar, follows_agreement, follows_make_ups, has_lapsed,
+  has_lesson_to_blame, has_moved_on, has_no_backdating, has_sound_make_ups, in_effect, in_effect_on,
+  is_as_agreed, is_canceled_day, is_charged, is_fairly_priced, is_itemized, is_lesson_day,
+  is_lesson_for, is_listed_alike, is_never_dearer, is_of_kind, is_out_of_reach, is_paid_for_once,
+  is_payable, is_recorded, is_spread, is_still_due, is_tally_of, records_for,
 }
 import ./installments { Plan, plan_for }
 import ./lessons { Lesson, Recount, recount }
@@ -18,8 +19,9 @@ import ./refusals { Refusal }
 import ./student { Change, MakeUp, Student }
 import ./studio { Studio }
 import ./terms {
-  Terms, day_is_kept, earlier_effect_is_kept, effect_is_kept, regular_lesson_is_kept,
-  terms_are_kept, with_effective_changes,
+  Terms, call_off_restores, day_is_kept, earlier_effect_is_kept, effect_is_kept,
+  effective_changes_are_in_order, later_entries_build_alike, regular_lesson_is_kept, terms_are_kept,
+  with_effective_changes,
 }
 
 pub data Tally { lessons: Int, amount: Money }
@@ -40,34 +42,6 @@ pub data Settlement {
 
 // How far the payments are ahead of the lessons taught. It's negative if the family is behind.
 pub fn Settlement.ahead_by(self) -> Money { @paid - @taught.amount }
-
-fn tally(lessons: [Lesson], is_counted: fn(Lesson) -> Bool) -> Tally {
-  claim is_tally_of(result, lessons, is_counted)
-
-  counted = lessons.filter(is_counted)
-  Tally { lessons: counted.size, amount: counted.sum(lesson => Money(lesson.price)) }
-}
-
-// A family that stays all year keeps the studio's whole schedule, even if it runs on into the
-// summer. One that leaves early has to be paid up by its last day.
-fn remaining_due_dates(studio: Studio, last_day: Date, today: Date) -> List<Date> {
-  claim every day: Date {
-    result.has(day) == is_still_due(studio, last_day, today, day)
-  }
-
-  claim every at, day in result {
-    every earlier in result[..at] { earlier < day }
-  }
-
-  stays_all_year = last_day == studio.calendar.year.last
-  studio.billing.due_dates().filter(due => due > today and (stays_all_year or due <= last_day))
-}
-
-fn remaining_plan(studio: Studio, balance: Money, last_day: Date, today: Date) -> Plan {
-  claim is_spread(studio, result, last_day, today)
-
-  plan_for(balance, remaining_due_dates(studio, last_day, today))
-}
 
 // Settles the year as it stands. Call it before the year begins to get the first installments.
 pub fn settle(studio: Studio, student: Student, today: Date) -> Settlement {
@@ -163,172 +137,30 @@ pub fn book_make_up(studio: Studio, student: Student, make_up: MakeUp, today: Da
   settlement
 }
 
-// Records that settle on one day settle on every later one, with the same lessons and fees. A
-// change or a booking gives what `settle` gives once it's kept, so that goes for their quotes too.
-pub proof fn quoted_fees_stand(studio: Studio, student: Student, today: Date, later_day: Date) {
-  require today <= later_day
-  claim if settle(studio, student, today) returns quoted {
-    can_settle(studio, student, later_day)
-      and if settle(studio, student, later_day) returns later {
-        later.lessons == quoted.lessons and later.fees == quoted.fees
-      }
-  }
+fn tally(lessons: [Lesson], is_counted: fn(Lesson) -> Bool) -> Tally {
+  claim is_tally_of(result, lessons, is_counted)
+
+  counted = lessons.filter(is_counted)
+  Tally { lessons: counted.size, amount: counted.sum(lesson => Money(lesson.price)) }
 }
 
-// A change neither reprices, adds nor removes a lesson up to today, or up to the day it starts. The
-// exception is an early make-up that's still to come, which goes by a change made before it.
-pub proof fn taught_lessons_are_kept(
-  studio: Studio,
-  student: Student,
-  change: Change,
-  today: Date,
-) {
-  claim if settle(studio, student, today) returns before {
-    if resettle(studio, student, change, today) returns after {
-      every lesson: Lesson {
-        if is_out_of_reach(lesson, today, change.from) {
-          after.lessons.has(lesson) == before.lessons.has(lesson)
-        }
-      }
-    }
-  }
+fn remaining_plan(studio: Studio, balance: Money, last_day: Date, today: Date) -> Plan {
+  claim is_spread(studio, result, last_day, today)
 
-  if settle(studio, student, today) returns before {
-    if resettle(studio, student, change, today) returns after {
-      if student.with_change(change) returns changed {
-        prove every lesson: Lesson {
-          if is_out_of_reach(lesson, today, change.from) {
-            after.lessons.has(lesson) == before.lessons.has(lesson)
-          }
-        } by {
-          spec day = if lesson.date <= today {
-            today
-          } else {
-            max(lesson.date, lesson.replaces else lesson.date)
-          }
-
-          if before.lessons.has(lesson) {
-            lesson_is_kept(studio, student, day, studio, changed, lesson, before, after)
-          }
-
-          if after.lessons.has(lesson) {
-            lesson_is_kept(studio, changed, day, studio, student, lesson, after, before)
-          }
-        }
-      }
-    }
-  }
+  plan_for(balance, remaining_due_dates(studio, last_day, today))
 }
 
-// A lesson that one statement shows as taught has the same length and price on every later one.
-// That goes for a make-up too, even an early one, so long as its entry isn't taken out.
-pub proof fn taught_lessons_keep_their_price(
-  studio: Studio,
-  student: Student,
-  today: Date,
-  later_studio: Studio,
-  later_student: Student,
-  later_day: Date,
-) {
-  require has_moved_on(studio, student, later_studio, later_student, today)
-  require has_no_backdating(student, later_student, today)
-  require every make_up in student.make_ups {
-    today < make_up.date or later_student.make_ups.has(make_up)
+// A family that stays all year keeps the studio's whole schedule, even if it runs on into the
+// summer. One that leaves early has to be paid up by its last day.
+fn remaining_due_dates(studio: Studio, last_day: Date, today: Date) -> List<Date> {
+  claim every day: Date {
+    result.has(day) == is_still_due(studio, last_day, today, day)
   }
 
-  claim if settle(studio, student, today) returns before {
-    if settle(later_studio, later_student, later_day) returns after {
-      every taught in before.lessons {
-        if taught.date <= today { is_listed_alike(taught, after.lessons) }
-      }
-    }
+  claim every at, day in result {
+    every earlier in result[..at] { earlier < day }
   }
 
-  if settle(studio, student, today) returns before {
-    if settle(later_studio, later_student, later_day) returns after {
-      prove every taught in before.lessons {
-        if taught.date <= today { is_listed_alike(taught, after.lessons) }
-      } by {
-        lesson_is_kept(studio, student, today, later_studio, later_student, taught, before, after)
-      }
-    }
-  }
-}
-
-// Nor does a make-up that had lapsed when its day came ever come back, to be charged as if taught.
-pub proof fn past_make_ups_stay_lapsed(
-  studio: Studio,
-  student: Student,
-  today: Date,
-  later_studio: Studio,
-  later_student: Student,
-  make_up: MakeUp,
-) {
-  require has_moved_on(studio, student, later_studio, later_student, today)
-  require has_no_backdating(student, later_student, today), make_up.date <= today
-  claim has_lapsed(later_studio, later_student, make_up) == has_lapsed(studio, student, make_up)
-
-  spec date = make_up.date
-  spec replaces = make_up.replaces
-  effect_is_kept(studio, student, today, later_studio, later_student)
-  day_is_kept(
-    studio,
-    in_effect(studio, student),
-    today,
-    later_studio,
-    in_effect(later_studio, later_student),
-    date,
-  )
-  earlier_effect_is_kept(studio, student, today, later_studio, later_student, date, replaces)
-  day_is_kept(
-    studio,
-    in_effect_on(studio, student, date),
-    replaces,
-    later_studio,
-    in_effect_on(later_studio, later_student, date),
-    replaces,
-  )
-}
-
-// Records that differ only in their make-ups and cancellations give the same regular lessons, at
-// the same prices, and the same older rate and last day.
-pub proof fn make_ups_change_no_terms(
-  studio: Studio,
-  student: Student,
-  today: Date,
-  other_studio: Studio,
-  other: Student,
-) {
-  require has_moved_on(studio, student, other_studio, other, today),
-    other.changes == student.changes
-  claim if settle(studio, student, today) returns before {
-    if settle(other_studio, other, today) returns after {
-      after.terms == before.terms and every lesson in before.lessons {
-        if lesson.replaces is none or is_recorded(other, lesson) {
-          is_listed_alike(lesson, after.lessons)
-        }
-      }
-    }
-  }
-
-  spec year_end = studio.calendar.year.last
-  if settle(studio, student, today) returns before {
-    if settle(other_studio, other, today) returns after {
-      terms_are_kept(
-        studio,
-        in_effect(studio, student),
-        other_studio,
-        in_effect(other_studio, other),
-        before.terms,
-        after.terms,
-      )
-      prove every lesson in before.lessons {
-        if lesson.replaces is none or is_recorded(other, lesson) {
-          is_listed_alike(lesson, after.lessons)
-        }
-      } by {
-        lesson_is_kept(studio, student, year_end, other_studio, other, lesson, before, after)
-      }
-    }
-  }
+  stays_all_year = last_day == studio.calendar.year.last
+  studio.billing.due_dates().filter(due => due > today and (stays_all_year or due <= last_day))
 }

@@ -1,13 +1,13 @@
 // The lemmas behind the claims on a student's terms, and on what later records leave of them.
 part of terms
 
-spec fn are_in_order(changes: [Change]) -> Bool {
+pub spec fn are_in_order(changes: [Change]) -> Bool {
   every at, change in changes {
     every earlier in changes[..at] { earlier.from <= change.from }
   }
 }
 
-proof fn effective_changes_are_in_order(studio: Studio, student: Student, listed: [Change]) {
+pub proof fn effective_changes_are_in_order(studio: Studio, student: Student, listed: [Change]) {
   claim are_in_order(effective_changes(studio, student, listed))
 
   if listed.last() is some(latest) {
@@ -31,7 +31,7 @@ proof fn entry_keeps_order(studio: Studio, student: Student, changes: [Change], 
   prove are_in_order(before + left)
 }
 
-proof fn call_off_restores(
+pub proof fn call_off_restores(
   studio: Studio,
   student: Student,
   changes: [Change],
@@ -91,7 +91,7 @@ proof fn parts_make_the_whole(changes: [Change], day: Date) {
   }
 }
 
-proof fn later_entries_build_alike(
+pub proof fn later_entries_build_alike(
   studio: Studio,
   student: Student,
   one: [Change],
