@@ -11,4 +11,5 @@ import ./money { Price }
 import ./student { Change, MakeUp, Payment, Student }
 import ./studio { Billing, ChangeKind, Minutes, Rate, Studio }
 import ./terms { Ending, Terms }
+import ./timeline { Enrollment, Timeline }
 import ./tuition { Settlement, Tally }

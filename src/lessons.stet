@@ -1,13 +1,14 @@
 // Lists a student's regular lessons for the whole year, each with its price.
 import time { Date }
 import ./agreement {
-  are_agreed, cover_lesson_days, follow_calendar, has_older_price, has_price, is_fairly_priced,
+  are_agreed, are_regular, full_timeline, has_older_price, has_price, is_fairly_priced,
   is_lesson_day, is_older_price, is_on_agreed_terms,
 }
 import ./money { Money, Price }
 import ./student { Student }
 import ./studio { Minutes, Rate, Studio, price_of }
 import ./terms { Past, Terms, has_lesson, leads_up_to, opening_terms, terms_on }
+import ./timeline { Enrollment, Timeline, read_entries }
 
 pub data Lesson {
   date: Date,
@@ -51,9 +52,9 @@ fn older_price(studio: Studio, older: [Rate], minutes: Minutes) -> Price? {
   Price(min(prorated, current))
 }
 
-fn lesson_price(studio: Studio, student: Student, terms: Terms) -> Price? {
+fn lesson_price(studio: Studio, enrollment: Enrollment, terms: Terms) -> Price? {
   if terms.older_rate is :kept {
-    older_price(studio, try student.older_rates, terms.minutes)
+    older_price(studio, try enrollment.older_rates, terms.minutes)
   } else {
     price_of(studio.rates, terms.minutes)
   }
@@ -63,78 +64,78 @@ pub fn is_canceled_on(studio: Studio, student: Student, day: Date) -> Bool {
   studio.calendar.canceled.has(day) or student.canceled.has(day)
 }
 
-pub fn lesson_on(studio: Studio, student: Student, terms: Terms, date: Date) -> Lesson {
-  proved require are_agreed(studio, student, date, terms)
-  claim succeeds == has_price(studio, student, date)
+pub fn lesson_on(
+  studio: Studio,
+  timeline: Timeline,
+  terms: Terms,
+  date: Date,
+  is_canceled: Bool,
+) -> Lesson {
+  proved require are_agreed(studio, timeline, date, terms)
+  claim succeeds == has_price(studio, timeline, date)
   claim if succeeds {
     result.date == date
       and result.replaces is none
-      and result.is_canceled == (studio.calendar.canceled.has(date) or student.canceled.has(date))
-      and is_fairly_priced(studio, student, result)
-      and is_on_agreed_terms(studio, student, result)
+      and result.is_canceled == is_canceled
+      and is_fairly_priced(studio, timeline.enrollment, result)
+      and is_on_agreed_terms(studio, timeline, result)
   }
 
   minutes = terms.minutes
   is_at_older_rate = terms.older_rate is :kept
-  price = lesson_price(studio, student, terms) else fail NoPrice { date, minutes, is_at_older_rate }
-  is_canceled = is_canceled_on(studio, student, date)
+  price = lesson_price(studio, timeline.enrollment, terms)
+    else fail NoPrice { date, minutes, is_at_older_rate }
   Lesson { date, minutes, price, is_at_older_rate, is_canceled }
 }
 
 pub data Recount {
+  timeline: Timeline,     // What the lessons go by.
   lessons: List<Lesson>,  // In date order, including those that the teacher canceled.
   terms: Terms,           // On the last day of the year.
 }
 
 pub fn recount(studio: Studio, student: Student) -> Recount {
+  spec agreed = full_timeline(studio, student)
+
   claim succeeds == every day: Date {
-    if is_lesson_day(studio, student, day) { has_price(studio, student, day) }
+    if is_lesson_day(studio, agreed, day) { has_price(studio, agreed, day) }
   }
 
+  claim if succeeds { identical(result.timeline, agreed) }
+  claim if succeeds { are_regular(studio, student, result.lessons) }
   claim if succeeds {
-    every lesson in result.lessons { lesson.replaces is none }
+    are_agreed(studio, agreed, studio.calendar.year.last, result.terms)
   }
 
-  claim if succeeds { follow_calendar(studio, student, result.lessons) }
-  claim if succeeds { cover_lesson_days(studio, student, result.lessons) }
-  claim if succeeds {
-    are_agreed(studio, student, studio.calendar.year.last, result.terms)
-  }
-
-  claim if succeeds {
-    every lesson in result.lessons {
-      is_fairly_priced(studio, student, lesson) and is_on_agreed_terms(studio, student, lesson)
-    }
-  }
-
+  timeline = read_entries(studio, student)
   days = studio.calendar.year.first.through(studio.calendar.year.last)
-  enrolled = opening_terms(studio, student)
+  enrolled = opening_terms(studio, timeline.enrollment)
   var past = Past { day_before: enrolled, last_lesson: enrolled }, lessons = List<Lesson>()
   for at, day in days {
-    invariant at == days.size or leads_up_to(studio, student, past, days[at])
-    invariant at == 0 or are_agreed(studio, student, days[at - 1], past.day_before)
+    invariant at == days.size or leads_up_to(studio, timeline, past, days[at])
+    invariant at == 0 or are_agreed(studio, timeline, days[at - 1], past.day_before)
     invariant every lesson in lessons {
       lesson.date.day_number() < studio.calendar.year.first.day_number() + at
     }
 
     invariant every lesson in lessons {
-      is_lesson_day(studio, student, lesson.date) and has_price(studio, student, lesson.date)
+      is_lesson_day(studio, timeline, lesson.date) and has_price(studio, timeline, lesson.date)
     }
 
     invariant every done: Date {
-      if is_lesson_day(studio, student, done)
+      if is_lesson_day(studio, timeline, done)
           and done.day_number() < studio.calendar.year.first.day_number() + at {
         any lesson in lessons { lesson.date == done }
       }
     }
 
-    terms = terms_on(studio, student, past, day)
+    terms = terms_on(studio, timeline, past, day)
     past.day_before = terms
-    if has_lesson(studio, student, terms, day) {
-      lessons.push(lesson_on(studio, student, terms, day))
+    if has_lesson(studio, timeline.enrollment, terms, day) {
+      lessons.push(lesson_on(studio, timeline, terms, day, is_canceled_on(studio, student, day)))
       past.last_lesson = terms
     }
   }
 
-  Recount { lessons, terms: past.day_before }
+  Recount { timeline, lessons, terms: past.day_before }
 }

@@ -2,14 +2,15 @@
 import time { Date }
 import ./agreement {
   account_for_make_ups, are_regular, charged_make_ups, charges_for, cover_lesson_days,
-  follow_calendar, has_lapsed, has_price, has_sound_make_ups, in_effect, in_effect_on, is_as_agreed,
+  follow_calendar, full_timeline, has_lapsed, has_price, has_sound_make_ups, is_as_agreed,
   is_canceled_day, is_charged, is_fairly_priced, is_lesson_day, is_lesson_for, is_on_agreed_terms,
-  is_overtaken, is_priced, matches_original,
+  is_overtaken, is_priced, make_up_timeline, matches_original,
 }
 import ./lessons { Lesson, is_canceled_on, lesson_on }
 import ./student { MakeUp, Student }
 import ./studio { Studio }
-import ./terms { is_enrolled_on, lesson_is_as_it_stood, lesson_terms_on, with_effective_changes }
+import ./terms { is_enrolled_on, lesson_is_as_it_stood, lesson_terms_on }
+import ./timeline { Timeline, read_entries }
 
 pub data Schedule {
   lessons: List<Lesson>,  // By date. A day's regular lesson is first, then its make-ups in order.
@@ -18,25 +19,26 @@ pub data Schedule {
 
 // The lesson that a make-up replaces, if the changes made before the make-up give one.
 fn replaced_by(studio: Studio, student: Student, regular: [Lesson], make_up: MakeUp) -> Lesson? {
-  spec records = in_effect_on(studio, student, make_up.date)
-  spec is_given = is_lesson_day(studio, records, make_up.replaces)
+  spec agreed = make_up_timeline(studio, student, make_up.date)
+  spec is_given = is_lesson_day(studio, agreed, make_up.replaces)
 
-  proved require are_regular(studio, in_effect(studio, student), regular)
-  claim succeeds == (not is_given or has_price(studio, records, make_up.replaces))
+  proved require are_regular(studio, student, regular)
+  claim succeeds == (not is_given or has_price(studio, agreed, make_up.replaces))
   claim if succeeds { (result is not none) == is_given }
   claim if succeeds and result is some(lesson) {
     lesson.date == make_up.replaces
       and lesson.replaces is none
-      and is_fairly_priced(studio, records, lesson)
-      and is_on_agreed_terms(studio, records, lesson)
+      and is_fairly_priced(studio, agreed.enrollment, lesson)
+      and is_on_agreed_terms(studio, agreed, lesson)
       and (is_overtaken(student, make_up) or regular.has(lesson))
   }
 
   // Working a lesson out afresh takes a walk through the year, so it's only done if it may differ.
   MakeUp { date, replaces } = make_up
   if student.changes.any(change => not change.is_made_by(date) and change.from <= replaces) {
-    earlier = with_effective_changes(studio, student.as_of(date))
-    return lesson_on(studio, earlier, try lesson_terms_on(studio, earlier, replaces), replaces)
+    earlier = read_entries(studio, student.as_of(date))
+    terms = try lesson_terms_on(studio, earlier, replaces)
+    return lesson_on(studio, earlier, terms, replaces, is_canceled: true)
   }
 
   proof lesson_is_as_it_stood(studio, student, make_up)
@@ -48,12 +50,12 @@ fn replaced_by(studio: Studio, student: Student, regular: [Lesson], make_up: Mak
 fn lesson_for(
   studio: Studio,
   student: Student,
-  effective: Student,
+  timeline: Timeline,
   regular: [Lesson],
   make_up: MakeUp,
 ) -> Lesson? {
-  proved require identical(effective, in_effect(studio, student))
-  proved require are_regular(studio, effective, regular)
+  proved require identical(timeline, full_timeline(studio, student))
+  proved require are_regular(studio, student, regular)
   claim succeeds == is_priced(studio, student, make_up)
   claim if succeeds { (result is none) == has_lapsed(studio, student, make_up) }
   claim if succeeds and result is some(lesson) {
@@ -64,7 +66,7 @@ fn lesson_for(
   }
 
   MakeUp { date, replaces } = make_up
-  if not is_enrolled_on(studio, effective, date) { return none }
+  if not is_enrolled_on(studio, timeline, date) { return none }
 
   replaced = try replaced_by(studio, student, regular, make_up)
   Lesson { ..replaced, date, is_canceled: is_canceled_on(studio, student, date), replaces }
@@ -73,14 +75,14 @@ fn lesson_for(
 pub fn with_make_ups(
   studio: Studio,
   student: Student,
-  effective: Student,
+  timeline: Timeline,
   take regular: List<Lesson>,
 ) -> Schedule {
-  proved require identical(effective, in_effect(studio, student))
-  proved require are_regular(studio, effective, regular) and has_sound_make_ups(studio, student)
+  proved require identical(timeline, full_timeline(studio, student))
+  proved require are_regular(studio, student, regular) and has_sound_make_ups(studio, student)
   claim succeeds == every make_up in student.make_ups { is_priced(studio, student, make_up) }
   claim if succeeds { follow_calendar(studio, student, result.lessons) }
-  claim if succeeds { cover_lesson_days(studio, effective, result.lessons) }
+  claim if succeeds { cover_lesson_days(studio, timeline, result.lessons) }
 
   claim if succeeds {
     every lesson in result.lessons {
@@ -125,7 +127,7 @@ pub fn with_make_ups(
       )
     }
 
-    match lesson_for(studio, student, effective, regular, make_up) {
+    match lesson_for(studio, student, timeline, regular, make_up) {
       some(lesson) => made_up.push(lesson)
       none => lapsed.push(make_up)
     }

@@ -100,19 +100,19 @@ pub proof fn past_make_ups_stay_lapsed(
   effect_is_kept(studio, student, today, later_studio, later_student)
   day_is_kept(
     studio,
-    in_effect(studio, student),
+    full_timeline(studio, student),
     today,
     later_studio,
-    in_effect(later_studio, later_student),
+    full_timeline(later_studio, later_student),
     date,
   )
   earlier_effect_is_kept(studio, student, today, later_studio, later_student, date, replaces)
   day_is_kept(
     studio,
-    in_effect_on(studio, student, date),
+    make_up_timeline(studio, student, date),
     replaces,
     later_studio,
-    in_effect_on(later_studio, later_student, date),
+    make_up_timeline(later_studio, later_student, date),
     replaces,
   )
 }
@@ -138,25 +138,25 @@ pub proof fn called_off_change_leaves_no_trace(
   call_off: Change,
   later: [Change],
 ) {
-  spec recorded = effective_changes(studio, student, student.changes)
+  spec enrollment = enrollment_of(student)
+  spec recorded = effective_changes(studio, enrollment, student.changes)
 
   require every one in recorded { one.from != change.from }
   require calls_off(
     studio,
-    student,
+    enrollment,
     recorded.filter(one => one.from < change.from),
     change,
     call_off,
   )
 
-  claim effective_changes(studio, student, student.changes + [change, call_off] + later)
-    == effective_changes(studio, student, student.changes + later)
+  claim effective_changes(studio, enrollment, student.changes + [change, call_off] + later)
+    == effective_changes(studio, enrollment, student.changes + later)
 
-  effective_changes_are_in_order(studio, student, student.changes)
-  call_off_restores(studio, student, recorded, change, call_off)
+  call_off_restores(studio, enrollment, recorded, change, call_off)
   later_entries_build_alike(
     studio,
-    student,
+    enrollment,
     student.changes + [change, call_off],
     student.changes,
     later,
@@ -189,9 +189,9 @@ pub proof fn make_ups_change_no_terms(
     if settle(other_studio, other, today) returns after {
       terms_are_kept(
         studio,
-        in_effect(studio, student),
+        full_timeline(studio, student),
         other_studio,
-        in_effect(other_studio, other),
+        full_timeline(other_studio, other),
         before.terms,
         after.terms,
       )

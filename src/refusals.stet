@@ -8,7 +8,7 @@ import ./calendar { Calendar, weekday_of }
 import ./lessons { Lesson, is_canceled_on }
 import ./student { Change, MakeUp, Student }
 import ./studio { Studio }
-import ./terms { with_effective_changes }
+import ./timeline { read_entries }
 
 pub type Refusal =
   | backdated_change(from: Date)
@@ -66,7 +66,7 @@ pub fn check_new_change(studio: Studio, student: Student, change: Change, today:
   if change.last_day is none { return }
 
   // Otherwise a family that has just given notice would have its lessons start up again.
-  for recorded in with_effective_changes(studio, student).changes {
+  for recorded in read_entries(studio, student).changes {
     if recorded.last_day is not none and recorded.from > change.from {
       fail Refusal.leaving_date_replaced(recorded.from)
     }

@@ -5,11 +5,12 @@ part promises, proofs/tuition
 import time { Date }
 import ./agreement {
   account_for_make_ups, adds_up, calls_off, can_add, can_settle, charges_for, cover_lesson_days,
-  effective_changes, follow_calendar, follows_agreement, follows_make_ups, has_lapsed,
-  has_lesson_to_blame, has_moved_on, has_no_backdating, has_sound_make_ups, in_effect, in_effect_on,
-  is_as_agreed, is_canceled_day, is_charged, is_fairly_priced, is_itemized, is_lesson_day,
-  is_lesson_for, is_listed_alike, is_never_dearer, is_of_kind, is_out_of_reach, is_paid_for_once,
-  is_payable, is_recorded, is_spread, is_still_due, is_tally_of, records_for,
+  effective_changes, enrollment_of, follow_calendar, follows_agreement, follows_make_ups,
+  full_timeline, has_lapsed, has_lesson_to_blame, has_moved_on, has_no_backdating,
+  has_sound_make_ups, is_as_agreed, is_canceled_day, is_charged, is_fairly_priced, is_itemized,
+  is_lesson_day, is_lesson_for, is_listed_alike, is_never_dearer, is_of_kind, is_out_of_reach,
+  is_paid_for_once, is_payable, is_recorded, is_spread, is_still_due, is_tally_of, make_up_timeline,
+  timeline_that_prices,
 }
 import ./installments { Plan, plan_for }
 import ./lessons { Lesson, Recount, recount }
@@ -20,9 +21,9 @@ import ./student { Change, MakeUp, Student }
 import ./studio { Studio }
 import ./terms {
   Terms, call_off_restores, day_is_kept, earlier_effect_is_kept, effect_is_kept,
-  effective_changes_are_in_order, later_entries_build_alike, regular_lesson_is_kept, terms_are_kept,
-  with_effective_changes,
+  later_entries_build_alike, regular_lesson_is_kept, terms_are_kept,
 }
+import ./timeline { Enrollment }
 
 pub data Tally { lessons: Int, amount: Money }
 
@@ -66,12 +67,11 @@ pub fn settle(studio: Studio, student: Student, today: Date) -> Settlement {
   refusals.check_enrollment(studio.calendar, student)
   refusals.check_make_ups(studio, student)
   refusals.check_dates(studio.calendar, student, today)
-  effective = with_effective_changes(studio, student)
-  Recount { lessons: regular, terms } = recount(studio, effective)
-  Schedule { lessons, lapsed } = with_make_ups(studio, student, effective, regular)
+  Recount { timeline, lessons: regular, terms } = recount(studio, student)
+  Schedule { lessons, lapsed } = with_make_ups(studio, student, timeline, regular)
   refusals.check_made_up_once(lessons)
   proof charged_days_are_listed(studio, student, lessons, lapsed)
-  refusals.check_leaving_dates(effective.changes, lessons)
+  refusals.check_leaving_dates(timeline.changes, lessons)
 
   taught = tally(lessons, lesson => not lesson.is_canceled and lesson.date <= today)
   to_come = tally(lessons, lesson => not lesson.is_canceled and lesson.date > today)

@@ -11,12 +11,23 @@ pub spec fn left_by(later: Change, entry: Change) -> Change? {
   Change { ..entry, weekday, minutes, last_day }
 }
 
+pub spec fn are_in_order(changes: [Change]) -> Bool {
+  every at, change in changes {
+    every earlier in changes[..at] { earlier.from <= change.from }
+  }
+}
+
 // What an entry sets: the terms that it gives a value other than the one that this history leaves.
-pub spec fn set_by(studio: Studio, student: Student, history: [Change], entry: Change) -> Change? {
+pub spec fn set_by(
+  studio: Studio,
+  enrollment: Enrollment,
+  history: [Change],
+  entry: Change,
+) -> Change? {
   is_same_last_day = entry.last_day is some(day)
-    and min(day, studio.calendar.year.last) == last_day_after(studio, student, history)
-  weekday = if entry.weekday == weekday_after(student, history) { none } else { entry.weekday }
-  minutes = if entry.minutes == minutes_after(student, history) { none } else { entry.minutes }
+    and min(day, studio.calendar.year.last) == last_day_after(studio, enrollment, history)
+  weekday = if entry.weekday == weekday_after(enrollment, history) { none } else { entry.weekday }
+  minutes = if entry.minutes == minutes_after(enrollment, history) { none } else { entry.minutes }
   last_day = if is_same_last_day { none } else { entry.last_day }
   if weekday is none and minutes is none and last_day is none { return none }
 
@@ -26,7 +37,7 @@ pub spec fn set_by(studio: Studio, student: Student, history: [Change], entry: C
 // The changes that are in effect once one more entry is listed. Both lists go by their starts.
 pub spec fn with_entry(
   studio: Studio,
-  student: Student,
+  enrollment: Enrollment,
   changes: [Change],
   entry: Change,
 ) -> [Change] {
@@ -37,40 +48,61 @@ pub spec fn with_entry(
       == changes.size
   }
 
+  claim if are_in_order(changes) { are_in_order(result) }
+
   before = changes.filter(change => change.from < entry.from)
   left =
     changes.filter(change => change.from == entry.from).filter_map(change => left_by(entry, change))
   after = changes.filter(change => entry.from < change.from)
-  added = set_by(studio, student, before, entry) else return before + left + after
+  prove every change in left { change.from == entry.from }
+  prove if are_in_order(changes) { are_in_order(before) }
+  prove if are_in_order(changes) { are_in_order(after) }
+  prove if are_in_order(changes) { are_in_order(before + left) }
+  added = set_by(studio, enrollment, before, entry) else return before + left + after
   before + left + [added] + after
 }
 
 // What these entries set, once each has been read against those listed before it.
-pub spec fn effective_changes(studio: Studio, student: Student, listed: [Change]) -> [Change] {
+pub spec fn effective_changes(
+  studio: Studio,
+  enrollment: Enrollment,
+  listed: [Change],
+) -> [Change] {
   opaque
 
   claim result.size <= listed.size
+  claim are_in_order(result)
 
   latest = listed.last() else return []
-  with_entry(studio, student, effective_changes(studio, student, listed[..listed.size - 1]), latest)
+  with_entry(
+    studio,
+    enrollment,
+    effective_changes(studio, enrollment, listed[..listed.size - 1]),
+    latest,
+  )
 }
 
-// The records with just those changes. The definitions of terms, lesson days and rates below take
-// each change at its word, so the claims give them these records.
-pub spec fn in_effect(studio: Studio, student: Student) -> Student {
-  Student { ..student, changes: effective_changes(studio, student, student.changes) }
+pub spec fn enrollment_of(student: Student) -> Enrollment {
+  Student { weekday, minutes, first_day, last_day, older_rates, .. } = student
+  Enrollment { weekday, minutes, first_day, last_day, older_rates }
+}
+
+// The timeline that all of the student's entries give.
+pub spec fn full_timeline(studio: Studio, student: Student) -> Timeline {
+  enrollment = enrollment_of(student)
+  Timeline { enrollment, changes: effective_changes(studio, enrollment, student.changes) }
 }
 
 // The entry has the change's start, and gives each of its terms the value that this history leaves.
 pub spec fn calls_off(
   studio: Studio,
-  student: Student,
+  enrollment: Enrollment,
   history: [Change],
   change: Change,
   entry: Change,
 ) -> Bool {
   entry.from == change.from
-    and entry.weekday == change.weekday.map(_ => weekday_after(student, history))
-    and entry.minutes == change.minutes.map(_ => minutes_after(student, history))
-    and entry.last_day == change.last_day.map(_ => last_day_after(studio, student, history))
+    and entry.weekday == change.weekday.map(_ => weekday_after(enrollment, history))
+    and entry.minutes == change.minutes.map(_ => minutes_after(enrollment, history))
+    and entry.last_day == change.last_day.map(_ => last_day_after(studio, enrollment, history))
 }

@@ -25,9 +25,9 @@ pub spec fn follow_calendar(studio: Studio, student: Student, lessons: [Lesson])
 }
 
 // Each of the student's lesson days has a regular lesson, and no other day does.
-pub spec fn cover_lesson_days(studio: Studio, student: Student, lessons: [Lesson]) -> Bool {
+pub spec fn cover_lesson_days(studio: Studio, timeline: Timeline, lessons: [Lesson]) -> Bool {
   every day: Date {
-    is_lesson_day(studio, student, day)
+    is_lesson_day(studio, timeline, day)
       == any lesson in lessons { lesson.date == day and lesson.replaces is none }
   }
 }
@@ -35,43 +35,42 @@ pub spec fn cover_lesson_days(studio: Studio, student: Student, lessons: [Lesson
 // The lesson has the length that's agreed for its day. It's at the older rate exactly when the
 // family had one, and there has been no change of a kind that the policy names. A make-up goes by
 // the day that it replaces.
-pub spec fn is_on_agreed_terms(studio: Studio, student: Student, lesson: Lesson) -> Bool {
+pub spec fn is_on_agreed_terms(studio: Studio, timeline: Timeline, lesson: Lesson) -> Bool {
   day = lesson.replaces else lesson.date
-  lesson.minutes == minutes_after(student, history_by(student, day))
-    and lesson.is_at_older_rate == keeps_older_rate(studio, student, day)
+  lesson.minutes == minutes_after(timeline.enrollment, history_by(timeline, day))
+    and lesson.is_at_older_rate == keeps_older_rate(studio, timeline, day)
 }
 
 // These are the student's regular lessons, and no others.
 pub spec fn are_regular(studio: Studio, student: Student, lessons: [Lesson]) -> Bool {
   follow_calendar(studio, student, lessons)
-    and cover_lesson_days(studio, student, lessons)
+    and cover_lesson_days(studio, full_timeline(studio, student), lessons)
     and every lesson in lessons {
-      lesson.replaces is none
-        and is_fairly_priced(studio, student, lesson)
-        and is_on_agreed_terms(studio, student, lesson)
+      lesson.replaces is none and is_as_agreed(studio, student, lesson)
     }
 }
 
 // A regular lesson goes by all the changes, and a make-up by those that were made before it.
-pub spec fn records_for(studio: Studio, student: Student, lesson: Lesson) -> Student {
+pub spec fn timeline_that_prices(studio: Studio, student: Student, lesson: Lesson) -> Timeline {
   if lesson.replaces is none {
-    in_effect(studio, student)
+    full_timeline(studio, student)
   } else {
-    in_effect_on(studio, student, lesson.date)
+    make_up_timeline(studio, student, lesson.date)
   }
 }
 
 // The lesson has the length, price and rate that those changes give it, or the one it replaces.
 pub spec fn is_as_agreed(studio: Studio, student: Student, lesson: Lesson) -> Bool {
-  records = records_for(studio, student, lesson)
-  is_fairly_priced(studio, records, lesson) and is_on_agreed_terms(studio, records, lesson)
+  timeline = timeline_that_prices(studio, student, lesson)
+  is_fairly_priced(studio, timeline.enrollment, lesson)
+    and is_on_agreed_terms(studio, timeline, lesson)
 }
 
 // The days with lessons, each one's terms and price, and the terms for the statement follow from
 // the records and the policy.
 pub spec fn follows_agreement(studio: Studio, student: Student, settlement: Settlement) -> Bool {
-  effective = in_effect(studio, student)
-  are_agreed(studio, effective, studio.calendar.year.last, settlement.terms)
-    and cover_lesson_days(studio, effective, settlement.lessons)
+  timeline = full_timeline(studio, student)
+  are_agreed(studio, timeline, studio.calendar.year.last, settlement.terms)
+    and cover_lesson_days(studio, timeline, settlement.lessons)
     and every lesson in settlement.lessons { is_as_agreed(studio, student, lesson) }
 }

@@ -7,13 +7,13 @@ pub spec fn is_made_after(change: Change, day: Date) -> Bool {
 }
 
 // The student's records, without the changes that were made after this day's lessons.
-pub spec fn records_on(student: Student, day: Date) -> Student {
+pub spec fn without_changes_made_after(student: Student, day: Date) -> Student {
   Student { ..student, changes: student.changes.filter(change => not is_made_after(change, day)) }
 }
 
 // What a make-up on this day goes by. A change that's made later can't wipe any of it.
-pub spec fn in_effect_on(studio: Studio, student: Student, day: Date) -> Student {
-  in_effect(studio, records_on(student, day))
+pub spec fn make_up_timeline(studio: Studio, student: Student, day: Date) -> Timeline {
+  full_timeline(studio, without_changes_made_after(student, day))
 }
 
 // A change that was made after the make-up starts by the date of the lesson that it replaces.
@@ -26,8 +26,8 @@ pub spec fn is_overtaken(student: Student, make_up: MakeUp) -> Bool {
 // The make-up is outside the student's stay, or the changes made before it give no lesson for it to
 // replace.
 pub spec fn has_lapsed(studio: Studio, student: Student, make_up: MakeUp) -> Bool {
-  not is_within_stay(studio, in_effect(studio, student), make_up.date)
-    or not is_lesson_day(studio, in_effect_on(studio, student, make_up.date), make_up.replaces)
+  not is_within_stay(studio, full_timeline(studio, student), make_up.date)
+    or not is_lesson_day(studio, make_up_timeline(studio, student, make_up.date), make_up.replaces)
 }
 
 pub spec fn is_charged(studio: Studio, student: Student, make_up: MakeUp) -> Bool {
@@ -37,7 +37,7 @@ pub spec fn is_charged(studio: Studio, student: Student, make_up: MakeUp) -> Boo
 // The make-up has lapsed, or the changes made before it give its lesson a length that has a price.
 pub spec fn is_priced(studio: Studio, student: Student, make_up: MakeUp) -> Bool {
   has_lapsed(studio, student, make_up)
-    or has_price(studio, in_effect_on(studio, student, make_up.date), make_up.replaces)
+    or has_price(studio, make_up_timeline(studio, student, make_up.date), make_up.replaces)
 }
 
 // How many of the make-ups for this day's lesson are charged.

@@ -7,83 +7,88 @@ pub spec fn eve_of(studio: Studio, day: Date) -> Date? {
 }
 
 // The day of the student's last lesson before this day, if there was one.
-pub spec fn last_lesson_before(studio: Studio, student: Student, day: Date) -> Date? {
+pub spec fn last_lesson_before(studio: Studio, timeline: Timeline, day: Date) -> Date? {
   decreases time.days_between(studio.calendar.year.first, day)
-  claim if result is some(earlier) { earlier < day and is_lesson_day(studio, student, earlier) }
+  claim if result is some(earlier) { earlier < day and is_lesson_day(studio, timeline, earlier) }
 
   eve = try eve_of(studio, day)
-  if is_lesson_day(studio, student, eve) { eve } else { last_lesson_before(studio, student, eve) }
+  if is_lesson_day(studio, timeline, eve) { eve } else { last_lesson_before(studio, timeline, eve) }
 }
 
 // The changes that had started by that day. With no such day there are none, as at enrollment.
-pub spec fn history_then(student: Student, day: Date?) -> [Change] {
-  if day is some(then) { history_by(student, then) } else { [] }
+pub spec fn history_then(timeline: Timeline, day: Date?) -> [Change] {
+  if day is some(then) { history_by(timeline, then) } else { [] }
 }
 
 // Going by the weekday in force on `day`, staying until `late` gives a lesson on or after that day
 // which leaving on `early` doesn't.
 pub spec fn has_lesson_between(
   studio: Studio,
-  student: Student,
+  timeline: Timeline,
   day: Date,
   early: Date,
   late: Date,
 ) -> Bool {
-  weekday = weekday_after(student, history_by(student, day))
+  weekday = weekday_after(timeline.enrollment, history_by(timeline, day))
   any other: Date {
-    day <= other and early < other <= late and is_teaching_day(studio, student, weekday, other)
+    day <= other
+      and early < other <= late
+      and is_teaching_day(studio, timeline.enrollment, weekday, other)
   }
 }
 
 // A lesson's weekday and length are compared with those of the lesson before it, and the last day
 // with that of the day before. A last day only counts if it drops or adds a lesson.
-pub spec fn is_of_kind(studio: Studio, student: Student, day: Date, kind: ChangeKind) -> Bool {
-  now = history_by(student, day)
-  last_lesson = history_then(student, last_lesson_before(studio, student, day))
-  has_lesson = is_lesson_day(studio, student, day)
-  old_last_day = last_day_after(studio, student, history_then(student, eve_of(studio, day)))
-  new_last_day = last_day_after(studio, student, now)
+pub spec fn is_of_kind(studio: Studio, timeline: Timeline, day: Date, kind: ChangeKind) -> Bool {
+  now = history_by(timeline, day)
+  last_lesson = history_then(timeline, last_lesson_before(studio, timeline, day))
+  has_lesson = is_lesson_day(studio, timeline, day)
+  old_last_day =
+    last_day_after(studio, timeline.enrollment, history_then(timeline, eve_of(studio, day)))
+  new_last_day = last_day_after(studio, timeline.enrollment, now)
   match kind {
-    :weekday => has_lesson and weekday_after(student, now) != weekday_after(student, last_lesson)
-    :longer_lesson =>
-      has_lesson and minutes_after(student, now) > minutes_after(student, last_lesson)
-    :shorter_lesson =>
-      has_lesson and minutes_after(student, now) < minutes_after(student, last_lesson)
-    :earlier_leaving => has_lesson_between(studio, student, day, new_last_day, old_last_day)
-    :later_leaving => has_lesson_between(studio, student, day, old_last_day, new_last_day)
+    :weekday => has_lesson
+      and weekday_after(timeline.enrollment, now) != weekday_after(timeline.enrollment, last_lesson)
+    :longer_lesson => has_lesson
+      and minutes_after(timeline.enrollment, now) > minutes_after(timeline.enrollment, last_lesson)
+    :shorter_lesson => has_lesson
+      and minutes_after(timeline.enrollment, now) < minutes_after(timeline.enrollment, last_lesson)
+    :earlier_leaving => has_lesson_between(studio, timeline, day, new_last_day, old_last_day)
+    :later_leaving => has_lesson_between(studio, timeline, day, old_last_day, new_last_day)
   }
 }
 
 // This day of the year brings a change of a kind that the policy names.
-pub spec fn is_named(studio: Studio, student: Student, day: Date) -> Bool {
+pub spec fn is_named(studio: Studio, timeline: Timeline, day: Date) -> Bool {
   studio.calendar.year.first <= day
-    and any kind in studio.older_rate_ends_on { is_of_kind(studio, student, day, kind) }
+    and any kind in studio.older_rate_ends_on { is_of_kind(studio, timeline, day, kind) }
 }
 
 // The family had an older rate, and no day up to this one has brought such a change.
-pub spec fn keeps_older_rate(studio: Studio, student: Student, day: Date) -> Bool {
-  student.older_rates is not none
-    and every earlier: Date { day < earlier or not is_named(studio, student, earlier) }
+pub spec fn keeps_older_rate(studio: Studio, timeline: Timeline, day: Date) -> Bool {
+  timeline.enrollment.older_rates is not none
+    and every earlier: Date { day < earlier or not is_named(studio, timeline, earlier) }
 }
 
 // The ending gives the first day with a change that the policy names, and of that day's kinds, the
 // one that the policy lists first.
-spec fn is_first_named(studio: Studio, student: Student, ending: Ending) -> Bool {
-  student.older_rates is not none
-    and is_named(studio, student, ending.from)
-    and (every day: Date { ending.from <= day or not is_named(studio, student, day) })
+spec fn is_first_named(studio: Studio, timeline: Timeline, ending: Ending) -> Bool {
+  timeline.enrollment.older_rates is not none
+    and is_named(studio, timeline, ending.from)
+    and (every day: Date { ending.from <= day or not is_named(studio, timeline, day) })
     and studio.older_rate_ends_on.first_where(
-      kind => is_of_kind(studio, student, ending.from, kind)
+      kind => is_of_kind(studio, timeline, ending.from, kind)
     ) == ending.kind
 }
 
 // Those terms are right for this day, and the older rate is kept or ended as the policy says.
-pub spec fn are_agreed(studio: Studio, student: Student, day: Date, terms: Terms) -> Bool {
-  are_set_by(studio, student, history_by(student, day), terms) and match terms.older_rate {
-    :never_had => student.older_rates is none
-    :kept => keeps_older_rate(studio, student, day)
-    :ended(ending) => ending.from <= day and is_first_named(studio, student, ending)
-  }
+pub spec fn are_agreed(studio: Studio, timeline: Timeline, day: Date, terms: Terms) -> Bool {
+  are_set_by(studio, timeline.enrollment, history_by(timeline, day), terms)
+    and match terms.older_rate {
+      :never_had => timeline.enrollment.older_rates is none
+      :kept => keeps_older_rate(studio, timeline, day)
+      :ended(ending) => ending.from <= day and is_first_named(studio, timeline, ending)
+    }
 }
 
 // A weekday or a length only costs a family its older rate on the day of a regular lesson that

@@ -35,19 +35,19 @@ pub spec fn has_older_price(studio: Studio, older: [Rate], minutes: Minutes) -> 
 }
 
 // The price list that applies on this day gives a price for the length that's agreed for it.
-pub spec fn has_price(studio: Studio, student: Student, day: Date) -> Bool {
-  minutes = minutes_after(student, history_by(student, day))
-  if keeps_older_rate(studio, student, day) {
-    student.older_rates is some(older) and has_older_price(studio, older, minutes)
+pub spec fn has_price(studio: Studio, timeline: Timeline, day: Date) -> Bool {
+  minutes = minutes_after(timeline.enrollment, history_by(timeline, day))
+  if keeps_older_rate(studio, timeline, day) {
+    timeline.enrollment.older_rates is some(older) and has_older_price(studio, older, minutes)
   } else {
     any rate in studio.rates { rate.minutes == minutes }
   }
 }
 
 // The lesson costs what its list gives for its length.
-pub spec fn is_fairly_priced(studio: Studio, student: Student, lesson: Lesson) -> Bool {
+pub spec fn is_fairly_priced(studio: Studio, enrollment: Enrollment, lesson: Lesson) -> Bool {
   if lesson.is_at_older_rate {
-    student.older_rates is some(older)
+    enrollment.older_rates is some(older)
       and is_older_price(studio, older, lesson.minutes, lesson.price)
   } else {
     studio.rates.has(Rate { minutes: lesson.minutes, price: lesson.price })

@@ -59,7 +59,7 @@ pub spec fn is_after_leaving(changes: [Change], day: Date) -> Bool {
 // None of the reasons for which NOTES.md refuses records applies.
 pub spec fn can_settle(studio: Studio, student: Student, today: Date) -> Bool {
   calendar = studio.calendar
-  effective = in_effect(studio, student)
+  timeline = full_timeline(studio, student)
   is_sound_calendar(calendar)
     and is_enrolled(calendar, student)
     and has_sound_dates(calendar, student, today)
@@ -68,13 +68,13 @@ pub spec fn can_settle(studio: Studio, student: Student, today: Date) -> Bool {
     and (every day: Date { charged_make_ups(studio, student, day) <= 1 })
     and (every make_up in student.make_ups {
       not (is_charged(studio, student, make_up)
-        and is_after_leaving(effective.changes, make_up.date))
+        and is_after_leaving(timeline.changes, make_up.date))
     })
     and every day: Date {
-      if is_lesson_day(studio, effective, day) {
+      if is_lesson_day(studio, timeline, day) {
         is_canceled = calendar.canceled.has(day) or student.canceled.has(day)
-        has_price(studio, effective, day)
-          and (is_canceled or not is_after_leaving(effective.changes, day))
+        has_price(studio, timeline, day)
+          and (is_canceled or not is_after_leaving(timeline.changes, day))
       }
     }
 }
@@ -82,7 +82,7 @@ pub spec fn can_settle(studio: Studio, student: Student, today: Date) -> Bool {
 // The change is made after today's lessons, and no later one in effect would replace its last day.
 pub spec fn can_add(studio: Studio, student: Student, change: Change, today: Date) -> Bool {
   is_made_after(change, today)
-    and (change.last_day is none or every recorded in in_effect(studio, student).changes {
+    and (change.last_day is none or every recorded in full_timeline(studio, student).changes {
       recorded.last_day is none or recorded.from <= change.from
     })
 }

@@ -1,40 +1,44 @@
 // The weekday, length and last day that are agreed for a day, and the days that have lessons.
 part of agreement
 
-// The changes that have started by this day, oldest first. Those with one date stay as listed.
-pub spec fn history_by(student: Student, day: Date) -> [Change] {
-  opaque  // Few proofs need to look into the sort, and it slows the others down.
+// The changes that have started by this day, oldest first.
+pub spec fn history_by(timeline: Timeline, day: Date) -> [Change] {
+  opaque  // Few proofs need to look into the filter, and it slows the others down.
 
-  claim every change in result { student.changes.has(change) and change.from <= day }
-
-  student.changes.filter(change => change.from <= day).sorted_by(change => change.from)
+  timeline.changes.filter(change => change.from <= day)
 }
 
 // Each term is what the latest change to it says, or else what the student enrolled with.
-pub spec fn weekday_after(student: Student, history: [Change]) -> Weekday {
-  latest = history.last() else return student.weekday
-  latest.weekday else weekday_after(student, history[..history.size - 1])
+pub spec fn weekday_after(enrollment: Enrollment, history: [Change]) -> Weekday {
+  latest = history.last() else return enrollment.weekday
+  latest.weekday else weekday_after(enrollment, history[..history.size - 1])
 }
 
-pub spec fn minutes_after(student: Student, history: [Change]) -> Minutes {
-  latest = history.last() else return student.minutes
-  latest.minutes else minutes_after(student, history[..history.size - 1])
+pub spec fn minutes_after(enrollment: Enrollment, history: [Change]) -> Minutes {
+  latest = history.last() else return enrollment.minutes
+  latest.minutes else minutes_after(enrollment, history[..history.size - 1])
 }
 
-pub spec fn last_day_after(studio: Studio, student: Student, history: [Change]) -> Date {
+pub spec fn last_day_after(studio: Studio, enrollment: Enrollment, history: [Change]) -> Date {
   claim result <= studio.calendar.year.last
 
   year_end = studio.calendar.year.last
-  latest = history.last() else return min(student.last_day else year_end, year_end)
-  asked = latest.last_day else return last_day_after(studio, student, history[..history.size - 1])
+  latest = history.last() else return min(enrollment.last_day else year_end, year_end)
+  asked =
+    latest.last_day else return last_day_after(studio, enrollment, history[..history.size - 1])
   min(asked, year_end)
 }
 
 // The weekday, length and last day are those that the enrollment and these changes leave in force.
-pub spec fn are_set_by(studio: Studio, student: Student, history: [Change], terms: Terms) -> Bool {
-  terms.weekday == weekday_after(student, history)
-    and terms.minutes == minutes_after(student, history)
-    and terms.last_day == last_day_after(studio, student, history)
+pub spec fn are_set_by(
+  studio: Studio,
+  enrollment: Enrollment,
+  history: [Change],
+  terms: Terms,
+) -> Bool {
+  terms.weekday == weekday_after(enrollment, history)
+    and terms.minutes == minutes_after(enrollment, history)
+    and terms.last_day == last_day_after(studio, enrollment, history)
 }
 
 // The number that `Date.weekday` gives.
@@ -51,19 +55,29 @@ spec fn number_of(weekday: Weekday) -> Int {
 }
 
 // The day is on this weekday, the studio is open, and the student has joined.
-pub spec fn is_teaching_day(studio: Studio, student: Student, weekday: Weekday, day: Date) -> Bool {
+pub spec fn is_teaching_day(
+  studio: Studio,
+  enrollment: Enrollment,
+  weekday: Weekday,
+  day: Date,
+) -> Bool {
   studio.calendar.year.first <= day <= studio.calendar.year.last
-    and (student.first_day is not some(first_day) or first_day <= day)
+    and (enrollment.first_day is not some(first_day) or first_day <= day)
     and day.weekday() == number_of(weekday)
     and every closure in studio.calendar.closed { day < closure.first or closure.last < day }
 }
 
 // It's such a day for the student's weekday at the time, up to the last day agreed at the time.
 // A lesson that the teacher canceled still has its day.
-pub spec fn is_lesson_day(studio: Studio, student: Student, day: Date) -> Bool {
-  history = history_by(student, day)
-  day <= last_day_after(studio, student, history)
-    and is_teaching_day(studio, student, weekday_after(student, history), day)
+pub spec fn is_lesson_day(studio: Studio, timeline: Timeline, day: Date) -> Bool {
+  history = history_by(timeline, day)
+  day <= last_day_after(studio, timeline.enrollment, history)
+    and is_teaching_day(
+      studio,
+      timeline.enrollment,
+      weekday_after(timeline.enrollment, history),
+      day,
+    )
 }
 
 pub spec fn is_canceled_day(studio: Studio, student: Student, day: Date) -> Bool {
@@ -71,7 +85,7 @@ pub spec fn is_canceled_day(studio: Studio, student: Student, day: Date) -> Bool
 }
 
 // The student has joined by this day, and it isn't after the last day agreed at the time.
-pub spec fn is_within_stay(studio: Studio, student: Student, day: Date) -> Bool {
-  (student.first_day is not some(first_day) or first_day <= day)
-    and day <= last_day_after(studio, student, history_by(student, day))
+pub spec fn is_within_stay(studio: Studio, timeline: Timeline, day: Date) -> Bool {
+  (timeline.enrollment.first_day is not some(first_day) or first_day <= day)
+    and day <= last_day_after(studio, timeline.enrollment, history_by(timeline, day))
 }

@@ -6,9 +6,9 @@ proof fn ending_has_its_lesson(studio: Studio, student: Student, settlement: Set
   claim has_lesson_to_blame(student, settlement)
 
   if settlement.terms.older_rate is :ended(ending) {
-    prove is_of_kind(studio, in_effect(studio, student), ending.from, ending.kind)
+    prove is_of_kind(studio, full_timeline(studio, student), ending.from, ending.kind)
     if ending.kind is :weekday | :longer_lesson | :shorter_lesson {
-      prove is_lesson_day(studio, in_effect(studio, student), ending.from)
+      prove is_lesson_day(studio, full_timeline(studio, student), ending.from)
     }
   }
 }
@@ -70,10 +70,10 @@ proof fn charged_days_are_listed(
 ) {
   require account_for_make_ups(studio, student, lessons, lapsed)
   require follow_calendar(studio, student, lessons)
-  require cover_lesson_days(studio, in_effect(studio, student), lessons)
+  require cover_lesson_days(studio, full_timeline(studio, student), lessons)
   claim every lesson in lessons {
     if not lesson.is_canceled {
-      is_lesson_day(studio, in_effect(studio, student), lesson.date)
+      is_lesson_day(studio, full_timeline(studio, student), lesson.date)
         or any make_up in student.make_ups {
           make_up.date == lesson.date and is_charged(studio, student, make_up)
         }
@@ -115,21 +115,21 @@ proof fn lesson_is_kept(
   effect_is_kept(studio, student, today, later_studio, later)
   day_is_kept(
     studio,
-    in_effect(studio, student),
+    full_timeline(studio, student),
     today,
     later_studio,
-    in_effect(later_studio, later),
+    full_timeline(later_studio, later),
     taught.date,
   )
-  spec records = records_for(studio, student, taught)
-  spec later_records = records_for(later_studio, later, taught)
+  spec timeline = timeline_that_prices(studio, student, taught)
+  spec later_timeline = timeline_that_prices(later_studio, later, taught)
   if taught.replaces is none {
-    regular_lesson_is_kept(studio, records, today, later_studio, later_records, day)
+    regular_lesson_is_kept(studio, timeline, today, later_studio, later_timeline, day)
   }
 
   if taught.replaces is some(replaces) {
     earlier_effect_is_kept(studio, student, today, later_studio, later, taught.date, replaces)
-    regular_lesson_is_kept(studio, records, day, later_studio, later_records, day)
+    regular_lesson_is_kept(studio, timeline, day, later_studio, later_timeline, day)
     make_up_is_listed(later_studio, later, after.lessons, after.lapsed, MakeUp {
       date: taught.date,
       replaces,
@@ -140,22 +140,24 @@ proof fn lesson_is_kept(
   if after.lessons.first_where(one => one.date == taught.date and one.replaces == taught.replaces)
       is some(one) {
     prove is_as_agreed(studio, student, taught) and is_as_agreed(later_studio, later, one)
-    price_is_settled(studio, records, taught, later_studio, later_records, one)
+    price_is_settled(
+      studio, timeline.enrollment, taught, later_studio, later_timeline.enrollment, one,
+    )
   }
 }
 
 // There's only one fair price for a length at a rate.
 proof fn price_is_settled(
   studio: Studio,
-  student: Student,
+  enrollment: Enrollment,
   one: Lesson,
   later_studio: Studio,
-  later: Student,
+  later: Enrollment,
   other: Lesson,
 ) {
   require identical(later_studio.rates, studio.rates),
-    identical(later.older_rates, student.older_rates)
-  require is_fairly_priced(studio, student, one), is_fairly_priced(later_studio, later, other)
+    identical(later.older_rates, enrollment.older_rates)
+  require is_fairly_priced(studio, enrollment, one), is_fairly_priced(later_studio, later, other)
   require one.minutes == other.minutes, one.is_at_older_rate == other.is_at_older_rate
   claim one.price == other.price
 }
