@@ -8,8 +8,9 @@ import ./calendar { Calendar, Weekday }
 import ./installments { Installment, Plan }
 import ./lessons { Lesson }
 import ./money { Price }
+import ./policy { Ending }
 import ./student { Change, MakeUp, Payment, Student }
 import ./studio { Billing, ChangeKind, Minutes, Rate, Studio }
-import ./terms { Ending, Terms }
+import ./terms { Terms }
 import ./timeline { Enrollment, Timeline }
 import ./tuition { Settlement, Tally }

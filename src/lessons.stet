@@ -5,9 +5,10 @@ import ./agreement {
   is_lesson_day, is_older_price, is_on_agreed_terms,
 }
 import ./money { Money, Price }
+import ./policy { Past, leads_up_to }
 import ./student { Student }
 import ./studio { Minutes, Rate, Studio, price_of }
-import ./terms { Past, Terms, has_lesson, leads_up_to, opening_terms, terms_on }
+import ./terms { Terms, has_lesson, opening_terms, terms_on }
 import ./timeline { Enrollment, Timeline, read_entries }
 
 pub data Lesson {

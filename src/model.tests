@@ -5,11 +5,12 @@ import ./calendar { Calendar, Span, Weekday }
 import ./installments { Installment, Plan }
 import ./lessons { Lesson, NoPrice }
 import ./money { Money }
+import ./policy { Ending, OlderRate }
 import ./refusals { MakeUpFault, Refusal }
 import ./samples { date, days_after }
 import ./student { Change, MakeUp, Payment, Student }
 import ./studio { Billing, ChangeKind, Rate, Studio }
-import ./terms { Ending, OlderRate, Terms }
+import ./terms { Terms }
 import ./tuition { Settlement, Tally, book_make_up, resettle, settle }
 
 // Days are numbered from Monday, 2027-01-04. The year is short, so that events often collide.

@@ -5,9 +5,9 @@ import ./calendar { Weekday, weekday_of }
 import ./installments { Plan }
 import ./lessons { Lesson }
 import ./money { Money }
+import ./policy { OlderRate }
 import ./student { MakeUp }
 import ./studio { ChangeKind }
-import ./terms { OlderRate }
 import ./tuition { Settlement, Tally }
 
 fn amount_text(amount: Money) -> Text { amount.text().with_commas() }

@@ -1,8 +1,8 @@
 import ./calendar { Calendar }
+import ./policy { Ending }
 import ./samples { date, days_after, make_up, making_up, sample_student, sample_studio, today }
 import ./student { Change, Payment, Student }
 import ./studio { Rate }
-import ./terms { Ending }
 
 fn settled(student: Student) -> Settlement {
   tuition.settle(sample_studio([:weekday]), student, today())

@@ -1,8 +1,8 @@
 import ./calendar { Weekday }
+import ./policy { Ending }
 import ./samples { date, days_after, sample_student, sample_studio, span, today }
 import ./student { Payment }
 import ./studio { ChangeKind }
-import ./terms { Ending }
 
 fn summary(plan: Plan) -> Text {
   match plan {
