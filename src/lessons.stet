@@ -1,15 +1,16 @@
 // Lists a student's regular lessons for the whole year, each with its price.
 import time { Date }
 import ./agreement {
-  are_agreed, are_regular, full_timeline, has_older_price, has_price, is_fairly_priced,
-  is_lesson_day, is_older_price, is_on_agreed_terms,
+  are_agreed, are_regular, follow_calendar, full_timeline, has_older_price, has_price, is_as_agreed,
+  is_canceled_day, is_fairly_priced, is_lesson_day, is_older_price, is_on_agreed_terms,
 }
+import ./calendar { Span }
 import ./money { Money, Price }
-import ./policy { Past, leads_up_to }
+import ./policy { Past, leads_up_to, terms_on }
 import ./student { Student }
 import ./studio { Minutes, Rate, Studio, price_of }
-import ./terms { Terms, has_lesson, opening_terms, terms_on }
-import ./timeline { Enrollment, Timeline, read_entries }
+import ./terms { Terms, has_lesson, opening_terms }
+import ./timeline { Timeline, read_entries }
 
 pub data Lesson {
   date: Date,
@@ -53,9 +54,9 @@ fn older_price(studio: Studio, older: [Rate], minutes: Minutes) -> Price? {
   Price(min(prorated, current))
 }
 
-fn lesson_price(studio: Studio, enrollment: Enrollment, terms: Terms) -> Price? {
+fn lesson_price(studio: Studio, student: Student, terms: Terms) -> Price? {
   if terms.older_rate is :kept {
-    older_price(studio, try enrollment.older_rates, terms.minutes)
+    older_price(studio, try student.older_rates, terms.minutes)
   } else {
     price_of(studio.rates, terms.minutes)
   }
@@ -65,67 +66,111 @@ pub fn is_canceled_on(studio: Studio, student: Student, day: Date) -> Bool {
   studio.calendar.canceled.has(day) or student.canceled.has(day)
 }
 
-pub fn lesson_on(
-  studio: Studio,
-  timeline: Timeline,
-  terms: Terms,
-  date: Date,
-  is_canceled: Bool,
-) -> Lesson {
+fn lesson_on(studio: Studio, student: Student, terms: Terms, date: Date) -> Lesson {
+  spec timeline = full_timeline(studio, student)
+
   proved require are_agreed(studio, timeline, date, terms)
   claim succeeds == has_price(studio, timeline, date)
   claim if succeeds {
     result.date == date
       and result.replaces is none
-      and result.is_canceled == is_canceled
+      and result.is_canceled == is_canceled_day(studio, student, date)
       and is_fairly_priced(studio, timeline.enrollment, result)
       and is_on_agreed_terms(studio, timeline, result)
   }
 
   minutes = terms.minutes
   is_at_older_rate = terms.older_rate is :kept
-  price = lesson_price(studio, timeline.enrollment, terms)
-    else fail NoPrice { date, minutes, is_at_older_rate }
+  price = lesson_price(studio, student, terms) else fail NoPrice { date, minutes, is_at_older_rate }
+  is_canceled = is_canceled_on(studio, student, date)
   Lesson { date, minutes, price, is_at_older_rate, is_canceled }
 }
 
 pub data Recount {
   timeline: Timeline,     // What the lessons go by.
   lessons: List<Lesson>,  // In date order, including those that the teacher canceled.
-  terms: Terms,           // On the last day of the year.
+  terms: Terms,           // On the last day that was recounted.
 }
 
 pub fn recount(studio: Studio, student: Student) -> Recount {
-  spec agreed = full_timeline(studio, student)
+  spec timeline = full_timeline(studio, student)
 
   claim succeeds == every day: Date {
-    if is_lesson_day(studio, agreed, day) { has_price(studio, agreed, day) }
+    if is_lesson_day(studio, timeline, day) { has_price(studio, timeline, day) }
+  }
+
+  claim if succeeds { identical(result.timeline, timeline) }
+  claim if succeeds { are_regular(studio, student, result.lessons) }
+  claim if succeeds {
+    are_agreed(studio, timeline, studio.calendar.year.last, result.terms)
+  }
+
+  recount_span(studio, student, studio.calendar.year)
+}
+
+// This day's regular lesson, if there is one. No other lesson has to have a price.
+pub fn regular_lesson_on(studio: Studio, student: Student, date: Date) -> Lesson? {
+  spec timeline = full_timeline(studio, student)
+  spec is_given = is_lesson_day(studio, timeline, date)
+
+  claim succeeds == (not is_given or has_price(studio, timeline, date))
+  claim if succeeds { (result is not none) == is_given }
+  claim if succeeds and result is some(lesson) {
+    lesson.date == date and lesson.replaces is none and is_as_agreed(studio, student, lesson)
+  }
+
+  recount_span(studio, student, Span { first: date, last: date }).lessons.first()
+}
+
+// Lists the lessons within the span. The walk still starts on the first day of the year, since the
+// older rate on one day depends on the days before it.
+fn recount_span(studio: Studio, student: Student, span: Span) -> Recount {
+  spec agreed = full_timeline(studio, student)
+  spec start = studio.calendar.year.first
+
+  claim succeeds == every day: Date {
+    if span.first <= day <= span.last and is_lesson_day(studio, agreed, day) {
+      has_price(studio, agreed, day)
+    }
   }
 
   claim if succeeds { identical(result.timeline, agreed) }
-  claim if succeeds { are_regular(studio, student, result.lessons) }
+  claim if succeeds { follow_calendar(studio, student, result.lessons) }
   claim if succeeds {
-    are_agreed(studio, agreed, studio.calendar.year.last, result.terms)
+    every day: Date {
+      (span.first <= day <= span.last and is_lesson_day(studio, agreed, day))
+        == any lesson in result.lessons { lesson.date == day }
+    }
   }
 
+  claim if succeeds {
+    every lesson in result.lessons {
+      lesson.replaces is none and is_as_agreed(studio, student, lesson)
+    }
+  }
+
+  claim if succeeds and start <= span.last { are_agreed(studio, agreed, span.last, result.terms) }
+
   timeline = read_entries(studio, student)
-  days = studio.calendar.year.first.through(studio.calendar.year.last)
+  days = studio.calendar.year.first.through(span.last)
   enrolled = opening_terms(studio, timeline.enrollment)
   var past = Past { day_before: enrolled, last_lesson: enrolled }, lessons = List<Lesson>()
   for at, day in days {
     invariant at == days.size or leads_up_to(studio, timeline, past, days[at])
     invariant at == 0 or are_agreed(studio, timeline, days[at - 1], past.day_before)
     invariant every lesson in lessons {
-      lesson.date.day_number() < studio.calendar.year.first.day_number() + at
+      span.first <= lesson.date and lesson.date.day_number() < start.day_number() + at
     }
 
+    invariant follow_calendar(studio, student, lessons)
     invariant every lesson in lessons {
       is_lesson_day(studio, timeline, lesson.date) and has_price(studio, timeline, lesson.date)
     }
 
     invariant every done: Date {
       if is_lesson_day(studio, timeline, done)
-          and done.day_number() < studio.calendar.year.first.day_number() + at {
+          and span.first <= done
+          and done.day_number() < start.day_number() + at {
         any lesson in lessons { lesson.date == done }
       }
     }
@@ -133,8 +178,8 @@ pub fn recount(studio: Studio, student: Student) -> Recount {
     terms = terms_on(studio, timeline, past, day)
     past.day_before = terms
     if has_lesson(studio, timeline.enrollment, terms, day) {
-      lessons.push(lesson_on(studio, timeline, terms, day, is_canceled_on(studio, student, day)))
       past.last_lesson = terms
+      if span.first <= day { lessons.push(lesson_on(studio, student, terms, day)) }
     }
   }
 

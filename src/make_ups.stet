@@ -6,11 +6,11 @@ import ./agreement {
   is_canceled_day, is_charged, is_fairly_priced, is_lesson_day, is_lesson_for, is_on_agreed_terms,
   is_overtaken, is_priced, make_up_timeline, matches_original,
 }
-import ./lessons { Lesson, is_canceled_on, lesson_on }
+import ./lessons { Lesson, is_canceled_on, regular_lesson_on }
 import ./student { MakeUp, Student }
 import ./studio { Studio }
-import ./terms { is_enrolled_on, lesson_is_as_it_stood, lesson_terms_on }
-import ./timeline { Timeline, read_entries }
+import ./terms { is_enrolled_on, lesson_is_as_it_stood }
+import ./timeline { Timeline }
 
 pub data Schedule {
   lessons: List<Lesson>,  // By date. A day's regular lesson is first, then its make-ups in order.
@@ -36,9 +36,7 @@ fn replaced_by(studio: Studio, student: Student, regular: [Lesson], make_up: Mak
   // Working a lesson out afresh takes a walk through the year, so it's only done if it may differ.
   MakeUp { date, replaces } = make_up
   if student.changes.any(change => not change.is_made_by(date) and change.from <= replaces) {
-    earlier = read_entries(studio, student.as_of(date))
-    terms = try lesson_terms_on(studio, earlier, replaces)
-    return lesson_on(studio, earlier, terms, replaces, is_canceled: true)
+    return regular_lesson_on(studio, student.as_of(date), replaces)
   }
 
   proof lesson_is_as_it_stood(studio, student, make_up)

@@ -5,7 +5,7 @@ import ./agreement {
   is_teaching_day, last_lesson_before, weekday_after,
 }
 import ./studio { ChangeKind, Studio }
-import ./terms { Terms, has_lesson, opening_terms }
+import ./terms { Terms, has_lesson, opening_terms, terms_before_policy }
 import ./timeline { Timeline }
 
 pub data Ending { from: Date, kind: ChangeKind }
@@ -26,8 +26,16 @@ pub spec fn leads_up_to(studio: Studio, timeline: Timeline, past: Past, day: Dat
     }
 }
 
-// Applies the policy to the terms that are in force on this day.
-pub fn older_rate_under(
+// The terms that are in force on this day, with the older rate kept or ended as the policy says.
+pub fn terms_on(studio: Studio, timeline: Timeline, past: Past, day: Date) -> Terms {
+  proved require leads_up_to(studio, timeline, past, day)
+  claim are_agreed(studio, timeline, day, result)
+
+  terms = terms_before_policy(studio, timeline, day)
+  Terms { ..terms, older_rate: older_rate_under(studio, timeline, past, terms, day) }
+}
+
+fn older_rate_under(
   studio: Studio,
   timeline: Timeline,
   past: Past,

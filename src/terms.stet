@@ -10,7 +10,7 @@ import ./agreement {
   set_by, weekday_after, with_entry, without_changes_made_after,
 }
 import ./calendar { Calendar, Weekday, weekday_of }
-import ./policy { OlderRate, Past, leads_up_to, older_rate_under }
+import ./policy { OlderRate }
 import ./student { Change, MakeUp, Student }
 import ./studio { ChangeKind, Minutes, Studio }
 import ./timeline { Enrollment, Timeline }
@@ -64,7 +64,7 @@ pub fn terms_after(studio: Studio, enrollment: Enrollment, history: [Change]) ->
 
 // A change that starts after `day` is never looked at, which is why a past lesson keeps its price.
 // The older rate is still the enrollment's.
-fn terms_before_policy(studio: Studio, timeline: Timeline, day: Date) -> Terms {
+pub fn terms_before_policy(studio: Studio, timeline: Timeline, day: Date) -> Terms {
   claim are_set_by(studio, timeline.enrollment, history_by(timeline, day), result)
 
   terms_after(studio, timeline.enrollment, timeline.changes.filter(change => change.from <= day))
@@ -76,34 +76,4 @@ pub fn is_enrolled_on(studio: Studio, timeline: Timeline, day: Date) -> Bool {
   (timeline.enrollment.first_day else day)
     <= day
     <= terms_before_policy(studio, timeline, day).last_day
-}
-
-pub fn terms_on(studio: Studio, timeline: Timeline, past: Past, day: Date) -> Terms {
-  proved require leads_up_to(studio, timeline, past, day)
-  claim are_agreed(studio, timeline, day, result)
-
-  terms = terms_before_policy(studio, timeline, day)
-  Terms { ..terms, older_rate: older_rate_under(studio, timeline, past, terms, day) }
-}
-
-// The terms of this day's regular lesson, if there is one.
-pub fn lesson_terms_on(studio: Studio, timeline: Timeline, date: Date) -> Terms? {
-  claim (result is not none) == is_lesson_day(studio, timeline, date)
-  claim if result is some(terms) { are_agreed(studio, timeline, date, terms) }
-
-  days = studio.calendar.year.first.through(date)
-  enrolled = opening_terms(studio, timeline.enrollment)
-  var past = Past { day_before: enrolled, last_lesson: enrolled }
-  for at, day in days {
-    invariant at == days.size or leads_up_to(studio, timeline, past, days[at])
-    invariant at == 0 or are_agreed(studio, timeline, days[at - 1], past.day_before)
-
-    past.day_before = terms_on(studio, timeline, past, day)
-    if has_lesson(studio, timeline.enrollment, past.day_before, day) {
-      past.last_lesson = past.day_before
-    }
-  }
-
-  terms = past.day_before
-  if has_lesson(studio, timeline.enrollment, terms, date) { terms } else { none }
 }
