@@ -4,12 +4,12 @@ import ./agreement {
   account_for_make_ups, are_regular, charged_make_ups, charges_for, cover_lesson_days,
   follow_calendar, full_timeline, has_lapsed, has_price, has_sound_make_ups, is_as_agreed,
   is_canceled_day, is_charged, is_fairly_priced, is_lesson_day, is_lesson_for, is_on_agreed_terms,
-  is_overtaken, is_priced, make_up_timeline, matches_original,
+  is_overtaken, is_priced, lesson_is_as_it_stood, make_up_timeline, matches_original,
 }
 import ./lessons { Lesson, is_canceled_on, regular_lesson_on }
 import ./student { MakeUp, Student }
 import ./studio { Studio }
-import ./terms { is_enrolled_on, lesson_is_as_it_stood }
+import ./terms { is_enrolled_on }
 import ./timeline { Timeline }
 
 pub data Schedule {

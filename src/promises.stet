@@ -142,13 +142,7 @@ pub proof fn called_off_change_leaves_no_trace(
   spec recorded = effective_changes(studio, enrollment, student.changes)
 
   require every one in recorded { one.from != change.from }
-  require calls_off(
-    studio,
-    enrollment,
-    recorded.filter(one => one.from < change.from),
-    change,
-    call_off,
-  )
+  require calls_off(studio, enrollment, starting_before(recorded, change.from), change, call_off)
 
   claim effective_changes(studio, enrollment, student.changes + [change, call_off] + later)
     == effective_changes(studio, enrollment, student.changes + later)

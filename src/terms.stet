@@ -1,18 +1,10 @@
 // Works out which weekday, length and leaving date apply to a student on a given day.
-part proofs/terms
-
 import time { Date }
-import ./agreement {
-  are_agreed, are_in_order, are_set_by, calls_off, effective_changes, enrollment_of, eve_of,
-  full_timeline, has_lesson_between, has_moved_on, has_no_backdating, history_by, is_lesson_day,
-  is_made_after, is_named, is_of_kind, is_overtaken, is_teaching_day, is_within_stay,
-  keeps_older_rate, last_day_after, last_lesson_before, left_by, make_up_timeline, minutes_after,
-  set_by, weekday_after, with_entry, without_changes_made_after,
-}
-import ./calendar { Calendar, Weekday, weekday_of }
+import ./agreement { are_set_by, history_by, is_teaching_day, is_within_stay }
+import ./calendar { Weekday, weekday_of }
 import ./policy { OlderRate }
-import ./student { Change, MakeUp, Student }
-import ./studio { ChangeKind, Minutes, Studio }
+import ./student { Change }
+import ./studio { Minutes, Studio }
 import ./timeline { Enrollment, Timeline }
 
 pub data Terms {

@@ -1,6 +1,8 @@
 // Reads the entries in a student's `changes` in the order listed, to find what they really set.
 import time { Date }
-import ./agreement { effective_changes, full_timeline, left_by, set_by, with_entry }
+import ./agreement {
+  effective_changes, full_timeline, left_by, set_by, starting_before, with_entry,
+}
 import ./calendar { Weekday }
 import ./student { Change, Student }
 import ./studio { Minutes, Rates, Studio }
@@ -37,7 +39,7 @@ pub fn read_entries(studio: Studio, student: Student) -> Timeline {
 
     next += changes.filter(change => entry.from < change.from)
     prove new_part_of(studio, before, entry)
-      == set_by(studio, enrollment, changes.filter(change => change.from < entry.from), entry)
+      == set_by(studio, enrollment, starting_before(changes, entry.from), entry)
     prove alongside.filter_map(earlier => remainder_of(earlier, entry))
       == alongside.filter_map(change => left_by(entry, change))
     prove next == with_entry(studio, enrollment, changes, entry)

@@ -11,7 +11,7 @@ pub spec fn left_by(later: Change, entry: Change) -> Change? {
   Change { ..entry, weekday, minutes, last_day }
 }
 
-pub spec fn are_in_order(changes: [Change]) -> Bool {
+spec fn are_in_order(changes: [Change]) -> Bool {
   every at, change in changes {
     every earlier in changes[..at] { earlier.from <= change.from }
   }
@@ -34,32 +34,53 @@ pub spec fn set_by(
   Change { ..entry, weekday, minutes, last_day }
 }
 
-// The changes that are in effect once one more entry is listed. Both lists go by their starts.
+pub spec fn starting_before(changes: [Change], day: Date) -> [Change] {
+  changes.filter(change => change.from < day)
+}
+
+spec fn started_by(changes: [Change], day: Date) -> [Change] {
+  changes.filter(change => change.from <= day)
+}
+
+spec fn starting_after(changes: [Change], day: Date) -> [Change] {
+  changes.filter(change => day < change.from)
+}
+
+// The changes with an entry's start, once it's listed: what it leaves of the others, then its own.
+spec fn starting_with(
+  studio: Studio,
+  enrollment: Enrollment,
+  changes: [Change],
+  entry: Change,
+) -> [Change] {
+  claim every change in result { change.from == entry.from }
+  claim result.size <= changes.count(change => change.from == entry.from) + 1
+
+  left =
+    changes.filter(change => change.from == entry.from).filter_map(change => left_by(entry, change))
+  added = set_by(studio, enrollment, starting_before(changes, entry.from), entry) else return left
+  left + [added]
+}
+
+// The changes that are in effect once one more entry is listed.
 pub spec fn with_entry(
   studio: Studio,
   enrollment: Enrollment,
   changes: [Change],
   entry: Change,
 ) -> [Change] {
-  claim result.size <= changes.size + 1 by {
-    prove changes.count(change => change.from < entry.from)
-        + changes.count(change => change.from == entry.from)
-        + changes.count(change => entry.from < change.from)
-      == changes.size
-  }
-
+  claim result.size <= changes.size + 1
   claim if are_in_order(changes) { are_in_order(result) }
 
-  before = changes.filter(change => change.from < entry.from)
-  left =
-    changes.filter(change => change.from == entry.from).filter_map(change => left_by(entry, change))
-  after = changes.filter(change => entry.from < change.from)
-  prove every change in left { change.from == entry.from }
+  before = starting_before(changes, entry.from)
+  alongside = starting_with(studio, enrollment, changes, entry)
+  after = starting_after(changes, entry.from)
+  prove before.size + changes.count(change => change.from == entry.from) + after.size
+    == changes.size
   prove if are_in_order(changes) { are_in_order(before) }
   prove if are_in_order(changes) { are_in_order(after) }
-  prove if are_in_order(changes) { are_in_order(before + left) }
-  added = set_by(studio, enrollment, before, entry) else return before + left + after
-  before + left + [added] + after
+  prove if are_in_order(changes) { are_in_order(before + alongside) }
+  before + alongside + after
 }
 
 // What these entries set, once each has been read against those listed before it.

@@ -15,8 +15,7 @@ pub spec fn has_moved_on(
   Student { canceled, payments, changes, make_ups, .. } = later_student
   identical(later_studio, Studio { ..studio, calendar })
     and identical(later_student, Student { ..student, canceled, payments, changes, make_ups })
-    and changes.filter(change => change.from <= today)
-      == student.changes.filter(change => change.from <= today)
+    and started_by(changes, today) == started_by(student.changes, today)
 }
 
 // None of the changes that were added says that it was agreed before `today`.

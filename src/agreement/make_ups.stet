@@ -2,12 +2,12 @@
 part of agreement
 
 // The change starts after this day, and doesn't say that it was agreed before it.
-pub spec fn is_made_after(change: Change, day: Date) -> Bool {
+spec fn is_made_after(change: Change, day: Date) -> Bool {
   day < change.from and (change.agreed_on is not some(agreed) or day <= agreed)
 }
 
 // The student's records, without the changes that were made after this day's lessons.
-pub spec fn without_changes_made_after(student: Student, day: Date) -> Student {
+spec fn without_changes_made_after(student: Student, day: Date) -> Student {
   Student { ..student, changes: student.changes.filter(change => not is_made_after(change, day)) }
 }
 

@@ -59,13 +59,13 @@ pub spec fn is_of_kind(studio: Studio, timeline: Timeline, day: Date, kind: Chan
 }
 
 // This day of the year brings a change of a kind that the policy names.
-pub spec fn is_named(studio: Studio, timeline: Timeline, day: Date) -> Bool {
+spec fn is_named(studio: Studio, timeline: Timeline, day: Date) -> Bool {
   studio.calendar.year.first <= day
     and any kind in studio.older_rate_ends_on { is_of_kind(studio, timeline, day, kind) }
 }
 
 // The family had an older rate, and no day up to this one has brought such a change.
-pub spec fn keeps_older_rate(studio: Studio, timeline: Timeline, day: Date) -> Bool {
+spec fn keeps_older_rate(studio: Studio, timeline: Timeline, day: Date) -> Bool {
   timeline.enrollment.older_rates is not none
     and every earlier: Date { day < earlier or not is_named(studio, timeline, earlier) }
 }

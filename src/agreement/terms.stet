@@ -5,7 +5,7 @@ part of agreement
 pub spec fn history_by(timeline: Timeline, day: Date) -> [Change] {
   opaque  // Few proofs need to look into the filter, and it slows the others down.
 
-  timeline.changes.filter(change => change.from <= day)
+  started_by(timeline.changes, day)
 }
 
 // Each term is what the latest change to it says, or else what the student enrolled with.
@@ -14,12 +14,12 @@ pub spec fn weekday_after(enrollment: Enrollment, history: [Change]) -> Weekday 
   latest.weekday else weekday_after(enrollment, history[..history.size - 1])
 }
 
-pub spec fn minutes_after(enrollment: Enrollment, history: [Change]) -> Minutes {
+spec fn minutes_after(enrollment: Enrollment, history: [Change]) -> Minutes {
   latest = history.last() else return enrollment.minutes
   latest.minutes else minutes_after(enrollment, history[..history.size - 1])
 }
 
-pub spec fn last_day_after(studio: Studio, enrollment: Enrollment, history: [Change]) -> Date {
+spec fn last_day_after(studio: Studio, enrollment: Enrollment, history: [Change]) -> Date {
   claim result <= studio.calendar.year.last
 
   year_end = studio.calendar.year.last

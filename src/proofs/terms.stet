@@ -1,85 +1,8 @@
 // The lemmas behind the claims on a student's terms, and on what later records leave of them.
-part of terms
-
-pub proof fn call_off_restores(
-  studio: Studio,
-  enrollment: Enrollment,
-  changes: [Change],
-  change: Change,
-  call_off: Change,
-) {
-  spec before = changes.filter(one => one.from < change.from)
-
-  require are_in_order(changes), every one in changes { one.from != change.from }
-  require calls_off(studio, enrollment, before, change, call_off)
-
-  claim with_entry(studio, enrollment, with_entry(studio, enrollment, changes, change), call_off)
-    == changes
-
-  spec after = changes.filter(one => change.from < one.from)
-  spec added: [Change] = if set_by(studio, enrollment, before, change) is some(one) {
-    [one]
-  } else {
-    []
-  }
-
-  spec asked = with_entry(studio, enrollment, changes, change)
-  filter_none(changes, one => one.from == change.from)
-  prove asked == before + added + after
-  prove every one in added { one.from == change.from and left_by(call_off, one) is none }
-  parts_are_found_again(before, added, after, change.from)
-  prove added.filter_map(one => left_by(call_off, one)).size == 0
-  prove set_by(studio, enrollment, before, call_off) is none
-  parts_make_the_whole(changes, change.from)
-}
-
-proof fn parts_are_found_again(before: [Change], alongside: [Change], after: [Change], day: Date) {
-  require every one in before { one.from < day }
-  require every one in alongside { one.from == day }
-  require every one in after { day < one.from }
-  claim (before + alongside + after).filter(one => one.from < day) == before
-  claim (before + alongside + after).filter(one => one.from == day) == alongside
-  claim (before + alongside + after).filter(one => day < one.from) == after
-
-  filter_all(before, one => one.from < day)
-  filter_none(alongside, one => one.from < day)
-  filter_none(after, one => one.from < day)
-  filter_none(before, one => one.from == day)
-  filter_all(alongside, one => one.from == day)
-  filter_none(after, one => one.from == day)
-  filter_none(before, one => day < one.from)
-  filter_none(alongside, one => day < one.from)
-  filter_all(after, one => day < one.from)
-}
-
-proof fn parts_make_the_whole(changes: [Change], day: Date) {
-  require are_in_order(changes), every one in changes { one.from != day }
-  claim changes.filter(one => one.from < day) + changes.filter(one => day < one.from) == changes
-
-  if changes.last() is some(last) and day < last.from {
-    parts_make_the_whole(changes[..changes.size - 1], day)
-  }
-}
-
-pub proof fn later_entries_build_alike(
-  studio: Studio,
-  enrollment: Enrollment,
-  one: [Change],
-  other: [Change],
-  later: [Change],
-) {
-  require effective_changes(studio, enrollment, one) == effective_changes(studio, enrollment, other)
-  claim effective_changes(studio, enrollment, one + later)
-    == effective_changes(studio, enrollment, other + later)
-
-  if later.size > 0 {
-    spec earlier = later[..later.size - 1]
-    later_entries_build_alike(studio, enrollment, one, other, earlier)
-  }
-}
+part of agreement
 
 // The two timelines have the same changes up to `today`, and are otherwise alike.
-pub spec fn timelines_agree_until(
+spec fn timelines_agree_until(
   studio: Studio,
   timeline: Timeline,
   later_studio: Studio,
@@ -89,8 +12,7 @@ pub spec fn timelines_agree_until(
   calendar = Calendar { ..studio.calendar, canceled: later_studio.calendar.canceled }
   identical(later_studio, Studio { ..studio, calendar })
     and identical(later.enrollment, timeline.enrollment)
-    and later.changes.filter(change => change.from <= today)
-      == timeline.changes.filter(change => change.from <= today)
+    and started_by(later.changes, today) == started_by(timeline.changes, today)
 }
 
 // The changes that had taken effect by `today` are the same, if the entries that had started are.
@@ -111,80 +33,6 @@ pub proof fn effect_is_kept(
   )
 
   later_starts_have_no_say(studio, enrollment_of(student), student.changes, today)
-}
-
-proof fn later_starts_have_no_say(
-  studio: Studio,
-  enrollment: Enrollment,
-  listed: [Change],
-  day: Date,
-) {
-  claim effective_changes(studio, enrollment, listed).filter(change => change.from <= day)
-    == effective_changes(studio, enrollment, listed.filter(change => change.from <= day))
-
-  if listed.last() is some(latest) {
-    spec earlier = listed[..listed.size - 1]
-    later_starts_have_no_say(studio, enrollment, earlier, day)
-    entry_keeps_to_its_start(
-      studio,
-      enrollment,
-      effective_changes(studio, enrollment, earlier),
-      latest,
-      day,
-    )
-  }
-}
-
-proof fn entry_keeps_to_its_start(
-  studio: Studio,
-  enrollment: Enrollment,
-  changes: [Change],
-  entry: Change,
-  day: Date,
-) {
-  spec started = changes.filter(change => change.from <= day)
-
-  claim with_entry(studio, enrollment, changes, entry).filter(change => change.from <= day)
-    == if entry.from <= day { with_entry(studio, enrollment, started, entry) } else { started }
-
-  spec before = changes.filter(change => change.from < entry.from)
-  spec left =
-    changes.filter(change => change.from == entry.from).filter_map(change => left_by(entry, change))
-  spec after = changes.filter(change => entry.from < change.from)
-  spec added: [Change] = if set_by(studio, enrollment, before, entry) is some(one) {
-    [one]
-  } else {
-    []
-  }
-
-  prove with_entry(studio, enrollment, changes, entry) == before + left + added + after
-  filter_join(before + left + added, after, change => change.from <= day)
-  filter_join(before + left, added, change => change.from <= day)
-  filter_join(before, left, change => change.from <= day)
-  if entry.from <= day {
-    narrower_filter_wins(changes, change => change.from <= day, change => change.from < entry.from)
-    narrower_filter_wins(changes, change => change.from <= day, change => change.from == entry.from)
-    filters_commute(changes, change => change.from <= day, change => entry.from < change.from)
-    filter_all(before, change => change.from <= day)
-    filter_all(left, change => change.from <= day)
-  } else {
-    narrower_filter_wins(changes, change => change.from < entry.from, change => change.from <= day)
-    filter_none(left, change => change.from <= day)
-    filter_none(after, change => change.from <= day)
-  }
-}
-
-proof fn narrower_filter_wins(
-  changes: [Change],
-  wide: fn(Change) -> Bool,
-  narrow: fn(Change) -> Bool,
-) {
-  require every change in changes { wide(change) or not narrow(change) }
-  claim changes.filter(wide).filter(narrow) == changes.filter(narrow)
-}
-
-proof fn filters_commute(changes: [Change], one: fn(Change) -> Bool, other: fn(Change) -> Bool) {
-  claim changes.filter(one).filter(other) == changes.filter(other).filter(one)
 }
 
 // What a make-up on `date` goes by is the same, as far as `day`.
@@ -272,7 +120,7 @@ proof fn started_changes_are_on_record(changes: [Change], date: Date, day: Date)
 }
 
 // The later records have a regular lesson on this day just if the others do, on the same terms.
-pub spec fn keeps_lesson(
+spec fn keeps_lesson(
   studio: Studio,
   timeline: Timeline,
   later_studio: Studio,
@@ -422,8 +270,7 @@ pub proof fn day_is_kept(
 
 proof fn history_is_kept(timeline: Timeline, later: Timeline, today: Date, day: Date) {
   require day <= today
-  require later.changes.filter(change => change.from <= today)
-    == timeline.changes.filter(change => change.from <= today)
+  require started_by(later.changes, today) == started_by(timeline.changes, today)
   claim history_by(later, day) == history_by(timeline, day)
 
   earlier_filter_wins(timeline.changes, today, day)
