@@ -2,7 +2,7 @@
 // It calls none of the code that it judges. Keep it that way, or one slip would change both.
 part agreement/entries, agreement/terms, agreement/policy, agreement/prices, agreement/lessons
 part agreement/make_ups, agreement/payments, agreement/refusals, agreement/later_records
-part proofs/entries, proofs/terms
+part proofs/entries, proofs/cutoffs
 
 import time { Date }
 import ./calendar { Calendar, Weekday }

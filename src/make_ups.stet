@@ -4,7 +4,7 @@ import ./agreement {
   account_for_make_ups, are_regular, charged_make_ups, charges_for, cover_lesson_days,
   follow_calendar, full_timeline, has_lapsed, has_price, has_sound_make_ups, is_as_agreed,
   is_canceled_day, is_charged, is_fairly_priced, is_lesson_day, is_lesson_for, is_on_agreed_terms,
-  is_overtaken, is_priced, lesson_is_as_it_stood, make_up_timeline, matches_original,
+  is_overtaken, is_priced, make_up_sees_regular_lesson, make_up_timeline, matches_original,
 }
 import ./lessons { Lesson, is_canceled_on, regular_lesson_on }
 import ./student { MakeUp, Student }
@@ -39,7 +39,7 @@ fn replaced_by(studio: Studio, student: Student, regular: [Lesson], make_up: Mak
     return regular_lesson_on(studio, student.as_of(date), replaces)
   }
 
-  proof lesson_is_as_it_stood(studio, student, make_up)
+  proof make_up_sees_regular_lesson(studio, student, make_up)
   found = try regular.get(regular.partition_point(lesson => lesson.date < replaces))
   if found.date == replaces { found } else { none }
 }

@@ -12,7 +12,7 @@ pub proof fn taught_lessons_keep_their_price(
   later_student: Student,
   later_day: Date,
 ) {
-  require has_moved_on(studio, student, later_studio, later_student, today)
+  require records_agree_until(studio, student, later_studio, later_student, today)
   require has_no_backdating(student, later_student, today)
   require every make_up in student.make_ups {
     today < make_up.date or later_student.make_ups.has(make_up)
@@ -31,7 +31,9 @@ pub proof fn taught_lessons_keep_their_price(
       prove every taught in before.lessons {
         if taught.date <= today { is_listed_alike(taught, after.lessons) }
       } by {
-        lesson_is_kept(studio, student, today, later_studio, later_student, taught, before, after)
+        lesson_is_in_both(
+          studio, student, later_studio, later_student, today, taught, before, after,
+        )
       }
     }
   }
@@ -63,18 +65,18 @@ pub proof fn taught_lessons_are_kept(
             after.lessons.has(lesson) == before.lessons.has(lesson)
           }
         } by {
-          spec day = if lesson.date <= today {
+          spec cutoff = if lesson.date <= today {
             today
           } else {
             max(lesson.date, lesson.replaces else lesson.date)
           }
 
           if before.lessons.has(lesson) {
-            lesson_is_kept(studio, student, day, studio, changed, lesson, before, after)
+            lesson_is_in_both(studio, student, studio, changed, cutoff, lesson, before, after)
           }
 
           if after.lessons.has(lesson) {
-            lesson_is_kept(studio, changed, day, studio, student, lesson, after, before)
+            lesson_is_in_both(studio, changed, studio, student, cutoff, lesson, after, before)
           }
         }
       }
@@ -91,29 +93,27 @@ pub proof fn past_make_ups_stay_lapsed(
   later_student: Student,
   make_up: MakeUp,
 ) {
-  require has_moved_on(studio, student, later_studio, later_student, today)
+  require records_agree_until(studio, student, later_studio, later_student, today)
   require has_no_backdating(student, later_student, today), make_up.date <= today
   claim has_lapsed(later_studio, later_student, make_up) == has_lapsed(studio, student, make_up)
 
-  spec date = make_up.date
-  spec replaces = make_up.replaces
-  effect_is_kept(studio, student, today, later_studio, later_student)
-  day_is_kept(
+  full_timelines_agree(studio, student, later_studio, later_student, today)
+  days_agree(
     studio,
     full_timeline(studio, student),
-    today,
     later_studio,
     full_timeline(later_studio, later_student),
-    date,
+    today,
+    make_up.date,
   )
-  earlier_effect_is_kept(studio, student, today, later_studio, later_student, date, replaces)
-  day_is_kept(
+  make_up_timelines_agree(studio, student, later_studio, later_student, today, make_up)
+  days_agree(
     studio,
-    make_up_timeline(studio, student, date),
-    replaces,
+    make_up_timeline(studio, student, make_up.date),
     later_studio,
-    make_up_timeline(later_studio, later_student, date),
-    replaces,
+    make_up_timeline(later_studio, later_student, make_up.date),
+    make_up.replaces,
+    make_up.replaces,
   )
 }
 
@@ -166,7 +166,7 @@ pub proof fn make_ups_change_no_terms(
   other_studio: Studio,
   other: Student,
 ) {
-  require has_moved_on(studio, student, other_studio, other, today),
+  require records_agree_until(studio, student, other_studio, other, today),
     other.changes == student.changes
   claim if settle(studio, student, today) returns before {
     if settle(other_studio, other, today) returns after {
@@ -181,7 +181,7 @@ pub proof fn make_ups_change_no_terms(
   spec year_end = studio.calendar.year.last
   if settle(studio, student, today) returns before {
     if settle(other_studio, other, today) returns after {
-      terms_are_kept(
+      final_terms_agree(
         studio,
         full_timeline(studio, student),
         other_studio,
@@ -194,7 +194,7 @@ pub proof fn make_ups_change_no_terms(
           is_listed_alike(lesson, after.lessons)
         }
       } by {
-        lesson_is_kept(studio, student, year_end, other_studio, other, lesson, before, after)
+        lesson_is_in_both(studio, student, other_studio, other, year_end, lesson, before, after)
       }
     }
   }

@@ -5,13 +5,14 @@ part promises, proofs/tuition
 import time { Date }
 import ./agreement {
   account_for_make_ups, adds_up, call_off_restores, calls_off, can_add, can_settle, charges_for,
-  cover_lesson_days, day_is_kept, earlier_effect_is_kept, effect_is_kept, effective_changes,
-  enrollment_of, follow_calendar, follows_agreement, follows_make_ups, full_timeline, has_lapsed,
-  has_lesson_to_blame, has_moved_on, has_no_backdating, has_sound_make_ups, is_as_agreed,
+  cover_lesson_days, days_agree, effective_changes, enrollment_of, final_terms_agree,
+  follow_calendar, follows_agreement, follows_make_ups, full_timeline, full_timelines_agree,
+  has_lapsed, has_lesson_to_blame, has_no_backdating, has_sound_make_ups, is_as_agreed,
   is_canceled_day, is_charged, is_fairly_priced, is_itemized, is_lesson_day, is_lesson_for,
   is_listed_alike, is_never_dearer, is_of_kind, is_out_of_reach, is_paid_for_once, is_payable,
   is_recorded, is_spread, is_still_due, is_tally_of, later_entries_build_alike, make_up_timeline,
-  regular_lesson_is_kept, starting_before, terms_are_kept, timeline_that_prices,
+  make_up_timelines_agree, records_agree_until, regular_lessons_agree, starting_before,
+  timeline_that_prices,
 }
 import ./installments { Plan, plan_for }
 import ./lessons { Lesson, Recount, recount }

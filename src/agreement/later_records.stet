@@ -1,27 +1,31 @@
 // How one set of records or lessons compares with another, for the claims in promises.stet.
 part of agreement
 
-// The records have moved on since `today`, by any payments, cancellations and make-ups, and any
-// changes that start after it. The rates, the policy, the closures and the enrollment are as they
-// were.
-pub spec fn has_moved_on(
-  studio: Studio,
-  student: Student,
-  later_studio: Studio,
-  later_student: Student,
-  today: Date,
-) -> Bool {
-  calendar = Calendar { ..studio.calendar, canceled: later_studio.calendar.canceled }
-  Student { canceled, payments, changes, make_ups, .. } = later_student
-  identical(later_studio, Studio { ..studio, calendar })
-    and identical(later_student, Student { ..student, canceled, payments, changes, make_ups })
-    and started_by(changes, today) == started_by(student.changes, today)
+// The rates, the policy, the year, its closures and the billing are the same.
+spec fn differ_only_in_cancellations(studio: Studio, other: Studio) -> Bool {
+  calendar = Calendar { ..studio.calendar, canceled: other.calendar.canceled }
+  identical(other, Studio { ..studio, calendar })
 }
 
-// None of the changes that were added says that it was agreed before `today`.
-pub spec fn has_no_backdating(student: Student, later: Student, today: Date) -> Bool {
-  later.changes.filter(change => not is_made_after(change, today))
-    == student.changes.filter(change => not is_made_after(change, today))
+// The records differ only in their payments, cancellations and make-ups, and in the entries that
+// start after the cutoff.
+pub spec fn records_agree_until(
+  studio: Studio,
+  student: Student,
+  other_studio: Studio,
+  other: Student,
+  cutoff: Date,
+) -> Bool {
+  Student { canceled, payments, changes, make_ups, .. } = other
+  differ_only_in_cancellations(studio, other_studio)
+    and identical(other, Student { ..student, canceled, payments, changes, make_ups })
+    and started_by(changes, cutoff) == started_by(student.changes, cutoff)
+}
+
+// Both records have the same entries that were made before the cutoff day's lessons.
+pub spec fn has_no_backdating(student: Student, other: Student, cutoff: Date) -> Bool {
+  without_changes_made_after(other, cutoff).changes
+    == without_changes_made_after(student, cutoff).changes
 }
 
 // The lesson's day has come, or else it's before `from`, and so is any lesson that it makes up.

@@ -1,6 +1,7 @@
-// The lemmas behind the claims that a lesson ends the older rate, and that taught ones are kept.
+// The lemmas about the lessons that a settlement lists, for tuition.stet and promises.stet.
 part of tuition
 
+// The day on which a weekday or a length ends the older rate is one of the listed lessons.
 proof fn ending_has_its_lesson(studio: Studio, student: Student, settlement: Settlement) {
   require follows_agreement(studio, student, settlement)
   claim has_lesson_to_blame(student, settlement)
@@ -21,6 +22,7 @@ spec fn lists_lessons(studio: Studio, student: Student, settlement: Settlement) 
     and follows_make_ups(studio, student, settlement)
 }
 
+// Only a canceled lesson has make-ups, so with one of those charged at most, none is paid twice.
 proof fn lessons_are_paid_for_once(studio: Studio, student: Student, settlement: Settlement) {
   require lists_lessons(studio, student, settlement)
   require every day: Date { charges_for(settlement.lessons, day) <= 1 }
@@ -34,6 +36,7 @@ proof fn lessons_are_paid_for_once(studio: Studio, student: Student, settlement:
   }
 }
 
+// A make-up that's listed is on record, and hasn't lapsed.
 proof fn make_up_is_recorded(
   studio: Studio,
   student: Student,
@@ -49,6 +52,7 @@ proof fn make_up_is_recorded(
   }
 }
 
+// A make-up that's on record, and hasn't lapsed, is listed.
 proof fn make_up_is_listed(
   studio: Studio,
   student: Student,
@@ -89,59 +93,61 @@ proof fn charged_days_are_listed(
   }
 }
 
-proof fn lesson_is_kept(
+// A lesson up to the cutoff that one settlement lists is in the other too, where it may be
+// canceled.
+proof fn lesson_is_in_both(
   studio: Studio,
   student: Student,
-  today: Date,
-  later_studio: Studio,
-  later: Student,
-  taught: Lesson,
-  before: Settlement,
-  after: Settlement,
+  other_studio: Studio,
+  other: Student,
+  cutoff: Date,
+  lesson: Lesson,
+  listing: Settlement,
+  other_listing: Settlement,
 ) {
-  require has_moved_on(studio, student, later_studio, later, today), taught.date <= today
-  require lists_lessons(studio, student, before), lists_lessons(later_studio, later, after)
-  require before.lessons.has(taught)
-  require (taught.replaces else taught.date) <= today or has_no_backdating(student, later, today)
-  require if taught.replaces is some(replaces) {
-    make_up = MakeUp { date: taught.date, replaces }
-    not student.make_ups.has(make_up) or later.make_ups.has(make_up)
+  require records_agree_until(studio, student, other_studio, other, cutoff), lesson.date <= cutoff
+  require lists_lessons(studio, student, listing), lists_lessons(other_studio, other, other_listing)
+  require listing.lessons.has(lesson)
+  require (lesson.replaces else lesson.date) <= cutoff or has_no_backdating(student, other, cutoff)
+  require if lesson.replaces is some(replaces) {
+    make_up = MakeUp { date: lesson.date, replaces }
+    not student.make_ups.has(make_up) or other.make_ups.has(make_up)
   }
 
-  claim any one in after.lessons { one == Lesson { ..taught, is_canceled: one.is_canceled } }
+  claim any one in other_listing.lessons {
+    one == Lesson { ..lesson, is_canceled: one.is_canceled }
+  }
 
-  spec day = taught.replaces else taught.date
-  make_up_is_recorded(studio, student, before.lessons, before.lapsed, taught)
-  effect_is_kept(studio, student, today, later_studio, later)
-  day_is_kept(
+  make_up_is_recorded(studio, student, listing.lessons, listing.lapsed, lesson)
+  full_timelines_agree(studio, student, other_studio, other, cutoff)
+  days_agree(
     studio,
     full_timeline(studio, student),
-    today,
-    later_studio,
-    full_timeline(later_studio, later),
-    taught.date,
+    other_studio,
+    full_timeline(other_studio, other),
+    cutoff,
+    lesson.date,
   )
-  spec timeline = timeline_that_prices(studio, student, taught)
-  spec later_timeline = timeline_that_prices(later_studio, later, taught)
-  if taught.replaces is none {
-    regular_lesson_is_kept(studio, timeline, today, later_studio, later_timeline, day)
+  spec timeline = timeline_that_prices(studio, student, lesson)
+  spec other_timeline = timeline_that_prices(other_studio, other, lesson)
+  if lesson.replaces is none {
+    regular_lessons_agree(studio, timeline, other_studio, other_timeline, cutoff, lesson.date)
   }
 
-  if taught.replaces is some(replaces) {
-    earlier_effect_is_kept(studio, student, today, later_studio, later, taught.date, replaces)
-    regular_lesson_is_kept(studio, timeline, day, later_studio, later_timeline, day)
-    make_up_is_listed(later_studio, later, after.lessons, after.lapsed, MakeUp {
-      date: taught.date,
-      replaces,
-    })
+  if lesson.replaces is some(replaces) {
+    spec make_up = MakeUp { date: lesson.date, replaces }
+    make_up_timelines_agree(studio, student, other_studio, other, cutoff, make_up)
+    regular_lessons_agree(studio, timeline, other_studio, other_timeline, replaces, replaces)
+    make_up_is_listed(other_studio, other, other_listing.lessons, other_listing.lapsed, make_up)
   }
 
-  prove any one in after.lessons { one.date == taught.date and one.replaces == taught.replaces }
-  if after.lessons.first_where(one => one.date == taught.date and one.replaces == taught.replaces)
+  spec lessons = other_listing.lessons
+  prove any one in lessons { one.date == lesson.date and one.replaces == lesson.replaces }
+  if lessons.first_where(one => one.date == lesson.date and one.replaces == lesson.replaces)
       is some(one) {
-    prove is_as_agreed(studio, student, taught) and is_as_agreed(later_studio, later, one)
+    prove is_as_agreed(studio, student, lesson) and is_as_agreed(other_studio, other, one)
     price_is_settled(
-      studio, timeline.enrollment, taught, later_studio, later_timeline.enrollment, one,
+      studio, timeline.enrollment, lesson, other_studio, other_timeline.enrollment, one,
     )
   }
 }
@@ -151,13 +157,14 @@ proof fn price_is_settled(
   studio: Studio,
   enrollment: Enrollment,
   one: Lesson,
-  later_studio: Studio,
-  later: Enrollment,
+  other_studio: Studio,
+  other_enrollment: Enrollment,
   other: Lesson,
 ) {
-  require identical(later_studio.rates, studio.rates),
-    identical(later.older_rates, enrollment.older_rates)
-  require is_fairly_priced(studio, enrollment, one), is_fairly_priced(later_studio, later, other)
+  require identical(other_studio.rates, studio.rates),
+    identical(other_enrollment.older_rates, enrollment.older_rates)
+  require is_fairly_priced(studio, enrollment, one),
+    is_fairly_priced(other_studio, other_enrollment, other)
   require one.minutes == other.minutes, one.is_at_older_rate == other.is_at_older_rate
   claim one.price == other.price
 }
