@@ -4,7 +4,8 @@ import ./agreement {
   account_for_make_ups, are_regular, charged_make_ups, charges_for, cover_lesson_days,
   follow_calendar, full_timeline, has_lapsed, has_price, has_sound_make_ups, is_as_agreed,
   is_canceled_day, is_charged, is_fairly_priced, is_lesson_day, is_lesson_for, is_on_agreed_terms,
-  is_overtaken, is_priced, make_up_sees_regular_lesson, make_up_timeline, matches_original,
+  is_priced, make_up_sees_regular_lesson, make_up_timeline, matches_original,
+  may_differ_from_its_lesson,
 }
 import ./lessons { Lesson, is_canceled_on, regular_lesson_on }
 import ./student { MakeUp, Student }
@@ -17,8 +18,21 @@ pub data Schedule {
   lapsed: List<MakeUp>,   // By date, and then by the date replaced.
 }
 
+// A change that was made after the make-up starts by the date of the lesson that it replaces.
+fn has_change_in_between(student: Student, make_up: MakeUp) -> Bool {
+  claim result == may_differ_from_its_lesson(student, make_up)
+
+  MakeUp { date, replaces } = make_up
+  student.changes.any(change => not change.is_made_by(date) and change.from <= replaces)
+}
+
 // The lesson that a make-up replaces, if the changes made before the make-up give one.
-fn replaced_by(studio: Studio, student: Student, regular: [Lesson], make_up: MakeUp) -> Lesson? {
+fn replaced_lesson(
+  studio: Studio,
+  student: Student,
+  regular: [Lesson],
+  make_up: MakeUp,
+) -> Lesson? {
   spec agreed = make_up_timeline(studio, student, make_up.date)
   spec is_given = is_lesson_day(studio, agreed, make_up.replaces)
 
@@ -30,12 +44,12 @@ fn replaced_by(studio: Studio, student: Student, regular: [Lesson], make_up: Mak
       and lesson.replaces is none
       and is_fairly_priced(studio, agreed.enrollment, lesson)
       and is_on_agreed_terms(studio, agreed, lesson)
-      and (is_overtaken(student, make_up) or regular.has(lesson))
+      and (may_differ_from_its_lesson(student, make_up) or regular.has(lesson))
   }
 
   // Working a lesson out afresh takes a walk through the year, so it's only done if it may differ.
   MakeUp { date, replaces } = make_up
-  if student.changes.any(change => not change.is_made_by(date) and change.from <= replaces) {
+  if has_change_in_between(student, make_up) {
     return regular_lesson_on(studio, student.as_of(date), replaces)
   }
 
@@ -44,7 +58,7 @@ fn replaced_by(studio: Studio, student: Student, regular: [Lesson], make_up: Mak
   if found.date == replaces { found } else { none }
 }
 
-// A make-up has the length, price and rate of that lesson. It's none if it lapsed.
+// A make-up has the length, price and rate of the lesson that it replaces. It's none if it lapsed.
 fn lesson_for(
   studio: Studio,
   student: Student,
@@ -66,7 +80,7 @@ fn lesson_for(
   MakeUp { date, replaces } = make_up
   if not is_enrolled_on(studio, timeline, date) { return none }
 
-  replaced = try replaced_by(studio, student, regular, make_up)
+  replaced = try replaced_lesson(studio, student, regular, make_up)
   Lesson { ..replaced, date, is_canceled: is_canceled_on(studio, student, date), replaces }
 }
 

@@ -173,7 +173,7 @@ fn altering_changes() -> List<Change> {
   ]
 }
 
-test "a change can't reprice or remove an early make-up that's been taught, even today" {
+test "a change that alters a lesson leaves its early make-up as taught, even today's" {
   studio = sample_studio([:earlier_leaving])
   student = making_up([make_up(each("2027-01-07", "2027-01-08"), "2027-02-09")])
   change = each(altering_changes())
@@ -185,7 +185,7 @@ test "a change can't reprice or remove an early make-up that's been taught, even
   expect made_up(settle(studio, student.with_change(change), day)) == taught
 }
 
-test "an early make-up that wasn't taught stops no change" {
+test "a canceled or lapsed early make-up isn't counted as taught, whatever alters its lesson" {
   student = making_up([make_up("2027-01-07", "2027-02-09")], [each(altering_changes())])
   untaught = each(
     Student { ..student, canceled: student.canceled + [date("2027-01-07")] },
@@ -196,7 +196,7 @@ test "an early make-up that wasn't taught stops no change" {
     == settled(Student { ..untaught, make_ups: [], canceled: [] }, [:earlier_leaving]).taught
 }
 
-test "a taught make-up allows any change that leaves its lesson alone" {
+test "a change that leaves a lesson alone leaves its taught make-up alone too" {
   taught = [make_up("2027-01-07", "2027-02-09")]
   away = Change { from: date("2027-01-09"), weekday: :thursday }
   changes = each(
@@ -234,7 +234,7 @@ test "a change that was agreed before a make-up's day applies to it, even once i
   expect made_up(settle(studio, too_late, date("2027-03-01"))) == made_up(settled(student))
 }
 
-test "a new change can't get past a taught make-up by saying that it was agreed earlier" {
+test "a new change can't reprice a taught make-up by saying that it was agreed earlier" {
   student = making_up([make_up("2027-01-08", "2027-02-09")])
   change = Change { from: date("2027-01-09"), minutes: 30, agreed_on: date("2027-01-07") }
   expect resettle(sample_studio(), student, change, today()) fails :backdated_agreement(_)

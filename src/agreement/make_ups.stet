@@ -16,8 +16,9 @@ pub spec fn make_up_timeline(studio: Studio, student: Student, day: Date) -> Tim
   full_timeline(studio, without_changes_made_after(student, day))
 }
 
-// A change that was made after the make-up starts by the date of the lesson that it replaces.
-pub spec fn is_overtaken(student: Student, make_up: MakeUp) -> Bool {
+// A change that was made after the make-up starts by the date replaced. It applies to the regular
+// lesson, and not to the make-up.
+pub spec fn may_differ_from_its_lesson(student: Student, make_up: MakeUp) -> Bool {
   any change in student.changes {
     is_made_after(change, make_up.date) and change.from <= make_up.replaces
   }
@@ -60,13 +61,14 @@ pub spec fn charges_for(lessons: [Lesson], day: Date) -> Int {
 // replaces, at the same length, price and rate.
 pub spec fn matches_original(student: Student, lessons: [Lesson], lesson: Lesson) -> Bool {
   replaces = lesson.replaces else return true
-  is_overtaken(student, MakeUp { date: lesson.date, replaces }) or any original in lessons {
-    original.replaces is none
-      and original.date == replaces
-      and lesson.minutes == original.minutes
-      and lesson.price == original.price
-      and lesson.is_at_older_rate == original.is_at_older_rate
-  }
+  may_differ_from_its_lesson(student, MakeUp { date: lesson.date, replaces })
+    or any original in lessons {
+      original.replaces is none
+        and original.date == replaces
+        and lesson.minutes == original.minutes
+        and lesson.price == original.price
+        and lesson.is_at_older_rate == original.is_at_older_rate
+    }
 }
 
 // Each make-up on record is among the lapsed ones if it has lapsed, and otherwise among the

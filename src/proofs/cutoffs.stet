@@ -94,7 +94,7 @@ pub proof fn make_up_sees_regular_lesson(studio: Studio, student: Student, make_
   spec full = full_timeline(studio, student)
   spec earlier = make_up_timeline(studio, student, make_up.date)
 
-  require not is_overtaken(student, make_up)
+  require not may_differ_from_its_lesson(student, make_up)
 
   claim have_same_lesson(studio, full, studio, earlier, make_up.replaces)
 
