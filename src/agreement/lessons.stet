@@ -12,14 +12,9 @@ spec fn may_follow(earlier: Lesson, lesson: Lesson) -> Bool {
 // No day has two regular lessons, no lesson is on a closed day, and just the canceled ones are
 // marked for credit.
 pub spec fn follow_calendar(studio: Studio, student: Student, lessons: [Lesson]) -> Bool {
-  calendar = studio.calendar
   every at, lesson in lessons {
-    calendar.year.first <= lesson.date <= calendar.year.last
-      and lesson.is_canceled
-        == (calendar.canceled.has(lesson.date) or student.canceled.has(lesson.date))
-      and (every closure in calendar.closed {
-        lesson.date < closure.first or closure.last < lesson.date
-      })
+    is_open_day(studio.calendar, lesson.date)
+      and lesson.is_canceled == is_canceled_day(studio, student, lesson.date)
       and (every earlier in lessons[..at] { may_follow(earlier, lesson) })
   }
 }

@@ -41,11 +41,9 @@ pub spec fn has_sound_dates(calendar: Calendar, student: Student, today: Date) -
 // Each make-up replaces another date that's canceled, and is on a day when the studio is open.
 pub spec fn has_sound_make_ups(studio: Studio, student: Student) -> Bool {
   every make_up in student.make_ups {
-    day = make_up.date
     is_canceled_day(studio, student, make_up.replaces)
-      and make_up.replaces != day
-      and studio.calendar.year.first <= day <= studio.calendar.year.last
-      and every closure in studio.calendar.closed { day < closure.first or closure.last < day }
+      and make_up.replaces != make_up.date
+      and is_open_day(studio.calendar, make_up.date)
   }
 }
 
@@ -72,9 +70,8 @@ pub spec fn can_settle(studio: Studio, student: Student, today: Date) -> Bool {
     })
     and every day: Date {
       if is_lesson_day(studio, timeline, day) {
-        is_canceled = calendar.canceled.has(day) or student.canceled.has(day)
         has_price(studio, timeline, day)
-          and (is_canceled or not is_after_leaving(timeline.changes, day))
+          and (is_canceled_day(studio, student, day) or not is_after_leaving(timeline.changes, day))
       }
     }
 }

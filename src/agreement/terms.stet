@@ -54,6 +54,12 @@ spec fn number_of(weekday: Weekday) -> Int {
   }
 }
 
+// The day is within the year, and in none of its closures.
+spec fn is_open_day(calendar: Calendar, day: Date) -> Bool {
+  calendar.year.first <= day <= calendar.year.last
+    and every closure in calendar.closed { day < closure.first or closure.last < day }
+}
+
 // The day is on this weekday, the studio is open, and the student has joined.
 pub spec fn is_teaching_day(
   studio: Studio,
@@ -61,10 +67,9 @@ pub spec fn is_teaching_day(
   weekday: Weekday,
   day: Date,
 ) -> Bool {
-  studio.calendar.year.first <= day <= studio.calendar.year.last
+  is_open_day(studio.calendar, day)
     and (enrollment.first_day is not some(first_day) or first_day <= day)
     and day.weekday() == number_of(weekday)
-    and every closure in studio.calendar.closed { day < closure.first or closure.last < day }
 }
 
 // It's such a day for the student's weekday at the time, up to the last day agreed at the time.
