@@ -84,6 +84,7 @@ fn lesson_for(
   Lesson { ..replaced, date, is_canceled: is_canceled_on(studio, student, date), replaces }
 }
 
+// The timeline and the regular lessons are those that `recount` gives for this student.
 pub fn with_make_ups(
   studio: Studio,
   student: Student,

@@ -84,7 +84,7 @@ pub proof fn taught_lessons_are_kept(
   }
 }
 
-// Nor does a make-up that had lapsed when its day came ever come back, to be charged as if taught.
+// A make-up that had lapsed when its day came never comes back, to be charged as if taught.
 pub proof fn past_make_ups_stay_lapsed(
   studio: Studio,
   student: Student,

@@ -27,7 +27,7 @@ pub fn read_entries(studio: Studio, student: Student) -> Timeline {
 
   Student { weekday, minutes, first_day, last_day, older_rates, .. } = student
   enrollment = Enrollment { weekday, minutes, first_day, last_day, older_rates }
-  var changes = List<Change>()  // In order of their starts.
+  var changes = List<Change>()
   for at, entry in student.changes {
     invariant changes == effective_changes(studio, enrollment, student.changes[..at])
 

@@ -101,6 +101,8 @@ pub fn resettle(studio: Studio, student: Student, change: Change, today: Date) -
   claim succeeds
     == (can_add(studio, student, change, today)
       and can_settle(studio, student.with_change(change), today))
+
+  // So every claim on `settle` holds here too.
   claim if succeeds {
     if settle(studio, student.with_change(change), today) returns settled { result == settled }
   }

@@ -54,7 +54,7 @@ pub spec fn timeline_that_prices(studio: Studio, student: Student, lesson: Lesso
   }
 }
 
-// The lesson has the length, price and rate that those changes give it, or the one it replaces.
+// The lesson has the length, price and rate that its timeline gives it, or the one it replaces.
 pub spec fn is_as_agreed(studio: Studio, student: Student, lesson: Lesson) -> Bool {
   timeline = timeline_that_prices(studio, student, lesson)
   is_fairly_priced(studio, timeline.enrollment, lesson)

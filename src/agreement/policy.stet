@@ -81,7 +81,8 @@ spec fn is_first_named(studio: Studio, timeline: Timeline, ending: Ending) -> Bo
     ) == ending.kind
 }
 
-// Those terms are right for this day, and the older rate is kept or ended as the policy says.
+// The weekday, length and last day are this day's, and the older rate is kept or ended as the
+// policy says.
 pub spec fn are_agreed(studio: Studio, timeline: Timeline, day: Date, terms: Terms) -> Bool {
   are_set_by(studio, timeline.enrollment, history_by(timeline, day), terms)
     and match terms.older_rate {

@@ -72,7 +72,7 @@ pub spec fn is_teaching_day(
     and day.weekday() == number_of(weekday)
 }
 
-// It's such a day for the student's weekday at the time, up to the last day agreed at the time.
+// It's a teaching day for the student's weekday at the time, up to the last day agreed at the time.
 // A lesson that the teacher canceled still has its day.
 pub spec fn is_lesson_day(studio: Studio, timeline: Timeline, day: Date) -> Bool {
   history = history_by(timeline, day)
