@@ -65,6 +65,8 @@ pub proof fn make_up_timelines_agree(
       one => one.from <= replaces,
       one => not is_made_after(one, date),
     )
+
+    // The same goes for the other records.
     filters_commute(other.changes, one => one.from <= replaces, one => not is_made_after(one, date))
   } else {
     narrower_filter_wins(
@@ -156,7 +158,6 @@ pub proof fn final_terms_agree(
   claim other_terms == terms
 
   spec year_end = studio.calendar.year.last
-  days_agree(studio, timeline, other_studio, other, year_end, year_end)
   policies_agree(studio, timeline, other_studio, other, year_end, year_end)
   if terms.older_rate is :ended(ending) {
     kinds_agree(studio, timeline, other_studio, other, year_end, ending.from)
@@ -257,7 +258,6 @@ pub proof fn days_agree(
   claim is_lesson_day(other_studio, other, day) == is_lesson_day(studio, timeline, day)
 
   earlier_starts_agree(timeline.changes, other.changes, cutoff, day)
-  prove history_by(other, day) == history_by(timeline, day)
 }
 
 // Lists that agree up to the cutoff also agree up to any earlier day.

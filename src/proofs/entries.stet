@@ -19,10 +19,12 @@ pub proof fn call_off_restores(
   claim with_entry(studio, enrollment, asked, call_off) == changes
 
   spec added = starting_with(studio, enrollment, changes, change)
-  filter_none(changes, one => one.from == change.from)
-  prove every one in added { left_by(call_off, one) is none }
   parts_are_found_again(before, added, starting_after(changes, change.from), change.from)
+
+  // The call-off wipes all that the change set.
   prove added.filter_map(one => left_by(call_off, one)).size == 0
+
+  // It sets nothing itself, since it gives each term the value that it has just before.
   prove set_by(studio, enrollment, before, call_off) is none
   prove starting_with(studio, enrollment, asked, call_off).size == 0
   parts_make_the_whole(changes, change.from)
@@ -124,10 +126,9 @@ proof fn entry_keeps_to_its_start(
     filters_commute(changes, change => change.from <= day, change => entry.from < change.from)
     filter_all(before, change => change.from <= day)
     filter_all(alongside, change => change.from <= day)
-    prove starting_with(studio, enrollment, started, entry) == alongside
   } else {
     narrower_filter_wins(changes, change => change.from < entry.from, change => change.from <= day)
-    filter_none(alongside, change => change.from <= day)
+    filter_none(alongside, change => change.from <= day)  // The entry's start is too late.
     filter_none(after, change => change.from <= day)
   }
 }
